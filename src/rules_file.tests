@@ -1,0 +1,68 @@
+import ./rules { Candidate }
+
+const ranges = "water 0 to 1 by 0.5\nwall 10 to 20 by 10\ncool 1200 to 1199 by 0.5\n"
+const silica = "element SiO2 wt% 50 75 0.5\n"
+
+fn refusal(text: Str) -> Text {
+  _ = parse(text) catch mistake { return "{mistake.line else 0}: {mistake.message}" }
+  "accepted"
+}
+
+test "ranges include both ends, and every pair of water and wall rock is a candidate" {
+  rules = parse(ranges + silica)
+  expect rules.temperatures == [1200, 1199.5, 1199]
+  expect rules.candidate_count() == 6
+  expect rules.candidate(0) == Candidate { water: 0, wall: 10 }
+  expect rules.candidate(3) == Candidate { water: 0.5, wall: 20 }
+  expect rules.candidate(5) == Candidate { water: 1, wall: 20 }
+  expect parse("water 2\nwall 0\ncool 900\n{silica}").waters == [2]
+}
+
+test "elements are read as fractions, past comments, CR LF and a byte-order mark" {
+  rules = parse("\u{feff}{ranges}# note\r\n\r\n{silica}\telement Ni ppm 250 0 10% optional # x\r\n")
+  expect rules.elements[0].is_required and rules.elements[0].uncertainty == :absolute(0.5)
+  expect rules.elements[1] == Element {
+    name: "Ni",
+    unit: :ppm,
+    in_parent: 0.00025,
+    in_wall: 0.0,
+    uncertainty: :percent_of_value(10.0),
+    is_required: false,
+  }
+}
+
+test "a rock that adds up to just over 100 wt% is scaled down" {
+  elements = parse("{ranges}element A wt% 50.5 10 1\nelement B wt% 50.5 10 1").elements
+  expect elements[0].in_parent == 0.5 and elements[0].in_wall == 0.1
+}
+
+test "a bad range is refused" {
+  (line, message) = each(
+    ("", "0: there's no 'water' line"),
+    ("water 1\nwater 2", "2: 'water' is given twice"),
+    ("water 0 to 4", "1: expected 'water FIRST to LAST by STEP'"),
+    ("water 4 to 0 by 1", "1: 'water' must go from low to high"),
+    ("water 0 to 4 by 0", "1: steps of 0 from 0 don't land on 4"),
+    ("water 0 to 4 by 3", "1: steps of 3 from 0 don't land on 4"),
+    ("water 100", "1: expected a multiple of 0.01 from 0 to 99, not '100'"),
+    ("water -1", "1: expected a multiple of 0.01 from 0 to 99, not '-1'"),
+    ("water 0.001", "1: expected a multiple of 0.01 from 0 to 99, not '0.001'"),
+    ("steam 1", "1: no rule begins with 'steam'"),
+  )
+  expect refusal("{line}\nwall 0\ncool 900\n{silica}") == message
+}
+
+test "a bad element is refused" {
+  (line, message) = each(
+    ("A wt% 1 1", "4: expected 'element NAME UNIT PARENT WALL UNCERTAINTY [optional]'"),
+    ("A ppb 1 1 1", "4: the unit must be wt% or ppm, not 'ppb'"),
+    ("A wt% 101 1 1", "4: A in wt% must be a number from 0 to 100, not '101'"),
+    ("A ppm 1 NaN 1", "4: A in ppm must be a number from 0 to 1000000, not 'NaN'"),
+    ("A wt% 1 1 0", "4: A's uncertainty must be a number from 0.000000001 to 100, not '0'"),
+    ("H2O wt% 1 1 1", "4: H2O is set by the 'water' line"),
+    ("A wt% 1 1 1 optional", "0: there must be an element that isn't optional"),
+    ("A wt% 1 1 1\nelement A ppm 1 1 1", "5: element A is given twice"),
+    ("A wt% 1 60 1\nelement B wt% 1 43 1", "0: the wall rock adds up to 103.00 wt%"),
+  )
+  expect refusal("{ranges}element {line}") == message
+}
