@@ -1,12 +1,18 @@
 // Reads a rules file, whose format is in README.md.
 import ./fields { Field, Mistake }
-import ./rules { Celsius, Element, Percent, Rules, Unit, water_name }
+import ./rules {
+  Celsius, Component, Content, Element, Mineral, Partition, Percent, Rules, Side, Threshold, Unit,
+  water_name,
+}
 
 // No rock is still solid at this temperature.
 const max_celsius = 3000
 
 // A good analysis can add up to a little over 100 wt%. More than this is taken for a slip.
 const max_total = 1.02
+
+// This is well above any that has been measured.
+const max_coefficient = 1e9
 
 // A line that isn't blank, without its comment.
 type Line { number: Int, keyword: Str, words: List<Str> }
@@ -17,15 +23,12 @@ fn Line.expected(self, form: Str) -> Mistake { @mistake("expected '{@keyword} {f
 
 pub fn parse(text: Str) -> Rules {
   lines = split_lines(text)
-  for line in lines {
-    if line.keyword is not ("element" | "water" | "wall" | "cool") {
-      fail line.mistake("no rule begins with '{line.keyword}'")
-    }
-  }
+  blocks = mineral_blocks(lines)
+  elements = read_elements(lines)
 
   Rules {
-    elements: read_elements(lines),
-    minerals: [],
+    minerals: read_minerals(blocks, elements),
+    elements,
     waters: read_range<Percent>(required_line(lines, "water"), :rising, 99),
     walls: read_range<Percent>(required_line(lines, "wall"), :rising, 100),
     temperatures: read_range<Celsius>(required_line(lines, "cool"), :falling, max_celsius),
@@ -113,9 +116,9 @@ fn read_elements(lines: [Line]) -> List<Element> {
 }
 
 // Returns the mass of a rock whose elements add up to `total`. Unlisted rock fills any shortfall.
-fn rock_mass(rock: Str, total: F64) -> F64 {
+fn rock_mass(rock: Str, total: F64, line: Int? = none) -> F64 {
   if total > max_total {
-    fail Mistake { line: none, message: "the {rock} adds up to {(total * 100.0).to_fixed(2)} wt%" }
+    fail Mistake { line, message: "the {rock} adds up to {(total * 100.0).to_fixed(2)} wt%" }
   }
 
   max(total, 1.0)
@@ -136,5 +139,106 @@ fn read_element(line: Line) -> Element {
     in_wall: line.field(wall).concentration(name, unit) / unit.whole,
     uncertainty: line.field(uncertainty).uncertainty(name, unit),
     is_required: not is_optional,
+  }
+}
+
+// A 'mineral' line, and the lines below it that describe the mineral.
+type MineralBlock { heading: Line, lines: List<Line> }
+
+fn mineral_blocks(lines: [Line]) -> List<MineralBlock> {
+  var blocks = List<MineralBlock>()
+  for line in lines {
+    match line.keyword {
+      "element" | "water" | "wall" | "cool" => {}
+      "mineral" => blocks.push(MineralBlock { heading: line, lines: [] })
+      "below" | "per-water" | "rate" | "needs" | "contains" | "partition" => {
+        edit block =
+          blocks.last() else fail line.mistake("'{line.keyword}' must come after a 'mineral' line")
+        block.lines.push(line)
+      }
+      else => fail line.mistake("no rule begins with '{line.keyword}'")
+    }
+  }
+
+  blocks
+}
+
+fn read_minerals(blocks: [MineralBlock], elements: [Element]) -> List<Mineral> {
+  var minerals = List<Mineral>()
+  for block in blocks {
+    mineral = read_mineral(block, elements)
+    if minerals.any(other => other.name == mineral.name) {
+      fail block.heading.mistake("mineral {mineral.name} is given twice")
+    }
+
+    minerals.push(mineral)
+  }
+
+  minerals
+}
+
+fn read_mineral(block: MineralBlock, elements: [Element]) -> Mineral {
+  heading = block.heading
+  if heading.words.is_empty() { fail heading.expected("NAME") }
+  name = heading.words.join(" ")
+  forms_below = block.number("below", 0.0, F64(max_celsius))
+    else fail heading.mistake("{name} has no 'below' line")
+  percent_rate =
+    block.number("rate", 0.0, 100.0) else fail heading.mistake("{name} has no 'rate' line")
+  shift_per_water = block.number("per-water", -F64(max_celsius), F64(max_celsius)) else 0.0
+
+  var mineral = Mineral { name, forms_below, shift_per_water, rate: percent_rate / 100.0 }
+  for line in block.lines {
+    if line.keyword == "needs" { mineral.thresholds.push(read_threshold(line, elements)) }
+    if line.keyword is "contains" | "partition" { add_uptakes(edit mineral, line, elements) }
+  }
+
+  total = mineral.contents.sum(content => content.fraction)
+  mass = rock_mass(name, total, heading.number)
+  for edit content in mineral.contents { content.fraction /= mass }
+  mineral
+}
+
+// Reads a line such as "rate 0.2", or returns none if the mineral has no such line.
+fn MineralBlock.number(self, keyword: Str, low: F64, high: F64) -> F64? {
+  line = try single_line(@lines, keyword)
+  [word] = line.words else fail line.expected("NUMBER")
+  line.field(word).number("'{keyword}'", low, high)
+}
+
+fn read_component(name: Field, elements: [Element]) -> (Component, Unit) {
+  if name.text == water_name { return (elements.size, :percent) }
+  index = elements.find_where(element => element.name == name.text)
+    else fail name.mistake("there's no element named '{name.text}'")
+  (index, elements[index].unit)
+}
+
+fn read_threshold(line: Line, elements: [Element]) -> Threshold {
+  form = "ELEMENT above|below LEVEL"
+  [name, side, level] = line.words else fail line.expected(form)
+  (component, unit) = read_component(line.field(name), elements)
+
+  Threshold {
+    component,
+    side: Side.from_name(side) else fail line.expected(form),
+    level: line.field(level).concentration(name, unit),
+  }
+}
+
+fn add_uptakes(edit mineral: Mineral, line: Line, elements: [Element]) {
+  for pair in line.words.chunks(2) {
+    [name, amount] = pair else fail line.expected("ELEMENT NUMBER ELEMENT NUMBER ...")
+    (component, unit) = read_component(line.field(name), elements)
+    is_repeated = mineral.contents.any(content => content.component == component)
+      or mineral.partitions.any(partition => partition.component == component)
+    if is_repeated { fail line.mistake("{mineral.name} takes up {name} twice") }
+
+    if line.keyword == "contains" {
+      fraction = line.field(amount).concentration(name, unit) / unit.whole
+      mineral.contents.push(Content { component, fraction })
+    } else {
+      coefficient = line.field(amount).number("{name}'s coefficient", 0.0, max_coefficient)
+      mineral.partitions.push(Partition { component, coefficient })
+    }
   }
 }

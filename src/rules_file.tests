@@ -66,3 +66,48 @@ test "a bad element is refused" {
   )
   expect refusal("{ranges}element {line}") == message
 }
+
+test "a mineral's lines are read, and water is the component after the elements" {
+  text = """
+    mineral brown mica
+      below 950
+      per-water -12.5
+      rate 0.5
+      needs H2O above 3
+      needs SiO2 below 70
+      contains SiO2 40
+      partition H2O 0.8
+    """
+  expect parse(ranges + silica + text).minerals == [
+    Mineral {
+      name: "brown mica",
+      forms_below: 950.0,
+      shift_per_water: -12.5,
+      rate: 0.005,
+      thresholds: [
+        Threshold { component: 1, side: :above, level: 3.0 },
+        Threshold { component: 0, side: :below, level: 70.0 },
+      ],
+      contents: [Content { component: 0, fraction: 0.4 }],
+      partitions: [Partition { component: 1, coefficient: 0.8 }],
+    },
+  ]
+}
+
+test "a bad mineral is refused" {
+  (lines, message) = each(
+    ("", "5: mica has no 'rate' line"),
+    ("rate 101", "7: 'rate' must be a number from 0 to 100, not '101'"),
+    ("rate 1 2", "7: expected 'rate NUMBER'"),
+    ("rate 1\nbelow 5", "8: 'below' is given twice"),
+    ("rate 1\nneeds SiO2 near 5", "8: expected 'needs ELEMENT above|below LEVEL'"),
+    ("rate 1\ncontains Mg 5", "8: there's no element named 'Mg'"),
+    ("rate 1\ncontains SiO2", "8: expected 'contains ELEMENT NUMBER ELEMENT NUMBER ...'"),
+    ("rate 1\ncontains SiO2 5\npartition SiO2 1", "9: mica takes up SiO2 twice"),
+    ("rate 1\ncontains SiO2 95 H2O 9", "5: the mica adds up to 104.00 wt%"),
+    ("rate 1\nmineral mica\nbelow 1\nrate 1", "8: mineral mica is given twice"),
+  )
+  expect refusal("{ranges}{silica}mineral mica\nbelow 900\n{lines}") == message
+}
+
+expect refusal("rate 1") == "1: 'rate' must come after a 'mineral' line"
