@@ -71,3 +71,18 @@ pub fn Rules.candidate(self, number: Size) -> Candidate {
 
   Candidate { water: @waters[number / @walls.size], wall: @walls[number % @walls.size] }
 }
+
+// Returns the mass of each component in a unit mass of the candidate's starting mixture.
+pub fn Rules.mixture(self, candidate: Candidate) -> List<F64> {
+  water = F64(candidate.water) / 100.0
+  wall = F64(candidate.wall) / 100.0
+  var masses = List.filled(@component_count(), 0.0), unlisted = 1.0 - water
+  for index, element in @elements {
+    masses[index] = (element.in_parent * (1.0 - wall) + element.in_wall * wall) * (1.0 - water)
+    unlisted -= masses[index]
+  }
+
+  masses[@water()] = water
+  masses[@unlisted()] = max(unlisted, 0.0)  // Rounding can take a full analysis past 100%.
+  masses
+}

@@ -1,0 +1,238 @@
+// Fractional crystallization, with one candidate in each lane of a vector.
+import ./rules { Candidate, Component, Mineral, Rules }
+import ./stock { Lane, Row, Stock, greater, lanes, lesser, zeros }
+
+// A magma with less molten rock than this, as a fraction of its starting mass, is solid.
+const min_melt: F32 = 1e-4
+
+// A threshold, which is met if `sign * concentration > signed_level`.
+type Gate { component: Component, sign: F32, signed_level: F32 }
+
+// `fraction` is of the crystal's mass.
+type FixedUptake { component: Component, fraction: F32, reciprocal: F32 }
+
+// `fraction` is of what the liquid holds, for a step in which the crystal grows at its full rate.
+type PartitionedUptake { component: Component, fraction: F32 }
+
+// A mineral's rules, worked out for one step of cooling.
+type Recipe {
+  forms_below: F32,
+  shift_per_water: F32,
+  growth: F32,  // The fraction of the liquid that crystallizes.
+  gates: List<Gate>,
+  fixed: List<FixedUptake>,
+  partitioned: List<PartitionedUptake>,
+}
+
+fn Recipe.new(mineral: Mineral, degrees: F64) -> Recipe {
+  remaining = (1.0 - mineral.rate).pow(degrees)
+  gates = mineral.thresholds.map(threshold => {
+    sign: F32 = if threshold.side is :above { 1.0 } else { -1.0 }
+    Gate { component: threshold.component, sign, signed_level: sign * F32(threshold.level) }
+  })
+
+  // A content of zero has no reciprocal, and takes nothing.
+  fixed = mineral.contents.filter_map(content => {
+    fraction = F32(content.fraction)
+    if fraction < F32.smallest_normal() { return none }
+    some(FixedUptake { component: content.component, fraction, reciprocal: 1.0 / fraction })
+  })
+
+  // This is Rayleigh's law, which holds however large the step or the coefficient is.
+  partitioned = mineral.partitions.map(partition => PartitionedUptake {
+    component: partition.component,
+    fraction: F32(1.0 - remaining.pow(partition.coefficient)),
+  })
+
+  Recipe {
+    forms_below: F32(mineral.forms_below),
+    shift_per_water: F32(mineral.shift_per_water),
+    growth: F32(1.0 - remaining),
+    gates,
+    fixed,
+    partitioned,
+  }
+}
+
+// The rules, in the form that the hot loop reads.
+pub type Plan {
+  rules: Rules,
+  recipes: List<Recipe>,
+  temperatures: List<F32>,
+  wholes: List<F32>,  // What turns each element's fraction into its own unit.
+}
+
+pub fn Plan.new(rules: Rules) -> Plan {
+  degrees = if rules.temperatures is [first, second, ..] { F64(first - second) } else { 0.0 }
+
+  Plan {
+    rules,
+    recipes: rules.minerals.map(mineral => Recipe(mineral, degrees)),
+    temperatures: rules.temperatures.map(temperature => F32(F64(temperature))),
+    wholes: rules.elements.map(element => F32(element.unit.whole)),
+  }
+}
+
+// The liquid of each lane at each step. A liquid is each element's concentration in its own unit,
+// leaving out water as a lava does, and then the water in wt% of the whole liquid.
+pub type Paths { rows: List<Row>, pub readonly step_count: Size, pub readonly width: Size }
+
+pub fn Paths.new(rules: Rules) -> Paths {
+  step_count = rules.temperatures.size
+  width = rules.elements.size + 1
+  Paths { rows: List.filled(step_count * width, zeros), step_count, width }
+}
+
+pub inline fn Paths.liquids(self, step: Size) -> [Row] { @rows[step * @width..(step + 1) * @width] }
+
+pub fn Paths.liquid(self, step: Size, lane: Lane) -> List<F32> {
+  @liquids(step).map(row => row[lane])
+}
+
+// Says where a mass went, when a crystal takes it from the liquid.
+pub data Transfer { step: Size, mineral: Size, component: Component }
+
+// Cools the candidates, and overwrites `paths` with their liquids. Any spare lanes repeat the last
+// candidate. Tells `record` of each mass that a crystal takes, and returns what's left.
+pub simd fn Plan.cool(
+  self,
+  candidates: [Candidate],
+  edit paths: Paths,
+  record: fn(Transfer, Row),
+) -> List<Stock> {
+  require 1 <= candidates.size <= lanes
+  require paths.step_count == @temperatures.size, paths.width == @wholes.size + 1
+
+  width = paths.width
+  var stocks = mix(@rules, candidates)
+  var mass = analyze(stocks, @wholes, List.filled(width, zeros), edit paths.rows[..width])
+  for step in 1..paths.step_count {
+    at = step * width
+    for mineral, recipe in @recipes {
+      wanted = recipe.wanted_growth(@temperatures[step], paths.rows[at - width..at], mass)
+      if not is_any_positive(wanted) { continue }
+      grown = recipe.grow(edit stocks, wanted, (component, taken) => {
+        record(Transfer { step, mineral, component }, taken)
+      })
+
+      for k in 0..lanes { mass[k] = greater(mass[k] - grown[k], 0.0) }
+    }
+
+    mass = analyze(stocks, @wholes, paths.rows[at - width..at], edit paths.rows[at..at + width])
+  }
+
+  stocks
+}
+
+inline fn mix(rules: Rules, candidates: [Candidate]) -> List<Stock> {
+  var rows = List.filled(rules.component_count(), zeros)
+  for k in 0..lanes {
+    masses = rules.mixture(candidates[min(k, candidates.size - 1)])
+    for component, mass in masses { rows[component][k] = F32(mass) }
+  }
+
+  rows.map(row => Stock(row))
+}
+
+inline fn is_any_positive(row: Row) -> Bool {
+  var found: u32 = 0
+  for k in 0..lanes {
+    found |= if row[k] > 0.0 { u32(1) << k } else { 0 }
+  }
+
+  found != 0
+}
+
+// Writes the liquids' concentrations, and returns their masses. A lane that has turned solid has
+// no mass for minerals to grow from, and keeps its previous liquid, so no sample is placed there.
+inline fn analyze(stocks: [Stock], wholes: [F32], previous: [Row], edit liquids: [Row]) -> Row {
+  require stocks.size == wholes.size + 2
+  require previous.size == wholes.size + 1, liquids.size == previous.size
+
+  water = wholes.size
+  var rock = stocks[water + 1].held
+  for element in 0..water {
+    for k in 0..lanes { rock[k] += stocks[element].held[k] }
+  }
+
+  var per_rock = zeros, mass = zeros, next = zeros
+  for k in 0..lanes { per_rock[k] = 1.0 / rock[k] }
+  for element, whole in wholes {
+    for k in 0..lanes {
+      concentration = stocks[element].held[k] * whole * per_rock[k]
+      next[k] = if rock[k] >= min_melt { concentration } else { previous[element][k] }
+    }
+
+    liquids[element] = next
+  }
+
+  for k in 0..lanes {
+    total = rock[k] + stocks[water].held[k]
+    concentration = stocks[water].held[k] * 100.0 / total
+    next[k] = if rock[k] >= min_melt { concentration } else { previous[water][k] }
+    mass[k] = if rock[k] >= min_melt { total } else { 0.0 }
+  }
+
+  liquids[water] = next
+  mass
+}
+
+// Returns the mass of crystals that each lane would grow if nothing ran short. It's zero in the
+// lanes where the mineral is switched off.
+inline fn Recipe.wanted_growth(self, temperature: F32, liquids: [Row], mass: Row) -> Row {
+  water = liquids[liquids.size - 1]
+  var wanted = zeros
+  for k in 0..lanes {
+    is_cool_enough = temperature < @forms_below + @shift_per_water * water[k]
+    wanted[k] = if is_cool_enough { @growth * mass[k] } else { 0.0 }
+  }
+
+  for gate in @gates {
+    concentration = liquids[gate.component]
+    for k in 0..lanes {
+      wanted[k] = if gate.sign * concentration[k] > gate.signed_level { wanted[k] } else { 0.0 }
+    }
+  }
+
+  wanted
+}
+
+// Takes one step's crystals out of the liquid, and returns their mass.
+inline fn Recipe.grow(self, edit stocks: [Stock], wanted: Row, record: fn(Component, Row)) -> Row {
+  // The scarcest of the fixed contents limits the whole crystal, so that it keeps its makeup.
+  var possible = wanted
+  for uptake in @fixed {
+    held = stocks[uptake.component].held
+    for k in 0..lanes {
+      possible[k] = lesser(held[k] * uptake.reciprocal, possible[k])
+    }
+  }
+
+  var pace = zeros, grown = zeros, request = zeros
+  for k in 0..lanes {
+    pace[k] = if wanted[k] > 0.0 { possible[k] / wanted[k] } else { 0.0 }
+  }
+
+  for uptake in @fixed {
+    for k in 0..lanes { request[k] = possible[k] * uptake.fraction }
+    record(uptake.component, settle(edit stocks[uptake.component], request, edit grown))
+  }
+
+  for uptake in @partitioned {
+    edit stock = stocks[uptake.component]
+    for k in 0..lanes { request[k] = stock.held[k] * uptake.fraction * pace[k] }
+    record(uptake.component, settle(edit stock, request, edit grown))
+  }
+
+  // Unlisted rock makes up the rest of the crystal, as long as there is any.
+  unlisted = stocks.size - 1
+  for k in 0..lanes { request[k] = possible[k] - grown[k] }
+  record(unlisted, settle(edit stocks[unlisted], request, edit grown))
+  grown
+}
+
+inline fn settle(edit stock: Stock, request: Row, edit grown: Row) -> Row {
+  taken = stock.withdraw(request)
+  for k in 0..lanes { grown[k] += taken[k] }
+  taken
+}

@@ -1,0 +1,70 @@
+import ./rules_file
+
+const dry = Candidate { water: 0, wall: 0 }
+
+const magma = """
+  water 0
+  wall 0
+  cool 1200 to 1100 by 2
+  element MgO wt% 10 2 1
+  element Ni ppm 200 0 1
+  element Rb ppm 10 110 1
+
+  """
+
+// Returns each step's MgO, Ni, Rb and water.
+fn path(minerals: Str, candidate: Candidate = dry) -> List<List<F32>> {
+  rules = rules_file.parse(magma + minerals)
+  var paths = Paths(rules)
+  _ = Plan(rules).cool([candidate], edit paths, (_, _) => {})
+  List.filled_by(paths.step_count, step => paths.liquid(step, 0))
+}
+
+fn is_close(liquid: [F32], expected: [F64]) -> Bool {
+  every i in 0..expected.size {
+    F64(liquid[i]).is_near(expected[i], 1e-5 * expected[i] + 1e-6)
+  }
+}
+
+fn first_change(liquids: [List<F32>]) -> Int? { liquids.find_where(liquid => liquid != liquids[0]) }
+
+test "a mixture starts between its parent and its wall rock, and water doesn't dilute it" {
+  expect is_close(path("", Candidate { water: 4, wall: 25 })[0], [8.0, 150.0, 35.0, 4.0])
+}
+
+test "trace elements follow Rayleigh's law" {
+  for step, liquid in path("mineral olivine\nbelow 1300\nrate 1\npartition Ni 5 MgO 1") {
+    melt = (0.99).powi(2 * step)
+    expect is_close(liquid, [10.0, 200.0 * melt.powi(4), 10.0 / melt, 0.0])
+  }
+}
+
+test "a fixed makeup follows the lever rule, and stops growing when its element runs out" {
+  for step, liquid in path("mineral olivine\nbelow 1300\nrate 1\ncontains MgO 50 Ni 0") {
+    melt = max((0.99).powi(2 * step), 0.8)
+    expect is_close(liquid, [(10.0 - 50.0 * (1.0 - melt)) / melt, 200.0 / melt, 10.0 / melt, 0.0])
+  }
+}
+
+test "water moves the temperature at which a mineral switches on" {
+  mineral = "mineral plagioclase\nbelow 1181\nper-water -20\nrate 1"
+  expect first_change(path(mineral)) == 10
+  expect first_change(path(mineral, Candidate { water: 2, wall: 0 })) == 30
+  expect first_change(path(mineral, Candidate { water: 5, wall: 0 })) is none
+}
+
+test "a mineral forms only while its thresholds hold" {
+  liquids = path("mineral olivine\nbelow 1300\nrate 1\nneeds MgO above 8\ncontains MgO 50")
+  expect liquids[2][0] > 8.0 > liquids[3][0] and liquids[50] == liquids[3]
+
+  mica = "mineral mica\nbelow 1300\nrate 1\nneeds MgO below 9"
+  expect first_change(path(mica)) is none
+  expect first_change(path(mica, Candidate { water: 0, wall: 25 })) == 1
+}
+
+test "a magma that turns solid keeps its last liquid" {
+  candidate = Candidate { water: each(0, 3), wall: 0 }
+  expect first_change(
+    path("mineral glass\nbelow 1150\nrate 100\npartition MgO 1 Ni 1 Rb 1", candidate)
+  ) is none
+}

@@ -1,0 +1,66 @@
+// The mass of one component in each lane's liquid. Crystals can only get at it through `withdraw`.
+
+pub const lanes = 16
+
+// One number for each of the candidates that are cooled side by side.
+pub type Row = [F32; lanes]
+pub type Lane = Int where 0 <= it < lanes
+
+pub const zeros: Row = [0.0; lanes]
+
+// A mass is a fraction of the starting mixture.
+pub type Stock { pub readonly held: Row }
+  claim every k in 0..lanes { 0.0 <= @held[k] <= 1.0 }
+
+pub fn Stock.new(held: Row) -> Stock {
+  require every k in 0..lanes { 0.0 <= held[k] <= 1.0 }
+
+  Stock { held }
+}
+
+// Takes what's wanted from each lane, or all that the lane has, and returns what was taken.
+pub inline fn Stock.withdraw(edit self, wanted: Row) -> Row {
+  // No crystal takes more than the liquid holds, whatever it asks for.
+  claim every k in 0..lanes { 0.0 <= result[k] <= (old @held)[k] }
+
+  // What the crystal gains, the liquid loses.
+  claim every k in 0..lanes { is_split((old @held)[k], @held[k], result[k]) }
+
+  var taken = zeros, left = zeros
+  for k in 0..lanes { (left[k], taken[k]) = split(@held[k], wanted[k]) }
+  @held = left
+  taken
+}
+
+pub spec fn is_split(held: F32, left: F32, taken: F32) -> Bool {
+  (left + taken - held).abs() <= held * 1e-6 + 1e-30
+}
+
+// Returns what's left and what's taken. The second is worked out from the first, so that it
+// includes the first's rounding, and errors don't build up over a path.
+inline fn split(held: F32, wanted: F32) -> (F32, F32) {
+  proved require 0.0 <= held <= 1.0
+
+  claim 0.0 <= result.0 <= held and 0.0 <= result.1 <= held
+  claim is_split(held, result.0, result.1)
+  claim if 0.0 <= wanted <= held { is_split(held, result.0, wanted) }
+
+  left = lesser(greater(held - wanted, 0.0), held)
+  (left, held - left)
+}
+
+// Unlike `min` and `max`, which have rules for NaN and -0, each of these is one instruction.
+pub inline fn lesser(a: F32, b: F32) -> F32 {
+  if a < b { a } else { b }
+}
+
+pub inline fn greater(a: F32, b: F32) -> F32 {
+  if a > b { a } else { b }
+}
+
+test "a withdrawal gets what it asks for, as far as there is any" {
+  var stock = Stock([0.5; lanes]), wanted = zeros
+  wanted[..4].copy_from([0.125, 2.0, -1.0, F32.nan()])
+  expect stock.withdraw(wanted)[..3] == [0.125, 0.5, 0.0]
+  expect stock.held[..5] == [0.375, 0.0, 0.5, 0.0, 0.5]
+}
