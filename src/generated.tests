@@ -1,0 +1,38 @@
+// Makes up rules files for other tests. They lean toward the extremes: elements that are absent or
+// run out, huge coefficients, rocks with nothing unlisted, and magmas that turn solid.
+import sim
+import ./rules { Rules }
+import ./rules_file
+
+fn any_mineral(name: Str) -> Text {
+  var text = "mineral {name}\nbelow {1100 + Sim.below(150)}\nper-water {10 - Sim.below(40)}\n"
+  text += "rate {sim.one_of(["0.1", "0.3", "1", "0", "8", "100"])}\n"
+  for component in ["A", "B", "C", "H2O"] {
+    match Sim.below(3) {
+      0 => text += "partition {component} {sim.one_of(["4", "0", "0.3", "1", "900"])}\n"
+      1 => text += "contains {component} {sim.one_of(["33", "5", "0", "1e-44"])}\n"
+      else => {}
+    }
+
+    if Sim.below(6) == 5 {
+      text += "needs {component} {sim.one_of(["above", "below"])} {Sim.below(40)}.37\n"
+    }
+  }
+
+  text
+}
+
+// Has 35 candidates, which fill two vectors and part of a third.
+pub fn any_rules(mineral_count: Int) -> Rules {
+  var text = """
+    water {sim.one_of(["0 to 6 by 1", "0 to 99 by 16.5"])}
+    wall 0 to 100 by 25
+    cool {sim.one_of(["1200.5 to 1100.5 by 5", "1200.5 to 1000.5 by 100", "1200.5"])}
+    element A wt% {sim.one_of(["50", "60", "0"])} 70 {sim.one_of(["1", "5"])}
+    element B wt% {sim.one_of(["10", "40", "41", "1e-50"])} {sim.one_of(["30", "0.5"])} 2
+    element C ppm {Sim.below(300)} 20 10 {sim.one_of(["", "optional"])}
+
+    """
+  for number in 0..mineral_count { text += any_mineral("m{number}") }
+  rules_file.parse(text)
+}

@@ -1,0 +1,56 @@
+// One candidate's cooling in full, with an account of where each element went.
+import ./cooling { Paths, Plan }
+import ./rules { Candidate, Rules }
+
+// How far an element's books may be out, as a fraction of its starting mass.
+const mass_tolerance = 1e-6
+
+// What one mineral grew over a whole path. The mass is a fraction of the starting mixture.
+pub data Crop { first_step: Size, last_step: Size, mass: F64 }
+
+pub data History {
+  liquids: List<List<F32>>,  // By step.
+  melts: List<F64>,          // By step, the fraction of the starting mixture that's still liquid.
+  crops: List<Crop?>,        // By mineral. It's none for one that never formed.
+}
+
+// Panics if an element's mass isn't conserved, which only a bug could cause.
+pub fn History.new(rules: Rules, candidate: Candidate) -> History {
+  var paths = Paths(rules)
+  var settled = List.filled(rules.component_count(), 0.0)
+  var grown_in_step = List.filled(paths.step_count, 0.0)
+  var crops: List<Crop?> = List.filled(rules.minerals.size, none)
+  left = Plan(rules).cool([candidate], edit paths, (transfer, taken) => {
+    mass = F64(taken[0])
+    if mass == 0.0 { return }
+    step = transfer.step
+    settled[transfer.component] += mass
+    grown_in_step[step] += mass
+    crop = crops[transfer.mineral] else Crop { first_step: step, last_step: step, mass: 0.0 }
+    crops[transfer.mineral] = Crop { ..crop, last_step: step, mass: crop.mass + mass }
+  })
+
+  for component, start in rules.mixture(candidate) {
+    if not is_conserved(start, F64(left[component].held[0]) + settled[component]) {
+      panic("an element's mass wasn't conserved")
+    }
+  }
+
+  History {
+    liquids: List.filled_by(paths.step_count, step => paths.liquid(step, 0)),
+    melts: melts(left.sum(stock => F64(stock.held[0])), grown_in_step),
+    crops,
+  }
+}
+
+// The second term is for masses that are too small for single precision to hold.
+fn is_conserved(start: F64, end: F64) -> Bool {
+  (end - start).abs() <= start * mass_tolerance + F64(F32.smallest_normal())
+}
+
+// Counts back from the end, so that rounding can't take a magma that's solid below zero.
+fn melts(last_melt: F64, grown_in_step: [F64]) -> List<F64> {
+  var by_step = List.filled(grown_in_step.size, last_melt)
+  for step in reverse 1..by_step.size { by_step[step - 1] = by_step[step] + grown_in_step[step] }
+  by_step
+}

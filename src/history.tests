@@ -1,0 +1,159 @@
+import sim
+import ./cooling { Transfer }
+import ./generated { any_rules }
+import ./rules { Mineral }
+import ./rules_file
+import ./stock { lanes }
+
+expect is_conserved(0.5, 0.5000001) and is_conserved(0.0, 0.0)
+expect not is_conserved(1e-9, 1.00001e-9) and not is_conserved(0.5, F64.nan())
+
+test "a history says when each mineral formed, and how much liquid is left" {
+  rules = rules_file.parse("""
+    water 0
+    wall 0
+    cool 1200 to 1196 by 1
+    element Rb ppm 0 0 1
+    mineral early
+      below 1199
+      rate 50
+    mineral late
+      below 900
+      rate 1
+    """)
+  history = History(rules, rules.candidate(0))
+  expect history.melts == [1.0, 1.0, 0.5, 0.25, 0.125]
+  expect history.crops == [some(Crop { first_step: 2, last_step: 4, mass: 0.875 }), none]
+}
+
+test "in every lane, crystals take only what's there, and the books balance" (minerals: u8) {
+  rules = any_rules(minerals % 5)
+  candidates = List.filled_by(lanes, _ => rules.candidate(Sim.below(35)))
+  starts = candidates.map(candidate => rules.mixture(candidate).map(mass => F64(F32(mass))))
+  var paths = Paths(rules), books = copy starts
+  left = Plan(rules).cool(candidates, edit paths, (transfer, taken) => {
+    for k in 0..lanes {
+      edit held = books[k][transfer.component]
+      expect 0.0 <= F64(taken[k]) <= held
+      held -= F64(taken[k])
+    }
+  })
+
+  for k in 0..lanes {
+    expect starts[k].sum().is_near(1.0, 1e-6)
+    expect left.map(stock => F64(stock.held[k])) == books[k]
+  }
+}
+
+test "a candidate's path doesn't depend on its neighbors" (minerals: u8) {
+  rules = any_rules(minerals % 5)
+  candidates = List.filled_by(1 + Sim.below(lanes), _ => rules.candidate(Sim.below(35)))
+  var paths = Paths(rules)
+  _ = Plan(rules).cool(candidates, edit paths, (_, _) => {})
+  lane = Sim.below(candidates.size)
+  for step, liquid in History(rules, candidates[lane]).liquids {
+    expect paths.liquid(step, lane) == liquid
+    expect liquid.all(concentration => concentration.is_finite() and concentration >= 0.0)
+  }
+}
+
+// A plain model of one magma, in double precision, written from the description in README.md.
+type Model { rules: Rules, masses: List<F64> }
+
+fn Model.new(rules: Rules, candidate: Candidate) -> Model {
+  (water, wall) = (F64(candidate.water) / 100.0, F64(candidate.wall) / 100.0)
+  var masses =
+    rules.elements.map(e => (e.in_parent + (e.in_wall - e.in_parent) * wall) * (1.0 - water))
+  masses.push(water)
+  masses.push(max(1.0 - masses.sum(), 0.0))
+  Model { rules, masses }
+}
+
+fn Model.rock(self) -> F64 { @masses.sum() - @masses[@rules.elements.size] }
+
+fn Model.liquid(self) -> List<F64> {
+  count = @rules.elements.size
+  List.filled_by(count, i => @masses[i] / @rock() * @rules.elements[i].unit.whole)
+    + [@masses[count] / @masses.sum() * 100.0]
+}
+
+// This is in single precision, so that it settles a tie as the code does.
+fn forms(mineral: Mineral, temperature: F32, liquid: [F32]) -> Bool {
+  temperature < F32(mineral.forms_below) + F32(mineral.shift_per_water) * liquid[liquid.size - 1]
+    and mineral.thresholds.all(threshold => match threshold.side {
+      :above => liquid[threshold.component] > F32(threshold.level)
+      :below => liquid[threshold.component] < F32(threshold.level)
+    })
+}
+
+fn Model.grow(edit self, mineral: Mineral, degrees: F64) {
+  remaining = (1.0 - mineral.rate).pow(degrees)
+  before = @masses.sum()
+  full = before * (1.0 - remaining)
+  if full == 0.0 { return }
+
+  var crystal = full
+  for content in mineral.contents {
+    if content.fraction < 1e-38 { continue }
+    crystal = min(crystal, @masses[content.component] / content.fraction)
+  }
+
+  for content in mineral.contents {
+    edit mass = @masses[content.component]
+    mass = max(mass - crystal * content.fraction, 0.0)
+  }
+
+  for partition in mineral.partitions {
+    share = 1.0 - remaining.pow(partition.coefficient)
+    @masses[partition.component] *= 1.0 - share * crystal / full
+  }
+
+  shortfall = crystal - (before - @masses.sum())
+  edit unlisted = @masses[@rules.elements.size + 1]
+  unlisted -= shortfall.clamp(0.0, unlisted)
+}
+
+// Compares the masses, and then carries on from the code's. Otherwise a crystal that's limited by
+// a nearly spent element would magnify the earlier rounding of that element without bound.
+fn Model.catch_up(edit self, masses: [F64], tolerance: F64) {
+  for component, mass in masses { expect mass.is_near(@masses[component], tolerance) }
+  @masses = copy masses
+}
+
+test "each crystal and each liquid agrees with a plain model" (minerals: u8) {
+  rules = any_rules(minerals % 5)
+  candidate = rules.candidate(Sim.below(35))
+  history = History(rules, candidate)
+  var paths = Paths(rules), transfers = Map<Transfer, F64>()
+  _ = Plan(rules)
+    .cool([candidate], edit paths, (transfer, taken) => { transfers[transfer] = F64(taken[0]) })
+
+  var model = Model(rules, candidate)
+  var masses = rules.mixture(candidate).map(mass => F64(F32(mass)))
+  model.catch_up(masses, 1e-7)
+  for step, temperature in rules.temperatures {
+    can_grow = step > 0 and model.rock() >= 1e-4
+    tolerance = 1e-6 * masses.sum()
+    for number, mineral in rules.minerals {
+      if can_grow and forms(mineral, F32(F64(temperature)), history.liquids[step - 1]) {
+        model.grow(mineral, F64(rules.temperatures[step - 1] - temperature))
+      }
+
+      for component in 0..masses.size {
+        masses[component] -= transfers.get(Transfer { step, mineral: number, component }) else 0.0
+      }
+
+      model.catch_up(masses, tolerance)
+    }
+
+    expect history.melts[step].is_near(masses.sum(), 1e-12)
+    if model.rock() < 1e-4 {
+      expect history.liquids[step] == history.liquids[step - 1]
+      continue
+    }
+
+    for component, expected in model.liquid() {
+      expect F64(history.liquids[step][component]).is_near(expected, 1e-6 * expected + 1e-30)
+    }
+  }
+}
