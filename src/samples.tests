@@ -1,0 +1,52 @@
+import ./rules_file
+
+const two_elements = """
+  water 0
+  wall 0
+  cool 1200
+  element MgO wt% 10 1 0.5
+  element Ni ppm 200 5 10% optional
+  """
+
+fn analyses(text: Str) -> Analyses { parse(text, rules_file.parse(two_elements).elements) }
+
+fn mgo(value: F64, uncertainty: F64) -> Measurement {
+  Measurement { element: 0, value, uncertainty, is_required: true }
+}
+
+fn ni(value: F64, uncertainty: F64) -> Measurement {
+  Measurement { element: 1, value, uncertainty, is_required: false }
+}
+
+test "a sample's own uncertainty wins, and an optional element may be blank" {
+  text = "id, Ni ,site,MgO,MgO_err\r\na,150,rim, 8 ,\r\n,,,,\r\nb,,vent,4,25%\r\n"
+  expect analyses(text.replace(",", each(",", "\t", ";"))) == Analyses {
+    samples: [
+      Sample { name: "a", measurements: [mgo(8.0, 0.5), ni(150.0, 15.0)] },
+      Sample { name: "b", measurements: [mgo(4.0, 1.0)] },
+    ],
+    unused_columns: ["site"],
+  }
+}
+
+fn refusal(text: Str) -> Text {
+  _ = analyses(text) catch mistake { return "{mistake.line else 0}: {mistake.message}" }
+  "accepted"
+}
+
+test "bad analyses are refused" {
+  (text, message) = each(
+    ("", "0: there's no header"),
+    ("id,MgO\n", "0: there are no samples"),
+    ("MgO,Ni\n1,2", "1: the first column must hold the samples' names"),
+    ("id,Ni\na,1", "1: there's no column for MgO"),
+    ("id,MgO\na,", "2: MgO is blank, and isn't optional"),
+    ("id,MgO\n,1", "2: the sample has no name"),
+    ("id,MgO\na,1\na ,2", "3: sample a is given twice"),
+    ("id,MgO\na,<0.1", "2: MgO in wt% must be a number from 0 to 100, not '<0.1'"),
+    ("id,MgO\na,-1", "2: MgO in wt% must be a number from 0 to 100, not '-1'"),
+    ("id,MgO,Ni\na,1,0", "2: Ni is 0, so it needs an uncertainty that isn't a percentage"),
+    ("id,MgO\na,1,2", "2: a row has a different number of cells than the header"),
+  )
+  expect refusal(text) == message
+}
