@@ -6,6 +6,16 @@ import ./rules { Element }
 // The value and the uncertainty are in the element's own unit.
 pub data Measurement { element: Size, value: F64, uncertainty: F64, is_required: Bool }
 
+// Returns how many uncertainties the measurement is above the liquid, which is negative if it's
+// below.
+pub fn Measurement.offset(self, liquid: [F32]) -> F64 {
+  (@value - F64(liquid[@element])) / @uncertainty
+}
+
+pub fn Measurement.is_met(self, liquid: [F32]) -> Bool {
+  (@value - F64(liquid[@element])).abs() <= @uncertainty
+}
+
 pub data Sample { name: Text, measurements: List<Measurement> }
 
 pub data Analyses { samples: List<Sample>, unused_columns: List<Text> }
