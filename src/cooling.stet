@@ -1,6 +1,6 @@
 // Fractional crystallization, with one candidate in each lane of a vector.
 import ./rules { Candidate, Component, Mineral, Rules }
-import ./stock { Lane, Row, Stock, greater, lanes, lesser, zeros }
+import ./stock { Lane, Row, Stock, greater, is_any_positive, lanes, lesser, zeros }
 
 // A magma with less molten rock than this, as a fraction of its starting mass, is solid.
 const min_melt: F32 = 1e-4
@@ -132,15 +132,6 @@ inline fn mix(rules: Rules, candidates: [Candidate]) -> List<Stock> {
   }
 
   rows.map(row => Stock(row))
-}
-
-inline fn is_any_positive(row: Row) -> Bool {
-  var found: u32 = 0
-  for k in 0..lanes {
-    found |= if row[k] > 0.0 { u32(1) << k } else { 0 }
-  }
-
-  found != 0
 }
 
 // Writes the liquids' concentrations, and returns their masses. A lane that has turned solid has

@@ -1,8 +1,10 @@
-// Makes up rules files for other tests. They lean toward the extremes: elements that are absent or
+// Makes up inputs for other tests. They lean toward the extremes: elements that are absent or
 // run out, huge coefficients, rocks with nothing unlisted, and magmas that turn solid.
 import sim
+import ./history { History }
 import ./rules { Rules }
 import ./rules_file
+import ./samples { Sample }
 
 fn any_mineral(name: Str) -> Text {
   var text = "mineral {name}\nbelow {1100 + Sim.below(150)}\nper-water {10 - Sim.below(40)}\n"
@@ -35,4 +37,19 @@ pub fn any_rules(mineral_count: Int) -> Rules {
     """
   for number in 0..mineral_count { text += any_mineral("m{number}") }
   rules_file.parse(text)
+}
+
+// Each sample is on or near the path of one of three candidates, so that some paths fit them all.
+pub fn any_samples(rules: Rules, count: Int) -> List<Sample> {
+  var text = "name,A,B,C\n"
+  first_source = Sim.below(rules.candidate_count() - 2)
+  for number in 0..count {
+    liquids = History(rules, rules.candidate(first_source + Sim.below(3))).liquids
+    values = liquids[Sim.below(liquids.size)][..3].map(
+      value => (F64(value) + sim.one_of([0.0, 0.7, -1.0, 3.0])).clamp(0.0, 100.0)
+    )
+    text += "lava-{number},{values[0]},{values[1]},{values[2]}\n"
+  }
+
+  samples.parse(text, rules.elements).samples
 }

@@ -58,6 +58,15 @@ pub inline fn greater(a: F32, b: F32) -> F32 {
   if a > b { a } else { b }
 }
 
+pub inline fn is_any_positive(row: Row) -> Bool {
+  var found: u32 = 0
+  for k in 0..lanes {
+    found |= if row[k] > 0.0 { u32(1) << k } else { 0 }
+  }
+
+  found != 0
+}
+
 test "a withdrawal gets what it asks for, as far as there is any" {
   var stock = Stock([0.5; lanes]), wanted = zeros
   wanted[..4].copy_from([0.125, 2.0, -1.0, F32.nan()])
