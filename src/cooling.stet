@@ -56,7 +56,7 @@ fn Recipe.new(mineral: Mineral, degrees: F64) -> Recipe {
 
 // The rules, in the form that the hot loop reads.
 pub type Plan {
-  rules: Rules,
+  pub readonly rules: Rules,
   recipes: List<Recipe>,
   temperatures: List<F32>,
   wholes: List<F32>,  // What turns each element's fraction into its own unit.
