@@ -3,14 +3,19 @@ import cli
 import io
 import system
 import ./fields { Mistake }
+import ./report
 import ./rules_file
+import ./samples
+import ./search
 
 // Cools many candidate magmas, and finds which could explain a series of lavas.
 data Options {
-  rules: cli.File,  // the elements, the minerals and the mixtures to try
+  rules: cli.File,      // the elements, the minerals and the mixtures to try
+  samples: cli.File,    // the lava analyses, as CSV
+  top: search.Top = 3,  // how many of the best paths to show
 }
 
-Options is cli.Cli { rules as "RULES" }
+Options is cli.Cli { rules as "RULES", samples as "SAMPLES", top as "-n --top" }
 
 // Each case holds the message for the user.
 type Failure = bad_input(Text) | read_failed(Text) | write_failed(Text)
@@ -25,7 +30,9 @@ fn load<T: Owned>(file: cli.File, parse: fn(Str) -> T fails Mistake) -> T {
 
 fn run(options: Options) {
   rules = load(options.rules, rules_file.parse)
-  output = "{rules.candidate_count()} candidates\n"
+  analyses = load(options.samples, text => samples.parse(text, rules.elements))
+  best = search.run(rules, analyses.samples, options.top)
+  output = report.text(rules, analyses, best)
   io.with_stdout(print => print(output)) catch e {
     fail Failure.write_failed("the output is incomplete: {e.text()}")
   }

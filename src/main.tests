@@ -1,19 +1,89 @@
 // These tests run the real main on a simulated machine.
 import server/scenarios { CommandResult, run_command }
 
-const small_rules = "water 0 to 2 by 1\nwall 0\ncool 1200\nelement MgO wt% 10 0 0.1"
+// Half of the liquid crystallizes in each step, which halves its MgO and doubles its Rb and Ba.
+const halving = """
+  water 0
+  wall 0 to 50 by 50
+  cool 1200 to 1198 by 1
+  element MgO wt% 8 0 0.1
+  element Rb ppm 10 30 10%
+  element Ba ppm 100 100 1 optional
+  mineral olivine
+    below 1300
+    rate 50
+    partition MgO 2
+  mineral mica
+    below 900
+    per-water 5
+    needs H2O above 1
+    rate 1
+    contains MgO 20
+  """
+
+const lavas =
+  "id,MgO,Rb,Rb_err,Ba,site\nodd,2,90,2,150,rim\nlate,1,80,,,vent\nearly,4.05,20,,100,\n"
 
 fn with_tool(scene: fn()) {
-  scenarios.run(main, autostart: false, files: [("rules", small_rules), ("bad", "\nmelt")], scene)
+  files = [("rules", halving), ("lavas", lavas), ("bad", "\nmelt")]
+  scenarios.run(main, autostart: false, files: files.map(x => (x.0, x.1.bytes)), scene)
+}
+
+test "a whole report" with scenarios {
+  expected = """
+    Cooled 2 candidates from 1200 to 1198 °C in 2 steps, against 3 samples.
+      Columns not used: site
+
+    Best paths
+      path  water wt%  wall rock %  placed  misfit  verdict
+         1       0.00        50.00     2/3   0.250  no fit
+
+    Path 1: 0 wt% water, 50% wall rock, no fit
+      mineral  from °C  to °C  mass %
+      olivine     1199   1198    75.0
+      mica       never
+
+      sample  outcome        °C  melt %  misses
+      early   placed       1200   100.0
+      late    placed       1198    25.0
+      odd     unexplained  1199    50.0  Rb 90 ± 2, path has 40
+                                         Ba 150 ± 1, path has 200 (optional)
+
+      fails to explain            samples above  samples below
+      Rb                required              1              0
+      Ba                optional              0              1
+
+    """
+  with_tool(() => {
+    expect run_command("rules lavas --top 1") == CommandResult { stdout: expected }
+  })
 }
 
 test "each exit code" with scenarios {
   with_tool(() => {
-    expect run_command("rules") == CommandResult { stdout: "3 candidates\n" }
-    expect run_command("bad")
+    expect run_command("bad lavas")
       == CommandResult { exit_code: 1, stderr: "magmas: bad:2: no rule begins with 'melt'\n" }
-    expect run_command("x")
+    expect run_command("rules bad")
+      == CommandResult { exit_code: 1, stderr: "magmas: bad:2: there's no column for MgO\n" }
+    expect run_command("rules x")
       == CommandResult { exit_code: 2, stderr: "magmas: \"x\": no such file or folder\n" }
+    expect run_command("rules lavas --top 0").exit_code == 2
     expect run_command("--help").stdout.contains("usage")
   })
+}
+
+// Changes one byte of the text, or cuts it off there.
+fn damaged(text: Str, position: u16, new_byte: u8?) -> Text {
+  var bytes = copy text.bytes
+  index = Int(position) % bytes.size
+  if new_byte is some(byte) { bytes[index] = byte } else { bytes.truncate(index) }
+  bytes.utf8_lossy()
+}
+
+test "damaged input is refused or reported on" (in_rules: Bool, position: u16, new_byte: u8?) {
+  rules_text: Text = if in_rules { damaged(halving, position, new_byte) } else { halving }
+  lavas_text: Text = if in_rules { lavas } else { damaged(lavas, position, new_byte) }
+  rules = rules_file.parse(rules_text) catch _ { return }
+  analyses = samples.parse(lavas_text, rules.elements) catch _ { return }
+  expect report.text(rules, analyses, search.run(rules, analyses.samples, 1)).contains("Path 1")
 }

@@ -1,0 +1,150 @@
+// The report that people read.
+import unicode
+import ./diagnosis { Diagnosis, Finding }
+import ./history { History }
+import ./rules { Rules }
+import ./samples { Analyses, Measurement, Sample }
+import ./search { Trial }
+
+pub fn text(rules: Rules, analyses: Analyses, best: [Trial]) -> Text {
+  var sections: List<Text> = [summary(rules, analyses), ranking(rules, best)]
+  for index, trial in best {
+    sections.append(path(rules, analyses.samples, trial, index + 1))
+  }
+
+  sections.join("\n")
+}
+
+fn short<D: Decimal>(number: D) -> Text { number.text().without_trailing_zeros() }
+
+// Returns the number to four significant digits.
+fn rounded(number: F64) -> Text {
+  if number == 0.0 { return "0" }
+  places = (3.0 - number.abs().log10().floor()).to_int_clamped(0, 12)
+  number.to_fixed(places).without_trailing_zeros()
+}
+
+fn percent(fraction: F64) -> Text { (fraction * 100.0).to_fixed(1) }
+
+// `alignments` has an l or an r for each column. Names from the files are only ever printed in a
+// table, which replaces their control characters.
+fn table_text(alignments: Str, rows: [List<Text>]) -> Text {
+  sides: List<unicode.Align> =
+    alignments.bytes.map(side => if side == 'r' { :right } else { :left })
+  unicode.format_table(rows, sides).lines().map(line => "  {line}\n").join("")
+}
+
+fn summary(rules: Rules, analyses: Analyses) -> Text {
+  steps = rules.temperatures.size - 1
+  candidates = rules.candidate_count().with_noun("candidate", "candidates")
+  range = "from {short(rules.temperatures[0])} to {short(rules.temperatures[steps])} °C"
+  lavas = analyses.samples.size.with_noun("sample", "samples")
+  var out = "Cooled {candidates} {range} in {steps.with_noun("step", "steps")}, against {lavas}.\n"
+  if not analyses.unused_columns.is_empty() {
+    out += table_text("l", [["Columns not used: {analyses.unused_columns.join(", ")}"]])
+  }
+
+  out
+}
+
+fn verdict_text(trial: Trial) -> Text {
+  if trial.verdict.is_fit() { "fit" } else { "no fit" }
+}
+
+fn ranking(rules: Rules, best: [Trial]) -> Text {
+  var rows: List<List<Text>> = [["path", "water wt%", "wall rock %", "placed", "misfit", "verdict"]]
+  for index, trial in best {
+    candidate = rules.candidate(trial.number)
+    rows.push([
+      "{index + 1}",
+      "{candidate.water}",
+      "{candidate.wall}",
+      "{trial.verdict.placed.size}/{trial.steps.size}",
+      trial.misfit.to_fixed(3),
+      verdict_text(trial),
+    ])
+  }
+
+  "Best paths\n{table_text("rrrrrl", rows)}"
+}
+
+// Returns the sections that describe one path.
+fn path(rules: Rules, samples: [Sample], trial: Trial, rank: Int) -> List<Text> {
+  candidate = rules.candidate(trial.number)
+  history = History(rules, candidate)
+  diagnosis = Diagnosis(trial, samples, history)
+  mixture = "{short(candidate.water)} wt% water, {short(candidate.wall)}% wall rock"
+
+  [
+    "Path {rank}: {mixture}, {verdict_text(trial)}\n{mineral_table(rules, history)}",
+    sample_table(rules, samples, history, diagnosis),
+    element_table(rules, history, diagnosis),
+  ]
+}
+
+fn mineral_table(rules: Rules, history: History) -> Text {
+  var rows: List<List<Text>> = [["mineral", "from °C", "to °C", "mass %"]]
+  for index, mineral in rules.minerals {
+    if history.crops[index] is some(crop) {
+      (first, last) = (rules.temperatures[crop.first_step], rules.temperatures[crop.last_step])
+      rows.push([mineral.name, short(first), short(last), percent(crop.mass)])
+    } else {
+      rows.push([mineral.name, "never"])
+    }
+  }
+
+  table_text("lrrr", rows)
+}
+
+fn sample_table(rules: Rules, samples: [Sample], history: History, diagnosis: Diagnosis) -> Text {
+  var rows: List<List<Text>> = [["sample", "outcome", "°C", "melt %", "misses"]]
+  for (outcome, findings) in [
+    ("placed", diagnosis.placed[..]),
+    ("unexplained", diagnosis.unexplained[..]),
+  ] {
+    for finding in findings {
+      rows.append(sample_rows(rules, history, samples[finding.sample].name, outcome, finding))
+    }
+  }
+
+  table_text("llrrl", rows)
+}
+
+// A sample takes one row, and one more for each miss after its first.
+fn sample_rows(
+  rules: Rules,
+  history: History,
+  name: Str,
+  outcome: Str,
+  finding: Finding,
+) -> List<List<Text>> {
+  step = finding.step
+  var rows: List<List<Text>> = [
+    [name, outcome, short(rules.temperatures[step]), percent(history.melts[step])],
+  ]
+
+  for index, miss in finding.misses {
+    if index > 0 { rows.push(["", "", "", ""]) }
+    rows[index].push(miss_text(rules, miss, history.liquids[step]))
+  }
+
+  rows
+}
+
+fn miss_text(rules: Rules, miss: Measurement, liquid: [F32]) -> Text {
+  measured =
+    "{rules.elements[miss.element].name} {rounded(miss.value)} ± {rounded(miss.uncertainty)}"
+  note = if miss.is_required { "" } else { " (optional)" }
+  "{measured}, path has {rounded(F64(liquid[miss.element]))}{note}"
+}
+
+fn element_table(rules: Rules, history: History, diagnosis: Diagnosis) -> Text {
+  var rows: List<List<Text>> = [["fails to explain", "", "samples above", "samples below"]]
+  for index, element in rules.elements {
+    (high, low) = diagnosis.miss_counts(index, history)
+    kind = if element.is_required { "required" } else { "optional" }
+    if high + low > 0 { rows.push([element.name, kind, "{high}", "{low}"]) }
+  }
+
+  if rows.size == 1 { "  Every element is explained.\n" } else { table_text("llrr", rows) }
+}
