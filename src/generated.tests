@@ -24,7 +24,7 @@ fn any_mineral(name: Str) -> Text {
   text
 }
 
-// Has 35 candidates, which fill two vectors and part of a third.
+// Has 35 candidates, which fill one row of lanes and part of another.
 pub fn any_rules(mineral_count: Int) -> Rules {
   var text = """
     water {sim.one_of(["0 to 6 by 1", "0 to 99 by 16.5"])}

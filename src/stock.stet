@@ -1,6 +1,8 @@
 // The mass of one component in each lane's liquid. Crystals can only get at it through `withdraw`.
 
-pub const lanes = 16
+// A row fills several registers, so that the processor has other work while one waits on a result.
+// `is_any_positive` has a bit of a u32 for each lane.
+pub const lanes = 32
 
 // One number for each of the candidates that are cooled side by side.
 pub type Row = [F32; lanes]
