@@ -19,7 +19,7 @@ test "only the elements at fault are named, and samples run from hot to cold" {
   text = "name,MgO,Ni,Rb,Ba\nlate,2,20,40,300\naltered,4,40,99,999\nearly,8,80,10,100"
   lavas = samples.parse(text, rules.elements).samples
   history = History(rules, rules.candidate(0))
-  trial = search.run(rules, lavas, 1)[0]
+  trial = search.run(rules, lavas, 1).best[0]
   diagnosis = Diagnosis(trial, lavas, history)
 
   expect diagnosis.placed == [

@@ -31,8 +31,8 @@ fn load<T: Owned>(file: cli.File, parse: fn(Str) -> T fails Mistake) -> T {
 fn run(options: Options) {
   rules = load(options.rules, rules_file.parse)
   analyses = load(options.samples, text => samples.parse(text, rules.elements))
-  best = search.run(rules, analyses.samples, options.top)
-  output = report.text(rules, analyses, best)
+  results = search.run(rules, analyses.samples, options.top)
+  output = report.text(rules, analyses, results)
   io.with_stdout(print => print(output)) catch e {
     fail Failure.write_failed("the output is incomplete: {e.text()}")
   }

@@ -33,6 +33,13 @@ test "a whole report" with scenarios {
   expected = """
     Cooled 2 candidates from 1200 to 1198 °C in 2 steps, against 3 samples.
       Columns not used: site
+    No candidate fits every sample.
+
+    Wall rock %
+      50  +
+       0  -
+          0  water wt%
+      . no sample placed   - under half   + half or more   # fit
 
     Best paths
       path  water wt%  wall rock %  placed  misfit  verdict

@@ -4,11 +4,17 @@ import ./diagnosis { Diagnosis, Finding }
 import ./history { History }
 import ./rules { Rules }
 import ./samples { Analyses, Measurement, Sample }
-import ./search { Trial }
+import ./search { Results, Trial }
+import ./survey { Extent, Grade, Survey }
 
-pub fn text(rules: Rules, analyses: Analyses, best: [Trial]) -> Text {
-  var sections: List<Text> = [summary(rules, analyses), ranking(rules, best)]
-  for index, trial in best {
+pub fn text(rules: Rules, analyses: Analyses, results: Results) -> Text {
+  var sections: List<Text> = [
+    summary(rules, analyses) + fit_summary(results.survey),
+    map_text(rules, results.survey),
+    ranking(rules, results.best),
+  ]
+
+  for index, trial in results.best {
     sections.append(path(rules, analyses.samples, trial, index + 1))
   }
 
@@ -45,6 +51,34 @@ fn summary(rules: Rules, analyses: Analyses) -> Text {
   }
 
   out
+}
+
+fn extent_text(extent: Extent) -> Text {
+  if extent.low == extent.high { return short(extent.low) }
+  "{short(extent.low)} to {short(extent.high)}"
+}
+
+fn fit_summary(survey: Survey) -> Text {
+  fits = survey.fits else return "No candidate fits every sample.\n"
+  mixtures = "{extent_text(fits.water)} wt% water and {extent_text(fits.wall)}% wall rock"
+  "{fits.count.with_noun("candidate fits", "candidates fit")} every sample, with {mixtures}.\n"
+}
+
+fn map_text(rules: Rules, survey: Survey) -> Text {
+  var rows = List<List<Text>>()
+  for row, grades in reverse survey.cells {
+    rows.push([short(survey.first_wall(rules, row)), grades.map(grade => grade.symbol).join("")])
+  }
+
+  var axis = short(rules.waters[0])
+  if rules.waters.size > 1 {
+    last = " {short(rules.waters[rules.waters.size - 1])}"
+    axis += last.pad_start(max(survey.cells[0].size - axis.size, 0))
+  }
+
+  rows.push(["", "{axis}  water wt%"])
+  key = Grade.all.map(grade => "{grade.symbol} {grade.meaning}").join("   ")
+  "Wall rock %\n{table_text("rl", rows)}  {key}\n"
 }
 
 fn verdict_text(trial: Trial) -> Text {

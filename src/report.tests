@@ -16,12 +16,12 @@ test "what's printed lists each sample once, and places it only where it matches
 ) {
   rules = any_rules(minerals % 4)
   lavas = any_samples(rules, 1 + extra % 4)
-  best = search.run(rules, lavas, 2)
-  printed = text(rules, Analyses { samples: lavas, unused_columns: [] }, best)
+  results = search.run(rules, lavas, 2)
+  printed = text(rules, Analyses { samples: lavas, unused_columns: [] }, results)
   sections = printed.split_text("\nPath ").list()
   expect sections.size == 3
   for rank, section in sections[1..] {
-    liquids = History(rules, rules.candidate(best[rank].number)).liquids
+    liquids = History(rules, rules.candidate(results.best[rank].number)).liquids
     lines = section.lines()
     expect lines[0].ends_with(", fit") == not section.contains("unexplained")
     for lava in lavas {

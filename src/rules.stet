@@ -66,10 +66,15 @@ pub fn Rules.candidate_count(self) -> Size { @waters.size * @walls.size }
 
 // Candidates are numbered by water and then by wall rock. Neighbors then tend to grow the same
 // minerals at the same time, which keeps the lanes of a vector busy together.
-pub fn Rules.candidate(self, number: Size) -> Candidate {
+pub fn Rules.position(self, number: Size) -> (Size, Size) {
   require number < @candidate_count()
 
-  Candidate { water: @waters[number / @walls.size], wall: @walls[number % @walls.size] }
+  (number / @walls.size, number % @walls.size)
+}
+
+pub fn Rules.candidate(self, number: Size) -> Candidate {
+  (water, wall) = @position(number)
+  Candidate { water: @waters[water], wall: @walls[wall] }
 }
 
 // Returns the mass of each component in a unit mass of the candidate's starting mixture.

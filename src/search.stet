@@ -5,6 +5,7 @@ import ./nearest { Approach, Boxes, Target }
 import ./rules { Candidate, Rules }
 import ./samples { Sample }
 import ./stock { Lane, lanes }
+import ./survey { Survey }
 import ./verdict { Verdict, judge }
 
 // This is enough to keep the cores busy when some candidates take longer than others.
@@ -36,26 +37,33 @@ fn Leaders.offer(edit self, take trial: Trial) {
   }
 }
 
-// Returns the `top` best trials, best first.
-pub fn run(rules: Rules, samples: [Sample], top: Top) -> List<Trial> {
+// `best` has the `top` best trials, best first.
+pub data Results { best: List<Trial>, survey: Survey }
+
+pub fn run(rules: Rules, samples: [Sample], top: Top) -> Results {
   plan = Plan(rules)
   count = rules.candidate_count()
   part_size = count.ceil_div(max_parts).round_up(lanes)
   parts = parallel.filled_by(count.ceil_div(part_size), part => {
-    var leaders = Leaders { top }
+    var leaders = Leaders { top }, seen = Survey(rules)
     first = part * part_size
     try_candidates(plan, samples, first, min(first + part_size, count), (take trial) => {
+      seen.add(rules, trial.number, trial.verdict)
       leaders.offer(trial)
     })
 
-    leaders
+    Results { best: (take leaders.heap).into_list(), survey: seen }
   })
 
-  var best = List<Trial>()
-  for leaders in take parts { best.append((take leaders.heap).into_list()) }
+  var best = List<Trial>(), survey = Survey(rules)
+  for part in take parts {
+    survey.merge(part.survey)
+    best.append(take part.best)
+  }
+
   best.sort_with((a, b) => a.beats(b))
   best.truncate(top)
-  best
+  Results { best, survey }
 }
 
 fn try_candidates(plan: Plan, samples: [Sample], first: Size, end: Size, keep: fn(take Trial)) {

@@ -26,7 +26,7 @@ const telling_rules = """
 fn ranking(rows: Str) -> List<(Candidate, Bool)> {
   rules = rules_file.parse(telling_rules)
   lavas = samples.parse("name,MgO,K2O,Sr\n{rows}", rules.elements).samples
-  run(rules, lavas, 3).map(trial => (rules.candidate(trial.number), trial.verdict.is_fit()))
+  run(rules, lavas, 3).best.map(trial => (rules.candidate(trial.number), trial.verdict.is_fit()))
 }
 
 // These were worked out by Rayleigh's law, for 2% water and 10% wall rock at 1200 and 1100 degrees.
@@ -57,7 +57,7 @@ fn plain_misfit(sample: Sample, liquid: [F32]) -> F64 {
 test "every trial agrees with trying each step of its path alone" (minerals: u8, extra: u8) {
   rules = any_rules(minerals % 4)
   lavas = any_samples(rules, 1 + extra % 3)
-  trial = run(rules, lavas, 35)[sim.one_of([0, Sim.below(35)])]
+  trial = run(rules, lavas, 35).best[sim.one_of([0, Sim.below(35)])]
   liquids = History(rules, rules.candidate(trial.number)).liquids
   misfits = lavas.map(lava => {
     liquids.map(liquid => plain_misfit(lava, liquid)).min() else panic("a path has a step")
@@ -77,8 +77,8 @@ test "every trial agrees with trying each step of its path alone" (minerals: u8,
 test "the top few are the start of the whole ranking, which is in order" (minerals: u8, top: u8) {
   rules = any_rules(minerals % 4)
   lavas = any_samples(rules, 2)
-  whole = run(rules, lavas, 1000)
+  whole = run(rules, lavas, 1000).best
   expect whole.map(trial => trial.number).sorted() == List.filled_by(35, number => number)
   expect whole.map(trial => (-trial.verdict.placed.size, trial.misfit, trial.number)).is_sorted()
-  expect run(rules, lavas, 1 + top % 20) == whole[..1 + top % 20]
+  expect run(rules, lavas, 1 + top % 20).best == whole[..1 + top % 20]
 }
