@@ -3,6 +3,7 @@ import cli
 import io
 import system
 import ./fields { Mistake }
+import ./plot_data
 import ./report
 import ./rules_file
 import ./samples
@@ -13,6 +14,7 @@ data Options {
   rules: cli.File,      // the elements, the minerals and the mixtures to try
   samples: cli.File,    // the lava analyses, as CSV
   top: search.Top = 3,  // how many of the best paths to show
+  csv: Bool,            // print those paths step by step, in place of the report
 }
 
 Options is cli.Cli { rules as "RULES", samples as "SAMPLES", top as "-n --top" }
@@ -32,7 +34,12 @@ fn run(options: Options) {
   rules = load(options.rules, rules_file.parse)
   analyses = load(options.samples, text => samples.parse(text, rules.elements))
   results = search.run(rules, analyses.samples, options.top)
-  output = report.text(rules, analyses, results)
+  output = if options.csv {
+    plot_data.csv_text(rules, results.best)
+  } else {
+    report.text(rules, analyses, results)
+  }
+
   io.with_stdout(print => print(output)) catch e {
     fail Failure.write_failed("the output is incomplete: {e.text()}")
   }

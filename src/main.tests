@@ -66,6 +66,22 @@ test "a whole report" with scenarios {
   })
 }
 
+test "the best paths as CSV" with scenarios {
+  expected = """
+    path,water,wall,celsius,melt,MgO,Rb,Ba,H2O
+    1,0.00,50.00,1200.0,100.000,4,20,100,0
+    1,0.00,50.00,1199.0,50.000,2,40,200,0
+    1,0.00,50.00,1198.0,25.000,1,80,400,0
+    2,0.00,0.00,1200.0,100.000,8,10,100,0
+    2,0.00,0.00,1199.0,50.000,4,20,200,0
+    2,0.00,0.00,1198.0,25.000,2,40,400,0
+
+    """
+  with_tool(() => {
+    expect run_command("rules lavas --csv") == CommandResult { stdout: expected }
+  })
+}
+
 test "each exit code" with scenarios {
   with_tool(() => {
     expect run_command("bad lavas")

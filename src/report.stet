@@ -23,10 +23,10 @@ pub fn text(rules: Rules, analyses: Analyses, results: Results) -> Text {
 
 fn short<D: Decimal>(number: D) -> Text { number.text().without_trailing_zeros() }
 
-// Returns the number to four significant digits.
-fn rounded(number: F64) -> Text {
+// Returns the number to that many significant digits, and at most 12 places.
+pub fn rounded(number: F64, digits: Int = 4) -> Text {
   if number == 0.0 { return "0" }
-  places = (3.0 - number.abs().log10().floor()).to_int_clamped(0, 12)
+  places = (F64(digits - 1) - number.abs().log10().floor()).to_int_clamped(0, 12)
   number.to_fixed(places).without_trailing_zeros()
 }
 
