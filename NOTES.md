@@ -18,3 +18,26 @@
 4. A path is never called a fit if a required element of any sample misses its stated uncertainty.
 5. A candidate's path doesn't depend on which candidates are cooled beside it.
 6. No candidate that's left out of the ranking is better than one that's in it.
+
+## Other rules that a user would notice
+- Water goes from 0 to 99 wt% and wall rock from 0 to 100%, in hundredths. Temperatures go from 3000
+  to 0 °C, in tenths. A range's steps have to land on its last value.
+- A rock or a mineral that adds up to between 100 and 102 wt% is scaled down to 100, and more than
+  that is refused. Samples are never scaled.
+- At least one element must be required, and no two elements, minerals or samples may share a name.
+- An uncertainty is at least 1e-9, so a value of 0 needs one that isn't a percentage. A partition
+  coefficient is at most 1e9.
+- Cells may be separated by commas, semicolons or tabs, and numbers have a decimal point. Columns
+  that the rules don't name are listed in the report, and otherwise ignored.
+- Liquids are worked out to about seven digits. A sample or a threshold that's exactly at its edge may
+  fall either way, and an uptake of less than about 3e-8 of what the liquid holds takes nothing.
+- A magma is solid once its molten rock is under 0.01% of its starting mass, and no sample is placed
+  from then on.
+- A placed sample is shown where its worst required element is nearest, and at the hottest such step.
+- An unexplained sample is shown where the fewest required elements miss, and then where their summed
+  distance is least.
+- Optional elements never affect a sample's place or a path's rank, but are named when they miss.
+- If a path places nothing, its misfit is averaged over all the samples.
+- Misfits are compared to the three places that are printed. A tie goes to less water, and then to
+  less wall rock.
+- The map is at most 64 by 25 cells. In a larger grid, each cell shows its best candidate.

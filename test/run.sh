@@ -18,8 +18,51 @@ expect_text() {
   grep -qF -- "$2" "$1" || { echo "expected '$2' in $1, but got: $(cat "$1")"; exit 1; }
 }
 
-expect_exit 2 "$PROGRAM" missing
+examples=$(dirname "$0")/../examples
+rules=$examples/arc.rules
+lavas=$examples/lavas.csv
+
+# The lavas came from a separate double-precision model, at 2 wt% water and 8% wall rock. Noise was
+# added to every element, and extra barium to the last two samples.
+expect_exit 0 "$PROGRAM" "$rules" "$lavas"
+expect_text out 'Cooled 1,000 candidates'
+expect_text out 'Path 1: 2 wt% water, 8% wall rock, fit'
+expect_text out 'Ba 343 ± 34.3, path has 262.2 (optional)'
+
+cat "$lavas" > altered.csv
+echo 'altered,53.66,1.13,18.06,8.11,4.72,10.47,2.92,2.4,43,27,406,228' >> altered.csv
+expect_exit 0 "$PROGRAM" "$rules" altered.csv
+expect_text out 'No candidate fits every sample.'
+expect_text out 'Path 1: 2 wt% water, 8% wall rock, no fit'
+expect_text out 'altered  unexplained  1110    78.5  K2O 2.4 ± 0.288, path has 0.9579'
+
+sed 's/^water .*/water 0 to 3.99 by 0.01/; s/^wall .*/wall 0 to 24.99 by 0.01/' "$rules" > million
+expect_exit 0 "$PROGRAM" million "$lavas"
+expect_text out 'Cooled 1,000,000 candidates'
+expect_text out '5,008 candidates fit every sample, with 1.87 to 2.08 wt% water'
+
+# The longest path that the rules allow.
+sed 's/^cool .*/cool 3000 to 0 by 0.1/' "$rules" > longest
+expect_exit 0 "$PROGRAM" longest "$lavas"
+expect_text out 'in 30,000 steps'
+expect_text out 'Path 1: 2 wt% water, 8% wall rock, fit'
+
+# The largest grid that they allow, with no cooling so that it's quick.
+printf 'water 0 to 99 by 0.01\nwall 0 to 100 by 0.01\ncool 900\n' > widest
+echo 'element K wt% 0 100 0.004' >> widest
+printf 'id,K\na,50\n' > half.csv
+expect_exit 0 "$PROGRAM" widest half.csv
+expect_text out 'Cooled 99,019,901 candidates'
+expect_text out '9,901 candidates fit every sample, with 0 to 99 wt% water and 50% wall rock.'
+
+expect_exit 1 "$PROGRAM" "$lavas" "$rules"
+expect_text err 'lavas.csv:1: no rule begins with'
+
+expect_exit 2 "$PROGRAM" "$rules" missing
 expect_text err 'no such file or folder'
+
+expect_exit 3 sh -c '"$@" > /dev/full' sh "$PROGRAM" "$rules" "$lavas"
+expect_text err 'the output is incomplete'
 
 expect_exit 0 "$PROGRAM" --help
 expect_text out usage
