@@ -68,3 +68,12 @@ test "a magma that turns solid keeps its last liquid" {
     path("mineral glass\nbelow 1150\nrate 100\npartition MgO 1 Ni 1 Rb 1", candidate)
   ) is none
 }
+
+test "a melt of exactly 0.01% is still liquid, and a smaller one isn't" {
+  (ppm, expected) = each((100, 1_000_000.0), (99, 99.0))
+  text = "water 0\nwall 0\ncool 9 to 8 by 1\nelement Rb ppm {ppm} 0 1\nmineral m\nbelow 9\nrate 100"
+  rules = rules_file.parse(text)
+  var paths = Paths(rules)
+  _ = Plan(rules).cool([dry], edit paths, (_, _) => {})
+  expect is_close(paths.liquid(1, 0), [expected, 0.0])
+}

@@ -71,6 +71,9 @@ fn Model.new(rules: Rules, candidate: Candidate) -> Model {
 
 fn Model.rock(self) -> F64 { @masses.sum() - @masses[@rules.elements.size] }
 
+// The masses are in single precision, where exactly 0.01% is a little under the double 1e-4.
+fn Model.is_solid(self) -> Bool { F32(@rock()) < 1e-4 }
+
 fn Model.liquid(self) -> List<F64> {
   count = @rules.elements.size
   List.filled_by(count, i => @masses[i] / @rock() * @rules.elements[i].unit.whole)
@@ -132,7 +135,7 @@ test "each crystal and each liquid agrees with a plain model" (minerals: u8) {
   var masses = rules.mixture(candidate).map(mass => F64(F32(mass)))
   model.catch_up(masses, 1e-7)
   for step, temperature in rules.temperatures {
-    can_grow = step > 0 and model.rock() >= 1e-4
+    can_grow = step > 0 and not model.is_solid()
     tolerance = 1e-6 * masses.sum()
     for number, mineral in rules.minerals {
       if can_grow and forms(mineral, F32(F64(temperature)), history.liquids[step - 1]) {
@@ -147,7 +150,7 @@ test "each crystal and each liquid agrees with a plain model" (minerals: u8) {
     }
 
     expect history.melts[step].is_near(masses.sum(), 1e-12)
-    if model.rock() < 1e-4 {
+    if model.is_solid() {
       expect history.liquids[step] == history.liquids[step - 1]
       continue
     }
