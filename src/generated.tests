@@ -39,6 +39,46 @@ pub fn any_rules(mineral_count: Int) -> Rules {
   rules_file.parse(text)
 }
 
+fn any_gentle_mineral(name: Str) -> Text {
+  var text = "mineral {name}\nbelow {1150 + Sim.below(120)}\nper-water {10 - Sim.below(40)}\n"
+  text += "rate {sim.one_of(["0.2", "0.05", "0.6", "1e-6"])}\n"
+  for (component, level) in [("A", 53), ("B", 9), ("C", 80), ("H2O", 2)] {
+    match Sim.below(3) {
+      0 => text += "partition {component} {sim.one_of(["0.3", "1", "5", "0"])}\n"
+      1 => text += "contains {component} {sim.one_of(["33", "5", "0.4"])}\n"
+      else => {}
+    }
+
+    if Sim.below(5) == 4 {
+      text += "needs {component} {sim.one_of(["above", "below"])} {level + Sim.below(3)}\n"
+    }
+  }
+
+  text
+}
+
+// These are more like a student's: small steps, and a fine grid whose neighbors have similar paths.
+// Thresholds are near the liquid's makeup, so minerals switch on and off along the way.
+pub fn any_gentle_rules(mineral_count: Int) -> Rules {
+  grid = sim.one_of([
+    "water 1.5 to 2.5 by 0.1\nwall 5 to 18 by 1",
+    "water 2 to 2.02 by 0.01\nwall 0 to 12 by 0.2",
+    "water 0 to 3.9 by 0.03\nwall 10",
+    "water 0 to 60 by 60\nwall 0 to 100 by 1.25",
+  ])
+
+  var text = """
+    {grid}
+    cool 1200 to 1140 by 3
+    element A wt% {sim.one_of(["52", "89.5"])} 70 {sim.one_of(["0.3", "1"])}
+    element B wt% {sim.one_of(["11", "2"])} {sim.one_of(["1", "30"])} {sim.one_of(["0.25", "1"])}
+    element C ppm {sim.one_of(["70", "0"])} 200 {sim.one_of(["2", "8", "8 optional"])}
+
+    """
+  for number in 0..mineral_count { text += any_gentle_mineral("m{number}") }
+  rules_file.parse(text)
+}
+
 // Each sample is on or near the path of one of three candidates, so that some paths fit them all.
 pub fn any_samples(rules: Rules, count: Int) -> List<Sample> {
   var text = "name,A,B,C\n"

@@ -1,6 +1,7 @@
 import sim
-import ./generated { any_rules, any_samples }
+import ./generated { any_gentle_rules, any_rules, any_samples }
 import ./history { History }
+import ./plain
 import ./rules_file
 import ./samples
 
@@ -81,4 +82,11 @@ test "the top few are the start of the whole ranking, which is in order" (minera
   expect whole.map(trial => trial.number).sorted() == List.filled_by(35, number => number)
   expect whole.map(trial => (-trial.verdict.placed.size, trial.misfit, trial.number)).is_sorted()
   expect run(rules, lavas, 1 + top % 20).best == whole[..1 + top % 20]
+}
+
+test "the results are exactly the plain search's" (is_gentle: Bool, minerals: u8, extra: u8) {
+  rules = if is_gentle { any_gentle_rules(minerals % 4) } else { any_rules(minerals % 4) }
+  lavas = any_samples(rules, 1 + extra % 4)
+  top = sim.one_of([3, 1, 20])
+  expect run(rules, lavas, top) == plain.search(rules, lavas, top)
 }

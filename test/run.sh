@@ -41,6 +41,12 @@ expect_exit 0 "$PROGRAM" million "$lavas"
 expect_text out 'Cooled 1,000,000 candidates'
 expect_text out '5,008 candidates fit every sample, with 1.87 to 2.08 wt% water'
 
+# The checksum is of the report that cooling all two million candidates gave.
+expect_exit 0 "$PROGRAM" "$examples/sweep.rules" "$examples/sweep.csv"
+expect_text out '1       2.13         8.31   36/40   0.522  no fit'
+cksum < out > checksum
+expect_text checksum '661113110 10106'
+
 # The longest path that the rules allow.
 sed 's/^cool .*/cool 3000 to 0 by 0.1/' "$rules" > longest
 expect_exit 0 "$PROGRAM" longest "$lavas"

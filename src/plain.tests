@@ -1,0 +1,117 @@
+// The whole search, written plainly: one candidate at a time, and every step against every sample.
+// It rounds as the real one does, so the two have to agree exactly.
+import ./rules { Candidate, Mineral, Rules }
+import ./samples { Sample }
+import ./search { Results, Trial }
+import ./survey { Survey }
+import ./verdict { judge }
+
+type Magma { held: List<F32>, mass: F32 = 0.0, liquid: List<F32> = [] }
+
+fn Magma.analyze(edit self, rules: Rules) {
+  var rock = @held[rules.unlisted()]
+  for held in @held[..rules.water()] { rock += held }
+  if rock < 1e-4 {
+    @mass = 0.0
+    return
+  }
+
+  @mass = rock + @held[rules.water()]
+  @liquid.clear()
+  for index, element in rules.elements {
+    @liquid.push(@held[index] * F32(element.unit.whole) * (1.0 / rock))
+  }
+
+  @liquid.push(@held[rules.water()] * 100.0 / @mass)
+}
+
+fn Magma.forms(self, mineral: Mineral, temperature: F32) -> Bool {
+  water = @liquid[@liquid.size - 1]
+  temperature < F32(mineral.forms_below) + F32(mineral.shift_per_water) * water
+    and mineral.thresholds.all(threshold => match threshold.side {
+      :above => @liquid[threshold.component] > F32(threshold.level)
+      :below => @liquid[threshold.component] < F32(threshold.level)
+    })
+}
+
+fn withdraw(edit held: F32, wanted: F32) -> F32 {
+  before = held
+  held = (held - wanted).clamp(0.0, held)
+  before - held
+}
+
+fn Magma.grow(edit self, mineral: Mineral, degrees: F64) {
+  remaining = (1.0 - mineral.rate).pow(degrees)
+  wanted = F32(1.0 - remaining) * @mass
+  if wanted == 0.0 { return }
+
+  contents = mineral.contents.filter(content => F32(content.fraction) >= F32.smallest_normal())
+  var possible = wanted, grown: F32 = 0.0
+  for content in contents {
+    possible = min(possible, @held[content.component] * (1.0 / F32(content.fraction)))
+  }
+
+  for content in contents {
+    grown += withdraw(edit @held[content.component], possible * F32(content.fraction))
+  }
+
+  for partition in mineral.partitions {
+    edit held = @held[partition.component]
+    request = held * F32(1.0 - remaining.pow(partition.coefficient)) * (possible / wanted)
+    grown += withdraw(edit held, request)
+  }
+
+  unlisted = @held.size - 1
+  grown += withdraw(edit @held[unlisted], possible - grown)
+  @mass = max(@mass - grown, 0.0)
+}
+
+// Returns the liquid at each step.
+pub fn path(rules: Rules, candidate: Candidate) -> List<List<F32>> {
+  var magma = Magma { held: rules.mixture(candidate).map(mass => F32(mass)) }
+  var liquids = List<List<F32>>()
+  for step, temperature in rules.temperatures {
+    for mineral in rules.minerals {
+      if step > 0 and magma.forms(mineral, F32(F64(temperature))) {
+        magma.grow(mineral, F64(rules.temperatures[step - 1] - temperature))
+      }
+    }
+
+    magma.analyze(rules)
+    liquids.push(magma.liquid)
+  }
+
+  liquids
+}
+
+pub fn distance(sample: Sample, liquid: [F32]) -> F32 {
+  var worst: F32 = 0.0
+  for measured in sample.measurements {
+    miss = (liquid[measured.element] - F32(measured.value)).abs()
+    if measured.is_required { worst = max(worst, miss * F32(1.0 / measured.uncertainty)) }
+  }
+
+  worst
+}
+
+pub fn trial(rules: Rules, samples: [Sample], number: Size) -> Trial {
+  liquids = path(rules, rules.candidate(number))
+  steps: List<Size> = samples.map(sample => {
+    liquids.find_min_by(liquid => distance(sample, liquid)) else panic("a path has a step")
+  })
+
+  nearest: List<List<F32>> = steps.map(step => liquids[step])
+  verdict = judge(samples, nearest)
+  counted = if verdict.placed.is_empty() { verdict.unexplained } else { verdict.placed }
+  mean = counted.sum(at => F64(distance(samples[at], nearest[at]))) / F64(counted.size)
+  Trial { number, verdict, steps, misfit: (mean * 1000.0).round() / 1000.0 }
+}
+
+pub fn search(rules: Rules, samples: [Sample], top: Size) -> Results {
+  var best = List.filled_by(rules.candidate_count(), number => trial(rules, samples, number))
+  var survey = Survey(rules)
+  for each_trial in best { survey.add(rules, each_trial.number, each_trial.verdict) }
+  best.sort_by(one => (one.verdict.unexplained.size, one.misfit))
+  best.truncate(top)
+  Results { best, survey }
+}
