@@ -1,6 +1,6 @@
 // Fractional crystallization, with one candidate in each lane of a vector.
 import ./rules { Candidate, Component, Mineral, Rules }
-import ./stock { Lane, Row, Stock, greater, is_any_positive, lanes, lesser, zeros }
+import ./stock { Row, Stock, greater, is_any_positive, lanes, lesser, zeros }
 
 // A magma with less molten rock than this, as a fraction of its starting mass, is solid.
 const min_melt: F32 = 1e-4
@@ -73,52 +73,44 @@ pub fn Plan.new(rules: Rules) -> Plan {
   }
 }
 
-// The liquid of each lane at each step. A liquid is each element's concentration in its own unit,
-// leaving out water as a lava does, and then the water in wt% of the whole liquid.
-pub type Paths { rows: List<Row>, pub readonly step_count: Size, pub readonly width: Size }
-
-pub fn Paths.new(rules: Rules) -> Paths {
-  step_count = rules.temperatures.size
-  width = rules.elements.size + 1
-  Paths { rows: List.filled(step_count * width, zeros), step_count, width }
-}
-
-pub inline fn Paths.liquids(self, step: Size) -> [Row] { @rows[step * @width..(step + 1) * @width] }
-
-pub fn Paths.liquid(self, step: Size, lane: Lane) -> List<F32> {
-  @liquids(step).map(row => row[lane])
-}
-
 // Says where a mass went, when a crystal takes it from the liquid.
 pub data Transfer { step: Size, mineral: Size, component: Component }
 
-// Cools the candidates, and overwrites `paths` with their liquids. Any spare lanes repeat the last
-// candidate. Tells `record` of each mass that a crystal takes, and returns what's left.
+// Cools the candidates, and returns what's left of them. Any spare lanes repeat the last candidate.
+// Tells `record` of each mass that a crystal takes.
+//
+// `visit` gets the liquids at the start, and after each step in which some lane grows a crystal. A
+// liquid is each element's concentration in its own unit, leaving out water as a lava does, and
+// then the water in wt% of the whole liquid.
 pub simd fn Plan.cool(
   self,
   candidates: [Candidate],
-  edit paths: Paths,
   record: fn(Transfer, Row),
+  visit: fn(Size, [Row]),
 ) -> List<Stock> {
   require 1 <= candidates.size <= lanes
-  require paths.step_count == @temperatures.size, paths.width == @wholes.size + 1
 
-  width = paths.width
   var stocks = mix(@rules, candidates)
-  var mass = analyze(stocks, @wholes, List.filled(width, zeros), edit paths.rows[..width])
-  for step in 1..paths.step_count {
-    at = step * width
-    for mineral, recipe in @recipes {
-      wanted = recipe.wanted_growth(@temperatures[step], paths.rows[at - width..at], mass)
-      if not is_any_positive(wanted) { continue }
-      grown = recipe.grow(edit stocks, wanted, (component, taken) => {
-        record(Transfer { step, mineral, component }, taken)
-      })
+  var liquids = List.filled(@wholes.size + 1, zeros), mass = zeros
+  for step, temperature in @temperatures {
+    if step > 0 {
+      var has_grown = false
+      for mineral, recipe in @recipes {
+        wanted = recipe.wanted_growth(temperature, liquids, mass)
+        if not is_any_positive(wanted) { continue }
+        has_grown = true
+        grown = recipe.grow(edit stocks, wanted, (component, taken) => {
+          record(Transfer { step, mineral, component }, taken)
+        })
 
-      for k in 0..lanes { mass[k] = greater(mass[k] - grown[k], 0.0) }
+        for k in 0..lanes { mass[k] = greater(mass[k] - grown[k], 0.0) }
+      }
+
+      if not has_grown { continue }
     }
 
-    mass = analyze(stocks, @wholes, paths.rows[at - width..at], edit paths.rows[at..at + width])
+    mass = analyze(stocks, @wholes, edit liquids)
+    visit(step, liquids)
   }
 
   stocks
@@ -136,9 +128,8 @@ inline fn mix(rules: Rules, candidates: [Candidate]) -> List<Stock> {
 
 // Writes the liquids' concentrations, and returns their masses. A lane that has turned solid has
 // no mass for minerals to grow from, and keeps its previous liquid, so no sample is placed there.
-inline fn analyze(stocks: [Stock], wholes: [F32], previous: [Row], edit liquids: [Row]) -> Row {
-  require stocks.size == wholes.size + 2
-  require previous.size == wholes.size + 1, liquids.size == previous.size
+inline fn analyze(stocks: [Stock], wholes: [F32], edit liquids: [Row]) -> Row {
+  require stocks.size == wholes.size + 2, liquids.size == wholes.size + 1
 
   water = wholes.size
   var rock = stocks[water + 1].held
@@ -151,7 +142,7 @@ inline fn analyze(stocks: [Stock], wholes: [F32], previous: [Row], edit liquids:
   for element, whole in wholes {
     for k in 0..lanes {
       concentration = stocks[element].held[k] * whole * per_rock[k]
-      next[k] = if rock[k] >= min_melt { concentration } else { previous[element][k] }
+      next[k] = if rock[k] >= min_melt { concentration } else { liquids[element][k] }
     }
 
     liquids[element] = next
@@ -160,7 +151,7 @@ inline fn analyze(stocks: [Stock], wholes: [F32], previous: [Row], edit liquids:
   for k in 0..lanes {
     total = rock[k] + stocks[water].held[k]
     concentration = stocks[water].held[k] * 100.0 / total
-    next[k] = if rock[k] >= min_melt { concentration } else { previous[water][k] }
+    next[k] = if rock[k] >= min_melt { concentration } else { liquids[water][k] }
     mass[k] = if rock[k] >= min_melt { total } else { 0.0 }
   }
 

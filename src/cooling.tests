@@ -1,3 +1,4 @@
+import ./history { History }
 import ./rules_file
 
 const dry = Candidate { water: 0, wall: 0 }
@@ -14,10 +15,7 @@ const magma = """
 
 // Returns each step's MgO, Ni, Rb and water.
 fn path(minerals: Str, candidate: Candidate = dry) -> List<List<F32>> {
-  rules = rules_file.parse(magma + minerals)
-  var paths = Paths(rules)
-  _ = Plan(rules).cool([candidate], edit paths, (_, _) => {})
-  List.filled_by(paths.step_count, step => paths.liquid(step, 0))
+  History(rules_file.parse(magma + minerals), candidate).liquids
 }
 
 fn is_close(liquid: [F32], expected: [F64]) -> Bool {
@@ -72,8 +70,5 @@ test "a magma that turns solid keeps its last liquid" {
 test "a melt of exactly 0.01% is still liquid, and a smaller one isn't" {
   (ppm, expected) = each((100, 1_000_000.0), (99, 99.0))
   text = "water 0\nwall 0\ncool 9 to 8 by 1\nelement Rb ppm {ppm} 0 1\nmineral m\nbelow 9\nrate 100"
-  rules = rules_file.parse(text)
-  var paths = Paths(rules)
-  _ = Plan(rules).cool([dry], edit paths, (_, _) => {})
-  expect is_close(paths.liquid(1, 0), [expected, 0.0])
+  expect is_close(History(rules_file.parse(text), dry).liquids[1], [expected, 0.0])
 }

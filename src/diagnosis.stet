@@ -1,7 +1,7 @@
 // Works out where each sample lies on a ranked path, and which elements the path fails to explain.
 import ./history { History }
 import ./samples { Measurement, Sample }
-import ./search { Trial }
+import ./trial { Trial }
 
 pub data Finding { sample: Size, step: Size, misses: List<Measurement> }
 

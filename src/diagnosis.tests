@@ -1,4 +1,5 @@
 import ./rules_file
+import ./search
 
 const halving = """
   water 0

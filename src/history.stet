@@ -1,5 +1,5 @@
 // One candidate's cooling in full, with an account of where each element went.
-import ./cooling { Paths, Plan }
+import ./cooling { Plan }
 import ./rules { Candidate, Rules }
 
 // How far an element's books may be out, as a fraction of its starting mass.
@@ -16,19 +16,29 @@ pub data History {
 
 // Panics if an element's mass isn't conserved, which only a bug could cause.
 pub fn History.new(rules: Rules, candidate: Candidate) -> History {
-  var paths = Paths(rules)
+  step_count = rules.temperatures.size
+  var liquids = List<List<F32>>()
   var settled = List.filled(rules.component_count(), 0.0)
-  var grown_in_step = List.filled(paths.step_count, 0.0)
+  var grown_in_step = List.filled(step_count, 0.0)
   var crops: List<Crop?> = List.filled(rules.minerals.size, none)
-  left = Plan(rules).cool([candidate], edit paths, (transfer, taken) => {
-    mass = F64(taken[0])
-    if mass == 0.0 { return }
-    step = transfer.step
-    settled[transfer.component] += mass
-    grown_in_step[step] += mass
-    crop = crops[transfer.mineral] else Crop { first_step: step, last_step: step, mass: 0.0 }
-    crops[transfer.mineral] = Crop { ..crop, last_step: step, mass: crop.mass + mass }
-  })
+  left = Plan(rules).cool(
+    [candidate],
+    (transfer, taken) => {
+      mass = F64(taken[0])
+      if mass == 0.0 { return }
+      step = transfer.step
+      settled[transfer.component] += mass
+      grown_in_step[step] += mass
+      crop = crops[transfer.mineral] else Crop { first_step: step, last_step: step, mass: 0.0 }
+      crops[transfer.mineral] = Crop { ..crop, last_step: step, mass: crop.mass + mass }
+    },
+    (step, rows) => {
+      repeat_last(edit liquids, step)
+      liquids.push(rows.map(row => row[0]))
+    },
+  )
+
+  repeat_last(edit liquids, step_count)
 
   for component, start in rules.mixture(candidate) {
     if not is_conserved(start, F64(left[component].held[0]) + settled[component]) {
@@ -36,11 +46,12 @@ pub fn History.new(rules: Rules, candidate: Candidate) -> History {
     }
   }
 
-  History {
-    liquids: List.filled_by(paths.step_count, step => paths.liquid(step, 0)),
-    melts: melts(left.sum(stock => F64(stock.held[0])), grown_in_step),
-    crops,
-  }
+  History { liquids, melts: melts(left.sum(stock => F64(stock.held[0])), grown_in_step), crops }
+}
+
+// Fills in the steps where nothing grew.
+fn repeat_last(edit liquids: List<List<F32>>, size: Size) {
+  while liquids.size < size { liquids.push(liquids[liquids.size - 1]) }
 }
 
 // The second term is for masses that are too small for single precision to hold.

@@ -1,6 +1,7 @@
 import sim
 import ./cooling { Transfer }
 import ./generated { any_rules }
+import ./plain
 import ./rules { Mineral }
 import ./rules_file
 import ./stock { lanes }
@@ -30,14 +31,18 @@ test "in every lane, crystals take only what's there, and the books balance" (mi
   rules = any_rules(minerals % 5)
   candidates = List.filled_by(lanes, _ => rules.candidate(Sim.below(35)))
   starts = candidates.map(candidate => rules.mixture(candidate).map(mass => F64(F32(mass))))
-  var paths = Paths(rules), books = copy starts
-  left = Plan(rules).cool(candidates, edit paths, (transfer, taken) => {
-    for k in 0..lanes {
-      edit held = books[k][transfer.component]
-      expect 0.0 <= F64(taken[k]) <= held
-      held -= F64(taken[k])
-    }
-  })
+  var books = copy starts
+  left = Plan(rules).cool(
+    candidates,
+    (transfer, taken) => {
+      for k in 0..lanes {
+        edit held = books[k][transfer.component]
+        expect 0.0 <= F64(taken[k]) <= held
+        held -= F64(taken[k])
+      }
+    },
+    (_, _) => {},
+  )
 
   for k in 0..lanes {
     expect starts[k].sum().is_near(1.0, 1e-6)
@@ -48,11 +53,21 @@ test "in every lane, crystals take only what's there, and the books balance" (mi
 test "a candidate's path doesn't depend on its neighbors" (minerals: u8) {
   rules = any_rules(minerals % 5)
   candidates = List.filled_by(1 + Sim.below(lanes), _ => rules.candidate(Sim.below(35)))
-  var paths = Paths(rules)
-  _ = Plan(rules).cool(candidates, edit paths, (_, _) => {})
   lane = Sim.below(candidates.size)
-  for step, liquid in History(rules, candidates[lane]).liquids {
-    expect paths.liquid(step, lane) == liquid
+  var beside_others = List<List<F32>>()
+  _ = Plan(rules).cool(
+    candidates,
+    (_, _) => {},
+    (step, rows) => {
+      repeat_last(edit beside_others, step)
+      beside_others.push(rows.map(row => row[lane]))
+    },
+  )
+
+  repeat_last(edit beside_others, rules.temperatures.size)
+  expect beside_others == History(rules, candidates[lane]).liquids
+  expect beside_others == plain.path(rules, candidates[lane])
+  for liquid in beside_others {
     expect liquid.all(concentration => concentration.is_finite() and concentration >= 0.0)
   }
 }
@@ -127,9 +142,9 @@ test "each crystal and each liquid agrees with a plain model" (minerals: u8) {
   rules = any_rules(minerals % 5)
   candidate = rules.candidate(Sim.below(35))
   history = History(rules, candidate)
-  var paths = Paths(rules), transfers = Map<Transfer, F64>()
+  var transfers = Map<Transfer, F64>()
   _ = Plan(rules)
-    .cool([candidate], edit paths, (transfer, taken) => { transfers[transfer] = F64(taken[0]) })
+    .cool([candidate], (transfer, taken) => { transfers[transfer] = F64(taken[0]) }, (_, _) => {})
 
   var model = Model(rules, candidate)
   var masses = rules.mixture(candidate).map(mass => F64(F32(mass)))

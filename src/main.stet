@@ -3,6 +3,7 @@ import cli
 import io
 import system
 import ./fields { Mistake }
+import ./leaders { Top }
 import ./plot_data
 import ./report
 import ./rules_file
@@ -11,10 +12,10 @@ import ./search
 
 // Cools many candidate magmas, and finds which could explain a series of lavas.
 data Options {
-  rules: cli.File,      // the elements, the minerals and the mixtures to try
-  samples: cli.File,    // the lava analyses, as CSV
-  top: search.Top = 3,  // how many of the best paths to show
-  csv: Bool,            // print those paths step by step, in place of the report
+  rules: cli.File,    // the elements, the minerals and the mixtures to try
+  samples: cli.File,  // the lava analyses, as CSV
+  top: Top = 3,       // how many of the best paths to show
+  csv: Bool,          // print those paths step by step, in place of the report
 }
 
 Options is cli.Cli { rules as "RULES", samples as "SAMPLES", top as "-n --top" }

@@ -1,114 +1,223 @@
-// Finds the step at which each lane's path comes nearest to a sample.
+// Finds how near each lane's path comes to each sample.
 //
-// The distance is the worst miss among the required elements, counted in uncertainties. The paths
-// are cut into stretches, each with a box around its liquids, and a stretch is skipped if its box
-// is too far away in every lane.
-import ./cooling { Paths }
+// The distance is the worst miss among the required elements, counted in uncertainties. Paths
+// aren't kept. They're searched a short stretch at a time as they cool, and a sample skips a
+// stretch if the box around it is too far away in every lane.
+import masks
+import ./rules { Rules }
 import ./samples { Sample }
-import ./stock { Row, greater, is_any_positive, lanes, lesser, zeros }
+import ./stock { Lane, Row, greater, lanes, lanes_where, lesser, zeros }
+import ./verdict { is_placed }
 
 type Aim { element: Size, value: F32, weight: F32 }
 
-pub data Approach { steps: [u32; lanes], misfits: Row }
-
-// A sample's required elements, and the steps where the last batch of paths came nearest to it.
-// Those only speed up the next search, and don't change its answer.
-pub type Target { aims: List<Aim>, hints: [u32; 2] = [0, 0] }
+// A sample's required elements. Distances are rounded, so they only say whether it's placed if
+// they're less than `inside`, or at least `outside`. Both are usually very close to 1.
+pub type Target { sample: Sample, aims: List<Aim>, inside: F32, outside: F32 }
 
 pub fn Target.new(sample: Sample) -> Target {
-  required = sample.measurements.filter(measured => measured.is_required)
-
-  Target {
-    aims: required.map(measured => Aim {
-      element: measured.element,
-      value: F32(measured.value),
-      weight: F32(1.0 / measured.uncertainty),
-    }),
+  var aims = List<Aim>(), shift = 0.0
+  for measured in sample.measurements {
+    if not measured.is_required { continue }
+    value = F32(measured.value)
+    aims.push(Aim { element: measured.element, value, weight: F32(1.0 / measured.uncertainty) })
+    shift = max(shift, (F64(value) - measured.value).abs() / measured.uncertainty)
   }
+
+  // Rounding a value shifts the distance, and four more roundings scale it by up to 6e-8 each.
+  Target {
+    sample,
+    aims,
+    inside: F32((1.0 - shift) * (1.0 - 1e-6)),
+    outside: F32((1.0 + shift) * (1.0 + 1e-6)),
+  }
+}
+
+pub data Approach { step: Size, distance: F32 }
+
+// Searches one path. Of steps that are equally near, this finds the earliest.
+pub fn Target.approach(self, liquids: [List<F32>]) -> Approach {
+  var best = Approach { step: 0, distance: F32.infinity() }
+  for step, liquid in liquids {
+    var distance: F32 = 0.0
+    for aim in @aims {
+      distance = greater((liquid[aim.element] - aim.value).abs() * aim.weight, distance)
+    }
+
+    if distance < best.distance { best = Approach { step, distance } }
+  }
+
+  best
+}
+
+// How far from a sample the search looks. It's much quicker to stop where it can't be placed.
+pub type Horizon = placement | unlimited
+
+pub type Targets { pub readonly list: List<Target>, pub readonly horizon: Horizon }
+
+pub fn Targets.new(samples: [Sample], horizon: Horizon) -> Targets {
+  Targets { list: samples.map(sample => Target(sample)), horizon }
+}
+
+// One element's rows for this many steps fit in registers, and a whole stretch in the first cache.
+const stretch_steps = 8
+
+type Block = [Row; stretch_steps]
+
+// The last few liquids of each lane, with a block for each element.
+pub type Stretch { blocks: List<Block>, size: Int where 0 <= it <= stretch_steps = 0 }
+
+pub fn Stretch.new(rules: Rules) -> Stretch {
+  Stretch { blocks: List.filled(rules.elements.size, [zeros; stretch_steps]) }
+}
+
+pub fn Stretch.is_full(self) -> Bool { @size == stretch_steps }
+
+pub inline fn Stretch.push(edit self, liquids: [Row]) {
+  require @size < stretch_steps, liquids.size >= @blocks.size
+
+  step = @size
+  for element, edit block in @blocks { block[step] = liquids[element] }
+  @size += 1
+}
+
+// Fills any spare steps with the last one, and makes the next push start a new stretch.
+inline fn Stretch.close(edit self) {
+  require @size > 0
+
+  for step in @size..stretch_steps {
+    for edit block in @blocks { block[step] = block[step - 1] }
+  }
+
+  @size = 0
+}
+
+// How near the lanes have come to one sample so far.
+pub type Closest {
+  pub readonly distances: Row,  // These start at the horizon.
+  refused: u32 = 0,             // The lanes that are nearer than `outside`, but don't place it.
+  telling_aim: Size = 0,        // This ruled out the last stretch, so it's tried first on the next.
+}
+
+pub inline fn Closest.placed_lanes(self, target: Target) -> u32 {
+  lanes_where(k => @distances[k] < target.outside) & ~@refused
 }
 
 type Span { low: Row, high: Row }
 
-// For each stretch of some paths, the span of each concentration.
-pub type Boxes { spans: List<Span>, stretch_steps: Size }
+pub type Finder { pub readonly closest: List<Closest>, box: List<Span> = [] }
 
-pub fn Boxes.new(paths: Paths) -> Boxes {
-  // This balances the work of testing every box against that of going through a few stretches.
-  stretch_steps = (paths.step_count / 2).isqrt() + 1
-  count = paths.step_count.ceil_div(stretch_steps) * paths.width
-  Boxes { spans: List.filled(count, Span { low: zeros, high: zeros }), stretch_steps }
+pub fn Finder.new(targets: Targets) -> Finder {
+  Finder {
+    closest: targets.list.map(target => {
+      limit = if targets.horizon is :placement { target.outside } else { F32.infinity() }
+      Closest { distances: [limit; lanes] }
+    }),
+  }
 }
 
-pub simd fn Boxes.enclose(edit self, paths: Paths) {
-  for first in 0..paths.step_count by @stretch_steps {
-    at = first / @stretch_steps * paths.width
-    for component, start in paths.liquids(first) {
-      var low = start, high = start
-      for step in first + 1..min(first + @stretch_steps, paths.step_count) {
-        row = paths.liquids(step)[component]
-        for k in 0..lanes {
-          (low[k], high[k]) = (lesser(row[k], low[k]), greater(row[k], high[k]))
-        }
-      }
+// Searches the stretch, and empties it.
+pub simd fn Finder.search_paths(edit self, targets: Targets, edit stretch: Stretch) {
+  stretch.close()
+  blocks = stretch.blocks[..]
+  enclose(blocks, blocks, edit @box)
+  for sample, edit closest in @closest {
+    target = targets.list[sample]
+    nearer = closest.search(target.aims, @box, blocks, blocks)
+    if nearer == 0 { continue }
 
-      @spans[at + component] = Span { low, high }
+    closest.refused &= ~nearer
+    var unsure = u64(nearer & lanes_where(k => closest.distances[k] >= target.inside))
+      & u64(closest.placed_lanes(target))
+    while unsure != 0 {
+      lane = masks.first_set_bit(unsure)
+      if not is_placed_in(target, blocks, lane) { closest.refused |= u32(1) << lane }
+      unsure = masks.clear_first_set_bit(unsure)
     }
   }
 }
 
-// The boxes must enclose these paths. Of steps that are equally near, this finds the earliest.
-pub simd fn Target.approach(edit self, paths: Paths, boxes: Boxes) -> Approach {
-  var steps = [u32(0); lanes], misfits = [F32.infinity(); lanes]
+fn is_placed_in(target: Target, blocks: [Block], lane: Lane) -> Bool {
+  liquids = List.filled_by(stretch_steps, step => blocks.map(block => block[step][lane]))
+  is_placed(target.sample, liquids[target.approach(liquids).step])
+}
 
-  // Start just beyond a step that's known, so that the search finds it again or does better.
-  for hint in @hints {
-    known = distance(@aims, paths.liquids(hint))
-    for k in 0..lanes { misfits[k] = lesser(known[k] * 1.001 + 0.001, misfits[k]) }
-  }
+inline fn enclose(lows: [Block], highs: [Block], edit box: List<Span>) {
+  require highs.size == lows.size
 
-  var at: Size = 0
-  for first in 0..paths.step_count by boxes.stretch_steps {
-    var room = distance_to_box(@aims, boxes.spans[at..at + paths.width])
-    at += paths.width
-    for k in 0..lanes { room[k] = misfits[k] - room[k] }
-    if not is_any_positive(room) { continue }
-
-    for step in first..min(first + boxes.stretch_steps, paths.step_count) {
-      here = distance(@aims, paths.liquids(step))
-      number = u32(step)
+  box.clear()
+  for element in 0..lows.size {
+    var low = lows[element][0], high = highs[element][0]
+    for step in 1..stretch_steps {
       for k in 0..lanes {
-        steps[k] = if here[k] < misfits[k] { number } else { steps[k] }
-        misfits[k] = lesser(here[k], misfits[k])
+        low[k] = lesser(lows[element][step][k], low[k])
+        high[k] = greater(highs[element][step][k], high[k])
+      }
+    }
+
+    box.push(Span { low, high })
+  }
+}
+
+// Each step's liquid is somewhere from its low to its high. Returns the lanes that came nearer.
+inline fn Closest.search(
+  edit self,
+  aims: [Aim],
+  box: [Span],
+  lows: [Block],
+  highs: [Block],
+) -> u32 {
+  known = @distances
+  var floor = aims[@telling_aim].distance_to(box, zeros)
+  if lanes_where(k => floor[k] < known[k]) == 0 { return 0 }
+
+  var open: u32 = 0
+  for index, aim in aims {
+    floor = aim.distance_to(box, floor)
+    open = lanes_where(k => floor[k] < known[k])
+    if open == 0 {
+      @telling_aim = index
+      return 0
+    }
+  }
+
+  // No step is nearer than the box, so an element only matters if it can be farther than that.
+  var by_step = [floor; stretch_steps]
+  for aim in aims {
+    (element, value, weight) = (aim.element, aim.value, aim.weight)
+    span = box[element]
+    farther = lanes_where(k => miss(span.high[k], span.low[k], value, weight) > floor[k])
+    if farther & open == 0 { continue }
+    for step in 0..stretch_steps {
+      for k in 0..lanes {
+        here = miss(lows[element][step][k], highs[element][step][k], value, weight)
+        by_step[step][k] = greater(here, by_step[step][k])
       }
     }
   }
 
-  @hints = [steps[0], steps[lanes - 1]]
-  Approach { steps, misfits }
+  var least = known
+  for step in 0..stretch_steps {
+    for k in 0..lanes { least[k] = lesser(by_step[step][k], least[k]) }
+  }
+
+  @distances = least
+  lanes_where(k => least[k] < known[k])
 }
 
-inline fn distance(aims: [Aim], liquids: [Row]) -> Row {
+// Returns the distance to the box in this element, or `floor` if that's more.
+inline fn Aim.distance_to(self, box: [Span], floor: Row) -> Row {
+  span = box[@element]
   var worst = zeros
-  for aim in aims {
-    row = liquids[aim.element]
-    for k in 0..lanes {
-      worst[k] = greater((row[k] - aim.value).abs() * aim.weight, worst[k])
-    }
+  for k in 0..lanes {
+    worst[k] = greater(miss(span.low[k], span.high[k], @value, @weight), floor[k])
   }
 
   worst
 }
 
-// This rounds as `distance` does, so it's never more than the distance to a liquid in the box.
-inline fn distance_to_box(aims: [Aim], spans: [Span]) -> Row {
-  var worst = zeros
-  for aim in aims {
-    span = spans[aim.element]
-    for k in 0..lanes {
-      gap = greater(span.low[k] - aim.value, aim.value - span.high[k])
-      worst[k] = greater(gap * aim.weight, worst[k])
-    }
-  }
-
-  worst
+// This rounds as `approach` does, so it's never more than the distance of anything from `low` to
+// `high`. With those two swapped, it's never less.
+inline fn miss(low: F32, high: F32, value: F32, weight: F32) -> F32 {
+  greater(low - value, value - high) * weight
 }

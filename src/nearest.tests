@@ -1,31 +1,30 @@
 import sim
 import ./cooling { Plan }
-import ./generated { any_rules, any_samples }
+import ./generated { any_gentle_rules, any_rules, any_samples }
+import ./plain
 
-fn plain_distance(sample: Sample, liquid: [F32]) -> F32 {
-  var worst: F32 = 0.0
-  for measured in sample.measurements {
-    miss = (liquid[measured.element] - F32(measured.value)).abs()
-    if measured.is_required { worst = max(worst, miss * F32(1.0 / measured.uncertainty)) }
-  }
-
-  worst
-}
-
-test "skipping stretches finds what trying every step does, batch after batch" (minerals: u8) {
-  rules = any_rules(minerals % 5)
+test "skipping stretches finds what trying every step does" (is_gentle: Bool, minerals: u8) {
+  rules = if is_gentle { any_gentle_rules(minerals % 5) } else { any_rules(minerals % 5) }
   sample = any_samples(rules, 1)[0]
-  var paths = Paths(rules), boxes = Boxes(paths), target = Target(sample)
-  for _ in 0..3 {
-    candidates = List.filled_by(sim.one_of([1, 2, lanes]), _ => rules.candidate(Sim.below(35)))
-    _ = Plan(rules).cool(candidates, edit paths, (_, _) => {})
-    boxes.enclose(paths)
-    approach = target.approach(paths, boxes)
-    for lane in 0..candidates.size {
-      distances =
-        List.filled_by(paths.step_count, step => plain_distance(sample, paths.liquid(step, lane)))
-      expect distances.min() == approach.misfits[lane]
-      expect distances.find(approach.misfits[lane]) == Int(approach.steps[lane])
-    }
+  targets = Targets([sample], :unlimited)
+  candidates = List.filled_by(sim.one_of([1, 2, lanes]), _ => rules.candidate(Sim.below(35)))
+  var finder = Finder(targets), stretch = Stretch(rules)
+  _ = Plan(rules).cool(
+    candidates,
+    (_, _) => {},
+    (_, liquids) => {
+      if stretch.is_full() { finder.search_paths(targets, edit stretch) }
+      stretch.push(liquids)
+    },
+  )
+
+  finder.search_paths(targets, edit stretch)
+  for lane, candidate in candidates {
+    liquids = plain.path(rules, candidate)
+    distances = liquids.map(liquid => plain.distance(sample, liquid))
+    approach = Target(sample).approach(liquids)
+    expect distances.min() == finder.closest[0].distances[lane]
+    expect distances.min() == approach.distance
+    expect distances.find(approach.distance) == approach.step
   }
 }

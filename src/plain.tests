@@ -2,8 +2,10 @@
 // It rounds as the real one does, so the two have to agree exactly.
 import ./rules { Candidate, Mineral, Rules }
 import ./samples { Sample }
-import ./search { Results, Trial }
+import ./score { Score }
+import ./search { Results }
 import ./survey { Survey }
+import ./trial { Trial }
 import ./verdict { judge }
 
 type Magma { held: List<F32>, mass: F32 = 0.0, liquid: List<F32> = [] }
@@ -107,10 +109,15 @@ pub fn trial(rules: Rules, samples: [Sample], number: Size) -> Trial {
   Trial { number, verdict, steps, misfit: (mean * 1000.0).round() / 1000.0 }
 }
 
+pub fn score_of(one: Trial) -> Score {
+  (placed, unexplained) = (one.verdict.placed.size, one.verdict.unexplained.size)
+  Score { number: one.number, placed, unexplained, misfit: one.misfit }
+}
+
 pub fn search(rules: Rules, samples: [Sample], top: Size) -> Results {
   var best = List.filled_by(rules.candidate_count(), number => trial(rules, samples, number))
   var survey = Survey(rules)
-  for each_trial in best { survey.add(rules, each_trial.number, each_trial.verdict) }
+  for one in best { survey.add(rules, score_of(one)) }
   best.sort_by(one => (one.verdict.unexplained.size, one.misfit))
   best.truncate(top)
   Results { best, survey }

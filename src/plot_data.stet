@@ -3,7 +3,7 @@ import csv
 import ./history { History }
 import ./report { rounded }
 import ./rules { Rules, water_name }
-import ./search { Trial }
+import ./trial { Trial }
 
 // Any more would be the noise of single precision.
 const digits = 6

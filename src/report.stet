@@ -4,8 +4,9 @@ import ./diagnosis { Diagnosis, Finding }
 import ./history { History }
 import ./rules { Rules }
 import ./samples { Analyses, Measurement, Sample }
-import ./search { Results, Trial }
+import ./search { Results }
 import ./survey { Extent, Grade, Survey }
+import ./trial { Trial }
 
 pub fn text(rules: Rules, analyses: Analyses, results: Results) -> Text {
   var sections: List<Text> = [

@@ -2,6 +2,7 @@ import sim
 import ./generated { any_gentle_rules, any_rules, any_samples }
 import ./history { History }
 import ./plain
+import ./rules { Candidate }
 import ./rules_file
 import ./samples
 

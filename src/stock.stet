@@ -1,7 +1,7 @@
 // The mass of one component in each lane's liquid. Crystals can only get at it through `withdraw`.
 
 // A row fills several registers, so that the processor has other work while one waits on a result.
-// `is_any_positive` has a bit of a u32 for each lane.
+// `lanes_where` has a bit of a u32 for each lane.
 pub const lanes = 32
 
 // One number for each of the candidates that are cooled side by side.
@@ -60,14 +60,17 @@ pub inline fn greater(a: F32, b: F32) -> F32 {
   if a > b { a } else { b }
 }
 
-pub inline fn is_any_positive(row: Row) -> Bool {
+// Returns a bit for each lane that passes the test.
+pub inline fn lanes_where(passes: fn(Lane) -> Bool) -> u32 {
   var found: u32 = 0
   for k in 0..lanes {
-    found |= if row[k] > 0.0 { u32(1) << k } else { 0 }
+    found |= if passes(k) { u32(1) << k } else { 0 }
   }
 
-  found != 0
+  found
 }
+
+pub inline fn is_any_positive(row: Row) -> Bool { lanes_where(k => row[k] > 0.0) != 0 }
 
 test "a withdrawal gets what it asks for, as far as there is any" {
   var stock = Stock([0.5; lanes]), wanted = zeros

@@ -1,6 +1,6 @@
 // What all the candidates showed, in a size that doesn't grow with their number.
 import ./rules { Percent, Rules }
-import ./verdict { Verdict }
+import ./score { Score }
 
 // The map has to suit a terminal. In a larger grid, neighbors share a cell.
 const max_columns = 64
@@ -14,12 +14,12 @@ pub table Grade | symbol: Str | meaning: Str {
   fit           | "#"         | "fit"
 }
 
-fn Grade.of(verdict: Verdict) -> Grade {
-  claim (result is :fit) == verdict.is_fit()
+fn Grade.of(score: Score) -> Grade {
+  claim (result is :fit) == (score.unexplained == 0)
 
-  if verdict.is_fit() { return :fit }
-  if verdict.placed.is_empty() { return :nothing }
-  if verdict.placed.size < verdict.unexplained.size { :few } else { :most }
+  if score.unexplained == 0 { return :fit }
+  if score.placed == 0 { return :nothing }
+  if score.placed < score.unexplained { :few } else { :most }
 }
 
 fn better(a: Grade, b: Grade) -> Grade {
@@ -47,13 +47,13 @@ pub fn Survey.new(rules: Rules) -> Survey {
   Survey { cells: List.filled(min(rules.walls.size, max_rows), row) }
 }
 
-pub fn Survey.add(edit self, rules: Rules, number: Size, verdict: Verdict) {
-  (water, wall) = rules.position(number)
+pub fn Survey.add(edit self, rules: Rules, score: Score) {
+  (water, wall) = rules.position(score.number)
   edit row = @cells[wall * @cells.size / rules.walls.size]
   column = water * row.size / rules.waters.size
-  row[column] = better(row[column], Grade.of(verdict))
+  row[column] = better(row[column], Grade.of(score))
 
-  if verdict.is_fit() {
+  if score.unexplained == 0 {
     @add_fits(Fits {
       count: 1,
       water: Extent(rules.waters[water]),

@@ -1,5 +1,5 @@
-// Decides which samples a path explains. The vector code only proposes a liquid for each sample,
-// and nothing but `judge` can make a Verdict.
+// Decides which samples a path explains. The search only proposes a liquid for each sample, and
+// nothing but `judge` can make a Verdict.
 import ./samples { Sample }
 
 pub type Verdict {
@@ -28,14 +28,16 @@ pub fn judge(samples: [Sample], liquids: [List<F32>]) -> Verdict {
   for at, sample in samples {
     invariant every i in 0..samples.size { times_listed(placed, unexplained, i) == Int(i < at) }
 
-    if sample.measurements.all(each => not each.is_required or each.is_met(liquids[at])) {
-      placed.push(at)
-    } else {
-      unexplained.push(at)
-    }
+    if is_placed(sample, liquids[at]) { placed.push(at) } else { unexplained.push(at) }
   }
 
   Verdict { placed, unexplained }
+}
+
+pub fn is_placed(sample: Sample, liquid: [F32]) -> Bool {
+  claim result == is_within(sample, liquid)
+
+  sample.measurements.all(each => not each.is_required or each.is_met(liquid))
 }
 
 pub spec fn times_listed(placed: [Size], unexplained: [Size], sample: Int) -> Int {

@@ -1,0 +1,61 @@
+// What the search needs to know of a candidate: how many samples it places, and how closely.
+import ./cooling { Plan }
+import ./nearest { Finder, Stretch, Targets }
+import ./stock { lanes }
+
+pub data Score { number: Size, placed: Size, unexplained: Size, misfit: F64 }
+
+pub fn Score.beats(self, other: Score) -> Bool {
+  (@unexplained, @misfit, @number) < (other.unexplained, other.misfit, other.number)
+}
+
+// The mean is rounded to the places that are printed, so that noise doesn't break a tie.
+pub fn mean_misfit(total: F64, count: Size) -> F64 {
+  (total / F64(count) * 1000.0).round() / 1000.0
+}
+
+// Cools the candidates with these numbers, one in each lane.
+pub fn score_candidates(plan: Plan, targets: Targets, numbers: [Size]) -> List<Score> {
+  var finder = Finder(targets), stretch = Stretch(plan.rules)
+  candidates = numbers.map(number => plan.rules.candidate(number))
+  _ = plan.cool(
+    candidates,
+    (_, _) => {},
+    (_, liquids) => {
+      if stretch.is_full() { finder.search_paths(targets, edit stretch) }
+      stretch.push(liquids)
+    },
+  )
+
+  finder.search_paths(targets, edit stretch)
+  tally(finder, targets, numbers)
+}
+
+// Unexplained samples only count toward the misfit if there are no others, or one stray lava would
+// pull the ranking toward itself.
+simd fn tally(finder: Finder, targets: Targets, numbers: [Size]) -> List<Score> {
+  require numbers.size <= lanes
+
+  var counts = [0; lanes], placed_totals = [0.0; lanes], totals = [0.0; lanes]
+  for sample, closest in finder.closest {
+    placed = closest.placed_lanes(targets.list[sample])
+    for k in 0..lanes {
+      is_placed = placed & (u32(1) << k) != 0
+      counts[k] += Int(is_placed)
+      placed_totals[k] += if is_placed { F64(closest.distances[k]) } else { 0.0 }
+      totals[k] += F64(closest.distances[k])
+    }
+  }
+
+  List.filled_by(numbers.size, k => {
+    placed = counts[k]
+    unexplained = finder.closest.size - placed
+    misfit = if placed == 0 {
+      mean_misfit(totals[k], unexplained)
+    } else {
+      mean_misfit(placed_totals[k], placed)
+    }
+
+    Score { number: numbers[k], placed, unexplained, misfit }
+  })
+}

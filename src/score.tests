@@ -1,0 +1,33 @@
+import sim
+import ./generated { any_gentle_rules, any_rules, any_samples }
+import ./plain
+import ./rules_file
+import ./samples
+
+test "each lane's score is that of its own trial" (is_gentle: Bool, minerals: u8, extra: u8) {
+  rules = if is_gentle { any_gentle_rules(minerals % 4) } else { any_rules(minerals % 4) }
+  lavas = any_samples(rules, 1 + extra % 4)
+  numbers: List<Size> =
+    List.filled_by(sim.one_of([2, lanes]), _ => Sim.below(rules.candidate_count()))
+  expected = numbers.map(number => plain.score_of(plain.trial(rules, lavas, number)))
+  expect score_candidates(Plan(rules), Targets(lavas, :unlimited), numbers) == expected
+
+  for lane, score in score_candidates(Plan(rules), Targets(lavas, :placement), numbers) {
+    expect score.placed == expected[lane].placed
+    if score.placed > 0 { expect score == expected[lane] }
+  }
+}
+
+// The liquid has exactly 50 wt%. Single precision can't tell the two values in each pair apart.
+test "a sample at the edge of its uncertainty is judged in double precision" {
+  (value, uncertainty, placed) = each(
+    ("50.5", "0.5", 1),
+    ("50.5000000001", "0.5", 0),
+    ("50.0000000005", "1e-9", 1),
+    ("50.000000002", "1e-9", 0),
+  )
+
+  rules = rules_file.parse("water 0\nwall 0\ncool 900\nelement K wt% 50 0 {uncertainty}")
+  lavas = samples.parse("id,K\na,{value}", rules.elements).samples
+  expect score_candidates(Plan(rules), Targets(lavas, :placement), [0])[0].placed == placed
+}
