@@ -6,16 +6,20 @@ import ./stock { Row, Stock, greater, is_any_positive, lanes, lesser, zeros }
 const min_melt: F32 = 1e-4
 
 // A threshold, which is met if `sign * concentration > signed_level`.
-type Gate { component: Component, sign: F32, signed_level: F32 }
+pub data Gate { component: Component, sign: F32, signed_level: F32 }
+
+pub inline fn Gate.is_open(self, concentration: F32) -> Bool {
+  @sign * concentration > @signed_level
+}
 
 // `fraction` is of the crystal's mass.
-type FixedUptake { component: Component, fraction: F32, reciprocal: F32 }
+pub data FixedUptake { component: Component, fraction: F32, reciprocal: F32 }
 
 // `fraction` is of what the liquid holds, for a step in which the crystal grows at its full rate.
-type PartitionedUptake { component: Component, fraction: F32 }
+pub data PartitionedUptake { component: Component, fraction: F32 }
 
 // A mineral's rules, worked out for one step of cooling.
-type Recipe {
+pub data Recipe {
   forms_below: F32,
   shift_per_water: F32,
   growth: F32,  // The fraction of the liquid that crystallizes.
@@ -54,12 +58,15 @@ fn Recipe.new(mineral: Mineral, degrees: F64) -> Recipe {
   }
 }
 
+// Returns the temperature that it forms below, in a liquid with this wt% of water.
+pub inline fn Recipe.onset(self, water: F32) -> F32 { @forms_below + @shift_per_water * water }
+
 // The rules, in the form that the hot loop reads.
 pub type Plan {
   pub readonly rules: Rules,
-  recipes: List<Recipe>,
-  temperatures: List<F32>,
-  wholes: List<F32>,  // What turns each element's fraction into its own unit.
+  pub readonly recipes: List<Recipe>,
+  pub readonly temperatures: List<F32>,
+  pub readonly wholes: List<F32>,  // What turns each element's fraction into its own unit.
 }
 
 pub fn Plan.new(rules: Rules) -> Plan {
@@ -165,14 +172,14 @@ inline fn Recipe.wanted_growth(self, temperature: F32, liquids: [Row], mass: Row
   water = liquids[liquids.size - 1]
   var wanted = zeros
   for k in 0..lanes {
-    is_cool_enough = temperature < @forms_below + @shift_per_water * water[k]
+    is_cool_enough = temperature < @onset(water[k])
     wanted[k] = if is_cool_enough { @growth * mass[k] } else { 0.0 }
   }
 
   for gate in @gates {
     concentration = liquids[gate.component]
     for k in 0..lanes {
-      wanted[k] = if gate.sign * concentration[k] > gate.signed_level { wanted[k] } else { 0.0 }
+      wanted[k] = if gate.is_open(concentration[k]) { wanted[k] } else { 0.0 }
     }
   }
 

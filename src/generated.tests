@@ -5,6 +5,7 @@ import ./history { History }
 import ./rules { Rules }
 import ./rules_file
 import ./samples { Sample }
+import ./tile { Run, Tile }
 
 fn any_mineral(name: Str) -> Text {
   var text = "mineral {name}\nbelow {1100 + Sim.below(150)}\nper-water {10 - Sim.below(40)}\n"
@@ -92,4 +93,13 @@ pub fn any_samples(rules: Rules, count: Int) -> List<Sample> {
   }
 
   samples.parse(text, rules.elements).samples
+}
+
+fn any_run(size: Size) -> Run {
+  first = Sim.below(size)
+  Run { first, last: min(first + sim.one_of([0, 1, 2, 6]), size - 1) }
+}
+
+pub fn any_tile(rules: Rules) -> Tile {
+  Tile { waters: any_run(rules.waters.size), walls: any_run(rules.walls.size) }
 }

@@ -137,6 +137,22 @@ pub simd fn Finder.search_paths(edit self, targets: Targets, edit stretch: Stret
   }
 }
 
+// The same for envelopes, whose liquids are only known to be between those of two stretches. No
+// path inside an envelope comes nearer than the distance that's found.
+pub simd fn Finder.search_envelopes(
+  edit self,
+  targets: Targets,
+  edit lows: Stretch,
+  edit highs: Stretch,
+) {
+  lows.close()
+  highs.close()
+  enclose(lows.blocks, highs.blocks, edit @box)
+  for sample, edit closest in @closest {
+    _ = closest.search(targets.list[sample].aims, @box, lows.blocks, highs.blocks)
+  }
+}
+
 fn is_placed_in(target: Target, blocks: [Block], lane: Lane) -> Bool {
   liquids = List.filled_by(stretch_steps, step => blocks.map(block => block[step][lane]))
   is_placed(target.sample, liquids[target.approach(liquids).step])

@@ -72,6 +72,8 @@ pub fn Rules.position(self, number: Size) -> (Size, Size) {
   (number / @walls.size, number % @walls.size)
 }
 
+pub fn Rules.number(self, water: Size, wall: Size) -> Size { water * @walls.size + wall }
+
 pub fn Rules.candidate(self, number: Size) -> Candidate {
   (water, wall) = @position(number)
   Candidate { water: @waters[water], wall: @walls[wall] }

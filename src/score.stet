@@ -1,7 +1,9 @@
 // What the search needs to know of a candidate: how many samples it places, and how closely.
 import ./cooling { Plan }
+import ./envelope
 import ./nearest { Finder, Stretch, Targets }
 import ./stock { lanes }
+import ./tile { Tile }
 
 pub data Score { number: Size, placed: Size, unexplained: Size, misfit: F64 }
 
@@ -29,6 +31,25 @@ pub fn score_candidates(plan: Plan, targets: Targets, numbers: [Size]) -> List<S
 
   finder.search_paths(targets, edit stretch)
   tally(finder, targets, numbers)
+}
+
+// Returns a score for each tile that none of its candidates beats.
+pub fn bound_tiles(plan: Plan, targets: Targets, tiles: [Tile]) -> List<Score> {
+  var finder = Finder(targets), lows = Stretch(plan.rules), highs = Stretch(plan.rules)
+  lost = envelope.follow(plan, tiles, (_, low, high) => {
+    if lows.is_full() { finder.search_envelopes(targets, edit lows, edit highs) }
+    lows.push(low)
+    highs.push(high)
+  })
+
+  finder.search_envelopes(targets, edit lows, edit highs)
+  var scores = tally(finder, targets, tiles.map(tile => tile.first_number(plan.rules)))
+  for lane, edit score in scores {
+    if lost & (u32(1) << lane) == 0 { continue }
+    score = Score { number: score.number, placed: targets.list.size, unexplained: 0, misfit: 0.0 }
+  }
+
+  scores
 }
 
 // Unexplained samples only count toward the misfit if there are no others, or one stray lava would

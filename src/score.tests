@@ -1,5 +1,6 @@
 import sim
-import ./generated { any_gentle_rules, any_rules, any_samples }
+import ./generated { any_gentle_rules, any_rules, any_samples, any_tile }
+import ./nearest { Horizon }
 import ./plain
 import ./rules_file
 import ./samples
@@ -30,4 +31,15 @@ test "a sample at the edge of its uncertainty is judged in double precision" {
   rules = rules_file.parse("water 0\nwall 0\ncool 900\nelement K wt% 50 0 {uncertainty}")
   lavas = samples.parse("id,K\na,{value}", rules.elements).samples
   expect score_candidates(Plan(rules), Targets(lavas, :placement), [0])[0].placed == placed
+}
+
+test "no candidate beats its tile's bound" (is_gentle: Bool, minerals: u8, horizon: Horizon) {
+  rules = if is_gentle { any_gentle_rules(minerals % 4) } else { any_rules(minerals % 4) }
+  lavas = any_samples(rules, 3)
+  tiles = List.filled_by(3, _ => any_tile(rules))
+  for lane, bound in bound_tiles(Plan(rules), Targets(lavas, horizon), tiles) {
+    tiles[lane].each_number(rules, number => {
+      expect not plain.score_of(plain.trial(rules, lavas, number)).beats(bound)
+    })
+  }
 }
