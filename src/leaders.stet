@@ -4,8 +4,12 @@ import ./score { Score }
 
 pub type Top = Int where it >= 1, "must be at least 1"
 
-// The heap has the worst of them first.
-pub type Leaders { top: Top, horizon: Horizon, heap: Heap<Score> = Heap() }
+pub type Leaders {
+  top: Top,
+  horizon: Horizon,
+  heap: Heap<Score> = Heap(),  // The worst of them is first.
+  numbers: Set<Size> = Set(),  // A candidate may be offered more than once.
+}
 
 pub fn Leaders.new(top: Top, horizon: Horizon) -> Leaders { Leaders { top, horizon } }
 
@@ -18,9 +22,12 @@ pub fn Leaders.would_take(self, score: Score) -> Bool {
 }
 
 pub fn Leaders.offer(edit self, score: Score) {
-  if not @would_take(score) { return }
+  if not @would_take(score) or @numbers.has(score.number) { return }
+  @numbers.add(score.number)
   @heap.push(score, (a, b) => b.beats(a))
-  if @heap.size > @top { @heap.pop((a, b) => b.beats(a)) }
+  if @heap.size > @top and @heap.pop((a, b) => b.beats(a)) is some(worst) {
+    @numbers.swap_remove(worst.number)
+  }
 }
 
 // Returns the scores, best first.

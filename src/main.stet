@@ -1,4 +1,4 @@
-// The command: reads the files, and prints the report. Nothing else uses a port.
+// The command: reads the files, and prints the report. Nothing else does input or output.
 import cli
 import io
 import system

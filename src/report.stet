@@ -5,7 +5,7 @@ import ./history { History }
 import ./rules { Rules }
 import ./samples { Analyses, Measurement, Sample }
 import ./search { Results }
-import ./survey { Extent, Grade, Survey }
+import ./survey { Extent, Grade, Survey, first_wall }
 import ./trial { Trial }
 
 pub fn text(rules: Rules, analyses: Analyses, results: Results) -> Text {
@@ -68,7 +68,7 @@ fn fit_summary(survey: Survey) -> Text {
 fn map_text(rules: Rules, survey: Survey) -> Text {
   var rows = List<List<Text>>()
   for row, grades in reverse survey.cells {
-    rows.push([short(survey.first_wall(rules, row)), grades.map(grade => grade.symbol).join("")])
+    rows.push([short(first_wall(rules, row)), grades.map(grade => grade.symbol).join("")])
   }
 
   var axis = short(rules.waters[0])

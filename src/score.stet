@@ -7,6 +7,10 @@ import ./tile { Tile }
 
 pub data Score { number: Size, placed: Size, unexplained: Size, misfit: F64 }
 
+pub fn Score.perfect(number: Size, targets: Targets) -> Score {
+  Score { number, placed: targets.list.size, unexplained: 0, misfit: 0.0 }
+}
+
 pub fn Score.beats(self, other: Score) -> Bool {
   (@unexplained, @misfit, @number) < (other.unexplained, other.misfit, other.number)
 }
@@ -45,8 +49,7 @@ pub fn bound_tiles(plan: Plan, targets: Targets, tiles: [Tile]) -> List<Score> {
   finder.search_envelopes(targets, edit lows, edit highs)
   var scores = tally(finder, targets, tiles.map(tile => tile.first_number(plan.rules)))
   for lane, edit score in scores {
-    if lost & (u32(1) << lane) == 0 { continue }
-    score = Score { number: score.number, placed: targets.list.size, unexplained: 0, misfit: 0.0 }
+    if lost & (u32(1) << lane) != 0 { score = Score.perfect(score.number, targets) }
   }
 
   scores

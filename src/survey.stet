@@ -1,10 +1,7 @@
 // What all the candidates showed, in a size that doesn't grow with their number.
 import ./rules { Percent, Rules }
 import ./score { Score }
-
-// The map has to suit a terminal. In a larger grid, neighbors share a cell.
-const max_columns = 64
-const max_rows = 25
+import ./tile { Axis, Tile }
 
 // These go from worst to best.
 pub table Grade | symbol: Str | meaning: Str {
@@ -22,9 +19,7 @@ fn Grade.of(score: Score) -> Grade {
   if score.placed < score.unexplained { :few } else { :most }
 }
 
-fn better(a: Grade, b: Grade) -> Grade {
-  if Int(a) > Int(b) { a } else { b }
-}
+fn Grade.is_above(self, other: Grade) -> Bool { Int(self) > Int(other) }
 
 pub data Extent { low: Percent, high: Percent }
 
@@ -43,46 +38,43 @@ pub type Survey {
 }
 
 pub fn Survey.new(rules: Rules) -> Survey {
-  row = List.filled(min(rules.waters.size, max_columns), Grade.nothing)
-  Survey { cells: List.filled(min(rules.walls.size, max_rows), row) }
+  row = List.filled(Axis.of_waters(rules).cells, Grade.nothing)
+  Survey { cells: List.filled(Axis.of_walls(rules).cells, row) }
 }
 
-pub fn Survey.add(edit self, rules: Rules, score: Score) {
+// Puts a candidate on the map, which does no harm if it's there already.
+pub fn Survey.mark(edit self, rules: Rules, score: Score) {
   (water, wall) = rules.position(score.number)
-  edit row = @cells[wall * @cells.size / rules.walls.size]
-  column = water * row.size / rules.waters.size
-  row[column] = better(row[column], Grade.of(score))
-
-  if score.unexplained == 0 {
-    @add_fits(Fits {
-      count: 1,
-      water: Extent(rules.waters[water]),
-      wall: Extent(rules.walls[wall]),
-    })
-  }
+  edit grade = @cells[Axis.of_walls(rules).cell_of(wall)][Axis.of_waters(rules).cell_of(water)]
+  if Grade.of(score).is_above(grade) { grade = Grade.of(score) }
 }
 
-// The other survey must be for the same rules.
-pub fn Survey.merge(edit self, other: Survey) {
-  if other.fits is some(fits) { @add_fits(fits) }
-  for y, edit row in @cells {
-    for x, edit grade in row { grade = better(grade, other.cells[y][x]) }
-  }
-}
+// Also counts it if it fits, so this is called at most once for each candidate.
+pub fn Survey.add(edit self, rules: Rules, score: Score) {
+  @mark(rules, score)
+  if score.unexplained > 0 { return }
 
-fn Survey.add_fits(edit self, more: Fits) {
+  candidate = rules.candidate(score.number)
+  (water, wall) = (Extent(candidate.water), Extent(candidate.wall))
   @fits = if @fits is some(fits) {
-    Fits {
-      count: fits.count + more.count,
-      water: fits.water.joined(more.water),
-      wall: fits.wall.joined(more.wall),
-    }
+    Fits { count: fits.count + 1, water: fits.water.joined(water), wall: fits.wall.joined(wall) }
   } else {
-    more
+    Fits { count: 1, water, wall }
   }
+}
+
+// Says whether a candidate in the tile, with a score up to `bound`, could change the survey.
+pub fn Survey.could_change(self, rules: Rules, tile: Tile, bound: Score) -> Bool {
+  best = Grade.of(bound)
+  if best is :fit { return true }
+
+  (columns, rows) = tile.cells(rules)
+  @cells[rows.first..rows.last + 1].any(row => {
+    row[columns.first..columns.last + 1].any(grade => best.is_above(grade))
+  })
 }
 
 // Returns the least share of wall rock that falls in a row of the map.
-pub fn Survey.first_wall(self, rules: Rules, row: Size) -> Percent {
-  rules.walls[(row * rules.walls.size).ceil_div(@cells.size)]
+pub fn first_wall(rules: Rules, row: Size) -> Percent {
+  rules.walls[Axis.of_walls(rules).first_in(row)]
 }

@@ -31,5 +31,5 @@ test "a lone fit still shows when neighbors share a cell" {
   rules = rules_file.parse("water 0\nwall 0 to 100 by 1\ncool 900\nelement K wt% 0 100 0.1")
   survey = search.run(rules, samples.parse("id,K\na,44", rules.elements).samples, 1).survey
   expect survey.cells.count(row => row == [Grade.fit]) == 1 and survey.cells[10] == [Grade.fit]
-  expect survey.first_wall(rules, 10) == 41 and survey.first_wall(rules, 11) == 45
+  expect first_wall(rules, 10) == 41 and first_wall(rules, 11) == 45
 }

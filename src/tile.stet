@@ -1,16 +1,88 @@
-// A rectangle of neighboring candidates.
+// A rectangle of neighboring candidates, and how it lies on the map.
 import ./rules { Rules }
 
-// Some positions in the list of waters or of walls, including `last`.
+// The map has to suit a terminal. In a larger grid, neighbors share a cell.
+const max_columns = 64
+const max_rows = 25
+
+// How the list of waters or of walls is shared out among the map's columns or rows.
+pub data Axis { size: Size, cells: Size }
+
+pub fn Axis.of_waters(rules: Rules) -> Axis {
+  Axis { size: rules.waters.size, cells: min(rules.waters.size, max_columns) }
+}
+
+pub fn Axis.of_walls(rules: Rules) -> Axis {
+  Axis { size: rules.walls.size, cells: min(rules.walls.size, max_rows) }
+}
+
+pub fn Axis.cell_of(self, position: Size) -> Size { position * @cells / @size }
+pub fn Axis.first_in(self, cell: Size) -> Size { (cell * @size).ceil_div(@cells) }
+
+pub fn Axis.cells_of(self, run: Run) -> Run {
+  Run { first: @cell_of(run.first), last: @cell_of(run.last) }
+}
+
+// Some positions along an axis, including `last`.
 pub data Run { first: Size, last: Size } where first <= last
+
+fn Run.size(self) -> Size { @last - @first + 1 }
+fn Run.middle(self) -> Size { @first + @size() / 2 }
+
+// Visits the parts before and from `at`. Cutting at `first` leaves the run whole.
+fn Run.cut(self, at: Size, visit: fn(Run)) {
+  if at > @first { visit(Run { first: @first, last: at - 1 }) }
+  visit(Run { first: at, last: @last })
+}
 
 pub data Tile { waters: Run, walls: Run }
 
+pub fn Tile.whole(rules: Rules) -> Tile {
+  Tile {
+    waters: Run { first: 0, last: rules.waters.size - 1 },
+    walls: Run { first: 0, last: rules.walls.size - 1 },
+  }
+}
+
+pub fn Tile.size(self) -> Size { @waters.size() * @walls.size() }
+
 pub fn Tile.first_number(self, rules: Rules) -> Size { rules.number(@waters.first, @walls.first) }
 pub fn Tile.last_number(self, rules: Rules) -> Size { rules.number(@waters.last, @walls.last) }
+
+pub fn Tile.middle_number(self, rules: Rules) -> Size {
+  rules.number(@waters.middle(), @walls.middle())
+}
 
 pub fn Tile.each_number(self, rules: Rules, visit: fn(Size)) {
   for water in @waters.first..=@waters.last {
     for wall in @walls.first..=@walls.last { visit(rules.number(water, wall)) }
   }
+}
+
+// Returns the columns and the rows of the map that it touches.
+pub fn Tile.cells(self, rules: Rules) -> (Run, Run) {
+  (Axis.of_waters(rules).cells_of(@waters), Axis.of_walls(rules).cells_of(@walls))
+}
+
+pub fn Tile.is_in_one_cell(self, rules: Rules) -> Bool {
+  (columns, rows) = @cells(rules)
+  columns.size() == 1 and rows.size() == 1
+}
+
+// Cuts it into as many as four parts. Until it's in one cell it's cut between cells, and only
+// across its longer side if it's far from square there.
+pub fn Tile.split(self, rules: Rules, visit: fn(Tile)) {
+  var water = @waters.middle(), wall = @walls.middle()
+  if not @is_in_one_cell(rules) {
+    (columns, rows) = @cells(rules)
+    water = cut_between_cells(Axis.of_waters(rules), @waters, rows.size())
+    wall = cut_between_cells(Axis.of_walls(rules), @walls, columns.size())
+  }
+
+  @waters.cut(water, waters => @walls.cut(wall, walls => visit(Tile { waters, walls })))
+}
+
+fn cut_between_cells(axis: Axis, run: Run, other_side: Size) -> Size {
+  cells = axis.cells_of(run)
+  if cells.size() * 2 <= other_side { run.first } else { axis.first_in(cells.middle()) }
 }

@@ -1,0 +1,50 @@
+import sim
+import ./generated { any_gentle_rules, any_samples }
+import ./nearest { Horizon }
+import ./plain
+import ./rules_file
+import ./samples
+
+// Has several jobs under way at a time, and finishes them in any order. Returns the finished agenda
+// and the number of candidates that were cooled.
+fn work(
+  rules: Rules,
+  targets: Targets,
+  top: Top,
+  sizes: Sizes,
+  pick: fn(Int) -> Int,
+) -> (Agenda, Int) {
+  plan = Plan(rules)
+  var agenda = Agenda(rules, targets, top, sizes), running = List<Job>(), cooled = 0
+  loop {
+    while running.size < 4 and agenda.next_job(rules) is some(job) { running.push(job) }
+    if running.is_empty() { return (agenda, cooled) }
+    outcome = running.swap_remove(pick(running.size)).run(plan, targets)
+    if outcome is :cooled(scores) | :probed(_, scores) { cooled += scores.size }
+    agenda.record(rules, outcome)
+  }
+}
+
+// Small sizes make a small grid go through every stage.
+test "dropping tiles loses nothing, in any order" (minerals: u8, extra: u8, horizon: Horizon) {
+  rules = any_gentle_rules(minerals % 4)
+  lavas = any_samples(rules, 1 + extra % 4)
+  top = sim.one_of([3, 1, 20])
+  sizes = Sizes { max_cooled: 1 + Sim.below(2), min_tiles: 2, max_prospects: sim.one_of([99, 2]) }
+  (agenda, _) = work(rules, Targets(lavas, horizon), top, sizes, count => Sim.below(count))
+
+  expected = plain.search(rules, lavas, top)
+  scores = expected.best.map(trial => plain.score_of(trial))
+  expect agenda.survey == expected.survey
+  expect agenda.leaders.ranking()
+    == scores.filter(score => score.placed > 0 or horizon is :unlimited)
+}
+
+test "most of a fine grid is never cooled" {
+  rules =
+    rules_file.parse("water 0 to 9 by 0.01\nwall 0 to 100 by 0.1\ncool 900\nelement K wt% 0 100 1")
+  lavas = samples.parse("id,K\na,44\nstray,99", rules.elements).samples
+  (agenda, cooled) = work(rules, Targets(lavas, :placement), 1, Sizes {}, _ => 0)
+  expect agenda.leaders.ranking() == [Score { number: 440, placed: 1, unexplained: 1, misfit: 0.0 }]
+  expect cooled < rules.candidate_count() / 100
+}
