@@ -70,3 +70,13 @@ test "a step that takes most of the liquid loses the lane" {
   only = Run { first: 0, last: 0 }
   expect limits(rules_file.parse(text), [Tile { waters: only, walls: only }], 0) is none
 }
+
+// Olivine flickers at 4 wt% MgO for 100 steps in the first, and plagioclase at its temperature in
+// the second. Rubidium would be about 7% and 15% in doubt if each of those steps widened it.
+test "a mineral that flickers doesn't widen the envelope at every step" {
+  (water, wall) = each((213, 837), (330, 2700))
+  tile = Tile { waters: Run { first: water, last: water }, walls: Run { first: wall, last: wall } }
+  by_step = limits(sweep_rules(), [tile], 0) else panic("the lane was lost")
+  rubidium = 9
+  expect by_step[490].highs[rubidium] < by_step[490].lows[rubidium] * 1.02
+}
