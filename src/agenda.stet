@@ -8,7 +8,7 @@ import ./cooling { Plan }
 import ./leaders { Leaders, Top }
 import ./nearest { Targets }
 import ./rules { Rules }
-import ./score { Score, bound_tiles, score_candidates }
+import ./score { Prospect, Score, most_steps, narrowed, score_candidates }
 import ./stock { lanes }
 import ./survey { Survey }
 import ./tile { Tile }
@@ -19,17 +19,26 @@ pub data Sizes {
   max_cooled: Int where it >= 1 = 10,
   // The grid is cut into this many tiles before any is bounded, as larger ones are seldom dropped.
   min_tiles: Size = 128,
-  // Past this many, the newest prospects are taken first, so that memory doesn't grow with the
-  // grid.
-  max_prospects: Size = 2048,
+  // Tiles are queued in batches of about this many, so that similar ones can share a job.
+  queued: Int where it >= 1 = 512,
+  // Past this many, the newest tiles are split first, so that memory doesn't grow with the grid.
+  max_to_split: Size = 1024,
 }
 
-// A tile, with a score that none of its candidates beats.
-type Prospect { tile: Tile, bound: Score }
+// Large tiles come first, as what they show helps to drop small ones. A job cools for as long as
+// its longest lane needs, so those that need as many steps are kept together.
+fn comes_before(a: Prospect, b: Prospect) -> Bool { priority(a) > priority(b) }
+
+fn priority(prospect: Prospect) -> (Int, Size, Int) {
+  (-u64(prospect.tile.size()).leading_zeros() / 2, prospect.steps, -prospect.bound.number)
+}
 
 // Each job has work for up to one row of lanes. A probe cools just the middle of each tile, which
 // often shows that the rest of it has nothing to add.
-pub type Job = bound(List<Tile>) | probe(List<Prospect>) | cool(List<Size>)
+pub type Job =
+  | bound(List<Prospect>)
+  | probe(List<Prospect>)
+  | cool(numbers: List<Size>, steps: Size)
 
 pub type Outcome =
   | bounded(List<Prospect>)
@@ -38,83 +47,88 @@ pub type Outcome =
 
 pub fn Job.run(take self, plan: Plan, targets: Targets) -> Outcome {
   match take self {
-    :bound(tiles) => {
-      bounds = bound_tiles(plan, targets, tiles)
-      :bounded(List.filled_by(tiles.size, i => Prospect { tile: tiles[i], bound: bounds[i] }))
-    }
+    :bound(prospects) => :bounded(narrowed(plan, targets, prospects))
     :probe(prospects) => {
       middles = prospects.map(prospect => prospect.tile.middle_number(plan.rules))
-      :probed(prospects, score_candidates(plan, targets, middles))
+      :probed(prospects, score_candidates(plan, targets, middles, most_steps(prospects)))
     }
-    :cool(numbers) => :cooled(score_candidates(plan, targets, numbers))
+    :cool(numbers, steps) => :cooled(score_candidates(plan, targets, numbers, steps))
   }
 }
 
 pub type Agenda {
   pub readonly leaders: Leaders,
   pub readonly survey: Survey,
-  // Large tiles come first, as what they show helps to drop small ones.
   sizes: Sizes,
-  prospects: Deque<Prospect>,
-  to_bound: List<Tile> = [],
-  to_probe: List<Prospect> = [],
-  to_cool: List<Size> = [],
+  to_split: Deque<Prospect>,
+  to_bound: Heap<Prospect> = Heap(),
+  to_probe: Heap<Prospect> = Heap(),
+  to_cool: Deque<(Size, Size)> = Deque(),  // Each candidate's number, and the steps that it needs.
 }
 
 pub fn Agenda.new(rules: Rules, targets: Targets, top: Top, sizes: Sizes = Sizes {}) -> Agenda {
-  whole = Prospect { tile: Tile.whole(rules), bound: Score.perfect(0, targets) }
+  whole = Prospect {
+    tile: Tile.whole(rules),
+    bound: Score.perfect(0, targets),
+    steps: rules.temperatures.size,
+  }
 
   Agenda {
     leaders: Leaders(top, targets.horizon),
     survey: Survey(rules),
     sizes,
-    prospects: Deque.of([whole]),
+    to_split: Deque.of([whole]),
   }
 }
 
 // A job only has spare lanes if there's nothing else to do.
 pub fn Agenda.next_job(edit self, rules: Rules) -> Job? {
-  while @longest_queue() < lanes {
-    next = if @prospects.size > @sizes.max_prospects {
-      @prospects.pop_back()
-    } else {
-      @prospects.pop_front()
-    }
-
-    prospect = next else break
-    if @matters(rules, prospect) { @open(rules, prospect) }
-  }
-
+  if @longest_queue() < lanes { @fill_queues(rules) }
   count = min(@longest_queue(), lanes)
   if count == 0 { return none }
-  if @to_probe.size >= count { return :probe(take_first(edit @to_probe, count)) }
   if @to_bound.size >= count { return :bound(take_first(edit @to_bound, count)) }
-  :cool(take_first(edit @to_cool, count))
+  if @to_probe.size >= count { return :probe(take_first(edit @to_probe, count)) }
+
+  var numbers = List<Size>(), steps: Size = 0
+  for _ in 0..count {
+    (number, needed) = @to_cool.pop_front() else panic("it's the longest queue")
+    numbers.push(number)
+    steps = max(steps, needed)
+  }
+
+  :cool(numbers, steps)
 }
 
 fn Agenda.longest_queue(self) -> Size { max(max(@to_bound.size, @to_probe.size), @to_cool.size) }
 
-fn take_first<T: Owned>(edit queue: List<T>, count: Size) -> List<T> {
-  rest = queue.split_off(count)
-  replace(edit queue, rest)
+fn take_first(edit queue: Heap<Prospect>, count: Size) -> List<Prospect> {
+  var first = List<Prospect>()
+  while first.size < count and queue.pop(comes_before) is some(prospect) { first.push(prospect) }
+  first
 }
 
 fn Agenda.matters(self, rules: Rules, prospect: Prospect) -> Bool {
   @leaders.would_take(prospect.bound) or @survey.could_change(rules, prospect.tile, prospect.bound)
 }
 
-fn Agenda.open(edit self, rules: Rules, prospect: Prospect) {
-  prospect.tile.split(rules, tile => {
-    part = Prospect { tile, bound: prospect.bound }
-    if not @matters(rules, part) { return }
-    if tile.size() <= @sizes.max_cooled {
-      tile.each_number(rules, number => @to_cool.push(number))
-    } else if tile.size() * @sizes.min_tiles <= rules.candidate_count() {
-      @to_bound.push(tile)
-    } else {
-      @prospects.push_back(part)
-    }
-  })
+fn Agenda.fill_queues(edit self, rules: Rules) {
+  while @longest_queue() < @sizes.queued {
+    is_long = @to_split.size > @sizes.max_to_split
+    prospect = (if is_long { @to_split.pop_back() } else { @to_split.pop_front() }) else return
+    if not @matters(rules, prospect) { continue }
+    prospect.tile.split(rules, tile => @queue(rules, Prospect { ..prospect, tile }))
+  }
+}
+
+fn Agenda.queue(edit self, rules: Rules, part: Prospect) {
+  if not @matters(rules, part) { return }
+  if part.tile.size() <= @sizes.max_cooled {
+    part.tile.each_number(rules, number => @to_cool.push_back((number, part.steps)))
+  } else if part.tile.size() * @sizes.min_tiles <= rules.candidate_count() {
+    @to_bound.push(part, comes_before)
+  } else {
+    @to_split.push_back(part)
+  }
 }
 
 pub fn Agenda.record(edit self, rules: Rules, take outcome: Outcome) {
@@ -122,9 +136,9 @@ pub fn Agenda.record(edit self, rules: Rules, take outcome: Outcome) {
     :bounded(prospects) => for prospect in prospects {
       if not @matters(rules, prospect) { continue }
       if prospect.tile.is_in_one_cell(rules) {
-        @to_probe.push(prospect)
+        @to_probe.push(prospect, comes_before)
       } else {
-        @prospects.push_back(prospect)
+        @to_split.push_back(prospect)
       }
     }
     :probed(prospects, scores) => {
@@ -134,7 +148,7 @@ pub fn Agenda.record(edit self, rules: Rules, take outcome: Outcome) {
         @leaders.offer(score)
       }
 
-      for prospect in prospects { @prospects.push_back(prospect) }
+      for prospect in prospects { @to_split.push_back(prospect) }
     }
     :cooled(scores) => for score in scores {
       @survey.add(rules, score)

@@ -30,7 +30,13 @@ test "dropping tiles loses nothing, in any order" (minerals: u8, extra: u8, hori
   rules = any_gentle_rules(minerals % 4)
   lavas = any_samples(rules, 1 + extra % 4)
   top = sim.one_of([3, 1, 20])
-  sizes = Sizes { max_cooled: 1 + Sim.below(2), min_tiles: 2, max_prospects: sim.one_of([99, 2]) }
+  sizes = Sizes {
+    max_cooled: 1 + Sim.below(2),
+    min_tiles: 2,
+    queued: sim.one_of([99, 1]),
+    max_to_split: sim.one_of([99, 2]),
+  }
+
   (agenda, _) = work(rules, Targets(lavas, horizon), top, sizes, count => Sim.below(count))
 
   expected = plain.search(rules, lavas, top)

@@ -83,8 +83,8 @@ pub fn Plan.new(rules: Rules) -> Plan {
 // Says where a mass went, when a crystal takes it from the liquid.
 pub data Transfer { step: Size, mineral: Size, component: Component }
 
-// Cools the candidates, and returns what's left of them. Any spare lanes repeat the last candidate.
-// Tells `record` of each mass that a crystal takes.
+// Cools the candidates through the first `steps` temperatures, and returns what's left of them. Any
+// spare lanes repeat the last candidate. Tells `record` of each mass that a crystal takes.
 //
 // `visit` gets the liquids at the start, and after each step in which some lane grows a crystal. A
 // liquid is each element's concentration in its own unit, leaving out water as a lava does, and
@@ -92,14 +92,15 @@ pub data Transfer { step: Size, mineral: Size, component: Component }
 pub simd fn Plan.cool(
   self,
   candidates: [Candidate],
+  steps: Size,
   record: fn(Transfer, Row),
   visit: fn(Size, [Row]),
 ) -> List<Stock> {
-  require 1 <= candidates.size <= lanes
+  require 1 <= candidates.size <= lanes, 1 <= steps <= @temperatures.size
 
   var stocks = mix(@rules, candidates)
   var liquids = List.filled(@wholes.size + 1, zeros), mass = zeros
-  for step, temperature in @temperatures {
+  for step, temperature in @temperatures[..steps] {
     if step > 0 {
       var has_grown = false
       for mineral, recipe in @recipes {

@@ -48,15 +48,15 @@ type Envelope {
 }
 
 // Gives `visit` the least and the greatest liquids that each tile can have, at the start and after
-// each step in which they change. Returns the lanes where the rules were too extreme to follow,
-// whose bounds mean nothing. Any spare lanes repeat the last tile.
+// each of the first `steps` that changes them. Returns the lanes where the rules were too extreme
+// to follow, whose bounds mean nothing. Any spare lanes repeat the last tile.
 //
 // A magma that turns solid needs no care, because it keeps a liquid that was already visited.
-pub simd fn follow(plan: Plan, tiles: [Tile], visit: fn(Size, [Row], [Row])) -> u32 {
-  require 1 <= tiles.size <= lanes
+pub simd fn follow(plan: Plan, tiles: [Tile], steps: Size, visit: fn(Size, [Row], [Row])) -> u32 {
+  require 1 <= tiles.size <= lanes, 1 <= steps <= plan.temperatures.size
 
   var envelope = Envelope(plan, tiles), lost: u32 = 0
-  for step, temperature in plan.temperatures {
+  for step, temperature in plan.temperatures[..steps] {
     if step > 0 and not envelope.cool(plan, temperature) { continue }
     lost |= envelope.strained_lanes()
     if lost == u32.max_value() { break }

@@ -10,7 +10,7 @@ type Limits { lows: List<F32>, highs: List<F32> }
 // Returns the limits of one lane's liquid at each step, or none if the lane was lost.
 fn limits(rules: Rules, tiles: [Tile], lane: Size) -> List<Limits>? {
   var by_step = List<Limits>()
-  lost = follow(Plan(rules), tiles, (step, lows, highs) => {
+  lost = follow(Plan(rules), tiles, rules.temperatures.size, (step, lows, highs) => {
     by_step.truncate(step)
     here = Limits { lows: lows.map(row => row[lane]), highs: highs.map(row => row[lane]) }
     by_step.grow_to(rules.temperatures.size, here)

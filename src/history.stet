@@ -23,6 +23,7 @@ pub fn History.new(rules: Rules, candidate: Candidate) -> History {
   var crops: List<Crop?> = List.filled(rules.minerals.size, none)
   left = Plan(rules).cool(
     [candidate],
+    step_count,
     (transfer, taken) => {
       mass = F64(taken[0])
       if mass == 0.0 { return }

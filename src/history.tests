@@ -34,6 +34,7 @@ test "in every lane, crystals take only what's there, and the books balance" (mi
   var books = copy starts
   left = Plan(rules).cool(
     candidates,
+    rules.temperatures.size,
     (transfer, taken) => {
       for k in 0..lanes {
         edit held = books[k][transfer.component]
@@ -57,6 +58,7 @@ test "a candidate's path doesn't depend on its neighbors" (minerals: u8) {
   var beside_others = List<List<F32>>()
   _ = Plan(rules).cool(
     candidates,
+    rules.temperatures.size,
     (_, _) => {},
     (step, rows) => {
       repeat_last(edit beside_others, step)
@@ -143,8 +145,12 @@ test "each crystal and each liquid agrees with a plain model" (minerals: u8) {
   candidate = rules.candidate(Sim.below(35))
   history = History(rules, candidate)
   var transfers = Map<Transfer, F64>()
-  _ = Plan(rules)
-    .cool([candidate], (transfer, taken) => { transfers[transfer] = F64(taken[0]) }, (_, _) => {})
+  _ = Plan(rules).cool(
+    [candidate],
+    rules.temperatures.size,
+    (transfer, taken) => { transfers[transfer] = F64(taken[0]) },
+    (_, _) => {},
+  )
 
   var model = Model(rules, candidate)
   var masses = rules.mixture(candidate).map(mass => F64(F32(mass)))

@@ -53,6 +53,10 @@ pub fn Target.approach(self, liquids: [List<F32>]) -> Approach {
 // How far from a sample the search looks. It's much quicker to stop where it can't be placed.
 pub type Horizon = placement | unlimited
 
+inline fn Target.reach(self, horizon: Horizon) -> F32 {
+  if horizon is :placement { @outside } else { F32.infinity() }
+}
+
 pub type Targets { pub readonly list: List<Target>, pub readonly horizon: Horizon }
 
 pub fn Targets.new(samples: [Sample], horizon: Horizon) -> Targets {
@@ -109,9 +113,8 @@ pub type Finder { pub readonly closest: List<Closest>, box: List<Span> = [] }
 
 pub fn Finder.new(targets: Targets) -> Finder {
   Finder {
-    closest: targets.list.map(target => {
-      limit = if targets.horizon is :placement { target.outside } else { F32.infinity() }
-      Closest { distances: [limit; lanes] }
+    closest: targets.list.map(target => Closest {
+      distances: [target.reach(targets.horizon); lanes],
     }),
   }
 }
@@ -123,9 +126,10 @@ pub simd fn Finder.search_paths(edit self, targets: Targets, edit stretch: Stret
   enclose(blocks, blocks, edit @box)
   for sample, edit closest in @closest {
     target = targets.list[sample]
-    nearer = closest.search(target.aims, @box, blocks, blocks)
-    if nearer == 0 { continue }
-
+    known = closest.distances
+    least = search(target.aims, edit closest.telling_aim, known, @box, blocks, blocks) else continue
+    nearer = lanes_where(k => least[k] < known[k])
+    closest.distances = least
     closest.refused &= ~nearer
     var unsure = u64(nearer & lanes_where(k => closest.distances[k] >= target.inside))
       & u64(closest.placed_lanes(target))
@@ -138,19 +142,37 @@ pub simd fn Finder.search_paths(edit self, targets: Targets, edit stretch: Stret
 }
 
 // The same for envelopes, whose liquids are only known to be between those of two stretches. No
-// path inside an envelope comes nearer than the distance that's found.
+// path inside an envelope comes nearer than the distance that's found. Returns the lanes where this
+// stretch is within the horizon of some sample.
 pub simd fn Finder.search_envelopes(
   edit self,
   targets: Targets,
   edit lows: Stretch,
   edit highs: Stretch,
-) {
+) -> u32 {
   lows.close()
   highs.close()
   enclose(lows.blocks, highs.blocks, edit @box)
+
+  // Once a lane is known to be in range, only what would bring it nearer is of interest.
+  var in_range = zeros
   for sample, edit closest in @closest {
-    _ = closest.search(targets.list[sample].aims, @box, lows.blocks, highs.blocks)
+    target = targets.list[sample]
+    horizon = target.reach(targets.horizon)
+    var limit = zeros
+    for k in 0..lanes {
+      limit[k] = if in_range[k] > 0.0 { closest.distances[k] } else { horizon }
+    }
+
+    least = search(target.aims, edit closest.telling_aim, limit, @box, lows.blocks, highs.blocks)
+      else continue
+    for k in 0..lanes {
+      in_range[k] = if least[k] < limit[k] { 1.0 } else { in_range[k] }
+      closest.distances[k] = lesser(least[k], closest.distances[k])
+    }
   }
+
+  lanes_where(k => in_range[k] > 0.0)
 }
 
 fn is_placed_in(target: Target, blocks: [Block], lane: Lane) -> Bool {
@@ -175,25 +197,26 @@ inline fn enclose(lows: [Block], highs: [Block], edit box: List<Span>) {
   }
 }
 
-// Each step's liquid is somewhere from its low to its high. Returns the lanes that came nearer.
-inline fn Closest.search(
-  edit self,
+// Each step's liquid is somewhere from its low to its high. Returns the least of `limit` and each
+// step's distance, or none if the box shows that no lane is under the limit.
+inline fn search(
   aims: [Aim],
+  edit telling_aim: Size,
+  limit: Row,
   box: [Span],
   lows: [Block],
   highs: [Block],
-) -> u32 {
-  known = @distances
-  var floor = aims[@telling_aim].distance_to(box, zeros)
-  if lanes_where(k => floor[k] < known[k]) == 0 { return 0 }
+) -> Row? {
+  var floor = aims[telling_aim].distance_to(box, zeros)
+  if lanes_where(k => floor[k] < limit[k]) == 0 { return none }
 
   var open: u32 = 0
   for index, aim in aims {
     floor = aim.distance_to(box, floor)
-    open = lanes_where(k => floor[k] < known[k])
+    open = lanes_where(k => floor[k] < limit[k])
     if open == 0 {
-      @telling_aim = index
-      return 0
+      telling_aim = index
+      return none
     }
   }
 
@@ -212,13 +235,12 @@ inline fn Closest.search(
     }
   }
 
-  var least = known
+  var least = limit
   for step in 0..stretch_steps {
     for k in 0..lanes { least[k] = lesser(by_step[step][k], least[k]) }
   }
 
-  @distances = least
-  lanes_where(k => least[k] < known[k])
+  least
 }
 
 // Returns the distance to the box in this element, or `floor` if that's more.

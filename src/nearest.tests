@@ -11,6 +11,7 @@ test "skipping stretches finds what trying every step does" (is_gentle: Bool, mi
   var finder = Finder(targets), stretch = Stretch(rules)
   _ = Plan(rules).cool(
     candidates,
+    rules.temperatures.size,
     (_, _) => {},
     (_, liquids) => {
       if stretch.is_full() { finder.search_paths(targets, edit stretch) }

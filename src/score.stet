@@ -20,12 +20,13 @@ pub fn mean_misfit(total: F64, count: Size) -> F64 {
   (total / F64(count) * 1000.0).round() / 1000.0
 }
 
-// Cools the candidates with these numbers, one in each lane.
-pub fn score_candidates(plan: Plan, targets: Targets, numbers: [Size]) -> List<Score> {
+// Cools the candidates with these numbers, one in each lane, for the first `steps` of their paths.
+pub fn score_candidates(plan: Plan, targets: Targets, numbers: [Size], steps: Size) -> List<Score> {
   var finder = Finder(targets), stretch = Stretch(plan.rules)
   candidates = numbers.map(number => plan.rules.candidate(number))
   _ = plan.cool(
     candidates,
+    steps,
     (_, _) => {},
     (_, liquids) => {
       if stretch.is_full() { finder.search_paths(targets, edit stretch) }
@@ -37,22 +38,41 @@ pub fn score_candidates(plan: Plan, targets: Targets, numbers: [Size]) -> List<S
   tally(finder, targets, numbers)
 }
 
-// Returns a score for each tile that none of its candidates beats.
-pub fn bound_tiles(plan: Plan, targets: Targets, tiles: [Tile]) -> List<Score> {
+// A tile, with a score that none of its candidates beats. After the first `steps` of their paths,
+// they're beyond the horizon of every sample.
+pub data Prospect { tile: Tile, bound: Score, steps: Size }
+
+pub fn most_steps(prospects: [Prospect]) -> Size {
+  prospects.map(prospect => prospect.steps).max() else 0
+}
+
+// Returns the prospects with the bounds and the steps that their own envelopes show.
+pub fn narrowed(plan: Plan, targets: Targets, prospects: [Prospect]) -> List<Prospect> {
   var finder = Finder(targets), lows = Stretch(plan.rules), highs = Stretch(plan.rules)
-  lost = envelope.follow(plan, tiles, (_, low, high) => {
-    if lows.is_full() { finder.search_envelopes(targets, edit lows, edit highs) }
+  var needed = [1; lanes]
+  (tiles, steps) = (prospects.map(prospect => prospect.tile), most_steps(prospects))
+  lost = envelope.follow(plan, tiles, steps, (step, low, high) => {
+    if lows.is_full() {
+      set_lanes(edit needed, finder.search_envelopes(targets, edit lows, edit highs), step)
+    }
+
     lows.push(low)
     highs.push(high)
   })
 
-  finder.search_envelopes(targets, edit lows, edit highs)
-  var scores = tally(finder, targets, tiles.map(tile => tile.first_number(plan.rules)))
-  for lane, edit score in scores {
-    if lost & (u32(1) << lane) != 0 { score = Score.perfect(score.number, targets) }
-  }
+  set_lanes(edit needed, finder.search_envelopes(targets, edit lows, edit highs), steps)
+  bounds = tally(finder, targets, tiles.map(tile => tile.first_number(plan.rules)))
+  List.filled_by(prospects.size, lane => {
+    before = prospects[lane]
+    if lost & (u32(1) << lane) != 0 { return before }
+    Prospect { tile: before.tile, bound: bounds[lane], steps: min(needed[lane], before.steps) }
+  })
+}
 
-  scores
+inline fn set_lanes(edit numbers: [Int; lanes], chosen: u32, value: Int) {
+  for k in 0..lanes {
+    numbers[k] = if chosen & (u32(1) << k) != 0 { value } else { numbers[k] }
+  }
 }
 
 // Unexplained samples only count toward the misfit if there are no others, or one stray lava would

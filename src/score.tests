@@ -10,10 +10,11 @@ test "each lane's score is that of its own trial" (is_gentle: Bool, minerals: u8
   lavas = any_samples(rules, 1 + extra % 4)
   numbers: List<Size> =
     List.filled_by(sim.one_of([2, lanes]), _ => Sim.below(rules.candidate_count()))
+  steps = rules.temperatures.size
   expected = numbers.map(number => plain.score_of(plain.trial(rules, lavas, number)))
-  expect score_candidates(Plan(rules), Targets(lavas, :unlimited), numbers) == expected
+  expect score_candidates(Plan(rules), Targets(lavas, :unlimited), numbers, steps) == expected
 
-  for lane, score in score_candidates(Plan(rules), Targets(lavas, :placement), numbers) {
+  for lane, score in score_candidates(Plan(rules), Targets(lavas, :placement), numbers, steps) {
     expect score.placed == expected[lane].placed
     if score.placed > 0 { expect score == expected[lane] }
   }
@@ -30,16 +31,28 @@ test "a sample at the edge of its uncertainty is judged in double precision" {
 
   rules = rules_file.parse("water 0\nwall 0\ncool 900\nelement K wt% 50 0 {uncertainty}")
   lavas = samples.parse("id,K\na,{value}", rules.elements).samples
-  expect score_candidates(Plan(rules), Targets(lavas, :placement), [0])[0].placed == placed
+  expect score_candidates(Plan(rules), Targets(lavas, :placement), [0], 1)[0].placed == placed
 }
 
-test "no candidate beats its tile's bound" (is_gentle: Bool, minerals: u8, horizon: Horizon) {
+test "no candidate beats its tile's bound, or needs more steps" (
+  is_gentle: Bool,
+  minerals: u8,
+  horizon: Horizon,
+) {
   rules = if is_gentle { any_gentle_rules(minerals % 4) } else { any_rules(minerals % 4) }
   lavas = any_samples(rules, 3)
-  tiles = List.filled_by(3, _ => any_tile(rules))
-  for lane, bound in bound_tiles(Plan(rules), Targets(lavas, horizon), tiles) {
-    tiles[lane].each_number(rules, number => {
-      expect not plain.score_of(plain.trial(rules, lavas, number)).beats(bound)
+  targets = Targets(lavas, horizon)
+  (bound, steps) = (Score.perfect(0, targets), rules.temperatures.size)
+  prospects = List.filled_by(3, _ => Prospect { tile: any_tile(rules), bound, steps })
+  for prospect in narrowed(Plan(rules), targets, prospects) {
+    prospect.tile.each_number(rules, number => {
+      trial = plain.trial(rules, lavas, number)
+      expect not plain.score_of(trial).beats(prospect.bound)
+      for sample, step in trial.steps {
+        if horizon is :unlimited or trial.verdict.placed.has(sample) {
+          expect step < prospect.steps
+        }
+      }
     })
   }
 }
