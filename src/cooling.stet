@@ -22,7 +22,8 @@ pub data PartitionedUptake { component: Component, fraction: F32 }
 pub data Recipe {
   forms_below: F32,
   shift_per_water: F32,
-  growth: F32,  // The fraction of the liquid that crystallizes.
+  hottest: F32,  // It can't form at this temperature or above, whatever the water.
+  growth: F32,   // The fraction of the liquid that crystallizes.
   gates: List<Gate>,
   fixed: List<FixedUptake>,
   partitioned: List<PartitionedUptake>,
@@ -48,9 +49,12 @@ fn Recipe.new(mineral: Mineral, degrees: F64) -> Recipe {
     fraction: F32(1.0 - remaining.pow(partition.coefficient)),
   })
 
+  (forms_below, shift_per_water) = (F32(mineral.forms_below), F32(mineral.shift_per_water))
+
   Recipe {
-    forms_below: F32(mineral.forms_below),
-    shift_per_water: F32(mineral.shift_per_water),
+    forms_below,
+    shift_per_water,
+    hottest: forms_below + max(shift_per_water, 0.0) * 101.0,  // Rounding can take water past 100%.
     growth: F32(1.0 - remaining),
     gates,
     fixed,
@@ -104,6 +108,7 @@ pub simd fn Plan.cool(
     if step > 0 {
       var has_grown = false
       for mineral, recipe in @recipes {
+        if temperature >= recipe.hottest { continue }
         wanted = recipe.wanted_growth(temperature, liquids, mass)
         if not is_any_positive(wanted) { continue }
         has_grown = true

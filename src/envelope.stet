@@ -74,6 +74,7 @@ inline fn Envelope.cool(edit self, plan: Plan, temperature: F32) -> Bool {
   var has_grown = false
   @strain = zeros
   for mineral, recipe in plan.recipes {
+    if temperature >= recipe.hottest { continue }
     on = Switches(recipe, temperature, plan.wholes.size, each => (@lows[each], @highs[each]))
     if not is_any_positive(on.may) { continue }
     has_grown = true

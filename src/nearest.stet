@@ -42,6 +42,7 @@ pub fn Target.approach(self, liquids: [List<F32>]) -> Approach {
     var distance: F32 = 0.0
     for aim in @aims {
       distance = greater((liquid[aim.element] - aim.value).abs() * aim.weight, distance)
+      if distance >= best.distance { break }
     }
 
     if distance < best.distance { best = Approach { step, distance } }
@@ -83,6 +84,18 @@ pub inline fn Stretch.push(edit self, liquids: [Row]) {
   step = @size
   for element, edit block in @blocks { block[step] = liquids[element] }
   @size += 1
+}
+
+// Makes the last step cover these liquids too. `outer` picks the bound to keep.
+pub inline fn Stretch.widen(edit self, liquids: [Row], outer: fn(F32, F32) -> F32) {
+  require @size > 0, liquids.size >= @blocks.size
+
+  step = @size - 1
+  for element, edit block in @blocks {
+    var row = block[step]
+    for k in 0..lanes { row[k] = outer(liquids[element][k], row[k]) }
+    block[step] = row
+  }
 }
 
 // Fills any spare steps with the last one, and makes the next push start a new stretch.

@@ -1,4 +1,5 @@
 // The report that people read.
+import parallel
 import unicode
 import ./diagnosis { Diagnosis, Finding }
 import ./history { History }
@@ -15,9 +16,9 @@ pub fn text(rules: Rules, analyses: Analyses, results: Results) -> Text {
     ranking(rules, results.best),
   ]
 
-  for index, trial in results.best {
-    sections.append(path(rules, analyses.samples, trial, index + 1))
-  }
+  sections.append(parallel.filled_by(results.best.size, index => {
+    path(rules, analyses.samples, results.best[index], index + 1).join("\n")
+  }))
 
   sections.join("\n")
 }

@@ -2,7 +2,7 @@
 import ./cooling { Plan }
 import ./envelope
 import ./nearest { Finder, Stretch, Targets }
-import ./stock { lanes }
+import ./stock { greater, lanes, lesser }
 import ./tile { Tile }
 
 pub data Score { number: Size, placed: Size, unexplained: Size, misfit: F64 }
@@ -49,9 +49,17 @@ pub fn most_steps(prospects: [Prospect]) -> Size {
 // Returns the prospects with the bounds and the steps that their own envelopes show.
 pub fn narrowed(plan: Plan, targets: Targets, prospects: [Prospect]) -> List<Prospect> {
   var finder = Finder(targets), lows = Stretch(plan.rules), highs = Stretch(plan.rules)
-  var needed = [1; lanes]
+  var needed = [1; lanes], visits = 0
   (tiles, steps) = (prospects.map(prospect => prospect.tile), most_steps(prospects))
   lost = envelope.follow(plan, tiles, steps, (step, low, high) => {
+    // Searching two steps as one takes half the time, and hardly loosens the bound.
+    visits += 1
+    if visits % 2 == 0 {
+      lows.widen(low, lesser)
+      highs.widen(high, greater)
+      return
+    }
+
     if lows.is_full() {
       set_lanes(edit needed, finder.search_envelopes(targets, edit lows, edit highs), step)
     }
