@@ -17,6 +17,8 @@ import ./tile { Tile }
 pub data Sizes {
   // It's quicker to cool this many candidates than to try to rule them out.
   max_cooled: Int where it >= 1 = 10,
+  // So it is for this many, if one of them fits or their envelope shows nothing at all.
+  max_stubborn: Size = 256,
   // The grid is cut into this many tiles before any is bounded, as larger ones are seldom dropped.
   min_tiles: Size = 128,
   // Tiles are queued in batches of about this many, so that similar ones can share a job.
@@ -33,17 +35,13 @@ fn priority(prospect: Prospect) -> (Int, Size, Int) {
   (-u64(prospect.tile.size()).leading_zeros() / 2, prospect.steps, -prospect.bound.number)
 }
 
-// Each job has work for up to one row of lanes. A probe cools just the middle of each tile, which
-// often shows that the rest of it has nothing to add.
-pub type Job =
-  | bound(List<Prospect>)
-  | probe(List<Prospect>)
-  | cool(numbers: List<Size>, steps: Size)
+// A probe cools just the middle of each tile, which often shows that the rest has nothing to add.
+pub type Job = bound(List<Prospect>) | probe(List<Prospect>) | cool(List<Prospect>, Top)
 
 pub type Outcome =
   | bounded(List<Prospect>)
   | probed(List<Prospect>, List<Score>)
-  | cooled(List<Score>)
+  | cooled(Leaders, Survey)
 
 pub fn Job.run(take self, plan: Plan, targets: Targets) -> Outcome {
   match take self {
@@ -52,8 +50,26 @@ pub fn Job.run(take self, plan: Plan, targets: Targets) -> Outcome {
       middles = prospects.map(prospect => prospect.tile.middle_number(plan.rules))
       :probed(prospects, score_candidates(plan, targets, middles, most_steps(prospects)))
     }
-    :cool(numbers, steps) => :cooled(score_candidates(plan, targets, numbers, steps))
+    :cool(prospects, top) => cool_all(plan, targets, prospects, top)
   }
+}
+
+fn cool_all(plan: Plan, targets: Targets, prospects: [Prospect], top: Top) -> Outcome {
+  rules = plan.rules
+  var numbers = List<Size>(), leaders = Leaders(top, targets.horizon), survey = Survey(rules)
+  for prospect in prospects {
+    prospect.tile.each_number(rules, number => numbers.push(number))
+  }
+
+  steps = most_steps(prospects)
+  for batch in numbers.chunks(lanes) {
+    for score in score_candidates(plan, targets, batch, steps) {
+      survey.add(rules, score)
+      leaders.offer(score)
+    }
+  }
+
+  :cooled(leaders, survey)
 }
 
 pub type Agenda {
@@ -63,7 +79,7 @@ pub type Agenda {
   to_split: Deque<Prospect>,
   to_bound: Heap<Prospect> = Heap(),
   to_probe: Heap<Prospect> = Heap(),
-  to_cool: Deque<(Size, Size)> = Deque(),  // Each candidate's number, and the steps that it needs.
+  to_cool: Deque<Prospect> = Deque(),
 }
 
 pub fn Agenda.new(rules: Rules, targets: Targets, top: Top, sizes: Sizes = Sizes {}) -> Agenda {
@@ -88,15 +104,23 @@ pub fn Agenda.next_job(edit self, rules: Rules) -> Job? {
   if count == 0 { return none }
   if @to_bound.size >= count { return :bound(take_first(edit @to_bound, count)) }
   if @to_probe.size >= count { return :probe(take_first(edit @to_probe, count)) }
+  :cool(@take_to_cool(), @leaders.top)
+}
 
-  var numbers = List<Size>(), steps: Size = 0
-  for _ in 0..count {
-    (number, needed) = @to_cool.pop_front() else panic("it's the longest queue")
-    numbers.push(number)
-    steps = max(steps, needed)
+// While there's plenty to cool, jobs are large, so that the cores don't queue for the agenda.
+// Toward the end they shrink to one row of lanes, so that the cores finish together.
+fn Agenda.take_to_cool(edit self) -> List<Prospect> {
+  count = @to_cool.size / 16
+  var taken = List<Prospect>(), size = 0
+  while @to_cool.first() is some(next) {
+    fills_spare_lanes = size + next.tile.size() <= size.round_up(lanes)
+    if taken.size > count and not fills_spare_lanes { break }
+    size += next.tile.size()
+    taken.push(next)
+    @to_cool.pop_front()
   }
 
-  :cool(numbers, steps)
+  taken
 }
 
 fn Agenda.longest_queue(self) -> Size { max(max(@to_bound.size, @to_probe.size), @to_cool.size) }
@@ -123,7 +147,7 @@ fn Agenda.fill_queues(edit self, rules: Rules) {
 fn Agenda.queue(edit self, rules: Rules, part: Prospect) {
   if not @matters(rules, part) { return }
   if part.tile.size() <= @sizes.max_cooled {
-    part.tile.each_number(rules, number => @to_cool.push_back((number, part.steps)))
+    @to_cool.push_back(part)
   } else if part.tile.size() * @sizes.min_tiles <= rules.candidate_count() {
     @to_bound.push(part, comes_before)
   } else {
@@ -131,11 +155,21 @@ fn Agenda.queue(edit self, rules: Rules, part: Prospect) {
   }
 }
 
+fn Agenda.keep_stubborn(edit self, prospect: Prospect) {
+  if prospect.tile.size() <= @sizes.max_stubborn {
+    @to_cool.push_back(prospect)
+  } else {
+    @to_split.push_back(prospect)
+  }
+}
+
 pub fn Agenda.record(edit self, rules: Rules, take outcome: Outcome) {
   match take outcome {
     :bounded(prospects) => for prospect in prospects {
       if not @matters(rules, prospect) { continue }
-      if prospect.tile.is_in_one_cell(rules) {
+      if prospect.bound.is_perfect() {
+        @keep_stubborn(prospect)
+      } else if prospect.tile.is_in_one_cell(rules) {
         @to_probe.push(prospect, comes_before)
       } else {
         @to_split.push_back(prospect)
@@ -143,16 +177,19 @@ pub fn Agenda.record(edit self, rules: Rules, take outcome: Outcome) {
     }
     :probed(prospects, scores) => {
       // A fit isn't counted yet. Its tile can't be dropped, so it will be cooled again.
-      for score in scores {
+      for lane, score in scores {
         @survey.mark(rules, score)
         @leaders.offer(score)
+        if score.is_fit() {
+          @keep_stubborn(prospects[lane])
+        } else {
+          @to_split.push_back(prospects[lane])
+        }
       }
-
-      for prospect in prospects { @to_split.push_back(prospect) }
     }
-    :cooled(scores) => for score in scores {
-      @survey.add(rules, score)
-      @leaders.offer(score)
+    :cooled(leaders, survey) => {
+      @survey.merge(survey)
+      for score in leaders.ranking() { @leaders.offer(score) }
     }
   }
 }

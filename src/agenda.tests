@@ -19,9 +19,14 @@ fn work(
   loop {
     while running.size < 4 and agenda.next_job(rules) is some(job) { running.push(job) }
     if running.is_empty() { return (agenda, cooled) }
-    outcome = running.swap_remove(pick(running.size)).run(plan, targets)
-    if outcome is :cooled(scores) | :probed(_, scores) { cooled += scores.size }
-    agenda.record(rules, outcome)
+    job = running.swap_remove(pick(running.size))
+    cooled += match job {
+      :bound(_) => 0
+      :probe(prospects) => prospects.size
+      :cool(prospects, _) => prospects.sum(prospect => prospect.tile.size())
+    }
+
+    agenda.record(rules, job.run(plan, targets))
   }
 }
 
@@ -32,6 +37,7 @@ test "dropping tiles loses nothing, in any order" (minerals: u8, extra: u8, hori
   top = sim.one_of([3, 1, 20])
   sizes = Sizes {
     max_cooled: 1 + Sim.below(2),
+    max_stubborn: sim.one_of([0, 8]),
     min_tiles: 2,
     queued: sim.one_of([99, 1]),
     max_to_split: sim.one_of([99, 2]),

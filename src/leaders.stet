@@ -5,7 +5,7 @@ import ./score { Score }
 pub type Top = Int where it >= 1, "must be at least 1"
 
 pub type Leaders {
-  top: Top,
+  pub readonly top: Top,
   horizon: Horizon,
   heap: Heap<Score> = Heap(),  // The worst of them is first.
   numbers: Set<Size> = Set(),  // A candidate may be offered more than once.

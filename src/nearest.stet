@@ -11,6 +11,8 @@ import ./verdict { is_placed }
 
 type Aim { element: Size, value: F32, weight: F32 }
 
+inline fn Aim.distance(self, concentration: F32) -> F32 { (concentration - @value).abs() * @weight }
+
 // A sample's required elements. Distances are rounded, so they only say whether it's placed if
 // they're less than `inside`, or at least `outside`. Both are usually very close to 1.
 pub type Target { sample: Sample, aims: List<Aim>, inside: F32, outside: F32 }
@@ -41,7 +43,7 @@ pub fn Target.approach(self, liquids: [List<F32>]) -> Approach {
   for step, liquid in liquids {
     var distance: F32 = 0.0
     for aim in @aims {
-      distance = greater((liquid[aim.element] - aim.value).abs() * aim.weight, distance)
+      distance = greater(aim.distance(liquid[aim.element]), distance)
       if distance >= best.distance { break }
     }
 
@@ -148,7 +150,7 @@ pub simd fn Finder.search_paths(edit self, targets: Targets, edit stretch: Stret
       & u64(closest.placed_lanes(target))
     while unsure != 0 {
       lane = masks.first_set_bit(unsure)
-      if not is_placed_in(target, blocks, lane) { closest.refused |= u32(1) << lane }
+      if not is_placed_in(target, blocks, lane, least[lane]) { closest.refused |= u32(1) << lane }
       unsure = masks.clear_first_set_bit(unsure)
     }
   }
@@ -188,9 +190,15 @@ pub simd fn Finder.search_envelopes(
   lanes_where(k => in_range[k] > 0.0)
 }
 
-fn is_placed_in(target: Target, blocks: [Block], lane: Lane) -> Bool {
-  liquids = List.filled_by(stretch_steps, step => blocks.map(block => block[step][lane]))
-  is_placed(target.sample, liquids[target.approach(liquids).step])
+// Judges the sample at the first step of a stretch that's as near as `least`.
+fn is_placed_in(target: Target, blocks: [Block], lane: Lane, least: F32) -> Bool {
+  for step in 0..stretch_steps {
+    if target.aims.all(aim => aim.distance(blocks[aim.element][step][lane]) <= least) {
+      return is_placed(target.sample, blocks.map(block => block[step][lane]))
+    }
+  }
+
+  panic("the distance came from this stretch")
 }
 
 inline fn enclose(lows: [Block], highs: [Block], edit box: List<Span>) {
@@ -267,8 +275,8 @@ inline fn Aim.distance_to(self, box: [Span], floor: Row) -> Row {
   worst
 }
 
-// This rounds as `approach` does, so it's never more than the distance of anything from `low` to
-// `high`. With those two swapped, it's never less.
+// This rounds as `Aim.distance` does, so it's never more than the distance of anything from `low`
+// to `high`. With those two swapped, it's never less.
 inline fn miss(low: F32, high: F32, value: F32, weight: F32) -> F32 {
   greater(low - value, value - high) * weight
 }

@@ -11,6 +11,9 @@ pub fn Score.perfect(number: Size, targets: Targets) -> Score {
   Score { number, placed: targets.list.size, unexplained: 0, misfit: 0.0 }
 }
 
+pub fn Score.is_fit(self) -> Bool { @unexplained == 0 }
+pub fn Score.is_perfect(self) -> Bool { @is_fit() and @misfit == 0.0 }
+
 pub fn Score.beats(self, other: Score) -> Bool {
   (@unexplained, @misfit, @number) < (other.unexplained, other.misfit, other.number)
 }

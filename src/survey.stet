@@ -12,14 +12,16 @@ pub table Grade | symbol: Str | meaning: Str {
 }
 
 fn Grade.of(score: Score) -> Grade {
-  claim (result is :fit) == (score.unexplained == 0)
+  claim (result is :fit) == score.is_fit()
 
-  if score.unexplained == 0 { return :fit }
+  if score.is_fit() { return :fit }
   if score.placed == 0 { return :nothing }
   if score.placed < score.unexplained { :few } else { :most }
 }
 
-fn Grade.is_above(self, other: Grade) -> Bool { Int(self) > Int(other) }
+fn better(a: Grade, b: Grade) -> Grade {
+  if Int(a) > Int(b) { a } else { b }
+}
 
 pub data Extent { low: Percent, high: Percent }
 
@@ -46,20 +48,35 @@ pub fn Survey.new(rules: Rules) -> Survey {
 pub fn Survey.mark(edit self, rules: Rules, score: Score) {
   (water, wall) = rules.position(score.number)
   edit grade = @cells[Axis.of_walls(rules).cell_of(wall)][Axis.of_waters(rules).cell_of(water)]
-  if Grade.of(score).is_above(grade) { grade = Grade.of(score) }
+  grade = better(grade, Grade.of(score))
 }
 
 // Also counts it if it fits, so this is called at most once for each candidate.
 pub fn Survey.add(edit self, rules: Rules, score: Score) {
   @mark(rules, score)
-  if score.unexplained > 0 { return }
+  if score.is_fit() {
+    candidate = rules.candidate(score.number)
+    @add_fits(Fits { count: 1, water: Extent(candidate.water), wall: Extent(candidate.wall) })
+  }
+}
 
-  candidate = rules.candidate(score.number)
-  (water, wall) = (Extent(candidate.water), Extent(candidate.wall))
+// The other survey must be for the same rules.
+pub fn Survey.merge(edit self, other: Survey) {
+  if other.fits is some(fits) { @add_fits(fits) }
+  for y, edit row in @cells {
+    for x, edit grade in row { grade = better(grade, other.cells[y][x]) }
+  }
+}
+
+fn Survey.add_fits(edit self, more: Fits) {
   @fits = if @fits is some(fits) {
-    Fits { count: fits.count + 1, water: fits.water.joined(water), wall: fits.wall.joined(wall) }
+    Fits {
+      count: fits.count + more.count,
+      water: fits.water.joined(more.water),
+      wall: fits.wall.joined(more.wall),
+    }
   } else {
-    Fits { count: 1, water, wall }
+    more
   }
 }
 
@@ -70,7 +87,7 @@ pub fn Survey.could_change(self, rules: Rules, tile: Tile, bound: Score) -> Bool
 
   (columns, rows) = tile.cells(rules)
   @cells[rows.first..rows.last + 1].any(row => {
-    row[columns.first..columns.last + 1].any(grade => best.is_above(grade))
+    row[columns.first..columns.last + 1].any(grade => better(grade, best) != grade)
   })
 }
 
