@@ -26,6 +26,45 @@ fn Lag.new(recipe: Recipe, width: Size, margin: Margin) -> Lag {
   Lag { low: Effect(recipe, width, margin.more), high: Effect(recipe, width, margin.less) }
 }
 
+// Takes a lag through one step. Returns `pace` with the doubts that the lag settles: no step is
+// added to the most that's been grown if those ahead are off, and one is added to the least if
+// those behind are on.
+inline fn Envelope.advance_lag(
+  edit self,
+  mineral: Size,
+  recipe: Recipe,
+  temperature: F32,
+  pace: Switches,
+  supply: Row,
+  for_low: Portion,
+  for_high: Portion,
+) -> Switches {
+  // A lag is only kept where there's enough of everything for all the steps in it, and a few more.
+  edit lag = @lags[mineral]
+  var can_lag = zeros
+  for k in 0..lanes {
+    is_ample = supply[k] >= (lag.steps[k] + 4.0) * for_low.wanted[k]
+    can_lag[k] = if is_ample { pace.may[k] - pace.must[k] } else { 0.0 }
+    lag.steps[k] *= can_lag[k]
+  }
+
+  water = @lows.size - 1
+  ahead = Switches(recipe, temperature, water, each => lag.span(:ahead, each, @lows, @highs))
+  behind = Switches(recipe, temperature, water, each => lag.span(:behind, each, @lows, @highs))
+  low_change = lag.low.update(recipe, :low, lag.steps, can_lag, for_low, edit @low)
+  high_change = lag.high.update(recipe, :high, lag.steps, can_lag, for_high, edit @high)
+
+  var may = zeros, must = zeros
+  for k in 0..lanes {
+    may[k] = lesser(ahead.may[k], pace.may[k])
+    must[k] = greater(behind.must[k] * can_lag[k] * may[k], pace.must[k])
+    lag.steps[k] += (may[k] - must[k]) * can_lag[k]
+    @strain[k] += low_change[k] + high_change[k]
+  }
+
+  Switches { may, must }
+}
+
 // The candidates that are all of `steps` ahead, and those that are none.
 type Group = ahead | behind
 
@@ -62,29 +101,26 @@ type Side = low | high
 const max_slope: F32 = 1.4
 
 // The effect of a step changes as the liquid does. This sets it to the current one, and widens the
-// bound by the difference for each step of the lag.
+// bound by the difference for each step of the lag. Returns how much that changed its rock.
 inline fn Effect.update(
   edit self,
   recipe: Recipe,
   side: Side,
   steps: Row,
   can_lag: Row,
-  wanted: Row,
-  loss: Row,
+  portion: Portion,
   edit bound: Bound,
-  edit strain: Row,
-) {
-  var crystal = zeros, weight = zeros, next = zeros, share = zeros
+) -> Row {
+  var change = zeros, crystal = zeros, weight = zeros, next = zeros, share = zeros
   for k in 0..lanes {
-    (crystal[k], weight[k]) = (wanted[k] * bound.rock[k], steps[k] * max_slope)
+    (crystal[k], weight[k]) = (portion.wanted[k] * bound.rock[k], steps[k] * max_slope)
 
     // A lag needs its own allowance for rounding, since it may skip a step that a candidate takes.
-    change = (loss[k] - @loss[k]).abs().mul_add(weight[k], can_lag[k] * 2.0 * drift)
-    bound.rock[k] = scaled(bound.rock[k], change, is_up: side is :low)
-    strain[k] += change
+    change[k] = (portion.loss[k] - @loss[k]).abs().mul_add(weight[k], can_lag[k] * 2.0 * drift)
+    bound.rock[k] = scaled(bound.rock[k], change[k], is_up: side is :low)
   }
 
-  @loss = loss
+  @loss = portion.loss
   for uptake in recipe.fixed {
     (amount, before) = (bound.amounts[uptake.component], @shares[uptake.component])
     for k in 0..lanes {
@@ -94,6 +130,8 @@ inline fn Effect.update(
 
     (bound.amounts[uptake.component], @shares[uptake.component]) = (next, share)
   }
+
+  change
 }
 
 // Scales a number up or down by at least e to the power of `change`, which is at most `max_slope`.
