@@ -9,6 +9,9 @@
   whatever its row in the file.
 - **What if a sample lacks a required element?** The file is refused, since a fit couldn't be
   checked against that element.
+- **Does every candidate have to be cooled?** Here one is skipped if bounds on its path show that it
+  can't change the report, and the report's "Cooled N candidates" still counts it. The rest are
+  cooled step by step, one in each lane.
 
 ## Rules that must always hold
 1. No element is made or lost: what's in the liquid and the crystals adds up to what the mixture
@@ -18,6 +21,7 @@
 4. A path is never called a fit if a required element of any sample misses its stated uncertainty.
 5. A candidate's path doesn't depend on which candidates are cooled beside it.
 6. No candidate that's left out of the ranking is better than one that's in it.
+7. The report is exactly what cooling every candidate would give, on any number of cores.
 
 ## Other rules that a user would notice
 - Water goes from 0 to 99 wt% and wall rock from 0 to 100%, in hundredths. Temperatures go from 3000

@@ -21,7 +21,7 @@ path fails to explain. This is part of it:
 
 It exits with 0 whether or not anything fits, 1 for a mistake in a file, 2 for a wrong option or a
 file that can't be read, and 3 if output was lost. On four cores, the example's thousand candidates
-take 4 ms, and a million take 0.6 s.
+take 3 ms, and the two million of examples/sweep.rules and sweep.csv take 14 ms and 3.4 MB.
 
 ## The rules file
 
@@ -68,20 +68,29 @@ otherwise it's **unexplained**. Nothing is placed between steps, so keep them sm
 **fit** if it places every sample. Paths are ranked by how many they place, and then by **misfit**:
 each placed sample's worst required element, counted in uncertainties, averaged over those samples.
 
+Most of a fine grid never has to be cooled. The search bounds the paths of a whole tile of
+neighboring candidates at once, allowing for rounding, and drops the tile if none of them could fit,
+be among the best or change the map. The report is the same as if every candidate had been cooled,
+and counts them all. Tiles can't be dropped where the candidates fit, where a step takes over a
+quarter of the liquid, or where a path goes on long after a mineral has run out of something. Each
+million such candidates take about 0.4 s for 250 steps.
+
 ## What's proved and what's tested
 
 Proved:
 - A crystal never takes more of an element than the liquid holds, or less than nothing. What it
   takes and what's left add up to what was there, to one part in a million plus 1e-30 of the
   mixture's mass.
-- A path's verdict lists every sample exactly once, as placed or unexplained.
-- A sample is placed exactly when each required element is within its uncertainty of the liquid that
-  it was compared with, and a path is a fit exactly when that goes for every sample. Reading the
-  files, choosing that liquid and printing the verdict are only tested.
+- The verdict on a path that's shown lists every sample exactly once, as placed or unexplained.
+- There, a sample is placed exactly when each required element is within its uncertainty of the
+  liquid that it was compared with, and a path is a fit exactly when that goes for every sample.
+  Reading the files, choosing that liquid and printing the verdict are only tested.
 
 Checked on every run: over each whole path that's shown, every element's mass in the liquid and the
 crystals adds up to its starting mass, to one part in a million. If not, the program stops.
 
 Only tested: the cooling agrees with a plain model, with Rayleigh's law and with the lever rule; a
-lane isn't affected by its neighbors; the search finds each sample's nearest step; and the ranking,
-the map and the elements that are named are right.
+lane isn't affected by its neighbors; the search finds each sample's nearest step; every path stays
+inside its tile's bounds; and the elements that are named are right. The count of fits, the map and
+the ranking come from quicker scores and not from verdicts, so they're only tested too, against a
+plain search that cools and judges every candidate.

@@ -155,6 +155,7 @@ fn Agenda.queue(edit self, rules: Rules, part: Prospect) {
   }
 }
 
+// Smaller parts of such a tile are unlikely to be dropped either, so it's cooled sooner.
 fn Agenda.keep_stubborn(edit self, prospect: Prospect) {
   if prospect.tile.size() <= @sizes.max_stubborn {
     @to_cool.push_back(prospect)

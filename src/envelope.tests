@@ -80,3 +80,19 @@ test "a mineral that flickers doesn't widen the envelope at every step" {
   rubidium = 9
   expect by_step[490].highs[rubidium] < by_step[490].lows[rubidium] * 1.02
 }
+
+// Each step asks for about half of the last digit, so its rounding always goes the same way.
+test "rounding that builds up over a long path stays inside the envelope" {
+  rules = rules_file.parse("""
+    water {each(0, 40)}
+    wall 0
+    cool 1000 to 0 by 1
+    element A wt% {each(26, 49)} 0 1
+    mineral m
+      below 3000
+      rate 2e-6
+      partition A 2
+    """)
+  tile = Tile.whole(rules)
+  expect_enclosed(rules, tile, limits(rules, [tile], 0) else panic("the lane was lost"))
+}

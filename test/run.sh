@@ -47,6 +47,13 @@ expect_text out '1       2.13         8.31   36/40   0.522  no fit'
 cksum < out > checksum
 expect_text checksum '661113110 10106'
 
+# No path places these, so they're ranked by how far they miss. The checksum is found the same way.
+awk -F, -v OFS=, 'NR > 1 { $9 *= 5; $12 *= 2 } 1' "$examples/sweep.csv" > far.csv
+expect_exit 0 "$PROGRAM" "$examples/sweep.rules" far.csv
+expect_text out ' 0/40 '
+cksum < out > checksum
+expect_text checksum '805758881 66367'
+
 # The longest path that the rules allow.
 sed 's/^cool .*/cool 3000 to 0 by 0.1/' "$rules" > longest
 expect_exit 0 "$PROGRAM" longest "$lavas"
