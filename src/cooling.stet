@@ -1,6 +1,8 @@
 // Fractional crystallization, with one candidate in each lane of a vector.
 import ./rules { Candidate, Component, Mineral, Rules }
-import ./stock { Row, Stock, greater, is_any_positive, lanes, lesser, zeros }
+import ./stock {
+  Row, Stock, greater, is_any_positive, lanes, lesser, mass_is_conserved, max_withdrawals, zeros,
+}
 
 // A magma with less molten rock than this, as a fraction of its starting mass, is solid.
 const min_melt: F32 = 1e-4
@@ -84,6 +86,39 @@ pub fn Plan.new(rules: Rules) -> Plan {
   }
 }
 
+// The most times that one step's crystals draw on a component.
+pub spec fn draws_per_step(recipes: [Recipe]) -> Int {
+  claim result >= 0
+
+  recipes.sum(recipe => recipe.fixed.size + recipe.partitioned.size + 1)
+}
+
+// Each stock's books open with that component's mass in the lane's candidate.
+pub spec fn starts_from(stocks: [Stock], rules: Rules, candidates: [Candidate]) -> Bool {
+  stocks.size == rules.component_count() and every component, stock in stocks {
+    every k in 0..min(candidates.size, lanes) {
+      is_starting_mass(stock.start[k], rules, candidates[k], component)
+    }
+  }
+}
+
+pub spec fn is_starting_mass(
+  held: F32,
+  rules: Rules,
+  candidate: Candidate,
+  component: Int,
+) -> Bool {
+  rules.mixture(candidate).get(component) is some(mass) and identical(held, F32(mass))
+}
+
+// The same books, with at most this many more withdrawals in each.
+spec fn carries_on(before: [Stock], after: [Stock], draws: Int) -> Bool {
+  after.size == before.size and every i, stock in after {
+    identical(stock.start, before[i].start)
+      and stock.withdrawals.size <= before[i].withdrawals.size + draws
+  }
+}
+
 // Says where a mass went, when a crystal takes it from the liquid.
 pub data Transfer { step: Size, mineral: Size, component: Component }
 
@@ -102,12 +137,26 @@ pub simd fn Plan.cool(
 ) -> List<Stock> {
   require 1 <= candidates.size <= lanes, 1 <= steps <= @temperatures.size
 
+  // No element is made or lost, in any lane, over the whole path.
+  claim starts_from(result, @rules, candidates)
+  claim if steps * draws_per_step(@recipes) <= max_withdrawals {
+    every stock in result {
+      every k in 0..lanes { stock.is_conserved(k) }
+    }
+  }
+
   var stocks = mix(@rules, candidates)
+  spec mixed = stocks
   var liquids = List.filled(@wholes.size + 1, zeros), mass = zeros
   for step, temperature in @temperatures[..steps] {
+    invariant carries_on(mixed, stocks, step * draws_per_step(@recipes))
+
     if step > 0 {
       var has_grown = false
+      spec before = stocks
       for mineral, recipe in @recipes {
+        invariant carries_on(before, stocks, draws_per_step(@recipes[..mineral]))
+
         if temperature >= recipe.hottest { continue }
         wanted = recipe.wanted_growth(temperature, liquids, mass)
         if not is_any_positive(wanted) { continue }
@@ -126,14 +175,40 @@ pub simd fn Plan.cool(
     visit(step, liquids)
   }
 
+  prove every stock in stocks {
+    every k in 0..lanes {
+      if stock.withdrawals.size <= max_withdrawals { stock.is_conserved(k) }
+    }
+  } by {
+    mass_is_conserved(stock, k)
+  }
+
   stocks
 }
 
 inline fn mix(rules: Rules, candidates: [Candidate]) -> List<Stock> {
+  claim starts_from(result, rules, candidates)
+  claim every stock in result { stock.withdrawals.is_empty() }
+
   var rows = List.filled(rules.component_count(), zeros)
   for k in 0..lanes {
+    invariant every component, row in rows {
+      every j in 0..min(k, candidates.size) {
+        is_starting_mass(row[j], rules, candidates[j], component)
+      }
+    }
+
     masses = rules.mixture(candidates[min(k, candidates.size - 1)])
-    for component, mass in masses { rows[component][k] = F32(mass) }
+    spec before = rows
+    for component, mass in masses {
+      invariant rows.size == before.size
+      invariant every i in 0..component { identical(rows[i][k], F32(masses[i])) }
+      invariant every i, row in rows {
+        every j in 0..k { identical(row[j], before[i][j]) }
+      }
+
+      rows[component][k] = F32(mass)
+    }
   }
 
   rows.map(row => Stock(row))
@@ -194,6 +269,8 @@ inline fn Recipe.wanted_growth(self, temperature: F32, liquids: [Row], mass: Row
 
 // Takes one step's crystals out of the liquid, and returns their mass.
 inline fn Recipe.grow(self, edit stocks: [Stock], wanted: Row, record: fn(Component, Row)) -> Row {
+  claim carries_on(old stocks, stocks, @fixed.size + @partitioned.size + 1)
+
   // The scarcest of the fixed contents limits the whole crystal, so that it keeps its makeup.
   var possible = wanted
   for uptake in @fixed {
@@ -208,12 +285,16 @@ inline fn Recipe.grow(self, edit stocks: [Stock], wanted: Row, record: fn(Compon
     pace[k] = if wanted[k] > 0.0 { possible[k] / wanted[k] } else { 0.0 }
   }
 
-  for uptake in @fixed {
+  for done, uptake in @fixed {
+    invariant carries_on(old stocks, stocks, done)
+
     for k in 0..lanes { request[k] = possible[k] * uptake.fraction }
     record(uptake.component, settle(edit stocks[uptake.component], request, edit grown))
   }
 
-  for uptake in @partitioned {
+  for done, uptake in @partitioned {
+    invariant carries_on(old stocks, stocks, @fixed.size + done)
+
     edit stock = stocks[uptake.component]
     for k in 0..lanes { request[k] = stock.held[k] * uptake.fraction * pace[k] }
     record(uptake.component, settle(edit stock, request, edit grown))

@@ -81,6 +81,8 @@ pub fn Rules.candidate(self, number: Size) -> Candidate {
 
 // Returns the mass of each component in a unit mass of the candidate's starting mixture.
 pub fn Rules.mixture(self, candidate: Candidate) -> List<F64> {
+  claim result.size == @component_count()
+
   water = F64(candidate.water) / 100.0
   wall = F64(candidate.wall) / 100.0
   var masses = List.filled(@component_count(), 0.0), unlisted = 1.0 - water

@@ -1,4 +1,5 @@
 // The mass of one component in each lane's liquid. Crystals can only get at it through `withdraw`.
+part proofs/stock
 
 // A row fills several registers, so that the processor has other work while one waits on a result.
 // `lanes_where` has a bit of a u32 for each lane.
@@ -11,13 +12,47 @@ pub type Lane = Int where 0 <= it < lanes
 pub const zeros: Row = [0.0; lanes]
 
 // A mass is a fraction of the starting mixture.
-pub type Stock { pub readonly held: Row }
-  claim every k in 0..lanes { 0.0 <= @held[k] <= 1.0 }
+pub type Stock {
+  pub readonly held: Row,
+  pub readonly start: ProofOnly<Row>,
+  pub readonly withdrawals: ProofOnly<List<Row>> = proof_only([]),
+}
+  claim every k in 0..lanes { 0.0 <= @held[k] <= @start[k] <= 1.0 }
+  claim every k in 0..lanes { is_on_track(@start[k], @held[k], @withdrawals, k) }
+
+// The claims add up withdrawals in double precision, which is only close enough for this many.
+pub const max_withdrawals = 100_000_000
+
+pub spec fn total_taken(withdrawals: [Row], k: Lane) -> F64 {
+  last = withdrawals.last() else return 0.0
+  total_taken(withdrawals[..withdrawals.size - 1], k) + F64(last[k])
+}
+
+// What's left and all that was ever taken add up to the starting mass, to one part in a million.
+pub spec fn Stock.is_conserved(self, k: Lane) -> Bool {
+  start = F64(@start[k])
+  (F64(@held[k]) + total_taken(@withdrawals, k) - start).abs() <= start * 1e-6 + 1e-30
+}
+
+pub proof fn mass_is_conserved(stock: Stock, k: Lane) {
+  require stock.withdrawals.size <= max_withdrawals
+  claim stock.is_conserved(k)
+
+  stays_close(
+    stock.start[k],
+    stock.held[k],
+    total_taken(stock.withdrawals, k),
+    stock.withdrawals.size,
+  )
+}
 
 pub fn Stock.new(held: Row) -> Stock {
   require every k in 0..lanes { 0.0 <= held[k] <= 1.0 }
 
-  Stock { held }
+  claim identical(result.held, held) and identical(result.start, held)
+  claim result.withdrawals.is_empty()
+
+  Stock { held, start: proof_only(held) }
 }
 
 // Takes what's wanted from each lane, or all that the lane has, and returns what was taken.
@@ -28,9 +63,17 @@ pub inline fn Stock.withdraw(edit self, wanted: Row) -> Row {
   // What the crystal gains, the liquid loses.
   claim every k in 0..lanes { is_split((old @held)[k], @held[k], result[k]) }
 
+  // The books record exactly what's handed over.
+  claim identical(@withdrawals, old @withdrawals + [result]) and identical(@start, old @start)
+
   var taken = zeros, left = zeros
   for k in 0..lanes { (left[k], taken[k]) = split(@held[k], wanted[k]) }
+  prove every k in 0..lanes { is_on_track(@start[k], left[k], @withdrawals + [taken], k) } by {
+    stays_on_track(@start[k], @held[k], left[k], @withdrawals, taken, k)
+  }
+
   @held = left
+  @withdrawals = proof_only(@withdrawals + [taken])
   taken
 }
 
@@ -44,7 +87,7 @@ inline fn split(held: F32, wanted: F32) -> (F32, F32) {
   proved require 0.0 <= held <= 1.0
 
   claim 0.0 <= result.0 <= held and 0.0 <= result.1 <= held
-  claim is_split(held, result.0, result.1)
+  claim is_split(held, result.0, result.1) and identical(result.1, held - result.0)
   claim if 0.0 <= wanted <= held { is_split(held, result.0, wanted) }
 
   left = lesser(greater(held - wanted, 0.0), held)
