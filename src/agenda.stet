@@ -57,9 +57,7 @@ pub fn Job.run(take self, plan: Plan, targets: Targets) -> Outcome {
 fn cool_all(plan: Plan, targets: Targets, prospects: [Prospect], top: Top) -> Outcome {
   rules = plan.rules
   var numbers = List<Size>(), leaders = Leaders(top, targets.horizon), survey = Survey(rules)
-  for prospect in prospects {
-    prospect.tile.each_number(rules, number => numbers.push(number))
-  }
+  for prospect in prospects { numbers.append(prospect.tile.numbers(rules)) }
 
   steps = most_steps(prospects)
   for batch in numbers.chunks(lanes) {
@@ -140,7 +138,7 @@ fn Agenda.fill_queues(edit self, rules: Rules) {
     is_long = @to_split.size > @sizes.max_to_split
     prospect = (if is_long { @to_split.pop_back() } else { @to_split.pop_front() }) else return
     if not @matters(rules, prospect) { continue }
-    prospect.tile.split(rules, tile => @queue(rules, Prospect { ..prospect, tile }))
+    for tile in prospect.tile.split(rules) { @queue(rules, Prospect { ..prospect, tile }) }
   }
 }
 

@@ -24,14 +24,14 @@ fn Limits.holds(self, liquid: [F32]) -> Bool {
 }
 
 fn expect_enclosed(rules: Rules, tile: Tile, by_step: [Limits]) {
-  tile.each_number(rules, number => {
+  for number in tile.numbers(rules) {
     liquids = plain.path(rules, rules.candidate(number))
     for step, liquid in liquids {
       // An envelope goes on without a magma that has turned solid.
       has_stopped = step > 0 and liquids[step - 1..].all(later => later == liquid)
       expect has_stopped or by_step[step].holds(liquid)
     }
-  })
+  }
 }
 
 test "every path in a tile stays inside its envelope" (is_gentle: Bool, minerals: u8) {

@@ -45,7 +45,7 @@ test "no candidate beats its tile's bound, or needs more steps" (
   (bound, steps) = (Score.perfect(0, targets), rules.temperatures.size)
   prospects = List.filled_by(3, _ => Prospect { tile: any_tile(rules), bound, steps })
   for prospect in narrowed(Plan(rules), targets, prospects) {
-    prospect.tile.each_number(rules, number => {
+    for number in prospect.tile.numbers(rules) {
       trial = plain.trial(rules, lavas, number)
       expect not plain.score_of(trial).beats(prospect.bound)
       for sample, step in trial.steps {
@@ -53,6 +53,6 @@ test "no candidate beats its tile's bound, or needs more steps" (
           expect step < prospect.steps
         }
       }
-    })
+    }
   }
 }

@@ -35,9 +35,21 @@ fn Run.cut(self, at: Size, visit: fn(Run)) {
   visit(Run { first: at, last: @last })
 }
 
+pub spec fn Run.holds(self, position: Int) -> Bool { @first <= position <= @last }
+
 pub data Tile { waters: Run, walls: Run }
 
+// Says whether the candidate with this number is in the tile.
+pub spec fn Tile.holds(self, rules: Rules, number: Size) -> Bool {
+  walls = rules.walls.size
+  walls > 0 and @waters.holds(number / walls) and @walls.holds(number % walls)
+}
+
 pub fn Tile.whole(rules: Rules) -> Tile {
+  claim every number: Size {
+    result.holds(rules, number) == (number < rules.candidate_count())
+  }
+
   Tile {
     waters: Run { first: 0, last: rules.waters.size - 1 },
     walls: Run { first: 0, last: rules.walls.size - 1 },
@@ -53,10 +65,30 @@ pub fn Tile.middle_number(self, rules: Rules) -> Size {
   rules.number(@waters.middle(), @walls.middle())
 }
 
-pub fn Tile.each_number(self, rules: Rules, visit: fn(Size)) {
-  for water in @waters.first..=@waters.last {
-    for wall in @walls.first..=@walls.last { visit(rules.number(water, wall)) }
+pub fn Tile.numbers(self, rules: Rules) -> List<Size> {
+  require @walls.last < rules.walls.size
+
+  // Each of its candidates is listed exactly once, and no other is.
+  claim every number: Size { result.count_of(number) == Int(@holds(rules, number)) }
+
+  var numbers = List<Size>()
+  numbers.reserve(@size())
+  for water in @waters.first..@waters.last + 1 {
+    invariant every number: Size {
+      numbers.count_of(number) == Int(@holds(rules, number) and number / rules.walls.size < water)
+    }
+
+    for wall in @walls.first..@walls.last + 1 {
+      invariant every number: Size {
+        numbers.count_of(number)
+          == Int(@holds(rules, number) and number < water * rules.walls.size + wall)
+      }
+
+      numbers.push(rules.number(water, wall))
+    }
   }
+
+  numbers
 }
 
 // Returns the columns and the rows of the map that it touches.
@@ -71,7 +103,12 @@ pub fn Tile.is_in_one_cell(self, rules: Rules) -> Bool {
 
 // Cuts it into as many as four parts. Until it's in one cell it's cut between cells, and only
 // across its longer side if it's far from square there.
-pub fn Tile.split(self, rules: Rules, visit: fn(Tile)) {
+pub fn Tile.split(self, rules: Rules) -> List<Tile> {
+  // Each of its candidates is in exactly one part, and no other candidate is in any.
+  claim every number: Size {
+    result.count(part => part.holds(rules, number)) == Int(@holds(rules, number))
+  }
+
   var water = @waters.middle(), wall = @walls.middle()
   if not @is_in_one_cell(rules) {
     (columns, rows) = @cells(rules)
@@ -79,7 +116,9 @@ pub fn Tile.split(self, rules: Rules, visit: fn(Tile)) {
     wall = cut_between_cells(Axis.of_walls(rules), @walls, columns.size())
   }
 
-  @waters.cut(water, waters => @walls.cut(wall, walls => visit(Tile { waters, walls })))
+  var parts = List<Tile>()
+  @waters.cut(water, waters => @walls.cut(wall, walls => parts.push(Tile { waters, walls })))
+  parts
 }
 
 fn cut_between_cells(axis: Axis, run: Run, other_side: Size) -> Size {

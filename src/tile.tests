@@ -10,10 +10,8 @@ test "a tile's parts cover it once, and are smaller" (waters: u8, walls: u8) {
     """)
   var tile = Tile.whole(rules)
   while tile.size() > 1 {
-    var parts = List<Tile>(), covered = List<Size>(), expected = List<Size>()
-    tile.split(rules, part => parts.push(part))
-    for part in parts { part.each_number(rules, number => covered.push(number)) }
-    tile.each_number(rules, number => expected.push(number))
+    (parts, expected) = (tile.split(rules), tile.numbers(rules))
+    covered = parts.flat_map(part => part.numbers(rules))
     expect parts.size > 1 and covered.sorted() == expected
     expect expected.has(tile.middle_number(rules))
     tile = parts[Sim.below(parts.size)]
