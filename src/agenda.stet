@@ -188,7 +188,7 @@ pub fn Agenda.record(edit self, rules: Rules, take outcome: Outcome) {
     }
     :cooled(leaders, survey) => {
       @survey.merge(survey)
-      for score in leaders.ranking() { @leaders.offer(score) }
+      @leaders.merge(leaders)
     }
   }
 }

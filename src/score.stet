@@ -6,6 +6,7 @@ import ./stock { greater, lanes, lesser }
 import ./tile { Tile }
 
 pub data Score { number: Size, placed: Size, unexplained: Size, misfit: F64 }
+  where not misfit.is_nan()
 
 pub fn Score.perfect(number: Size, targets: Targets) -> Score {
   Score { number, placed: targets.list.size, unexplained: 0, misfit: 0.0 }
