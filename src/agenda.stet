@@ -8,7 +8,7 @@ import ./cooling { Plan }
 import ./leaders { Leaders, Top }
 import ./nearest { Targets }
 import ./rules { Rules }
-import ./score { Prospect, Score, most_steps, narrowed, score_candidates }
+import ./score { PathScore, Prospect, Score, most_steps, narrowed, score_candidates }
 import ./stock { lanes }
 import ./survey { Survey }
 import ./tile { Tile }
@@ -40,7 +40,7 @@ pub type Job = bound(List<Prospect>) | probe(List<Prospect>) | cool(List<Prospec
 
 pub type Outcome =
   | bounded(List<Prospect>)
-  | probed(List<Prospect>, List<Score>)
+  | probed(List<Prospect>, List<PathScore>)
   | cooled(Leaders, Survey)
 
 pub fn Job.run(take self, plan: Plan, targets: Targets) -> Outcome {
@@ -61,9 +61,9 @@ fn cool_all(plan: Plan, targets: Targets, prospects: [Prospect], top: Top) -> Ou
 
   steps = most_steps(prospects)
   for batch in numbers.chunks(lanes) {
-    for score in score_candidates(plan, targets, batch, steps) {
-      survey.add(rules, score)
-      leaders.offer(score)
+    for cooled in score_candidates(plan, targets, batch, steps) {
+      survey.add(rules, cooled.score)
+      leaders.offer(cooled.score)
     }
   }
 
@@ -176,7 +176,8 @@ pub fn Agenda.record(edit self, rules: Rules, take outcome: Outcome) {
     }
     :probed(prospects, scores) => {
       // A fit isn't counted yet. Its tile can't be dropped, so it will be cooled again.
-      for lane, score in scores {
+      for lane, cooled in scores {
+        score = cooled.score
         @survey.mark(rules, score)
         @leaders.offer(score)
         if score.is_fit() {

@@ -7,6 +7,16 @@ import ./stock {
 // A magma with less molten rock than this, as a fraction of its starting mass, is solid.
 const min_melt: F32 = 1e-4
 
+// This is more than any concentration in a liquid, even after rounding.
+pub const max_concentration: F32 = 1e11
+
+// Every concentration is a number. One that wasn't would seem to be near any sample.
+pub spec fn is_sane(liquids: [Row]) -> Bool {
+  every row in liquids {
+    every k in 0..lanes { 0.0 <= row[k] <= max_concentration }
+  }
+}
+
 // A threshold, which is met if `sign * concentration > signed_level`.
 pub data Gate { component: Component, sign: F32, signed_level: F32 }
 
@@ -74,6 +84,7 @@ pub type Plan {
   pub readonly temperatures: List<F32>,
   pub readonly wholes: List<F32>,  // What turns each element's fraction into its own unit.
 }
+  claim every whole in @wholes { 0.0 <= whole <= 1e6 }
 
 pub fn Plan.new(rules: Rules) -> Plan {
   degrees = if rules.temperatures is [first, second, ..] { F64(first - second) } else { 0.0 }
@@ -150,6 +161,7 @@ pub simd fn Plan.cool(
   var liquids = List.filled(@wholes.size + 1, zeros), mass = zeros
   for step, temperature in @temperatures[..steps] {
     invariant carries_on(mixed, stocks, step * draws_per_step(@recipes))
+    invariant is_sane(liquids)
 
     if step > 0 {
       var has_grown = false
@@ -219,6 +231,11 @@ inline fn mix(rules: Rules, candidates: [Candidate]) -> List<Stock> {
 inline fn analyze(stocks: [Stock], wholes: [F32], edit liquids: [Row]) -> Row {
   require stocks.size == wholes.size + 2, liquids.size == wholes.size + 1
 
+  claim if is_sane(old liquids) and every whole in wholes { 0.0 <= whole <= 1e6 } {
+    is_sane(liquids)
+  }
+
+  spec was_sane = is_sane(liquids) and every whole in wholes { 0.0 <= whole <= 1e6 }
   water = wholes.size
   var rock = stocks[water + 1].held
   for element in 0..water {
@@ -228,7 +245,14 @@ inline fn analyze(stocks: [Stock], wholes: [F32], edit liquids: [Row]) -> Row {
   var per_rock = zeros, mass = zeros, next = zeros
   for k in 0..lanes { per_rock[k] = 1.0 / rock[k] }
   for element, whole in wholes {
+    invariant if was_sane { is_sane(liquids) }
+
     for k in 0..lanes {
+      invariant if was_sane {
+        every j in 0..k { 0.0 <= next[j] <= max_concentration }
+      }
+
+      prove if rock[k] >= min_melt { 0.0 <= per_rock[k] <= 2e4 }
       concentration = stocks[element].held[k] * whole * per_rock[k]
       next[k] = if rock[k] >= min_melt { concentration } else { liquids[element][k] }
     }
@@ -237,6 +261,10 @@ inline fn analyze(stocks: [Stock], wholes: [F32], edit liquids: [Row]) -> Row {
   }
 
   for k in 0..lanes {
+    invariant if was_sane {
+      every j in 0..k { 0.0 <= next[j] <= max_concentration }
+    }
+
     total = rock[k] + stocks[water].held[k]
     concentration = stocks[water].held[k] * 100.0 / total
     next[k] = if rock[k] >= min_melt { concentration } else { liquids[water][k] }

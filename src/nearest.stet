@@ -3,11 +3,14 @@
 // The distance is the worst miss among the required elements, counted in uncertainties. Paths
 // aren't kept. They're searched a short stretch at a time as they cool, and a sample skips a
 // stretch if the box around it is too far away in every lane.
+part proofs/nearest
+
 import masks
+import ./cooling { is_sane, max_concentration }
 import ./rules { Rules }
-import ./samples { Sample }
-import ./stock { Lane, Row, greater, lanes, lanes_where, lesser, zeros }
-import ./verdict { is_placed }
+import ./samples { Measurement, Sample }
+import ./stock { Lane, Row, greater, has_lane, lanes, lanes_where, lesser, zeros }
+import ./verdict { is_placed, is_within }
 
 type Aim { element: Size, value: F32, weight: F32 }
 
@@ -15,22 +18,45 @@ inline fn Aim.distance(self, concentration: F32) -> F32 { (concentration - @valu
 
 // A sample's required elements. Distances are rounded, so they only say whether it's placed if
 // they're less than `inside`, or at least `outside`. Both are usually very close to 1.
-pub type Target { sample: Sample, aims: List<Aim>, inside: F32, outside: F32 }
+pub type Target { pub readonly sample: Sample, aims: List<Aim>, inside: F32, outside: F32 }
+  claim not @inside.is_nan() and every aim in @aims { aim.is_sane() }
+  claim every measured in @sample.measurements {
+    if measured.is_required {
+      any aim in @aims { aim.vouches_for(measured, @inside) }
+    }
+  }
 
 pub fn Target.new(sample: Sample) -> Target {
+  claim identical(result.sample, sample)
+
   var aims = List<Aim>(), shift = 0.0
-  for measured in sample.measurements {
+  for at, measured in sample.measurements {
+    invariant 0.0 <= shift <= 1e16 and every aim in aims { aim.is_sane() }
+    invariant every earlier in sample.measurements[..at] {
+      if earlier.is_required {
+        shift_of(earlier) <= shift and any aim in aims { identical(aim, aim_at(earlier)) }
+      }
+    }
+
     if not measured.is_required { continue }
     value = F32(measured.value)
     aims.push(Aim { element: measured.element, value, weight: F32(1.0 / measured.uncertainty) })
     shift = max(shift, (F64(value) - measured.value).abs() / measured.uncertainty)
   }
 
+  prove every measured in sample.measurements {
+    if measured.is_required and shift_of(measured) <= shift {
+      aim_at(measured).vouches_for(measured, inside_for(shift))
+    }
+  } by {
+    aim_vouches(measured, shift)
+  }
+
   // Rounding a value shifts the distance, and four more roundings scale it by up to 6e-8 each.
   Target {
     sample,
     aims,
-    inside: F32((1.0 - shift) * (1.0 - 1e-6)),
+    inside: F32(1.0 - shift - 1e-6),
     outside: F32((1.0 + shift) * (1.0 + 1e-6)),
   }
 }
@@ -63,6 +89,9 @@ inline fn Target.reach(self, horizon: Horizon) -> F32 {
 pub type Targets { pub readonly list: List<Target>, pub readonly horizon: Horizon }
 
 pub fn Targets.new(samples: [Sample], horizon: Horizon) -> Targets {
+  claim result.list.size == samples.size and result.horizon == horizon
+  claim every i, sample in samples { identical(result.list[i].sample, sample) }
+
   Targets { list: samples.map(sample => Target(sample)), horizon }
 }
 
@@ -72,9 +101,20 @@ const stretch_steps = 8
 type Block = [Row; stretch_steps]
 
 // The last few liquids of each lane, with a block for each element.
-pub type Stretch { blocks: List<Block>, size: Int where 0 <= it <= stretch_steps = 0 }
+pub type Stretch {
+  blocks: List<Block>,
+  size: Int where 0 <= it <= stretch_steps = 0,
+  pub readonly path: ProofOnly<List<List<Row>>> = proof_only([]),  // All that was ever pushed.
+}
+
+// Each of its steps is a liquid of its path, and those have only sane concentrations.
+pub spec fn Stretch.is_on_path(self) -> Bool {
+  (every liquids in @path { is_sane(liquids) }) and are_steps_of(@blocks, @size, @path)
+}
 
 pub fn Stretch.new(rules: Rules) -> Stretch {
+  claim result.path.is_empty() and result.is_on_path()
+
   Stretch { blocks: List.filled(rules.elements.size, [zeros; stretch_steps]) }
 }
 
@@ -83,9 +123,15 @@ pub fn Stretch.is_full(self) -> Bool { @size == stretch_steps }
 pub inline fn Stretch.push(edit self, liquids: [Row]) {
   require @size < stretch_steps, liquids.size >= @blocks.size
 
+  claim identical(@path, old @path + [liquids])
+  claim if (old self).is_on_path() and is_sane(liquids) { @is_on_path() }
+
   step = @size
   for element, edit block in @blocks { block[step] = liquids[element] }
+  prove is_step_of(@blocks, step, liquids) and keeps_steps(old @blocks, @blocks, step)
+  proof one_more_step(old @blocks, @blocks, step, @path, liquids)
   @size += 1
+  @path = proof_only(@path + [liquids])
 }
 
 // Makes the last step cover these liquids too. `outer` picks the bound to keep.
@@ -104,7 +150,12 @@ pub inline fn Stretch.widen(edit self, liquids: [Row], outer: fn(F32, F32) -> F3
 inline fn Stretch.close(edit self) {
   require @size > 0
 
+  claim @size == 0 and identical(@path, old @path)
+  claim repeats_last(old @blocks, @blocks, old @size, stretch_steps)
+
   for step in @size..stretch_steps {
+    invariant repeats_last(old @blocks, @blocks, old @size, step)
+
     for edit block in @blocks { block[step] = block[step - 1] }
   }
 
@@ -118,7 +169,13 @@ pub type Closest {
   telling_aim: Size = 0,        // This ruled out the last stretch, so it's tried first on the next.
 }
 
+pub spec fn Closest.places(self, target: Target, k: Lane) -> Bool {
+  @distances[k] < target.outside and not has_lane(@refused, k)
+}
+
 pub inline fn Closest.placed_lanes(self, target: Target) -> u32 {
+  claim every k in 0..lanes { has_lane(result, k) == @places(target, k) }
+
   lanes_where(k => @distances[k] < target.outside) & ~@refused
 }
 
@@ -126,7 +183,29 @@ type Span { low: Row, high: Row }
 
 pub type Finder { pub readonly closest: List<Closest>, box: List<Span> = [] }
 
+// Some liquid on a lane's path is within the uncertainty of each of the sample's required elements.
+pub spec fn passes_by(path: [List<Row>], k: Lane, sample: Sample) -> Bool {
+  any liquids in path { is_within(sample, liquids.map(row => row[k])) }
+}
+
+pub spec fn Finder.places(self, targets: Targets, sample: Int, k: Int) -> Bool {
+  0 <= sample < min(@closest.size, targets.list.size)
+    and 0 <= k < lanes
+    and @closest[sample].places(targets.list[sample], k)
+}
+
+// A lane only places the samples that its path passes by.
+pub spec fn Finder.is_true_to(self, targets: Targets, path: [List<Row>]) -> Bool {
+  @closest.size == targets.list.size and every i, target in targets.list {
+    every k in 0..lanes {
+      if @closest[i].places(target, k) { passes_by(path, k, target.sample) }
+    }
+  }
+}
+
 pub fn Finder.new(targets: Targets) -> Finder {
+  claim result.is_true_to(targets, [])
+
   Finder {
     closest: targets.list.map(target => Closest {
       distances: [target.reach(targets.horizon); lanes],
@@ -136,23 +215,61 @@ pub fn Finder.new(targets: Targets) -> Finder {
 
 // Searches the stretch, and empties it.
 pub simd fn Finder.search_paths(edit self, targets: Targets, edit stretch: Stretch) {
+  spec was_true = (old self).is_true_to(targets, old stretch.path) and (old stretch).is_on_path()
+  claim if was_true { @is_true_to(targets, stretch.path) and stretch.is_on_path() }
+  claim identical(stretch.path, old stretch.path)
+
   stretch.close()
   blocks = stretch.blocks[..]
+  proof if was_true { closed_is_on_path(old stretch, blocks) }
   enclose(blocks, blocks, edit @box)
   for sample, edit closest in @closest {
+    invariant if was_true { @is_true_to(targets, stretch.path) }
+
     target = targets.list[sample]
-    known = closest.distances
-    least = search(target.aims, edit closest.telling_aim, known, @box, blocks, blocks) else continue
-    nearer = lanes_where(k => least[k] < known[k])
-    closest.distances = least
-    closest.refused &= ~nearer
-    var unsure = u64(nearer & lanes_where(k => closest.distances[k] >= target.inside))
-      & u64(closest.placed_lanes(target))
-    while unsure != 0 {
-      lane = masks.first_set_bit(unsure)
-      if not is_placed_in(target, blocks, lane, least[lane]) { closest.refused |= u32(1) << lane }
-      unsure = masks.clear_first_set_bit(unsure)
+    closest.update(target, @box, blocks)
+    prove every k in 0..lanes {
+      if was_true and is_met_in(blocks, k, target.sample) {
+        passes_by(stretch.path, k, target.sample)
+      }
+    } by {
+      met_on_path(blocks, stretch.path, k, target.sample)
     }
+  }
+}
+
+inline fn Closest.update(edit self, target: Target, box: [Span], blocks: [Block]) {
+  spec is_sound = is_boxed(box, blocks, blocks)
+  claim every k in 0..lanes {
+    if is_sound and @places(target, k) {
+      (old self).places(target, k) or is_met_in(blocks, k, target.sample)
+    }
+  }
+
+  known = @distances
+  least = search(target.aims, edit @telling_aim, known, box, blocks, blocks) else return
+  prove every k in 0..lanes {
+    if is_sound and least[k] < known[k] and least[k] < target.inside {
+      is_met_in(blocks, k, target.sample)
+    }
+  } by {
+    inside_is_met(target, box, blocks, k, least[k])
+  }
+
+  nearer = lanes_where(k => least[k] < known[k])
+  @distances = least
+  @refused &= ~nearer
+  var unsure = u64(nearer & lanes_where(k => least[k] >= target.inside) & @placed_lanes(target))
+  while unsure != 0 {
+    invariant every k in 0..lanes {
+      if is_sound and @places(target, k) and not has_bit(unsure, k) {
+        (old self).places(target, k) or is_met_in(blocks, k, target.sample)
+      }
+    }
+
+    lane = masks.first_set_bit(unsure)
+    if not is_placed_in(target, blocks, lane, least[lane]) { @refused |= u32(1) << lane }
+    unsure = masks.clear_first_set_bit(unsure)
   }
 }
 
@@ -192,6 +309,8 @@ pub simd fn Finder.search_envelopes(
 
 // Judges the sample at the first step of a stretch that's as near as `least`.
 fn is_placed_in(target: Target, blocks: [Block], lane: Lane, least: F32) -> Bool {
+  claim if result { is_met_in(blocks, lane, target.sample) }
+
   for step in 0..stretch_steps {
     if target.aims.all(aim => aim.distance(blocks[aim.element][step][lane]) <= least) {
       return is_placed(target.sample, blocks.map(block => block[step][lane]))
@@ -204,10 +323,21 @@ fn is_placed_in(target: Target, blocks: [Block], lane: Lane, least: F32) -> Bool
 inline fn enclose(lows: [Block], highs: [Block], edit box: List<Span>) {
   require highs.size == lows.size
 
+  claim if are_ordered(lows, highs) { is_boxed(box, lows, highs) }
+
   box.clear()
   for element in 0..lows.size {
+    invariant box.size == element
+    invariant if are_ordered(lows, highs) {
+      every done in 0..element { box[done].holds(lows[done], highs[done], stretch_steps) }
+    }
+
     var low = lows[element][0], high = highs[element][0]
     for step in 1..stretch_steps {
+      invariant if are_ordered(lows, highs) {
+        Span { low, high }.holds(lows[element], highs[element], step)
+      }
+
       for k in 0..lanes {
         low[k] = lesser(lows[element][step][k], low[k])
         high[k] = greater(highs[element][step][k], high[k])
@@ -228,11 +358,27 @@ inline fn search(
   lows: [Block],
   highs: [Block],
 ) -> Row? {
+  // A distance under the limit is that of a real step.
+  claim if result is some(least)
+      and is_boxed(box, lows, highs)
+      and every aim in aims { aim.is_sane() } {
+    every k in 0..lanes {
+      identical(least[k], limit[k])
+        or (least[k] < limit[k] and is_reached(aims, lows, highs, k, least[k]))
+    }
+  }
+
+  spec is_sound = is_boxed(box, lows, highs) and every aim in aims { aim.is_sane() }
   var floor = aims[telling_aim].distance_to(box, zeros)
   if lanes_where(k => floor[k] < limit[k]) == 0 { return none }
 
   var open: u32 = 0
   for index, aim in aims {
+    invariant every k in 0..lanes { floor[k] >= 0.0 }
+    invariant if index > 0 {
+      every k in 0..lanes { has_lane(open, k) == (floor[k] < limit[k]) }
+    }
+
     floor = aim.distance_to(box, floor)
     open = lanes_where(k => floor[k] < limit[k])
     if open == 0 {
@@ -243,21 +389,67 @@ inline fn search(
 
   // No step is nearer than the box, so an element only matters if it can be farther than that.
   var by_step = [floor; stretch_steps]
-  for aim in aims {
-    (element, value, weight) = (aim.element, aim.value, aim.weight)
-    span = box[element]
-    farther = lanes_where(k => miss(span.high[k], span.low[k], value, weight) > floor[k])
-    if farther & open == 0 { continue }
-    for step in 0..stretch_steps {
-      for k in 0..lanes {
-        here = miss(lows[element][step][k], highs[element][step][k], value, weight)
-        by_step[step][k] = greater(here, by_step[step][k])
+  for done, aim in aims {
+    invariant every step in 0..stretch_steps {
+      every k in 0..lanes { by_step[step][k] >= floor[k] }
+    }
+
+    invariant if is_sound {
+      every step in 0..stretch_steps {
+        every k in 0..lanes {
+          if floor[k] < limit[k] {
+            every i in 0..done { aims[i].reaches(lows, highs, step, k, by_step[step][k]) }
+          }
+        }
       }
+    }
+
+    span = box[aim.element]
+    farther = lanes_where(k => miss(span.high[k], span.low[k], aim.value, aim.weight) > floor[k])
+    if farther & open == 0 {
+      prove every step in 0..stretch_steps {
+        every k in 0..lanes {
+          if is_sound and floor[k] < limit[k] { aim.reaches(lows, highs, step, k, floor[k]) }
+        }
+      } by {
+        box_is_farthest(aim, box, lows, highs, step, k)
+      }
+
+      continue
+    }
+
+    aim.raise(edit by_step, lows, highs)
+  }
+
+  least_of(by_step, limit)
+}
+
+// Makes each step's distance at least what it is in this element.
+inline fn Aim.raise(self, edit by_step: Block, lows: [Block], highs: [Block]) {
+  require @element < lows.size, @element < highs.size
+
+  claim every step in 0..stretch_steps {
+    every k in 0..lanes {
+      identical(by_step[step][k], greater(@miss_at(lows, highs, step, k), (old by_step)[step][k]))
     }
   }
 
+  (element, value, weight) = (@element, @value, @weight)
+  for step in 0..stretch_steps {
+    for k in 0..lanes {
+      here = miss(lows[element][step][k], highs[element][step][k], value, weight)
+      by_step[step][k] = greater(here, by_step[step][k])
+    }
+  }
+}
+
+inline fn least_of(by_step: Block, limit: Row) -> Row {
+  claim every k in 0..lanes { is_least_or_limit(result[k], by_step, k, limit[k]) }
+
   var least = limit
   for step in 0..stretch_steps {
+    invariant every k in 0..lanes { is_least_or_limit(least[k], by_step, k, limit[k]) }
+
     for k in 0..lanes { least[k] = lesser(by_step[step][k], least[k]) }
   }
 

@@ -5,6 +5,7 @@ import ./rules { Element }
 
 // The value and the uncertainty are in the element's own unit.
 pub data Measurement { element: Size, value: F64, uncertainty: F64, is_required: Bool }
+  where 0.0 <= value <= 1e6 and min_uncertainty <= uncertainty <= 1e6
 
 // Returns how many uncertainties the measurement is above the liquid, which is negative if it's
 // below.

@@ -1,8 +1,8 @@
 // What the search needs to know of a candidate: how many samples it places, and how closely.
 import ./cooling { Plan }
 import ./envelope
-import ./nearest { Finder, Stretch, Targets }
-import ./stock { greater, lanes, lesser }
+import ./nearest { Finder, Stretch, Targets, passes_by }
+import ./stock { Lane, Row, greater, lanes, lesser }
 import ./tile { Tile }
 
 pub data Score { number: Size, placed: Size, unexplained: Size, misfit: F64 }
@@ -24,8 +24,30 @@ pub fn mean_misfit(total: F64, count: Size) -> F64 {
   (total / F64(count) * 1000.0).round() / 1000.0
 }
 
+// The score of a path that was really cooled, which a tile's bound isn't. The path itself is only
+// kept for the proof, as the liquids of its lane.
+pub type PathScore {
+  pub readonly score: Score,
+  pub readonly targets: ProofOnly<Targets>,
+  path: ProofOnly<List<List<Row>>>,
+  lane: ProofOnly<Lane>,
+}
+  // It's never a fit if, all along the path, a required element of some sample misses.
+  claim if @score.is_fit() {
+    every target in @targets.list { passes_by(@path, @lane, target.sample) }
+  }
+
 // Cools the candidates with these numbers, one in each lane, for the first `steps` of their paths.
-pub fn score_candidates(plan: Plan, targets: Targets, numbers: [Size], steps: Size) -> List<Score> {
+pub fn score_candidates(
+  plan: Plan,
+  targets: Targets,
+  numbers: [Size],
+  steps: Size,
+) -> List<PathScore> {
+  claim result.size == numbers.size and every k, each in result {
+    each.score.number == numbers[k] and identical(each.targets, targets)
+  }
+
   var finder = Finder(targets), stretch = Stretch(plan.rules)
   candidates = numbers.map(number => plan.rules.candidate(number))
   _ = plan.cool(
@@ -33,13 +55,25 @@ pub fn score_candidates(plan: Plan, targets: Targets, numbers: [Size], steps: Si
     steps,
     (_, _) => {},
     (_, liquids) => {
+      invariant finder.is_true_to(targets, stretch.path) and stretch.is_on_path()
+
       if stretch.is_full() { finder.search_paths(targets, edit stretch) }
       stretch.push(liquids)
     },
   )
 
   finder.search_paths(targets, edit stretch)
-  tally(finder, targets, numbers)
+  var scores = List<PathScore>()
+  for lane, score in tally(finder, targets, numbers) {
+    scores.push(PathScore {
+      score,
+      targets: proof_only(targets),
+      path: stretch.path,
+      lane: proof_only(lane),
+    })
+  }
+
+  scores
 }
 
 // A tile, with a score that none of its candidates beats. After the first `steps` of their paths,
@@ -92,8 +126,18 @@ inline fn set_lanes(edit numbers: [Int; lanes], chosen: u32, value: Int) {
 simd fn tally(finder: Finder, targets: Targets, numbers: [Size]) -> List<Score> {
   require numbers.size <= lanes
 
+  claim result.size == numbers.size and every k, score in result { score.number == numbers[k] }
+  claim every k, score in result {
+    score.placed == range_list(0, finder.closest.size).count(i => finder.places(targets, i, k))
+      and score.placed + score.unexplained == finder.closest.size
+  }
+
   var counts = [0; lanes], placed_totals = [0.0; lanes], totals = [0.0; lanes]
   for sample, closest in finder.closest {
+    invariant every k in 0..lanes {
+      counts[k] == range_list(0, sample).count(i => finder.places(targets, i, k))
+    }
+
     placed = closest.placed_lanes(targets.list[sample])
     for k in 0..lanes {
       is_placed = placed & (u32(1) << k) != 0

@@ -2,19 +2,23 @@ import sim
 import ./generated { any_gentle_rules, any_rules, any_samples, any_tile }
 import ./nearest { Horizon }
 import ./plain
+import ./rules { Rules }
 import ./rules_file
 import ./samples
+
+fn scores(rules: Rules, targets: Targets, numbers: [Size]) -> List<Score> {
+  score_candidates(Plan(rules), targets, numbers, rules.temperatures.size).map(path => path.score)
+}
 
 test "each lane's score is that of its own trial" (is_gentle: Bool, minerals: u8, extra: u8) {
   rules = if is_gentle { any_gentle_rules(minerals % 4) } else { any_rules(minerals % 4) }
   lavas = any_samples(rules, 1 + extra % 4)
   numbers: List<Size> =
     List.filled_by(sim.one_of([2, lanes]), _ => Sim.below(rules.candidate_count()))
-  steps = rules.temperatures.size
   expected = numbers.map(number => plain.score_of(plain.trial(rules, lavas, number)))
-  expect score_candidates(Plan(rules), Targets(lavas, :unlimited), numbers, steps) == expected
+  expect scores(rules, Targets(lavas, :unlimited), numbers) == expected
 
-  for lane, score in score_candidates(Plan(rules), Targets(lavas, :placement), numbers, steps) {
+  for lane, score in scores(rules, Targets(lavas, :placement), numbers) {
     expect score.placed == expected[lane].placed
     if score.placed > 0 { expect score == expected[lane] }
   }
@@ -31,7 +35,7 @@ test "a sample at the edge of its uncertainty is judged in double precision" {
 
   rules = rules_file.parse("water 0\nwall 0\ncool 900\nelement K wt% 50 0 {uncertainty}")
   lavas = samples.parse("id,K\na,{value}", rules.elements).samples
-  expect score_candidates(Plan(rules), Targets(lavas, :placement), [0], 1)[0].placed == placed
+  expect scores(rules, Targets(lavas, :placement), [0])[0].placed == placed
 }
 
 test "no candidate beats its tile's bound, or needs more steps" (

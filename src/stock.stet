@@ -103,10 +103,16 @@ pub inline fn greater(a: F32, b: F32) -> F32 {
   if a > b { a } else { b }
 }
 
+pub spec fn has_lane(mask: u32, k: Lane) -> Bool { has_bit(mask, k) }
+
 // Returns a bit for each lane that passes the test.
 pub inline fn lanes_where(passes: fn(Lane) -> Bool) -> u32 {
+  claim every k in 0..lanes { has_lane(result, k) == passes(k) }
+
   var found: u32 = 0
   for k in 0..lanes {
+    invariant every j in 0..lanes { has_lane(found, j) == (j < k and passes(j)) }
+
     found |= if passes(k) { u32(1) << k } else { 0 }
   }
 
