@@ -62,7 +62,7 @@ fn cool_all(plan: Plan, targets: Targets, prospects: [Prospect], top: Top) -> Ou
   steps = most_steps(prospects)
   for batch in numbers.chunks(lanes) {
     for cooled in score_candidates(plan, targets, batch, steps) {
-      survey.add(rules, cooled.score)
+      survey.add(rules, cooled)
       leaders.offer(cooled.score)
     }
   }
@@ -178,7 +178,7 @@ pub fn Agenda.record(edit self, rules: Rules, take outcome: Outcome) {
       // A fit isn't counted yet. Its tile can't be dropped, so it will be cooled again.
       for lane, cooled in scores {
         score = cooled.score
-        @survey.mark(rules, score)
+        @survey.mark(rules, cooled)
         @leaders.offer(score)
         if score.is_fit() {
           @keep_stubborn(prospects[lane])

@@ -45,9 +45,9 @@ test "dropping tiles loses nothing, in any order" (minerals: u8, extra: u8, hori
 
   (agenda, _) = work(rules, Targets(lavas, horizon), top, sizes, count => Sim.below(count))
 
-  expected = plain.search(rules, lavas, top)
-  scores = expected.best.map(trial => plain.score_of(trial))
-  expect agenda.survey == expected.survey
+  (best, overview) = plain.search(rules, lavas, top)
+  scores = best.map(trial => plain.score_of(trial))
+  expect plain.overview_of(agenda.survey) == overview
   expect agenda.leaders.ranking()
     == scores.filter(score => score.placed > 0 or horizon is :unlimited)
 }

@@ -3,8 +3,7 @@
 import ./rules { Candidate, Mineral, Rules }
 import ./samples { Sample }
 import ./score { Score }
-import ./search { Results }
-import ./survey { Survey }
+import ./survey { Extent, Fits, Grade, Survey }
 import ./trial { Trial }
 import ./verdict { judge }
 
@@ -114,11 +113,47 @@ pub fn score_of(one: Trial) -> Score {
   Score { number: one.number, placed, unexplained, misfit: one.misfit }
 }
 
-pub fn search(rules: Rules, samples: [Sample], top: Size) -> Results {
+// What the report says of all the candidates.
+pub data Overview { fits: Fits?, cells: List<List<Grade>> }
+
+pub fn overview_of(survey: Survey) -> Overview {
+  Overview { fits: survey.fits, cells: survey.cells }
+}
+
+fn fits_among(rules: Rules, trials: [Trial]) -> Fits? {
+  fits = trials.filter(one => one.verdict.is_fit()).map(one => rules.candidate(one.number))
+  (waters, walls) = (fits.map(fit => fit.water), fits.map(fit => fit.wall))
+
+  Fits {
+    count: fits.size,
+    water: Extent { low: try waters.min(), high: try waters.max() },
+    wall: Extent { low: try walls.min(), high: try walls.max() },
+  }
+}
+
+fn map_of(rules: Rules, trials: [Trial], samples: Size) -> List<List<Grade>> {
+  (waters, walls) = (rules.waters.size, rules.walls.size)
+  (columns, rows) = (min(waters, 64), min(walls, 25))
+  var most_placed = List.filled(rows, List.filled(columns, 0))
+  for one in trials {
+    edit most =
+      most_placed[one.number % walls * rows / walls][one.number / walls * columns / waters]
+    most = max(most, one.verdict.placed.size)
+  }
+
+  most_placed.map(row => row.map(placed => grade_of(placed, samples)))
+}
+
+fn grade_of(placed: Int, samples: Size) -> Grade {
+  if placed == samples { return :fit }
+  if placed * 2 >= samples { return :most }
+  if placed > 0 { :few } else { :nothing }
+}
+
+pub fn search(rules: Rules, samples: [Sample], top: Size) -> (List<Trial>, Overview) {
   var best = List.filled_by(rules.candidate_count(), number => trial(rules, samples, number))
-  var survey = Survey(rules)
-  for one in best { survey.add(rules, score_of(one)) }
+  overview = Overview { fits: fits_among(rules, best), cells: map_of(rules, best, samples.size) }
   best.sort_by(one => (one.verdict.unexplained.size, one.misfit))
   best.truncate(top)
-  Results { best, survey }
+  (best, overview)
 }

@@ -64,6 +64,8 @@ pub fn Rules.component_count(self) -> Size { @elements.size + 2 }
 
 pub fn Rules.candidate_count(self) -> Size { @waters.size * @walls.size }
 
+pub spec fn Rules.has_number(self, number: Size) -> Bool { number < @waters.size * @walls.size }
+
 // Candidates are numbered by water and then by wall rock. Neighbors then tend to grow the same
 // minerals at the same time, which keeps the lanes of a vector busy together.
 pub fn Rules.position(self, number: Size) -> (Size, Size) {

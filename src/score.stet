@@ -19,6 +19,11 @@ pub fn Score.beats(self, other: Score) -> Bool {
   (@unexplained, @misfit, @number) < (other.unexplained, other.misfit, other.number)
 }
 
+// The score is for the same samples as the bound, and no better.
+pub spec fn Score.is_under(self, bound: Score) -> Bool {
+  not @beats(bound) and @placed + @unexplained == bound.placed + bound.unexplained
+}
+
 // The mean is rounded to the places that are printed, so that noise doesn't break a tie.
 pub fn mean_misfit(total: F64, count: Size) -> F64 {
   (total / F64(count) * 1000.0).round() / 1000.0

@@ -89,5 +89,6 @@ test "the results are exactly the plain search's" (is_gentle: Bool, minerals: u8
   rules = if is_gentle { any_gentle_rules(minerals % 4) } else { any_rules(minerals % 4) }
   lavas = any_samples(rules, 1 + extra % 4)
   top = sim.one_of([3, 1, 20])
-  expect run(rules, lavas, top) == plain.search(rules, lavas, top)
+  results = run(rules, lavas, top)
+  expect (results.best, plain.overview_of(results.survey)) == plain.search(rules, lavas, top)
 }

@@ -20,7 +20,28 @@ pub fn Axis.cell_of(self, position: Size) -> Size { position * @cells / @size }
 pub fn Axis.first_in(self, cell: Size) -> Size { (cell * @size).ceil_div(@cells) }
 
 pub fn Axis.cells_of(self, run: Run) -> Run {
+  claim every position: Size {
+    if run.holds(position) { result.holds(scaled(position, @cells, @size)) }
+  }
+
   Run { first: @cell_of(run.first), last: @cell_of(run.last) }
+}
+
+// Where a candidate is on the map.
+pub spec fn column_of(rules: Rules, number: Size) -> Int {
+  require rules.has_number(number)
+
+  scaled(number / rules.walls.size, min(rules.waters.size, max_columns), rules.waters.size)
+}
+
+pub spec fn row_of(rules: Rules, number: Size) -> Int {
+  require rules.has_number(number)
+
+  scaled(number % rules.walls.size, min(rules.walls.size, max_rows), rules.walls.size)
+}
+
+spec fn scaled(position: Int, cells: Int, size: Int) -> Int {
+  if size > 0 { position * cells / size } else { 0 }
 }
 
 // Some positions along an axis, including `last`.
@@ -39,16 +60,18 @@ pub spec fn Run.holds(self, position: Int) -> Bool { @first <= position <= @last
 
 pub data Tile { waters: Run, walls: Run }
 
+spec fn Tile.spans(self, water: Int, wall: Int) -> Bool {
+  @waters.holds(water) and @walls.holds(wall)
+}
+
 // Says whether the candidate with this number is in the tile.
 pub spec fn Tile.holds(self, rules: Rules, number: Size) -> Bool {
   walls = rules.walls.size
-  walls > 0 and @waters.holds(number / walls) and @walls.holds(number % walls)
+  walls > 0 and @spans(number / walls, number % walls)
 }
 
 pub fn Tile.whole(rules: Rules) -> Tile {
-  claim every number: Size {
-    result.holds(rules, number) == (number < rules.candidate_count())
-  }
+  claim every number: Size { result.holds(rules, number) == rules.has_number(number) }
 
   Tile {
     waters: Run { first: 0, last: rules.waters.size - 1 },
@@ -93,6 +116,12 @@ pub fn Tile.numbers(self, rules: Rules) -> List<Size> {
 
 // Returns the columns and the rows of the map that it touches.
 pub fn Tile.cells(self, rules: Rules) -> (Run, Run) {
+  claim every number: Size {
+    if rules.has_number(number) and @holds(rules, number) {
+      result.0.holds(column_of(rules, number)) and result.1.holds(row_of(rules, number))
+    }
+  }
+
   (Axis.of_waters(rules).cells_of(@waters), Axis.of_walls(rules).cells_of(@walls))
 }
 
@@ -116,6 +145,23 @@ pub fn Tile.split(self, rules: Rules) -> List<Tile> {
     wall = cut_between_cells(Axis.of_walls(rules), @walls, columns.size())
   }
 
+  parts = @cut(water, wall)
+  prove every number: Size {
+    parts.count(part => part.holds(rules, number)) == Int(@holds(rules, number))
+  } by {
+    holds_by_position(parts, rules, number)
+  }
+
+  parts
+}
+
+fn Tile.cut(self, water: Size, wall: Size) -> List<Tile> {
+  require @waters.first <= water <= @waters.last, @walls.first <= wall <= @walls.last
+
+  claim every x: Size {
+    every y: Size { result.count(part => part.spans(x, y)) == Int(@spans(x, y)) }
+  }
+
   var parts = List<Tile>()
   @waters.cut(water, waters => @walls.cut(wall, walls => parts.push(Tile { waters, walls })))
   parts
@@ -124,4 +170,14 @@ pub fn Tile.split(self, rules: Rules) -> List<Tile> {
 fn cut_between_cells(axis: Axis, run: Run, other_side: Size) -> Size {
   cells = axis.cells_of(run)
   if cells.size() * 2 <= other_side { run.first } else { axis.first_in(cells.middle()) }
+}
+
+proof fn holds_by_position(tiles: [Tile], rules: Rules, number: Size) {
+  spec walls = rules.walls.size
+  claim tiles.count(tile => tile.holds(rules, number))
+    == if walls > 0 {
+      tiles.count(tile => tile.spans(number / walls, number % walls))
+    } else {
+      0
+    }
 }
