@@ -5,12 +5,12 @@
 // until its parts are small enough to cool. The findings are those of cooling every candidate,
 // whatever order the jobs finish in.
 import ./cooling { Plan }
-import ./leaders { Leaders, Top }
+import ./findings { Findings }
+import ./leaders { Top }
 import ./nearest { Targets }
 import ./rules { Rules }
 import ./score { PathScore, Prospect, Score, most_steps, narrowed, score_candidates }
 import ./stock { lanes }
-import ./survey { Survey }
 import ./tile { Tile }
 
 // These only affect time and memory.
@@ -41,7 +41,7 @@ pub type Job = bound(List<Prospect>) | probe(List<Prospect>) | cool(List<Prospec
 pub type Outcome =
   | bounded(List<Prospect>)
   | probed(List<Prospect>, List<PathScore>)
-  | cooled(Leaders, Survey)
+  | cooled(Findings)
 
 pub fn Job.run(take self, plan: Plan, targets: Targets) -> Outcome {
   match take self {
@@ -56,23 +56,19 @@ pub fn Job.run(take self, plan: Plan, targets: Targets) -> Outcome {
 
 fn cool_all(plan: Plan, targets: Targets, prospects: [Prospect], top: Top) -> Outcome {
   rules = plan.rules
-  var numbers = List<Size>(), leaders = Leaders(top, targets.horizon), survey = Survey(rules)
+  var numbers = List<Size>(), findings = Findings(rules, top, targets.horizon)
   for prospect in prospects { numbers.append(prospect.tile.numbers(rules)) }
 
   steps = most_steps(prospects)
   for batch in numbers.chunks(lanes) {
-    for cooled in score_candidates(plan, targets, batch, steps) {
-      survey.add(rules, cooled)
-      leaders.offer(cooled.score)
-    }
+    for path in score_candidates(plan, targets, batch, steps) { findings.add(rules, path) }
   }
 
-  :cooled(leaders, survey)
+  :cooled(findings)
 }
 
 pub type Agenda {
-  pub readonly leaders: Leaders,
-  pub readonly survey: Survey,
+  pub readonly findings: Findings,
   sizes: Sizes,
   to_split: Deque<Prospect>,
   to_bound: Heap<Prospect> = Heap(),
@@ -87,12 +83,7 @@ pub fn Agenda.new(rules: Rules, targets: Targets, top: Top, sizes: Sizes = Sizes
     steps: rules.temperatures.size,
   }
 
-  Agenda {
-    leaders: Leaders(top, targets.horizon),
-    survey: Survey(rules),
-    sizes,
-    to_split: Deque.of([whole]),
-  }
+  Agenda { findings: Findings(rules, top, targets.horizon), sizes, to_split: Deque.of([whole]) }
 }
 
 // A job only has spare lanes if there's nothing else to do.
@@ -102,7 +93,7 @@ pub fn Agenda.next_job(edit self, rules: Rules) -> Job? {
   if count == 0 { return none }
   if @to_bound.size >= count { return :bound(take_first(edit @to_bound, count)) }
   if @to_probe.size >= count { return :probe(take_first(edit @to_probe, count)) }
-  :cool(@take_to_cool(), @leaders.top)
+  :cool(@take_to_cool(), @findings.leaders.top)
 }
 
 // While there's plenty to cool, jobs are large, so that the cores don't queue for the agenda.
@@ -130,7 +121,7 @@ fn take_first(edit queue: Heap<Prospect>, count: Size) -> List<Prospect> {
 }
 
 fn Agenda.matters(self, rules: Rules, prospect: Prospect) -> Bool {
-  @leaders.would_take(prospect.bound) or @survey.could_change(rules, prospect.tile, prospect.bound)
+  @findings.could_change(rules, prospect)
 }
 
 fn Agenda.fill_queues(edit self, rules: Rules) {
@@ -174,22 +165,17 @@ pub fn Agenda.record(edit self, rules: Rules, take outcome: Outcome) {
         @to_split.push_back(prospect)
       }
     }
-    :probed(prospects, scores) => {
+    :probed(prospects, paths) => {
       // A fit isn't counted yet. Its tile can't be dropped, so it will be cooled again.
-      for lane, cooled in scores {
-        score = cooled.score
-        @survey.mark(rules, cooled)
-        @leaders.offer(score)
-        if score.is_fit() {
-          @keep_stubborn(prospects[lane])
+      for lane, prospect in prospects {
+        @findings.preview(rules, paths[lane])
+        if paths[lane].score.is_fit() {
+          @keep_stubborn(prospect)
         } else {
-          @to_split.push_back(prospects[lane])
+          @to_split.push_back(prospect)
         }
       }
     }
-    :cooled(leaders, survey) => {
-      @survey.merge(survey)
-      @leaders.merge(leaders)
-    }
+    :cooled(findings) => @findings.merge(findings)
   }
 }

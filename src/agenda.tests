@@ -5,7 +5,7 @@ import ./plain
 import ./rules_file
 import ./samples
 
-// Has several jobs under way at a time, and finishes them in any order. Returns the finished agenda
+// Has several jobs under way at a time, and finishes them in any order. Returns the findings
 // and the number of candidates that were cooled.
 fn work(
   rules: Rules,
@@ -13,12 +13,12 @@ fn work(
   top: Top,
   sizes: Sizes,
   pick: fn(Int) -> Int,
-) -> (Agenda, Int) {
+) -> (Findings, Int) {
   plan = Plan(rules)
   var agenda = Agenda(rules, targets, top, sizes), running = List<Job>(), cooled = 0
   loop {
     while running.size < 4 and agenda.next_job(rules) is some(job) { running.push(job) }
-    if running.is_empty() { return (agenda, cooled) }
+    if running.is_empty() { return (agenda.findings, cooled) }
     job = running.swap_remove(pick(running.size))
     cooled += match job {
       :bound(_) => 0
@@ -43,12 +43,12 @@ test "dropping tiles loses nothing, in any order" (minerals: u8, extra: u8, hori
     max_to_split: sim.one_of([99, 2]),
   }
 
-  (agenda, _) = work(rules, Targets(lavas, horizon), top, sizes, count => Sim.below(count))
+  (found, _) = work(rules, Targets(lavas, horizon), top, sizes, count => Sim.below(count))
 
   (best, overview) = plain.search(rules, lavas, top)
   scores = best.map(trial => plain.score_of(trial))
-  expect plain.overview_of(agenda.survey) == overview
-  expect agenda.leaders.ranking()
+  expect plain.overview_of(found.survey) == overview
+  expect found.leaders.ranking()
     == scores.filter(score => score.placed > 0 or horizon is :unlimited)
 }
 
@@ -56,7 +56,7 @@ test "most of a fine grid is never cooled" {
   rules =
     rules_file.parse("water 0 to 9 by 0.01\nwall 0 to 100 by 0.1\ncool 900\nelement K wt% 0 100 1")
   lavas = samples.parse("id,K\na,44\nstray,99", rules.elements).samples
-  (agenda, cooled) = work(rules, Targets(lavas, :placement), 1, Sizes {}, _ => 0)
-  expect agenda.leaders.ranking() == [Score { number: 440, placed: 1, unexplained: 1, misfit: 0.0 }]
+  (found, cooled) = work(rules, Targets(lavas, :placement), 1, Sizes {}, _ => 0)
+  expect found.leaders.ranking() == [Score { number: 440, placed: 1, unexplained: 1, misfit: 0.0 }]
   expect cooled < rules.candidate_count() / 100
 }

@@ -90,15 +90,13 @@ pub fn Leaders.offer(edit self, score: Score) {
 pub fn Leaders.merge(edit self, other: Leaders) {
   require other.top == @top, other.horizon == @horizon
 
-  claim every score: Score {
-    @offered.has(score) == ((old @offered).has(score) or other.offered.has(score))
-  }
-
+  claim identical(@offered, old @offered + other.offered)
   claim @top == old @top and @horizon == old @horizon
   claim every score: Score {
     if @wants(score) { (old self).wants(score) }
   }
 
+  earlier = @offered
   for at, score in other.heap.unordered() {
     invariant identical(@offered, old @offered + other.heap.items()[..at])
     invariant @top == old @top and @horizon == old @horizon
@@ -113,7 +111,7 @@ pub fn Leaders.merge(edit self, other: Leaders) {
     outranked(score, other.heap.items(), @heap.items(), @top, @horizon)
   }
 
-  @offered = proof_only(@offered + other.offered)
+  @offered = proof_only(earlier + other.offered)
 }
 
 // Returns the scores, best first.

@@ -3,6 +3,7 @@ import cores
 import parallel
 import ./agenda { Agenda }
 import ./cooling { Plan }
+import ./findings { Findings }
 import ./leaders { Top }
 import ./nearest { Targets }
 import ./rules { Rules }
@@ -28,7 +29,7 @@ pub fn run(rules: Rules, samples: [Sample], top: Top) -> Results {
   }
 }
 
-fn explore(plan: Plan, targets: Targets, top: Top) -> Agenda {
+fn explore(plan: Plan, targets: Targets, top: Top) -> Findings {
   rules = plan.rules
   parallel.work_through(
     Agenda(rules, targets, top),
@@ -36,5 +37,5 @@ fn explore(plan: Plan, targets: Targets, top: Top) -> Agenda {
     next: (edit agenda) => agenda.next_job(rules),
     run: (take job) => job.run(plan, targets),
     finish: (edit agenda, take outcome) => agenda.record(rules, outcome),
-  )
+  ).findings
 }

@@ -93,6 +93,9 @@ pub type Survey {
   // The count, the ranges and each `#` come from the scores of paths that were really cooled.
   claim sums_up(@fits, @counted)
   claim is_map_of(@cells, @marked)
+  claim every entry in @counted {
+    any other in @marked { identical(other, entry) }
+  }
 
 pub spec fn Survey.times_counted(self, number: Size) -> Int {
   @counted.count(entry => entry.path.score.number == number)
