@@ -17,7 +17,7 @@ fn work(
   plan = Plan(rules)
   var agenda = Agenda(rules, targets, top, sizes), running = List<Job>(), cooled = 0
   loop {
-    while running.size < 4 and agenda.next_job(rules) is some(job) { running.push(job) }
+    while running.size < 4 and agenda.next_job() is some(job) { running.push(job) }
     if running.is_empty() { return (agenda.findings, cooled) }
     job = running.swap_remove(pick(running.size))
     cooled += match job {
@@ -26,7 +26,7 @@ fn work(
       :cool(prospects, _) => prospects.sum(prospect => prospect.tile.size())
     }
 
-    agenda.record(rules, job.run(plan, targets))
+    agenda.record(job.run(plan, targets))
   }
 }
 

@@ -91,6 +91,9 @@ pub fn most_steps(prospects: [Prospect]) -> Size {
 
 // Returns the prospects with the bounds and the steps that their own envelopes show.
 pub fn narrowed(plan: Plan, targets: Targets, prospects: [Prospect]) -> List<Prospect> {
+  claim result.size == prospects.size
+    and every i, prospect in prospects { result[i].tile == prospect.tile }
+
   var finder = Finder(targets), lows = Stretch(plan.rules), highs = Stretch(plan.rules)
   var needed = [1; lanes], visits = 0
   (tiles, steps) = (prospects.map(prospect => prospect.tile), most_steps(prospects))

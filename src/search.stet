@@ -30,12 +30,11 @@ pub fn run(rules: Rules, samples: [Sample], top: Top) -> Results {
 }
 
 fn explore(plan: Plan, targets: Targets, top: Top) -> Findings {
-  rules = plan.rules
   parallel.work_through(
-    Agenda(rules, targets, top),
+    Agenda(plan.rules, targets, top),
     at_once: cores.count(),
-    next: (edit agenda) => agenda.next_job(rules),
+    next: (edit agenda) => agenda.next_job(),
     run: (take job) => job.run(plan, targets),
-    finish: (edit agenda, take outcome) => agenda.record(rules, outcome),
+    finish: (edit agenda, take outcome) => agenda.record(outcome),
   ).findings
 }
