@@ -4,6 +4,7 @@ import parallel
 import ./agenda { Agenda }
 import ./cooling { Plan }
 import ./findings { Findings }
+import ./history { History }
 import ./leaders { Top }
 import ./nearest { Targets }
 import ./rules { Rules }
@@ -15,6 +16,10 @@ import ./trial { Trial }
 pub data Results { best: List<Trial>, survey: Survey }
 
 pub fn run(rules: Rules, samples: [Sample], top: Top) -> Results {
+  claim every trial in result.best {
+    trial.is_true_to(samples, History(rules, rules.candidate(trial.number)).liquids)
+  }
+
   plan = Plan(rules)
   var found = explore(plan, Targets(samples, :placement), top)
 
@@ -24,7 +29,7 @@ pub fn run(rules: Rules, samples: [Sample], top: Top) -> Results {
   }
 
   Results {
-    best: parallel.map(found.leaders.ranking(), score => Trial(rules, samples, score.number)),
+    best: parallel.map(found.leaders.ranking(), score => Trial(rules, samples, score)),
     survey: found.survey,
   }
 }

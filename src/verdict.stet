@@ -8,6 +8,9 @@ pub type Verdict {
   pub readonly unexplained: List<Size>,
 }
 
+// The number of samples.
+pub spec fn Verdict.size(self) -> Int { @placed.size + @unexplained.size }
+
 pub fn Verdict.is_fit(self) -> Bool { @unexplained.is_empty() }
 
 // Judges each sample against the liquid at the same position.
