@@ -2,13 +2,22 @@
 import ./history { History }
 import ./samples { Measurement, Sample }
 import ./trial { Trial }
+import ./verdict { Verdict }
 
 pub data Finding { sample: Size, step: Size, misses: List<Measurement> }
 
 // Both lists run from hot to cold.
 pub data Diagnosis { placed: List<Finding>, unexplained: List<Finding> }
 
+// Its lists have the verdict's samples, and only their order differs.
+pub spec fn Diagnosis.follows(self, verdict: Verdict) -> Bool {
+  is_permutation(@placed.map(finding => finding.sample), verdict.placed)
+    and is_permutation(@unexplained.map(finding => finding.sample), verdict.unexplained)
+}
+
 pub fn Diagnosis.new(trial: Trial, samples: [Sample], history: History) -> Diagnosis {
+  claim result.follows(trial.verdict)
+
   liquids = history.liquids
 
   Diagnosis {
@@ -25,6 +34,8 @@ fn findings(
   liquids: [List<F32>],
   step_of: fn(Size) -> Size,
 ) -> List<Finding> {
+  claim is_permutation(result.map(finding => finding.sample), chosen)
+
   var found = chosen.map(sample => {
     step = step_of(sample)
     misses = samples[sample].measurements.filter(measured => not measured.is_met(liquids[step]))

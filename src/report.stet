@@ -3,7 +3,7 @@ import parallel
 import unicode
 import ./diagnosis { Diagnosis, Finding }
 import ./history { History }
-import ./rules { Rules }
+import ./rules { Candidate, Rules }
 import ./samples { Analyses, Measurement, Sample }
 import ./search { Results }
 import ./survey { Extent, Grade, Survey, first_wall }
@@ -13,7 +13,7 @@ pub fn text(rules: Rules, analyses: Analyses, results: Results) -> Text {
   var sections: List<Text> = [
     summary(rules, analyses) + fit_summary(results.survey),
     map_text(rules, results.survey),
-    ranking(rules, results.best),
+    "Best paths\n{table_text("rrrrrl", ranking_rows(rules, results.best))}",
   ]
 
   sections.append(parallel.filled_by(results.best.size, index => {
@@ -61,15 +61,35 @@ fn extent_text(extent: Extent) -> Text {
 }
 
 fn fit_summary(survey: Survey) -> Text {
+  claim if survey.fits is some(fits) {
+    (decimal_with_commas(fits.count) + " candidate").is_prefix_of(result)
+  } else {
+    result.starts_with("No candidate")
+  }
+
   fits = survey.fits else return "No candidate fits every sample.\n"
   mixtures = "{extent_text(fits.water)} wt% water and {extent_text(fits.wall)}% wall rock"
   "{fits.count.with_noun("candidate fits", "candidates fit")} every sample, with {mixtures}.\n"
 }
 
+fn map_row(grades: [Grade]) -> Text {
+  claim result.size == grades.size
+    and every x, grade in grades { (result[x] == '#') == (grade is :fit) }
+
+  var row = ""
+  for done, grade in grades {
+    invariant row.size == done and every x in 0..done { (row[x] == '#') == (grades[x] is :fit) }
+
+    row += grade.symbol
+  }
+
+  row
+}
+
 fn map_text(rules: Rules, survey: Survey) -> Text {
   var rows = List<List<Text>>()
   for row, grades in reverse survey.cells {
-    rows.push([short(first_wall(rules, row)), grades.map(grade => grade.symbol).join("")])
+    rows.push([short(first_wall(rules, row)), map_row(grades)])
   }
 
   var axis = short(rules.waters[0])
@@ -84,12 +104,21 @@ fn map_text(rules: Rules, survey: Survey) -> Text {
 }
 
 fn verdict_text(trial: Trial) -> Text {
+  claim (result == "fit") == trial.verdict.is_fit()
+  claim (result == "no fit") == not trial.verdict.is_fit()
+
   if trial.verdict.is_fit() { "fit" } else { "no fit" }
 }
 
-fn ranking(rules: Rules, best: [Trial]) -> Text {
+fn ranking_rows(rules: Rules, best: [Trial]) -> List<List<Text>> {
+  claim result.size == best.size + 1
+    and every index, trial in best { sums_up(result[index + 1], trial) }
+
   var rows: List<List<Text>> = [["path", "water wt%", "wall rock %", "placed", "misfit", "verdict"]]
   for index, trial in best {
+    invariant rows.size == index + 1
+      and every done in 0..index { sums_up(rows[done + 1], best[done]) }
+
     candidate = rules.candidate(trial.number)
     rows.push([
       "{index + 1}",
@@ -101,7 +130,21 @@ fn ranking(rules: Rules, best: [Trial]) -> Text {
     ])
   }
 
-  "Best paths\n{table_text("rrrrrl", rows)}"
+  rows
+}
+
+// A row of the ranking has the verdict's own count and outcome.
+spec fn sums_up(row: [Text], trial: Trial) -> Bool {
+  row.size == 6
+    and row[3] == "{trial.verdict.placed.size}/{trial.steps.size}"
+    and row[5] == if trial.verdict.is_fit() { "fit" } else { "no fit" }
+}
+
+fn heading(rank: Int, candidate: Candidate, trial: Trial) -> Text {
+  claim result.ends_with(if trial.verdict.is_fit() { ", fit" } else { ", no fit" })
+
+  mixture = "{short(candidate.water)} wt% water, {short(candidate.wall)}% wall rock"
+  "Path {rank}: {mixture}, {verdict_text(trial)}"
 }
 
 // Returns the sections that describe one path.
@@ -109,11 +152,10 @@ fn path(rules: Rules, samples: [Sample], trial: Trial, rank: Int) -> List<Text> 
   candidate = rules.candidate(trial.number)
   history = History(rules, candidate)
   diagnosis = Diagnosis(trial, samples, history)
-  mixture = "{short(candidate.water)} wt% water, {short(candidate.wall)}% wall rock"
 
   [
-    "Path {rank}: {mixture}, {verdict_text(trial)}\n{mineral_table(rules, history)}",
-    sample_table(rules, samples, history, diagnosis),
+    "{heading(rank, candidate, trial)}\n{mineral_table(rules, history)}",
+    table_text("llrrl", sample_table(rules, samples, history, trial, diagnosis)),
     element_table(rules, history, diagnosis),
   ]
 }
@@ -132,18 +174,65 @@ fn mineral_table(rules: Rules, history: History) -> Text {
   table_text("lrrr", rows)
 }
 
-fn sample_table(rules: Rules, samples: [Sample], history: History, diagnosis: Diagnosis) -> Text {
-  var rows: List<List<Text>> = [["sample", "outcome", "°C", "melt %", "misses"]]
-  for (outcome, findings) in [
-    ("placed", diagnosis.placed[..]),
-    ("unexplained", diagnosis.unexplained[..]),
-  ] {
-    for finding in findings {
-      rows.append(sample_rows(rules, history, samples[finding.sample].name, outcome, finding))
-    }
+// How many rows give this name and this outcome.
+spec fn times_shown(rows: [List<Text>], name: Str, outcome: Str) -> Int {
+  rows.count(row => row.size >= 2 and row[0] == name and row[1] == outcome)
+}
+
+spec fn times_named(chosen: [Size], samples: [Sample], name: Str) -> Int {
+  chosen.count(at => at < samples.size and samples[at].name == name)
+}
+
+fn sample_table(
+  rules: Rules,
+  samples: [Sample],
+  history: History,
+  trial: Trial,
+  diagnosis: Diagnosis,
+) -> List<List<Text>> {
+  proved require diagnosis.follows(trial.verdict)
+
+  // Each name is shown as placed, and as unexplained, exactly as often as the verdict has it so.
+  claim every name: Text {
+    times_shown(result, name, "placed") == times_named(trial.verdict.placed, samples, name)
+      and times_shown(result, name, "unexplained")
+        == times_named(trial.verdict.unexplained, samples, name)
   }
 
-  table_text("llrrl", rows)
+  var rows: List<List<Text>> = [["sample", "outcome", "°C", "melt %", "misses"]]
+  rows.append(outcome_rows(rules, samples, history, "placed", diagnosis.placed))
+  rows.append(outcome_rows(rules, samples, history, "unexplained", diagnosis.unexplained))
+  rows
+}
+
+// The rows give this outcome for each of the chosen samples, and no other outcome.
+spec fn lists(rows: [List<Text>], outcome: Str, chosen: [Size], samples: [Sample]) -> Bool {
+  (every row in rows { row.size >= 2 and (row[1] == outcome or row[1] == "") })
+    and every name: Text {
+      times_shown(rows, name, outcome) == times_named(chosen, samples, name)
+    }
+}
+
+fn outcome_rows(
+  rules: Rules,
+  samples: [Sample],
+  history: History,
+  outcome: Str,
+  findings: [Finding],
+) -> List<List<Text>> {
+  require outcome != ""
+
+  spec chosen = findings.map(finding => finding.sample)
+  claim lists(result, outcome, chosen, samples)
+
+  var rows = List<List<Text>>()
+  for done, finding in findings {
+    invariant lists(rows, outcome, chosen[..done], samples)
+
+    rows.append(sample_rows(rules, history, samples[finding.sample].name, outcome, finding))
+  }
+
+  rows
 }
 
 // A sample takes one row, and one more for each miss after its first.
@@ -154,12 +243,24 @@ fn sample_rows(
   outcome: Str,
   finding: Finding,
 ) -> List<List<Text>> {
+  claim result.size >= 1
+    and result[0].size >= 2
+    and result[0][0] == name
+    and result[0][1] == outcome
+  claim every row in result[1..] { row.size >= 2 and row[1] == "" }
+
   step = finding.step
   var rows: List<List<Text>> = [
     [name, outcome, short(rules.temperatures[step]), percent(history.melts[step])],
   ]
 
   for index, miss in finding.misses {
+    invariant rows.size == max(index, 1)
+      and rows[0].size >= 2
+      and rows[0][0] == name
+      and rows[0][1] == outcome
+    invariant every i in 1..rows.size { rows[i].size >= 2 and rows[i][1] == "" }
+
     if index > 0 { rows.push(["", "", "", ""]) }
     rows[index].push(miss_text(rules, miss, history.liquids[step]))
   }

@@ -1,4 +1,5 @@
 import ./generated { any_rules, any_samples }
+import ./rules_file
 
 expect [0.0, 0.000123456, 9.99996, 262.24, 123400.0].map(rounded)
   == ["0", "0.0001235", "10", "262.2", "123400"]
@@ -33,6 +34,36 @@ test "what's printed lists each sample once, and places it only where it matches
       expect words[1] == if can_explain(liquids[step], lava) { "placed" } else { "unexplained" }
     }
   }
+}
+
+// Only the second of the three candidates has 50 wt%.
+fn report_on(good: Int, last_value: Str) -> List<Text> {
+  rules = rules_file.parse("water 0\nwall 0 to 100 by 50\ncool 900\nelement K wt% 0 100 0.5")
+  rows = List.filled_by(good, number => "lava-{number},50\n").join("")
+  analyses = samples.parse("id,K\n{rows}last,{last_value}", rules.elements)
+  printed = text(rules, analyses, search.run(rules, analyses.samples, 1))
+  printed.lines().map(line => line.words().list().join(" "))
+}
+
+test "one sample that barely misses spoils a fit everywhere, however many are placed" {
+  good = each(1, 41, 300)
+  lines = report_on(good, "50.5000001")
+  expect lines[1] == "No candidate fits every sample."
+  expect lines[4..7] == ["100 .", "50 +", "0 ."]
+  expect lines.has("1 0.00 50.00 {good}/{good + 1} 0.000 no fit")
+  expect lines.has("Path 1: 0 wt% water, 50% wall rock, no fit")
+  expect lines.count(line => line.ends_with(" placed 900 100.0")) == good
+  expect lines.count(line => line.starts_with("last ")) == 1
+  expect lines.has("last unexplained 900 100.0 K 50.5 ± 0.5, path has 50")
+}
+
+test "a fit is called one everywhere" {
+  lines = report_on(3, "50.5")
+  expect lines[1] == "1 candidate fits every sample, with 0 wt% water and 50% wall rock."
+  expect lines[4..7] == ["100 .", "50 #", "0 ."]
+  expect lines.has("1 0.00 50.00 4/4 0.250 fit")
+  expect lines.has("Path 1: 0 wt% water, 50% wall rock, fit")
+  expect lines.count(line => line.ends_with(" placed 900 100.0")) == 4
 }
 
 test "a name can't send control characters to the terminal" {
