@@ -1,5 +1,5 @@
 import sim
-import ./generated { any_gentle_rules, any_rules, any_tile }
+import ./generated { any_coarse_rules, any_gentle_rules, any_rules, any_tile }
 import ./plain
 import ./rules { Rules }
 import ./rules_file
@@ -95,4 +95,168 @@ test "rounding that builds up over a long path stays inside the envelope" {
     """)
   tile = Tile.whole(rules)
   expect_enclosed(rules, tile, limits(rules, [tile], 0) else panic("the lane was lost"))
+}
+
+test "paths that flicker in large steps stay inside their envelope" (is_whole: Bool) {
+  rules = any_coarse_rules()
+  tile = if is_whole { Tile.whole(rules) } else { any_tile(rules) }
+  if limits(rules, [tile], 0) is some(by_step) { expect_enclosed(rules, tile, by_step) }
+}
+
+// This path leaves its envelope if the bounds don't follow the change in the mineral's effect.
+test "a lag follows an effect that changes quickly" {
+  rules = rules_file.parse("""
+    water 5
+    wall 0 to 100 by 10
+    cool 2 to 0 by 1
+    element A wt% 43 43 1
+    mineral flickering
+      below 3000
+      rate 7
+      needs A above 43
+      partition A 5 H2O 0.5
+    mineral steady
+      below 3000
+      rate 3
+    """)
+  tile = Tile.whole(rules)
+  expect_enclosed(rules, tile, limits(rules, [tile], 0) else panic("the lane was lost"))
+}
+
+// The water that's asked for rounds away, so the crystal takes the scarce unlisted rock in its
+// place.
+test "the rounding of a very wet magma's water stays inside the envelope" {
+  rules = rules_file.parse("""
+    water 99
+    wall 0
+    cool 200 to 0 by 1
+    element A wt% 50 0 1
+    mineral ice
+      below 3000
+      rate 2.5e-6
+      contains H2O 100
+    """)
+  tile = Tile.whole(rules)
+  expect_enclosed(rules, tile, limits(rules, [tile], 0) else panic("the lane was lost"))
+}
+
+// No path is known that leaves its envelope without one of the allowances below, since the others
+// have some room to spare. So each is tested against the premise that it's there to keep true.
+
+fn is_lost(rate: Str, steps: Int) -> Bool {
+  rules = rules_file.parse(
+    "water 0\nwall 0\ncool {steps} to 0 by 1\nelement Rb ppm 0 0 1\nmineral m\nbelow 3000\nrate {rate}"
+  )
+  limits(rules, [Tile.whole(rules)], 0) is none
+}
+
+test "a lane is followed until a step takes over a quarter of the rock" {
+  expect not is_lost("24.9", 1) and is_lost("25.1", 1)
+}
+
+// A fifth at each step leaves 1.04e-10 of the rock after 103 steps.
+test "a lane is given up long before its rock could underflow" {
+  expect not is_lost("20", 103) and is_lost("20", 104)
+}
+
+test "up to the greatest strain, a lag's widening covers the change in a step's effect" {
+  (a, b) = (max_strain * F32(each(0..=8)) / 8.0, max_strain * F32(each(0..=8)) / 8.0)
+  steps = F32(each(1, 2, 4))
+  factor = (F64(1.0 - min(a, b)) / F64(1.0 - max(a, b))).pow(F64(steps))
+  change = (a - b).abs() * steps * max_slope
+  expect F64(scaled(1.0, change, is_up: true)) >= factor
+  expect F64(scaled(1.0, change, is_up: false)) <= 1.0 / factor
+}
+
+// The tile straddles the threshold, and a step takes a tenth of A for each percent of the rate.
+fn lag_after_one_step(rate: Str) -> F32 {
+  rules = rules_file.parse("""
+    water 0
+    wall 0 to 1 by 1
+    cool 1 to 0 by 1
+    element A wt% 10 11 1
+    mineral m
+      below 3000
+      rate {rate}
+      needs A above 10.005
+      contains A 100
+    """)
+  cool_envelope(Plan(rules), _ => {}).lags[0].steps[0]
+}
+
+// Takes the whole grid's envelope through each step, as `follow` does, until it's lost.
+fn cool_envelope(plan: Plan, after_step: fn(Envelope)) -> Envelope {
+  var envelope = Envelope(plan, [Tile.whole(plan.rules)])
+  for temperature in plan.temperatures[1..] {
+    envelope.low.analyze(plan.wholes, envelope.margin.less, -trace_amount, edit envelope.lows)
+    envelope.high.analyze(plan.wholes, envelope.margin.more, trace_amount, edit envelope.highs)
+    _ = envelope.cool(plan, temperature)
+    if envelope.strained_lanes() != 0 { break }
+    after_step(envelope)
+  }
+
+  envelope
+}
+
+test "no lag begins where a step takes over a quarter of something that the mineral contains" {
+  expect lag_after_one_step("2.4") == 1.0 and lag_after_one_step("2.6") == 0.0
+}
+
+test "a lag's shares stay where its slope holds, with enough for all its steps" (_seed: u8) {
+  plan = Plan(any_coarse_rules())
+  _ = cool_envelope(plan, envelope => {
+    for mineral, lag in envelope.lags {
+      for uptake in plan.recipes[mineral].fixed {
+        share = lag.low.shares[uptake.component][0]
+        expect lag.steps[0] == 0.0 or (share <= max_strain * 1.0001 and lag.steps[0] * share < 1.0)
+      }
+    }
+  })
+}
+
+// A crystal can move a ratio by four roundings. The allowance is twice that, even after its own.
+test "a lag allows for rounding at each step, even if the mineral's effect is steady" {
+  side = each(Side.low, Side.high)
+  rock: F32 = each(1.0, 0.75, 0.5001, 1e-3)
+  recipe = Plan(sweep_rules()).recipes[0]
+  var bound = Bound { amounts: List.filled(14, [0.1; lanes]), rock: [rock; lanes] }
+  var effect = Effect(recipe, 13, 1.0), can_lag = zeros
+  can_lag[0] = 1.0
+  steady = Portion { wanted: zeros, loss: zeros, partition_scale: 1.0 }
+  _ = effect.update(recipe, side, can_lag, can_lag, steady, edit bound)
+
+  widening = (F64(bound.rock[0]) / F64(rock) - 1.0) * if side is :low { 1.0 } else { -1.0 }
+  expect widening >= 8.0 * F64(rounding)
+  expect bound.rock[1] == rock
+}
+
+// Two steps that each take a tenth of the rock are sure to raise 10 wt% by 2 wt%, before rounding.
+test "a lag narrows a span by a little less than its steps are sure to" {
+  effect = Effect { shares: [zeros, zeros], loss: [0.1; lanes] }
+  lag = Lag { steps: [2.0; lanes], low: effect, high: effect }
+  (least, most) = lag.span(:ahead, 0, [[10.0; lanes], zeros], [[20.0; lanes], zeros])
+  expect 11.99 < least[0] < 11.999 and most[0] == 20.0
+}
+
+// Both rocks are listed in full, so unlisted rock is only what rounding leaves. It's zero at the
+// corners of some tiles and not between them.
+test "an envelope starts around every mixture, even where unlisted rock is only rounding" {
+  rules = rules_file.parse("""
+    water {each("0", "0 to 0.3 by 0.1")}
+    wall 0 to 100 by 2.5
+    cool 900
+    element A wt% 50 70 1
+    element B wt% 50 30 1
+    """)
+  tile = Tile.whole(rules)
+  envelope = Envelope(Plan(rules), [tile])
+  mixtures = tile.numbers(rules).map(number => rules.mixture(rules.candidate(number)))
+  expect mixtures.any(masses => masses[rules.unlisted()] > 0.0)
+  for masses in mixtures {
+    rock = masses[..rules.water()].sum() + masses[rules.unlisted()]
+    for component, mass in masses {
+      (low, high) = (envelope.low.amounts[component][0], envelope.high.amounts[component][0])
+      expect F64(low) <= mass / rock <= F64(high)
+    }
+  }
 }

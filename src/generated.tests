@@ -80,6 +80,33 @@ pub fn any_gentle_rules(mineral_count: Int) -> Rules {
   rules_file.parse(text)
 }
 
+// Each step takes several percent of the liquid, and the first mineral starts at its threshold. It
+// then flickers while its effect changes quickly, which is the hardest case for a lag.
+pub fn any_coarse_rules() -> Rules {
+  (a, b) = (4 + Sim.below(44), 4 + Sim.below(44))
+  var text = """
+    water {sim.one_of(["0", "5", "30"])}
+    wall 0 to 10 by 2.5
+    cool {sim.one_of([3, 8, 20])} to 0 by 1
+    element A wt% {a} {a + Sim.below(3)} 1
+    element B wt% {b} {Sim.below(50)} 1
+
+    """
+  for number in 0..2 {
+    text += "mineral m{number}\nbelow 3000\nrate {1 + Sim.below(9)}\n"
+    if number == 0 { text += "needs A {sim.one_of(["above", "below"])} {a}\n" }
+    for component in ["A", "B"] {
+      match Sim.below(3) {
+        0 => text += "partition {component} {sim.one_of(["5", "0.1", "10", "2"])}\n"
+        1 => text += "contains {component} {1 + Sim.below(50)}\n"
+        else => {}
+      }
+    }
+  }
+
+  rules_file.parse(text)
+}
+
 // Each sample is on or near the path of one of three candidates, so that some paths fit them all.
 pub fn any_samples(rules: Rules, count: Int) -> List<Sample> {
   var text = "name,A,B,C\n"

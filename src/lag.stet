@@ -100,6 +100,8 @@ type Side = low | high
 // A share is at most `max_strain`, where the logarithm of what it leaves has less than this slope.
 const max_slope: F32 = 1.4
 
+claim max_slope * (1.0 - max_strain) > 1.0
+
 // The effect of a step changes as the liquid does. This sets it to the current one, and widens the
 // bound by the difference for each step of the lag. Returns how much that changed its rock.
 inline fn Effect.update(
