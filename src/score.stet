@@ -16,6 +16,16 @@ pub fn Score.is_fit(self) -> Bool { @unexplained == 0 }
 pub fn Score.is_perfect(self) -> Bool { @is_fit() and @misfit == 0.0 }
 
 pub fn Score.beats(self, other: Score) -> Bool {
+  // More samples placed comes first, then less misfit, and then the earlier candidate.
+  claim result
+    == if @unexplained != other.unexplained {
+      @unexplained < other.unexplained
+    } else if @misfit != other.misfit {
+      @misfit < other.misfit
+    } else {
+      @number < other.number
+    }
+
   (@unexplained, @misfit, @number) < (other.unexplained, other.misfit, other.number)
 }
 
