@@ -94,10 +94,6 @@ fn cool_all(plan: Plan, targets: Targets, prospects: [Prospect], top: Top) -> Fi
   steps = most_steps(prospects)
   var first: Size = 0
   while first < numbers.size {
-    invariant first <= numbers.size and every number: Size {
-      findings.survey.times_counted(number) == numbers[..first].count_of(number)
-    }
-
     end = min(first + lanes, numbers.size)
     for lane, path in score_candidates(plan, targets, numbers[first..end], steps) {
       invariant every number: Size {
@@ -208,8 +204,6 @@ fn take_to_cool(edit queue: Deque<Prospect>) -> List<Prospect> {
   count = queue.size / 16
   var taken = List<Prospect>(), size = 0
   while queue.first() is some(next) {
-    invariant identical(taken + queue.items(), old queue.items())
-
     fills_spare_lanes = size + next.tile.size() <= size.round_up(lanes)
     if taken.size > count and not fills_spare_lanes { break }
     size += next.tile.size()
@@ -226,12 +220,7 @@ fn take_first(edit queue: Heap<Prospect>, count: Size) -> List<Prospect> {
   claim is_permutation(result + queue.items(), old queue.items())
 
   var first = List<Prospect>()
-  while first.size < count and queue.pop(comes_before) is some(prospect) {
-    invariant is_permutation(first + queue.items(), old queue.items())
-
-    first.push(prospect)
-  }
-
+  while first.size < count and queue.pop(comes_before) is some(prospect) { first.push(prospect) }
   first
 }
 

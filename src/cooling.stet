@@ -161,6 +161,8 @@ pub simd fn Plan.cool(
   var liquids = List.filled(@wholes.size + 1, zeros), mass = zeros
   for step, temperature in @temperatures[..steps] {
     invariant carries_on(mixed, stocks, step * draws_per_step(@recipes))
+
+    // The search's proof relies on this of each liquid that's visited.
     invariant is_sane(liquids)
 
     if step > 0 {
@@ -211,16 +213,7 @@ inline fn mix(rules: Rules, candidates: [Candidate]) -> List<Stock> {
     }
 
     masses = rules.mixture(candidates[min(k, candidates.size - 1)])
-    spec before = rows
-    for component, mass in masses {
-      invariant rows.size == before.size
-      invariant every i in 0..component { identical(rows[i][k], F32(masses[i])) }
-      invariant every i, row in rows {
-        every j in 0..k { identical(row[j], before[i][j]) }
-      }
-
-      rows[component][k] = F32(mass)
-    }
+    for component, mass in masses { rows[component][k] = F32(mass) }
   }
 
   rows.map(row => Stock(row))
@@ -313,9 +306,7 @@ inline fn Recipe.grow(self, edit stocks: [Stock], wanted: Row, record: fn(Compon
     pace[k] = if wanted[k] > 0.0 { possible[k] / wanted[k] } else { 0.0 }
   }
 
-  for done, uptake in @fixed {
-    invariant carries_on(old stocks, stocks, done)
-
+  for uptake in @fixed {
     for k in 0..lanes { request[k] = possible[k] * uptake.fraction }
     record(uptake.component, settle(edit stocks[uptake.component], request, edit grown))
   }

@@ -45,8 +45,6 @@ pub fn Leaders.size(self) -> Size { @heap.size }
 pub fn Leaders.would_take(self, score: Score) -> Bool {
   claim result == @wants(score)
 
-  proof worst_is_first(@heap.items())
-
   // Such a score's misfit is of samples that are beyond the horizon, so it isn't known.
   if score.placed == 0 and @horizon is :placement { return false }
   @heap.size < @top or (@heap.peek() is some(worst) and score.beats(worst))

@@ -128,8 +128,6 @@ pub inline fn Stretch.push(edit self, liquids: [Row]) {
 
   step = @size
   for element, edit block in @blocks { block[step] = liquids[element] }
-  prove is_step_of(@blocks, step, liquids) and keeps_steps(old @blocks, @blocks, step)
-  proof one_more_step(old @blocks, @blocks, step, @path, liquids)
   @size += 1
   @path = proof_only(@path + [liquids])
 }
@@ -154,8 +152,6 @@ inline fn Stretch.close(edit self) {
   claim repeats_last(old @blocks, @blocks, old @size, stretch_steps)
 
   for step in @size..stretch_steps {
-    invariant repeats_last(old @blocks, @blocks, old @size, step)
-
     for edit block in @blocks { block[step] = block[step - 1] }
   }
 
@@ -224,8 +220,6 @@ pub simd fn Finder.search_paths(edit self, targets: Targets, edit stretch: Stret
   proof if was_true { closed_is_on_path(old stretch, blocks) }
   enclose(blocks, blocks, edit @box)
   for sample, edit closest in @closest {
-    invariant if was_true { @is_true_to(targets, stretch.path) }
-
     target = targets.list[sample]
     closest.update(target, @box, blocks)
     prove every k in 0..lanes {
@@ -327,11 +321,6 @@ inline fn enclose(lows: [Block], highs: [Block], edit box: List<Span>) {
 
   box.clear()
   for element in 0..lows.size {
-    invariant box.size == element
-    invariant if are_ordered(lows, highs) {
-      every done in 0..element { box[done].holds(lows[done], highs[done], stretch_steps) }
-    }
-
     var low = lows[element][0], high = highs[element][0]
     for step in 1..stretch_steps {
       invariant if are_ordered(lows, highs) {
@@ -448,8 +437,6 @@ inline fn least_of(by_step: Block, limit: Row) -> Row {
 
   var least = limit
   for step in 0..stretch_steps {
-    invariant every k in 0..lanes { is_least_or_limit(least[k], by_step, k, limit[k]) }
-
     for k in 0..lanes { least[k] = lesser(by_step[step][k], least[k]) }
   }
 

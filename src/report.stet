@@ -76,14 +76,7 @@ fn map_row(grades: [Grade]) -> Text {
   claim result.size == grades.size
     and every x, grade in grades { (result[x] == '#') == (grade is :fit) }
 
-  var row = ""
-  for done, grade in grades {
-    invariant row.size == done and every x in 0..done { (row[x] == '#') == (grades[x] is :fit) }
-
-    row += grade.symbol
-  }
-
-  row
+  grades.map(grade => grade.symbol).join("")
 }
 
 fn map_text(rules: Rules, survey: Survey) -> Text {
@@ -226,9 +219,7 @@ fn outcome_rows(
   claim lists(result, outcome, chosen, samples)
 
   var rows = List<List<Text>>()
-  for done, finding in findings {
-    invariant lists(rows, outcome, chosen[..done], samples)
-
+  for finding in findings {
     rows.append(sample_rows(rules, history, samples[finding.sample].name, outcome, finding))
   }
 
@@ -255,12 +246,6 @@ fn sample_rows(
   ]
 
   for index, miss in finding.misses {
-    invariant rows.size == max(index, 1)
-      and rows[0].size >= 2
-      and rows[0][0] == name
-      and rows[0][1] == outcome
-    invariant every i in 1..rows.size { rows[i].size >= 2 and rows[i][1] == "" }
-
     if index > 0 { rows.push(["", "", "", ""]) }
     rows[index].push(miss_text(rules, miss, history.liquids[step]))
   }

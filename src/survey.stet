@@ -174,15 +174,11 @@ fn overlay(edit cells: [List<Grade>], other: [List<Grade>]) {
     and every y, row in cells { is_overlaid(row, (old cells)[y], other, y) }
 
   for y, edit row in cells {
-    invariant every done in 0..y { is_overlaid(cells[done], (old cells)[done], other, done) }
-
-    invariant cells.size == old cells.size
     invariant every rest in y..cells.size { cells[rest] == (old cells)[rest] }
 
     spec before = row
     for x, edit grade in row {
       invariant row.size == before.size and is_overlaid(row[..x], before[..x], other, y)
-      invariant every rest in x..row.size { row[rest] == before[rest] }
 
       grade = better(grade, other[y][x])
     }

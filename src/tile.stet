@@ -97,10 +97,6 @@ pub fn Tile.numbers(self, rules: Rules) -> List<Size> {
   var numbers = List<Size>()
   numbers.reserve(@size())
   for water in @waters.first..@waters.last + 1 {
-    invariant every number: Size {
-      numbers.count_of(number) == Int(@holds(rules, number) and number / rules.walls.size < water)
-    }
-
     for wall in @walls.first..@walls.last + 1 {
       invariant every number: Size {
         numbers.count_of(number)
@@ -145,14 +141,7 @@ pub fn Tile.split(self, rules: Rules) -> List<Tile> {
     wall = cut_between_cells(Axis.of_walls(rules), @walls, columns.size())
   }
 
-  parts = @cut(water, wall)
-  prove every number: Size {
-    parts.count(part => part.holds(rules, number)) == Int(@holds(rules, number))
-  } by {
-    holds_by_position(parts, rules, number)
-  }
-
-  parts
+  @cut(water, wall)
 }
 
 fn Tile.cut(self, water: Size, wall: Size) -> List<Tile> {
@@ -170,14 +159,4 @@ fn Tile.cut(self, water: Size, wall: Size) -> List<Tile> {
 fn cut_between_cells(axis: Axis, run: Run, other_side: Size) -> Size {
   cells = axis.cells_of(run)
   if cells.size() * 2 <= other_side { run.first } else { axis.first_in(cells.middle()) }
-}
-
-proof fn holds_by_position(tiles: [Tile], rules: Rules, number: Size) {
-  spec walls = rules.walls.size
-  claim tiles.count(tile => tile.holds(rules, number))
-    == if walls > 0 {
-      tiles.count(tile => tile.spans(number / walls, number % walls))
-    } else {
-      0
-    }
 }

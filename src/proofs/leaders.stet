@@ -1,11 +1,6 @@
 // Why the heap holds the best scores.
 part of leaders
 
-proof fn worst_is_first(scores: [Score]) {
-  require is_heap(scores, (a, b) => b.beats(a))
-  claim every i in 0..scores.size { not scores[0].beats(scores[i]) }
-}
-
 // A score that some leaders had no place for has none among those that they were offered to.
 proof fn outranked(score: Score, some_best: [Score], best: [Score], top: Int, horizon: Horizon) {
   require best.size <= top, some_best.all_distinct(each => each.number)
@@ -47,10 +42,6 @@ proof fn popped(before: [Score], worst: Score, after: [Score]) {
   claim after.all_distinct(each => each.number)
   claim every each in after { before.has(each) and each.number != worst.number }
   claim every each in before { each == worst or after.has(each) }
-
-  prove (after + [worst]).all_distinct(each => each.number)
-  prove identical((after + [worst])[after.size], worst)
-  prove every i in 0..after.size { identical((after + [worst])[i], after[i]) }
 }
 
 // When a newcomer pushes out the worst, nothing that was left out deserves a place, nor does that
@@ -76,6 +67,4 @@ proof fn bar_rises(
   }
 
   claim newcomer != worst
-
-  prove every held in after { not worst.beats(held) }
 }

@@ -49,9 +49,9 @@ proof fn rounding_is_allowed_for(x: F32, value: F64, uncertainty: F64, shift: F6
 
   gap = greater(x - F32(value), F32(value) - x)
   gap_is_close(x, F32(value))
-  prove 0.0 <= gap * F32(1.0 / uncertainty)
-  prove shift <= 1.0
-  gap_is_small(gap, uncertainty, 1.0 - shift)
+
+  // The gap to the rounded value and the value's own shift together are under one uncertainty.
+  prove F64(gap) <= (1.0 - shift) * uncertainty - uncertainty * 5e-7
   shift_is_small((F64(F32(value)) - value).abs(), uncertainty, shift)
   gaps_add_up(F64(x), F64(F32(value)), value, F64(gap), uncertainty, shift)
 }
@@ -59,15 +59,7 @@ proof fn rounding_is_allowed_for(x: F32, value: F64, uncertainty: F64, shift: F6
 proof fn gap_is_close(x: F32, y: F32) {
   require 0.0 <= x <= max_concentration, 0.0 <= y <= 2e6
   claim 0.0 <= greater(x - y, y - x) <= 2e11
-  claim (F64(x) - F64(y)).abs() <= F64(greater(x - y, y - x)) * (1.0 + 1e-7) + 1e-30 by {
-    cases x >= y
-  }
-}
-
-proof fn gap_is_small(gap: F32, uncertainty: F64, share: F64) {
-  require 0.0 <= gap <= 2e11, 1e-9 <= uncertainty <= 1e6, 0.0 <= share <= 1.0
-  require gap * F32(1.0 / uncertainty) < F32(share - 1e-6)
-  claim F64(gap) <= share * uncertainty - uncertainty * 5e-7
+  claim (F64(x) - F64(y)).abs() <= F64(greater(x - y, y - x)) * (1.0 + 1e-7) + 1e-30
 }
 
 proof fn shift_is_small(error: F64, uncertainty: F64, shift: F64) {
@@ -88,12 +80,6 @@ spec fn is_step_of(blocks: [Block], step: Int, liquids: [Row]) -> Bool {
   0 <= step < stretch_steps
     and blocks.size <= liquids.size
     and every element, block in blocks { identical(block[step], liquids[element]) }
-}
-
-spec fn keeps_steps(before: [Block], after: [Block], count: Int) -> Bool {
-  after.size == before.size and every element, block in after {
-    every step in 0..min(count, stretch_steps) { identical(block[step], before[element][step]) }
-  }
 }
 
 // The steps from `size` to `end` are copies of the one before them.
@@ -193,35 +179,9 @@ spec fn are_steps_of(blocks: [Block], count: Int, path: [List<Row>]) -> Bool {
   }
 }
 
-proof fn one_more_step(
-  before: [Block],
-  after: [Block],
-  count: Int,
-  path: [List<Row>],
-  liquids: [Row],
-) {
-  require is_step_of(after, count, liquids), keeps_steps(before, after, count)
-  claim if are_steps_of(before, count, path) { are_steps_of(after, count + 1, path + [liquids]) }
-
-  prove identical((path + [liquids])[path.size], liquids)
-  prove every step in 0..count {
-    every i in 0..path.size {
-      if is_step_of(before, step, path[i]) { is_step_of(after, step, (path + [liquids])[i]) }
-    }
-  }
-}
-
 proof fn closed_is_on_path(stretch: Stretch, blocks: [Block]) {
   require stretch.is_on_path(), repeats_last(stretch.blocks, blocks, stretch.size, stretch_steps)
   claim are_steps_of(blocks, stretch_steps, stretch.path) and are_ordered(blocks, blocks)
-
-  prove every step in 0..stretch_steps {
-    every liquids in stretch.path {
-      if is_step_of(stretch.blocks, min(step, stretch.size - 1), liquids) {
-        is_step_of(blocks, step, liquids)
-      }
-    }
-  }
 }
 
 proof fn met_on_path(blocks: [Block], path: [List<Row>], k: Lane, sample: Sample) {

@@ -32,8 +32,6 @@ proof fn stays_close(start: F32, held: F32, taken: F64, count: Int) {
   require 0.0 <= held <= start <= 1.0, 0 <= count <= max_withdrawals
   require is_close(start, held, taken, count)
   claim (F64(held) + taken - F64(start)).abs() <= F64(start) * 1e-6 + 1e-30
-
-  prove 0.0 <= sum_error(start, count) <= F64(start) * 7.1e-7 + 6e-31
 }
 
 proof fn stays_on_track(start: F32, held: F32, left: F32, before: [Row], taken: Row, k: Lane) {
