@@ -29,6 +29,10 @@ expect_text out 'Cooled 1,000 candidates'
 expect_text out 'Path 1: 2 wt% water, 8% wall rock, fit'
 expect_text out 'Ba 343 ± 34.3, path has 262.2 (optional)'
 
+# Showing every path checks each score against its verdict, and the count has to agree with those.
+expect_exit 0 "$PROGRAM" "$rules" "$lavas" --top 1000
+expect_text out "$(grep -c '^Path .*, fit$' out) candidates fit every sample"
+
 cat "$lavas" > altered.csv
 echo 'altered,53.66,1.13,18.06,8.11,4.72,10.47,2.92,2.4,43,27,406,228' >> altered.csv
 expect_exit 0 "$PROGRAM" "$rules" altered.csv
@@ -46,6 +50,14 @@ expect_exit 0 "$PROGRAM" "$examples/sweep.rules" "$examples/sweep.csv"
 expect_text out '1       2.13         8.31   36/40   0.522  no fit'
 cksum < out > checksum
 expect_text checksum '661113110 10106'
+
+# One core gives the same report, where there's a way to ask for one.
+if command -v taskset > /dev/null; then
+  core=$(taskset -cp $$ | sed 's/.*: //; s/[-,].*//')
+  expect_exit 0 taskset -c "$core" "$PROGRAM" "$examples/sweep.rules" "$examples/sweep.csv"
+  cksum < out > checksum
+  expect_text checksum '661113110 10106'
+fi
 
 # No path places these, so they're ranked by how far they miss. The checksum is found the same way.
 awk -F, -v OFS=, 'NR > 1 { $9 *= 5; $12 *= 2 } 1' "$examples/sweep.csv" > far.csv
