@@ -77,20 +77,55 @@ million such candidates take about 0.4 s for 250 steps.
 
 ## What's proved and what's tested
 
-Proved:
-- A crystal never takes more of an element than the liquid holds, or less than nothing. What it
-  takes and what's left add up to what was there, to one part in a million plus 1e-30 of the
-  mixture's mass.
-- The verdict on a path that's shown lists every sample exactly once, as placed or unexplained.
-- There, a sample is placed exactly when each required element is within its uncertainty of the
-  liquid that it was compared with, and a path is a fit exactly when that goes for every sample.
-  Reading the files, choosing that liquid and printing the verdict are only tested.
+**Mass.** Proved, for every candidate that's cooled:
+- A crystal never takes more of an element than the liquid holds, or less than nothing.
+- Over the whole path, what's left of each element and all that crystals took of it add up to its
+  mass in the starting mixture, to one part in a million plus 1e-30 of the mixture's mass. That's
+  proved for up to 100 million withdrawals: the steps, times the minerals and all that they take up.
 
-Checked on every run: over each whole path that's shown, every element's mass in the liquid and the
-crystals adds up to its starting mass, to one part in a million. If not, the program stops.
+Working out the mixture, how much a crystal asks for and what it weighs are only tested.
 
-Only tested: the cooling agrees with a plain model, with Rayleigh's law and with the lever rule; a
-lane isn't affected by its neighbors; the search finds each sample's nearest step; every path stays
-inside its tile's bounds; and the elements that are named are right. The count of fits, the map and
-the ranking come from quicker scores and not from verdicts, so they're only tested too, against a
-plain search that cools and judges every candidate.
+**Fits.** Proved:
+- A candidate is only counted as a fit, put in the ranges of water and wall rock, or marked `#`, if
+  for every sample some liquid on its path has each required element within its uncertainty. That
+  allows for rounding. The count, the ranges and the map are exactly those of the scores that were
+  recorded, and a tile's bound can't be recorded as one.
+- The verdict on a path that's shown lists every sample exactly once. A sample is placed exactly
+  when each required element is within its uncertainty at the step of that path that was chosen for
+  it, and the path is a fit exactly when that goes for every sample.
+- The ranking's rows and each path's heading say "fit" exactly when the verdict does, and the table
+  of samples has each one once, with the verdict's outcome. The summary begins with the count of
+  fits, and a row of the map has `#` exactly where a cell has a fit.
+
+For a candidate that isn't shown, the proof starts from the liquids that the search is given in one
+lane. That those are the candidate's own is only tested, and so is the other direction, that the
+search overlooks no sample's nearest step. So are reading the files, laying the rows out and joining
+them into the report, and the rest of what's printed.
+
+**Skipping and ranking.** Proved:
+- The first tile is the whole grid, and a split covers its tile exactly once.
+- No part of the search loses or repeats a candidate. Each is queued, in a job, dropped or counted,
+  and only one of those, so no fit is counted twice. There's always a job while a tile is queued.
+- A tile is only dropped if no score up to its bound could fit, be ranked or change the map, then or
+  at any later time.
+- The ranking is in order and has no candidate twice. A cooled candidate is only left out if the
+  ranking is full and it beats none of those in it, or if it places nothing in the first, quicker
+  search. Searching again when such a path is needed is only tested.
+
+These take it on trust that std's `parallel.work_through` runs each job once and hands it back.
+
+**The bounds themselves are only tested:** that every path stays inside its tile's envelope, that no
+candidate beats the bound or needs more steps, and that each allowance for rounding or for large
+steps does its job. So it's tested, and not proved, that the report is the same as if every
+candidate had been cooled. The tests compare it with a plain search that cools and judges them all.
+
+**Checked on every run,** and the program stops if one fails:
+- Each path that's shown is cooled again, alone, and its verdict and misfit agree with the score
+  that ranked it.
+- A leader that's cooled twice gets the same score. The proof of the ranking relies on this check.
+- The crystals' masses that are reported for such a path balance its liquid, element by element, to
+  one part in a million.
+
+**Also only tested:** the cooling agrees with a plain model, with Rayleigh's law and with the lever
+rule; a lane isn't affected by its neighbors; the search ends; and the elements that are named are
+right.
