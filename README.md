@@ -94,8 +94,8 @@ Working out the mixture, how much a crystal asks for and what it weighs are only
   when each required element is within its uncertainty at the step of that path that was chosen for
   it, and the path is a fit exactly when that goes for every sample.
 - The ranking's rows and each path's heading say "fit" exactly when the verdict does, and the table
-  of samples has each one once, with the verdict's outcome. The summary begins with the count of
-  fits, and a row of the map has `#` exactly where a cell has a fit.
+  of samples has each one once, with the verdict's outcome. The line about fits begins with their
+  count, and a row of the map has `#` exactly where a cell has a fit.
 
 For a candidate that isn't shown, the proof starts from the liquids that the search is given in one
 lane. That those are the candidate's own is only tested, and so is the other direction, that the

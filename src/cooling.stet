@@ -237,6 +237,7 @@ inline fn analyze(stocks: [Stock], wholes: [F32], edit liquids: [Row]) -> Row {
 
   var per_rock = zeros, mass = zeros, next = zeros
   for k in 0..lanes { per_rock[k] = 1.0 / rock[k] }
+  prove every k in 0..lanes { identical(per_rock[k], 1.0 / rock[k]) }
   for element, whole in wholes {
     invariant if was_sane { is_sane(liquids) }
 
@@ -245,6 +246,7 @@ inline fn analyze(stocks: [Stock], wholes: [F32], edit liquids: [Row]) -> Row {
         every j in 0..k { 0.0 <= next[j] <= max_concentration }
       }
 
+      proof reciprocal_is_bounded(rock[k])
       prove if rock[k] >= min_melt { 0.0 <= per_rock[k] <= 2e4 }
       concentration = stocks[element].held[k] * whole * per_rock[k]
       next[k] = if rock[k] >= min_melt { concentration } else { liquids[element][k] }
@@ -266,6 +268,11 @@ inline fn analyze(stocks: [Stock], wholes: [F32], edit liquids: [Row]) -> Row {
 
   liquids[water] = next
   mass
+}
+
+// Without this lemma, the proof of `analyze` takes a long search.
+proof fn reciprocal_is_bounded(rock: F32) {
+  claim if rock >= min_melt { 0.0 <= 1.0 / rock <= 2e4 }
 }
 
 // Returns the mass of crystals that each lane would grow if nothing ran short. It's zero in the

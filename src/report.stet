@@ -76,7 +76,9 @@ fn map_row(grades: [Grade]) -> Text {
   claim result.size == grades.size
     and every x, grade in grades { (result[x] == '#') == (grade is :fit) }
 
-  grades.map(grade => grade.symbol).join("")
+  var row = ""
+  for grade in grades { row += grade.symbol }
+  row
 }
 
 fn map_text(rules: Rules, survey: Survey) -> Text {
