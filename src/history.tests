@@ -27,6 +27,26 @@ test "a history says when each mineral formed, and how much liquid is left" {
   expect history.crops == [some(Crop { first_step: 2, last_step: 4, mass: 0.875 }), none]
 }
 
+// The second step of apatite takes the last of the phosphorus.
+test "no mineral goes on forming once what it contains has run out" {
+  rules = rules_file.parse("""
+    water 0
+    wall 0
+    cool 1200 to 1000 by 10
+    element P2O5 wt% 0.15 0 0.05
+    mineral apatite
+      below 1200
+      rate 0.02
+      contains P2O5 42
+    mineral monazite
+      below 1175
+      rate 0.02
+      contains P2O5 30
+    """)
+  last_steps = History(rules, rules.candidate(0)).crops.map(crop => crop?.last_step)
+  expect last_steps == [some(2), none]
+}
+
 test "in every lane, crystals take only what's there, and the books balance" (minerals: u8) {
   rules = any_rules(minerals % 5)
   candidates = List.filled_by(lanes, _ => rules.candidate(Sim.below(35)))
