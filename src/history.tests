@@ -1,6 +1,6 @@
 import sim
 import ./cooling { Transfer }
-import ./generated { any_rules }
+import ./generated { any_coarse_rules, any_gentle_rules, any_rules }
 import ./plain
 import ./rules { Mineral }
 import ./rules_file
@@ -200,4 +200,38 @@ test "each crystal and each liquid agrees with a plain model" (minerals: u8) {
       expect F64(history.liquids[step][component]).is_near(expected, 1e-6 * expected + 1e-30)
     }
   }
+}
+
+// Says whether there's too little of one of its contents for a whole step, by more than rounding.
+fn is_short(mineral: Mineral, masses: [F64], degrees: F64) -> Bool {
+  full = (masses.sum() - 1e-5) * (1.0 - (1.0 - mineral.rate).pow(degrees))
+  mineral.contents.any(content => {
+    content.fraction >= 1e-38 and masses[content.component] < 0.999 * full * content.fraction
+  })
+}
+
+// No tolerance would do here, since the table of minerals counts any mass at all as growth.
+test "a mineral that runs short leaves none of something, and stops for good" (minerals: u8) {
+  count = 1 + minerals % 4
+  rules = sim.one_of([any_rules(count), any_gentle_rules(count), any_coarse_rules()])
+  candidate = rules.candidate(Sim.below(rules.candidate_count()))
+  crops = History(rules, candidate).crops
+  var masses = rules.mixture(candidate).map(mass => F64(F32(mass))), before = copy masses
+  _ = Plan(rules).cool(
+    [candidate],
+    rules.temperatures.size,
+    (transfer, taken) => {
+      masses[transfer.component] -= F64(taken[0])
+      if transfer.component != rules.unlisted() { return }  // That's the last that a crystal takes.
+
+      mineral = rules.minerals[transfer.mineral]
+      if is_short(mineral, before, F64(rules.temperatures[0] - rules.temperatures[1])) {
+        expect mineral.contents.any(content => masses[content.component] == 0.0)
+        expect (crops[transfer.mineral]?.last_step else 0) <= transfer.step
+      }
+
+      before = copy masses
+    },
+    (_, _) => {},
+  )
 }
