@@ -313,9 +313,15 @@ inline fn Recipe.grow(self, edit stocks: [Stock], wanted: Row, record: fn(Compon
     pace[k] = if wanted[k] > 0.0 { possible[k] / wanted[k] } else { 0.0 }
   }
 
+  // What limits it is taken whole, or rounding would leave a trace for minerals to grow from.
   for uptake in @fixed {
-    for k in 0..lanes { request[k] = possible[k] * uptake.fraction }
-    record(uptake.component, settle(edit stocks[uptake.component], request, edit grown))
+    edit stock = stocks[uptake.component]
+    for k in 0..lanes {
+      is_limiting = stock.held[k] * uptake.reciprocal <= possible[k]
+      request[k] = if is_limiting { stock.held[k] } else { possible[k] * uptake.fraction }
+    }
+
+    record(uptake.component, settle(edit stock, request, edit grown))
   }
 
   for done, uptake in @partitioned {

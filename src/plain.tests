@@ -53,7 +53,10 @@ fn Magma.grow(edit self, mineral: Mineral, degrees: F64) {
   }
 
   for content in contents {
-    grown += withdraw(edit @held[content.component], possible * F32(content.fraction))
+    edit held = @held[content.component]
+    is_enough = held * (1.0 / F32(content.fraction)) > possible
+    request = if is_enough { possible * F32(content.fraction) } else { held }
+    grown += withdraw(edit held, request)
   }
 
   for partition in mineral.partitions {
