@@ -57,6 +57,10 @@ test "one sample that barely misses spoils a fit everywhere, however many are pl
   expect lines.has("last unexplained 900 100.0 K 50.5 ± 0.5, path has 50")
 }
 
+test "a narrow miss is printed with enough digits to see it" {
+  expect report_on(1, "50.503").has("last unexplained 900 100.0 K 50.503 ± 0.5, path has 50")
+}
+
 test "a fit is called one everywhere" {
   lines = report_on(3, "50.5")
   expect lines[1] == "1 candidate fits every sample, with 0 wt% water and 50% wall rock."
