@@ -1,3 +1,4 @@
+import sim
 import ./generated { any_rules, any_samples }
 import ./rules_file
 
@@ -72,4 +73,26 @@ test "a fit is called one everywhere" {
 
 test "a name can't send control characters to the terminal" {
   expect table_text("l", [["a\u{1b}[2J\nb"]]) == "  a\u{fffd}[2J\u{fffd}b\n"
+}
+
+type Exact = Decimal(12)
+
+fn exact(word: Str) -> Exact {
+  Exact.read(word.trim_suffix(",")) else panic("it isn't a number")
+}
+
+test "a reader who does the sum finds each miss, on the right side" (is_above: Bool) {
+  rules = rules_file.parse("water 0\nwall 0\ncool 900\nelement K ppm 0 0 1")
+  modeled = F32(F64(1000 + Sim.below(99_000)) / (10.0).powi(Sim.below(7)))
+  uncertainty = F64(modeled) * F64(1 + Sim.below(999)) / (10.0).powi(4 + Sim.below(3))
+  gap = uncertainty + F64(modeled) / (10.0).powi(1 + Sim.below(8))
+  value = F64(modeled) + if is_above { gap } else { -gap }
+  miss = Measurement { element: 0, value, uncertainty, is_required: true }
+
+  words = miss_text(rules, miss, [modeled]).words().list()
+  (shown, allowed, on_path) = (exact(words[1]), exact(words[3]), exact(words[6]))
+  expect if is_above { shown > on_path + allowed } else { shown < on_path - allowed }
+  for (printed, number) in [(shown, value), (allowed, uncertainty), (on_path, F64(modeled))] {
+    expect F64(printed).is_near(number, number * 5.001e-4)
+  }
 }
