@@ -40,6 +40,7 @@
 - A placed sample is shown where its worst required element is nearest, and at the hottest such step.
 - An unexplained sample is shown where the fewest required elements miss, and then where their summed
   distance is least.
+- A miss is printed to four digits, or to as many more as it takes to see that it misses.
 - Optional elements never affect a sample's place or a path's rank, but are named when they miss.
 - If a path places nothing, its misfit is averaged over all the samples.
 - Misfits are compared to the three places that are printed. A tie goes to less water, and then to

@@ -25,10 +25,18 @@ pub fn text(rules: Rules, analyses: Analyses, results: Results) -> Text {
 
 fn short<D: Decimal>(number: D) -> Text { number.text().without_trailing_zeros() }
 
+const usual_digits = 4
+
+// Any more would be the noise of double precision.
+const most_digits = 14
+
+// This holds any concentration exactly as it's printed.
+type Printed = Decimal(12)
+
 // Returns the number to that many significant digits, and at most 12 places.
-pub fn rounded(number: F64, digits: Int = 4) -> Text {
+pub fn rounded(number: F64, digits: Int = usual_digits) -> Text {
   if number == 0.0 { return "0" }
-  places = (F64(digits - 1) - number.abs().log10().floor()).to_int_clamped(0, 12)
+  places = (F64(digits - 1) - number.abs().log10().floor()).to_int_clamped(0, Printed.places)
   number.to_fixed(places).without_trailing_zeros()
 }
 
@@ -256,10 +264,26 @@ fn sample_rows(
 }
 
 fn miss_text(rules: Rules, miss: Measurement, liquid: [F32]) -> Text {
-  measured =
-    "{rules.elements[miss.element].name} {rounded(miss.value)} ± {rounded(miss.uncertainty)}"
+  modeled = F64(liquid[miss.element])
+  digits = digits_to_show(miss, modeled)
+  measured = "{rounded(miss.value, digits)} ± {rounded(miss.uncertainty, digits)}"
   note = if miss.is_required { "" } else { " (optional)" }
-  "{measured}, path has {rounded(F64(liquid[miss.element]))}{note}"
+  "{rules.elements[miss.element].name} {measured}, path has {rounded(modeled, digits)}{note}"
+}
+
+// Returns the fewest digits at which the numbers still miss. None may do, for one that's exactly at
+// its edge.
+fn digits_to_show(miss: Measurement, modeled: F64) -> Int {
+  for digits in usual_digits..=most_digits {
+    gap = (as_printed(miss.value, digits) - as_printed(modeled, digits)).abs()
+    if gap > as_printed(miss.uncertainty, digits) { return digits }
+  }
+
+  usual_digits
+}
+
+fn as_printed(concentration: F64, digits: Int) -> Printed {
+  Printed.read(rounded(concentration, digits)) else panic("a concentration is at most about 1e6")
 }
 
 fn element_table(rules: Rules, history: History, diagnosis: Diagnosis) -> Text {

@@ -55,11 +55,18 @@ test "one sample that barely misses spoils a fit everywhere, however many are pl
   expect lines.has("Path 1: 0 wt% water, 50% wall rock, no fit")
   expect lines.count(line => line.ends_with(" placed 900 100.0")) == good
   expect lines.count(line => line.starts_with("last ")) == 1
-  expect lines.has("last unexplained 900 100.0 K 50.5 ± 0.5, path has 50")
+  expect lines.has("last unexplained 900 100.0 K 50.5000001 ± 0.5, path has 50")
 }
 
 test "a narrow miss is printed with enough digits to see it" {
   expect report_on(1, "50.503").has("last unexplained 900 100.0 K 50.503 ± 0.5, path has 50")
+}
+
+// In double precision, 50.6 is a little more than 0.6 from 50.
+test "a miss that no digits can show is printed as usual" {
+  rules = rules_file.parse("water 0\nwall 0\ncool 900\nelement K wt% 50 0 0.6")
+  miss = Measurement { element: 0, value: 50.6, uncertainty: 0.6, is_required: true }
+  expect miss_text(rules, miss, [50.0]) == "K 50.6 ± 0.6, path has 50"
 }
 
 test "a fit is called one everywhere" {
