@@ -29,6 +29,18 @@ test "a sample's own uncertainty wins, and an optional element may be blank" {
   }
 }
 
+test "unused columns may share a name or have none, and a blank line may have spaces" {
+  (text, unused) = each(
+    ("id,MgO,2SD,Ni,2SD\na,8,0.1,150,3\n", "2SD"),
+    ("id,MgO,Ni,,\na,8,150,,\n", "(no name)"),
+    ("id,MgO,Ni\na,8,150\n \n", ""),
+  )
+
+  found = analyses(text)
+  expect found.samples == [Sample { name: "a", measurements: [mgo(8.0, 0.5), ni(150.0, 15.0)] }]
+  expect found.unused_columns.join(", ") == unused
+}
+
 fn refusal(text: Str) -> Text {
   _ = analyses(text) catch mistake { return "{mistake.line else 0}: {mistake.message}" }
   "accepted"
