@@ -1,3 +1,4 @@
+import sim
 import ./rules_file
 
 const two_elements = """
@@ -41,6 +42,31 @@ test "unused columns may share a name or have none, and a blank line may have sp
   expect found.unused_columns.join(", ") == unused
 }
 
+test "unused columns and blank lines change no sample" (columns: u8, blanks: u8) {
+  var rows: List<List<Text>> = [
+    ["id", "MgO", "MgO_err", "Ni"],
+    ["a", "8", "1", "150"],
+    ["b", "4", "", ""],
+  ]
+  expected = analyses(rows.map(row => row.join(",")).join("\n")).samples
+  var added = Set<Text>()
+  for _ in 0..columns % 6 {
+    (at, name) = (1 + Sim.below(rows[0].size), sim.one_of(["2SD", " 2SD", "id", "mgo", "", " "]))
+    rows[0].insert(at, name)
+    for edit row in rows[1..] { row.insert(at, sim.one_of(["7", "", "n.d.", "\"a, b; c\""])) }
+    added.add(if name.is_blank() { "(no name)" } else { name.trim() })
+  }
+
+  for _ in 0..blanks % 4 {
+    rows.insert(Sim.below(rows.size + 1), List.filled(1 + Sim.below(9), sim.one_of(["", " "])))
+  }
+
+  separator = sim.one_of([",", ";", "\t"])
+  found = analyses(rows.map(row => row.join(separator)).join("\n"))
+  expect found.samples == expected
+  expect found.unused_columns.sorted() == added.keys().sorted()
+}
+
 fn refusal(text: Str) -> Text {
   _ = analyses(text) catch mistake { return "{mistake.line else 0}: {mistake.message}" }
   "accepted"
@@ -59,6 +85,7 @@ test "bad analyses are refused" {
     ("id,MgO\na,-1", "2: MgO in wt% must be a number from 0 to 100, not '-1'"),
     ("id,MgO,Ni\na,1,0", "2: Ni is 0, so it needs an uncertainty that isn't a percentage"),
     ("id,MgO\na,1,2", "2: a row has a different number of cells than the header"),
+    ("id,MgO,Ni\na,1", "2: a row has a different number of cells than the header"),
   )
   expect refusal(text) == message
 }
