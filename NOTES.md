@@ -32,7 +32,8 @@
 - An uncertainty is at least 1e-9, so a value of 0 needs one that isn't a percentage. A partition
   coefficient is at most 1e9.
 - Cells may be separated by commas, semicolons or tabs, and numbers have a decimal point. Columns
-  that the rules don't name are listed in the report, and otherwise ignored.
+  that the rules don't name are listed in the report, and otherwise ignored, so only those may share
+  a name. Blank rows are ignored too.
 - Liquids are worked out to about seven digits. A sample or a threshold that's exactly at its edge may
   fall either way, and an uptake of less than about 3e-8 of what the liquid holds takes nothing.
 - A magma is solid once its molten rock is under 0.01% of its starting mass, and no sample is placed

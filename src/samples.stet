@@ -22,6 +22,7 @@ pub data Sample { name: Text, measurements: List<Measurement> }
 pub data Analyses { samples: List<Sample>, unused_columns: List<Text> }
 
 const uncertainty_suffix = "_err"
+const separators: List<csv.Separator> = [',', ';', '\t']
 
 pub fn parse(text: Str, elements: [Element]) -> Analyses {
   read_rows(text, elements) catch csv.ParseError(error) {
@@ -30,57 +31,109 @@ pub fn parse(text: Str, elements: [Element]) -> Analyses {
 }
 
 fn read_rows(text: Str, elements: [Element]) -> Analyses {
-  var reader = csv.named_reader(text, csv.guess_separator(text))
-  reader.rename_columns(name => name.trim())
-  if reader.names.is_empty() { fail Mistake { line: none, message: "there's no header" } }
-  if is_used(reader.names[0], elements) {
-    fail Mistake { line: reader.line, message: "the first column must hold the samples' names" }
-  }
-
-  for element in elements {
-    if element.is_required and not reader.names.has(element.name) {
-      fail Mistake { line: reader.line, message: "there's no column for {element.name}" }
-    }
-  }
-
+  var reader = csv.reader(text, separator_of(text, elements))
+  columns = read_header(edit reader, elements)
   var samples = List<Sample>(), names = Set<Text>()
-  while reader.next() {
-    if reader.row.all(cell => cell.is_blank()) { continue }
-    name = Field { text: reader.row[0].trim(), line: reader.line }
+  while next_filled_row(edit reader) {
+    if reader.row.size != columns.size {
+      fail csv.ParseError { line: reader.line, kind: :wrong_cell_count }
+    }
+
+    row = Row { columns, cells: reader.row, line: reader.line }
+    name = Field { text: row.cells[0].trim(), line: row.line }
     if name.text.is_empty() { fail name.mistake("the sample has no name") }
     if names.has(name.text) { fail name.mistake("sample {name.text} is given twice") }
     names.add(name.text)
-    samples.push(Sample { name: name.text, measurements: read_measurements(reader, elements) })
+    samples.push(Sample { name: name.text, measurements: read_measurements(row, elements) })
   }
 
   if samples.is_empty() { fail Mistake { line: none, message: "there are no samples" } }
-  Analyses {
-    samples,
-    unused_columns: reader.names[1..].filter(name => not is_used(name, elements)),
+  Analyses { samples, unused_columns: unused_columns(columns, elements) }
+}
+
+// The right one gives a good header. A guess from the shape of the rows can be misled by blank
+// ones, but it's the best way to say what's wrong with a bad header.
+fn separator_of(text: Str, elements: [Element]) -> csv.Separator {
+  for separator in separators {
+    var reader = csv.reader(text, separator)
+    _ = read_header(edit reader, elements) catch _ { continue }
+    return separator
   }
+
+  csv.guess_separator(text)
+}
+
+// Passes over blank rows, and returns false if there's no other.
+fn next_filled_row(edit reader: csv.Reader) -> Bool {
+  while reader.next() {
+    if not reader.row.all(cell => cell.is_blank()) { return true }
+  }
+
+  false
+}
+
+// Returns the columns' names.
+fn read_header(edit reader: csv.Reader, elements: [Element]) -> List<Text> {
+  if not next_filled_row(edit reader) { fail Mistake { line: none, message: "there's no header" } }
+  columns: List<Text> = reader.row.map(column => column.trim())
+  line = reader.line
+  if is_used(columns[0], elements) {
+    fail Mistake { line, message: "the first column must hold the samples' names" }
+  }
+
+  var seen = Set<Text>()
+  for column in columns {
+    if seen.has(column) {
+      fail Mistake { line, message: "column {column} is given twice" }
+    }
+
+    if is_used(column, elements) { seen.add(column) }
+  }
+
+  for element in elements {
+    if element.is_required and not seen.has(element.name) {
+      fail Mistake { line, message: "there's no column for {element.name}" }
+    }
+  }
+
+  columns
 }
 
 fn is_used(column: Str, elements: [Element]) -> Bool {
   elements.any(element => column == element.name or column == element.name + uncertainty_suffix)
 }
 
-// Returns none if the cell is blank, or there's no such column.
-fn filled_cell(reader: csv.Reader, column: Str) -> Field? {
-  text = (try reader.get(column)).trim()
-  if text.is_empty() { none } else { Field { text, line: reader.line } }
+// Has each name once.
+fn unused_columns(columns: [Text], elements: [Element]) -> List<Text> {
+  var unused = Set<Text>()
+  for column in columns[1..] {
+    if not is_used(column, elements) {
+      unused.add(if column.is_empty() { "(no name)" } else { column })
+    }
+  }
+
+  unused.keys()
 }
 
-fn read_measurements(reader: csv.Reader, elements: [Element]) -> List<Measurement> {
+type Row { columns: [Text], cells: [Text], line: Int } where cells.size == columns.size
+
+// Returns none if the cell is blank, or there's no such column.
+fn Row.filled_cell(self, column: Str) -> Field? {
+  text = @cells[try @columns.find(column)].trim()
+  if text.is_empty() { none } else { Field { text, line: @line } }
+}
+
+fn read_measurements(row: Row, elements: [Element]) -> List<Measurement> {
   var measurements = List<Measurement>()
   for index, element in elements {
     name = element.name
-    cell = filled_cell(reader, name) else {
+    cell = row.filled_cell(name) else {
       if not element.is_required { continue }
-      fail Mistake { line: reader.line, message: "{name} is blank, and isn't optional" }
+      fail Mistake { line: row.line, message: "{name} is blank, and isn't optional" }
     }
 
     value = cell.concentration(name, element.unit)
-    stated = if filled_cell(reader, name + uncertainty_suffix) is some(own) {
+    stated = if row.filled_cell(name + uncertainty_suffix) is some(own) {
       own.uncertainty(name, element.unit)
     } else {
       element.uncertainty

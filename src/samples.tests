@@ -35,6 +35,7 @@ test "unused columns may share a name or have none, and a blank line may have sp
     ("id,MgO,2SD,Ni,2SD\na,8,0.1,150,3\n", "2SD"),
     ("id,MgO,Ni,,\na,8,150,,\n", "(no name)"),
     ("id,MgO,Ni\na,8,150\n \n", ""),
+    (" \nid;MgO;Ni;site, area, zone, unit, bed\n \na;8;150;rim\n", "site, area, zone, unit, bed"),
   )
 
   found = analyses(text)
@@ -78,6 +79,8 @@ test "bad analyses are refused" {
     ("id,MgO\n", "0: there are no samples"),
     ("MgO,Ni\n1,2", "1: the first column must hold the samples' names"),
     ("id,Ni\na,1", "1: there's no column for MgO"),
+    ("id,MgO, MgO\na,1,2", "1: column MgO is given twice"),
+    ("id,Ni_err,MgO,Ni_err\na,1,2,3", "1: column Ni_err is given twice"),
     ("id,MgO\na,", "2: MgO is blank, and isn't optional"),
     ("id,MgO\n,1", "2: the sample has no name"),
     ("id,MgO\na,1\na ,2", "3: sample a is given twice"),
