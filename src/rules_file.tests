@@ -36,6 +36,11 @@ test "a rock that adds up to just over 100 wt% is scaled down" {
   expect elements[0].in_parent == 0.5 and elements[0].in_wall == 0.1
 }
 
+test "a rock of exactly 102 wt% is accepted" {
+  lines = ["48.2", "14.4", "7.4", "32"].map(amount => "element E{amount} wt% {amount} 0 1")
+  expect refusal(ranges + lines.join("\n")) == "accepted"
+}
+
 test "a bad range is refused" {
   (line, message) = each(
     ("", "0: there's no 'water' line"),
