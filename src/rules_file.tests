@@ -1,3 +1,5 @@
+import arrays
+import sim
 import ./rules { Candidate }
 
 const ranges = "water 0 to 1 by 0.5\nwall 10 to 20 by 10\ncool 1200 to 1199 by 0.5\n"
@@ -39,6 +41,20 @@ test "a rock that adds up to just over 100 wt% is scaled down" {
 test "a rock of exactly 102 wt% is accepted" {
   lines = ["48.2", "14.4", "7.4", "32"].map(amount => "element E{amount} wt% {amount} 0 1")
   expect refusal(ranges + lines.join("\n")) == "accepted"
+}
+
+test "a rock or a mineral is refused exactly if it adds up to over 102 wt%" (is_over: Bool) {
+  var hundredths = List.filled_by(19, _ => 100 + Sim.below(400))
+  hundredths.push(10_200 + Int(is_over) - hundredths.sum())
+  rock = sim.one_of(["parent", "wall rock", "mica"])
+  var text = "{ranges}mineral mica\nbelow 900\nrate 1\n"
+  for index, amount in hundredths {
+    [parent, wall, mica] =
+      arrays.map(["parent", "wall rock", "mica"], name => Percent.units(amount * Int(name == rock)))
+    text += "element E{index} wt% {parent} {wall} 1\ncontains E{index} {mica}\n"
+  }
+
+  expect refusal(text).ends_with(if is_over { "{rock} adds up to 102.01 wt%" } else { "accepted" })
 }
 
 test "a bad range is refused" {
