@@ -11,6 +11,9 @@ const max_celsius = 3000
 // A good analysis can add up to a little over 100 wt%. More than this is taken for a slip.
 const max_total = 1.02
 
+// This is more than rounding adds to a total, and far less than any analysis can tell.
+const total_rounding = 1e-12
+
 // This is well above any that has been measured.
 const max_coefficient = 1e9
 
@@ -117,7 +120,7 @@ fn read_elements(lines: [Line]) -> List<Element> {
 
 // Returns the mass of a rock whose elements add up to `total`. Unlisted rock fills any shortfall.
 fn rock_mass(rock: Str, total: F64, line: Int? = none) -> F64 {
-  if total > max_total {
+  if total > max_total + total_rounding {
     fail Mistake { line, message: "the {rock} adds up to {(total * 100.0).to_fixed(2)} wt%" }
   }
 
