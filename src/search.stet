@@ -15,9 +15,20 @@ import ./trial { Trial }
 // `best` has the `top` best trials, best first.
 pub data Results { best: List<Trial>, survey: Survey }
 
+spec fn comes_before(a: Trial, b: Trial) -> Bool {
+  a.number != b.number
+    and (a.verdict.unexplained.size, a.misfit, a.number)
+      < (b.verdict.unexplained.size, b.misfit, b.number)
+}
+
 pub fn run(rules: Rules, samples: [Sample], top: Top) -> Results {
   claim every trial in result.best {
     trial.is_true_to(samples, History(rules, rules.candidate(trial.number)).liquids)
+  }
+
+  // By their own verdicts, the paths that are shown are in order, and none is there twice.
+  claim every j in 0..result.best.size {
+    every i in 0..j { comes_before(result.best[i], result.best[j]) }
   }
 
   plan = Plan(rules)
