@@ -1,6 +1,23 @@
 # Notes
 
 ## Open questions about the spec
+- **What makes up the rest of a crystal once unlisted rock has run out?** Here nothing does, and the
+  report doesn't say so. In examples/arc.rules the best path runs out at 1134 °C. Olivine then grows
+  at as little as 73% of its `rate`, and so has 54 wt% SiO2 where the rules say 39.5. The report
+  could warn of this, or the mineral could stop.
+- **Should samples be scaled as the rocks are?** Here they aren't, and nothing says that a rock was.
+  A parent that adds up to 101.5 wt% can't explain its own analysis: "SiO2 51 ± 0.6, path has
+  50.25". Scaling both would need to know that a sample lists all its major elements.
+- **Can a sample lie between two steps?** Here it can't, so the steps decide what fits. The example
+  has 6 fits in steps of 1 °C, 9 in steps of 5, 1 in steps of 10 and none in steps of 25. Samples
+  could be placed on the line between two steps, which would make the search slower.
+- **Is a sample that's exactly at the edge of its uncertainty placed?** Here rounding decides, so
+  50.6 ± 0.6 misses a liquid of 50, while 50.5 ± 0.5 is placed. A tolerance would place both, but
+  would also call a path a fit that misses by less than the tolerance.
+- **Should a column that looks like a slip be refused?** Here `MgO_Err` is only listed as not used,
+  and not even that with `--csv`. The rules' uncertainty applies, so a path can be a fit though it
+  misses the one in that column. And if an optional element has no column, the report can still say
+  "Every element is explained", where it could name the element as not measured.
 - **Does a mineral stay on once its threshold is crossed?** Here it forms only while its thresholds
   hold, so olivine can stop when the magnesium runs low, and start again if it recovers.
 - **When does the wall rock melt in?** The spec speaks of starting mixtures, so all of it is mixed
@@ -34,10 +51,11 @@
 - Cells may be separated by commas, semicolons or tabs, and numbers have a decimal point. Columns
   that the rules don't name are listed in the report, and otherwise ignored, so only those may share
   a name. Blank rows are ignored too.
-- Liquids are worked out to about seven digits. A sample or a threshold that's exactly at its edge may
-  fall either way, and an uptake of less than about 3e-8 of what the liquid holds takes nothing.
+- Each step is worked out to about seven digits, and the errors add up, so a path of thousands of
+  steps may only be good to three. A sample or a threshold that's exactly at its edge may fall either
+  way, and an uptake of less than about 3e-8 of what the liquid holds takes nothing.
 - A magma is solid once its molten rock is under 0.01% of its starting mass, and no sample is placed
-  from then on.
+  from then on. Its water still counts as melt, and `--csv` repeats its last liquid.
 - A placed sample is shown where its worst required element is nearest, and at the hottest such step.
 - An unexplained sample is shown where the fewest required elements miss, and then where their summed
   distance is least.

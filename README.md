@@ -83,12 +83,13 @@ million such candidates take about 0.4 s for 250 steps.
   mass in the starting mixture, to one part in a million plus 1e-30 of the mixture's mass. That's
   proved for up to 100 million withdrawals: the steps, times the minerals and all that they take up.
 
-Working out the mixture, how much a crystal asks for and what it weighs are only tested.
+Working out the mixture, how much a crystal asks for, what it weighs and the liquid's concentrations
+are only tested.
 
 **Fits.** Proved:
 - A candidate is only counted as a fit, put in the ranges of water and wall rock, or marked `#`, if
   for every sample some liquid on its path has each required element within its uncertainty. That
-  allows for rounding. The count, the ranges and the map are exactly those of the scores that were
+  allows for rounding. The count, the ranges and each `#` are exactly those of the scores that were
   recorded, and a tile's bound can't be recorded as one.
 - The verdict on a path that's shown lists every sample exactly once. A sample is placed exactly
   when each required element is within its uncertainty at the step of that path that was chosen for
@@ -97,10 +98,10 @@ Working out the mixture, how much a crystal asks for and what it weighs are only
   of samples has each one once, with the verdict's outcome. The line about fits begins with their
   count, and a row of the map has `#` exactly where a cell has a fit.
 
-For a candidate that isn't shown, the proof starts from the liquids that the search is given in one
-lane. That those are the candidate's own is only tested, and so is the other direction, that the
-search overlooks no sample's nearest step. So are reading the files, laying the rows out and joining
-them into the report, and the rest of what's printed.
+For a candidate that isn't shown, the proof starts from the samples and the liquids that the search
+is given. It's only tested that those are all the samples and the candidate's own liquids, and that
+the search overlooks no sample's nearest step. So are reading the files, the map's other symbols,
+laying the rows out and joining them into the report, and the rest of what's printed.
 
 **Skipping and ranking.** Proved:
 - The first tile is the whole grid, and a split covers its tile exactly once.
@@ -108,9 +109,10 @@ them into the report, and the rest of what's printed.
   and only one of those, so no fit is counted twice. There's always a job while a tile is queued.
 - A tile is only dropped if no score up to its bound could fit, be ranked or change the map, then or
   at any later time.
-- The ranking is in order and has no candidate twice. A cooled candidate is only left out if the
-  ranking is full and it beats none of those in it, or if it places nothing in the first, quicker
-  search. Searching again when such a path is needed is only tested.
+- The paths that are shown are in order by their own verdicts, and none is there twice.
+- A cooled candidate is only left out of the ranking if that's full and it beats none of those in it,
+  or if it places nothing in the first, quicker search. Searching again when such a path is needed,
+  and showing all of the ranking, are only tested.
 
 These take it on trust that std's `parallel.work_through` runs each job once and hands it back.
 
@@ -122,7 +124,7 @@ candidate had been cooled. The tests compare it with a plain search that cools a
 **Checked on every run,** and the program stops if one fails:
 - Each path that's shown is cooled again, alone, and its verdict and misfit agree with the score
   that ranked it.
-- A leader that's cooled twice gets the same score. The proof of the ranking relies on this check.
+- No candidate is ranked with two scores. The proof of the ranking relies on this check.
 - The crystals' masses that are reported for such a path balance its liquid, element by element, to
   one part in a million.
 
