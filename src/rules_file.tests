@@ -1,4 +1,3 @@
-import arrays
 import sim
 import ./rules { Candidate }
 
@@ -49,8 +48,9 @@ test "a rock or a mineral is refused exactly if it adds up to over 102 wt%" (is_
   rock = sim.one_of(["parent", "wall rock", "mica"])
   var text = "{ranges}mineral mica\nbelow 900\nrate 1\n"
   for index, amount in hundredths {
-    [parent, wall, mica] =
-      arrays.map(["parent", "wall rock", "mica"], name => Percent.units(amount * Int(name == rock)))
+    parent = Percent.units(if rock == "parent" { amount } else { 0 })
+    wall = Percent.units(if rock == "wall rock" { amount } else { 0 })
+    mica = Percent.units(if rock == "mica" { amount } else { 0 })
     text += "element E{index} wt% {parent} {wall} 1\ncontains E{index} {mica}\n"
   }
 
