@@ -110,3 +110,32 @@ test "damaged input is refused or reported on" (in_rules: Bool, position: u16, n
   analyses = samples.parse(lavas_text, rules.elements) catch _ { return }
   expect report.text(rules, analyses, search.run(rules, analyses.samples, 1)).contains("Path 1")
 }
+
+// Runs the command on these two files.
+fn run_on(rules_text: Str, lavas_text: Str, options: Str = "") -> CommandResult {
+  scenarios.write_file("a.rules", rules_text)
+  scenarios.write_file("a.csv", lavas_text)
+  run_command("a.rules a.csv {options}")
+}
+
+const with_traces = """
+  water 0
+  wall 0
+  cool 1200
+  element SiO2 wt% 51 70 0.6
+  element MgO wt% 10 1 0.5
+  element Sr ppm 300 100 10% optional
+  element Y ppm 20 30 10% optional
+  element Ba ppm 100 500 10% optional
+  """
+
+test "a misspelled column is refused, with or without --csv" with scenarios {
+  (column, cell, right) =
+    each(("MgO_Err", "0.1", "MgO_err"), ("mgo err", "0.1", "MgO_err"), ("BA", "900", "Ba"))
+  options = each("", "--csv")
+  stderr = "magmas: a.csv:1: column '{column}' isn't used, and should be spelled '{right}'\n"
+  with_tool(() => {
+    expect run_on(with_traces, "id,SiO2,MgO,{column}\nA,51,10.4,{cell}\n", options)
+      == CommandResult { exit_code: 1, stderr }
+  })
+}
