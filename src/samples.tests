@@ -92,3 +92,54 @@ test "bad analyses are refused" {
   )
   expect refusal(text) == message
 }
+
+// Changes nothing but letter case, spaces, hyphens and underscores.
+fn respelled(name: Str) -> Text {
+  var text = ""
+  for letter in name.replace("_", "").chars {
+    text += sim.one_of(["", "", "", " ", "-", "_", "_ -"])
+    text += if Sim.below(2) == 0 { "{letter}".lower_ascii() } else { "{letter}".upper_ascii() }
+  }
+
+  if text.trim() == name { name + "_" } else { text.trim() }
+}
+
+type Placing = instead | beside | as_first
+
+test "a column that's nearly right is refused, unless it's first or has its twin" (
+  placing: Placing,
+  blanks: u8,
+) {
+  // With blank lines, the commas in the last name mislead a guess at the separator.
+  var rows: List<List<Text>> = [
+    ["id", "MgO", "MgO_err", "Ni", "Ni_err", "site, area, zone, unit, bed, bag, box, tag"],
+    ["a", "8", "1", "150", "2", "rim"],
+  ]
+  at = 1 + Sim.below(4)
+  right: Text = copy rows[0][at]
+  column = respelled(right)
+  match placing {
+    :instead => rows[0][at] = column
+    :beside => {
+      extra = 1 + Sim.below(6)
+      rows[0].insert(extra, column)
+      rows[1].insert(extra, "3")
+    }
+    :as_first => {
+      rows[0][0] = column
+      if right != "MgO" { rows[0][at] = right + "2" }
+    }
+  }
+
+  separator = sim.one_of([",", ";", "\t"])
+  if separator == "," { rows[0] = rows[0].map(name => name.replace(",", "")) }
+  blank = " \n".repeat(Int(blanks % 3))
+  text = rows.map(row => blank + row.join(separator)).join("\n")
+  mistake = "{1 + blanks % 3}: column '{column}' isn't used, and should be spelled '{right}'"
+  expect refusal(text) == if placing is :instead { mistake } else { "accepted" }
+}
+
+test "a column that differs in any other way is only unused" {
+  column = each("MgO_sd", "MgO.err", "MgO_error", "Mg0", "Ni (ppm)", "Ní", "err", "_")
+  expect analyses("id,MgO,{column}\na,8,1").unused_columns == [column]
+}
