@@ -14,10 +14,8 @@
 - **Is a sample that's exactly at the edge of its uncertainty placed?** Here rounding decides, so
   50.6 ± 0.6 misses a liquid of 50, while 50.5 ± 0.5 is placed. A tolerance would place both, but
   would also call a path a fit that misses by less than the tolerance.
-- **Should a column that looks like a slip be refused?** Here `MgO_Err` is only listed as not used,
-  and not even that with `--csv`. The rules' uncertainty applies, so a path can be a fit though it
-  misses the one in that column. And if an optional element has no column, the report can still say
-  "Every element is explained", where it could name the element as not measured.
+- **Is an element explained if it was never measured?** If an optional element has no column, the
+  report can still say "Every element is explained", where it could name the element as not measured.
 - **Does a mineral stay on once its threshold is crossed?** Here it forms only while its thresholds
   hold, so olivine can stop when the magnesium runs low, and start again if it recovers.
 - **When does the wall rock melt in?** The spec speaks of starting mixtures, so all of it is mixed
@@ -49,8 +47,10 @@
 - An uncertainty is at least 1e-9, so a value of 0 needs one that isn't a percentage. A partition
   coefficient is at most 1e9.
 - Cells may be separated by commas, semicolons or tabs, and numbers have a decimal point. Columns
-  that the rules don't name are listed in the report, and otherwise ignored, so only those may share
-  a name. Blank rows are ignored too.
+  that the rules don't name, and that aren't misspelled, are listed in the report and otherwise
+  ignored, so only those may share a name. Blank rows are ignored too.
+- Only the first misspelled column is named. If the rules have two names that it could be, such as
+  `Co` and `CO`, it's refused unless both are there. Only a plain space counts as a space.
 - Each step is worked out to about seven digits, and the errors add up, so a path of thousands of
   steps may only be good to three. A sample or a threshold that's exactly at its edge may fall either
   way, and an uptake of less than about 3e-8 of what the liquid holds takes nothing.

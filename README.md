@@ -52,6 +52,11 @@ that the rules give. A column such as `MgO_err` states a sample's own uncertaint
 element may be blank. Lavas lose their water, so they're compared with the water-free liquid:
 recalculate your analyses without water first.
 
+The file is refused if a column differs from an element's name, or from that name with `_err`, only
+in letter case (A to Z), spaces, hyphens or underscores, as `MgO_Err` does. That doesn't apply to
+the first column, or where the rightly spelled one is there too: `y` beside `Y` is just unused. Any
+other name, such as `MgO_sd`, is only listed as not used, and `--csv` doesn't show that list.
+
 ## How it works
 
 At each step, a mineral is on if the new temperature is below its own and the previous step's liquid

@@ -33,6 +33,10 @@ pub fn parse(text: Str, elements: [Element]) -> Analyses {
 fn read_rows(text: Str, elements: [Element]) -> Analyses {
   var reader = csv.reader(text, separator_of(text, elements))
   columns = read_header(edit reader, elements)
+  if (misspelling(columns, elements) else missing_column(columns, elements)) is some(message) {
+    fail Mistake { line: reader.line, message }
+  }
+
   var samples = List<Sample>(), names = Set<Text>()
   while next_filled_row(edit reader) {
     if reader.row.size != columns.size {
@@ -51,16 +55,21 @@ fn read_rows(text: Str, elements: [Element]) -> Analyses {
   Analyses { samples, unused_columns: unused_columns(columns, elements) }
 }
 
-// The right one gives a good header. A guess from the shape of the rows can be misled by blank
-// ones, but it's the best way to say what's wrong with a bad header.
+// The right one gives a header with each required column, or else with a misspelled one. A guess
+// from the shape of the rows can be misled by blank ones, but it's the best way to say what's wrong
+// with any other header.
 fn separator_of(text: Str, elements: [Element]) -> csv.Separator {
+  var second_best: csv.Separator? = none
   for separator in separators {
     var reader = csv.reader(text, separator)
-    _ = read_header(edit reader, elements) catch _ { continue }
-    return separator
+    columns = read_header(edit reader, elements) catch _ { continue }
+    if missing_column(columns, elements) is none { return separator }
+    if second_best is none and misspelling(columns, elements) is not none {
+      second_best = separator
+    }
   }
 
-  csv.guess_separator(text)
+  second_best else csv.guess_separator(text)
 }
 
 // Passes over blank rows, and returns false if there's no other.
@@ -90,13 +99,32 @@ fn read_header(edit reader: csv.Reader, elements: [Element]) -> List<Text> {
     if is_used(column, elements) { seen.add(column) }
   }
 
-  for element in elements {
-    if element.is_required and not seen.has(element.name) {
-      fail Mistake { line, message: "there's no column for {element.name}" }
+  columns
+}
+
+// Returns a message if a required element has no column.
+fn missing_column(columns: [Text], elements: [Element]) -> Text? {
+  missing = try elements.first_where(each => each.is_required and not columns.has(each.name))
+  "there's no column for {missing.name}"
+}
+
+// Returns a message if a column that isn't used looks like one that would be, and isn't there.
+fn misspelling(columns: [Text], elements: [Element]) -> Text? {
+  names = elements.flat_map(element => [element.name, element.name + uncertainty_suffix])
+  absent = names.filter(name => not columns.has(name))
+  keys = absent.map(spelling_key)
+  for column in columns[1..] {
+    if keys.find(spelling_key(column)) is some(at) and not is_used(column, elements) {
+      return "column '{column}' isn't used, and should be spelled '{absent[at]}'"
     }
   }
 
-  columns
+  none
+}
+
+// Names have the same key if they differ only in letter case, spaces, hyphens or underscores.
+fn spelling_key(name: Str) -> Text {
+  name.lower_ascii().replace(" ", "").replace("-", "").replace("_", "")
 }
 
 fn is_used(column: Str, elements: [Element]) -> Bool {

@@ -143,3 +143,11 @@ test "a column that differs in any other way is only unused" {
   column = each("MgO_sd", "MgO.err", "MgO_error", "Mg0", "Ni (ppm)", "Ní", "err", "_")
   expect analyses("id,MgO,{column}\na,8,1").unused_columns == [column]
 }
+
+test "elements whose names are alike each keep their own column" {
+  alike = "\nelement Co ppm 1 1 1 optional\nelement CO ppm 1 1 1 optional"
+  elements = rules_file.parse(two_elements + alike).elements
+  expect parse("id,MgO,CO\na,8,1", elements).samples[0].measurements[1].element == 3
+  expect parse("id,MgO,Co,CO,co\na,8,1,2,3", elements).unused_columns == ["co"]
+  expect parse("id,MgO,Co,co\na,8,1,3", elements) fails Mistake { line: some(1), .. }
+}
