@@ -1,5 +1,6 @@
 import sim
-import ./generated { any_rules, any_samples }
+import ./generated { any_gentle_rules, any_rules, any_samples }
+import ./plain
 import ./rules_file
 
 expect [0.0, 0.000123456, 9.99996, 262.24, 123400.0].map(rounded)
@@ -102,4 +103,42 @@ test "a reader who does the sum finds each miss, on the right side" (is_above: B
   for (printed, number) in [(shown, value), (allowed, uncertainty), (on_path, F64(modeled))] {
     expect F64(printed).is_near(number, number * 5.001e-4)
   }
+}
+
+type Tenths = Decimal(1)
+
+test "on each path, a mineral gets a warning exactly when its total is off" (minerals: u8) {
+  count = 1 + minerals % 4
+  rules = sim.one_of([any_rules(count), any_gentle_rules(count)])
+  lavas = any_samples(rules, 2)
+  results = search.run(rules, lavas, 3)
+  printed = text(rules, Analyses { samples: lavas, unused_columns: [] }, results)
+  for rank, section in printed.split_text("\nPath ").list()[1..] {
+    var expected = List<Text>()
+    for (name, total) in plain.totals(rules, rules.candidate(results.best[rank].number)) {
+      shown = Tenths.from_float(total, :half_up) else panic("the total is huge")
+      if shown < 98.0 or shown > 102.0 {
+        expected.push("  {name} adds up to {shown} wt%, so its makeup is not what the rules give.")
+      }
+    }
+
+    // They lie between the table of minerals and the next blank line.
+    expect section.cut_text("\n\n").0.lines()[2 + count..].join("\n") == expected.join("\n")
+  }
+}
+
+fn report_of(rules_text: Str, lavas_text: Str) -> Text {
+  rules = rules_file.parse(rules_text)
+  analyses = samples.parse(lavas_text, rules.elements)
+  text(rules, analyses, search.run(rules, analyses.samples, 1))
+}
+
+// The mineral is to grow half of the liquid, and takes all of A and nothing else.
+test "a mineral's total is rounded before it's judged, and one that took nothing has none" {
+  (total, shown) =
+    each((0.0, ""), (0.01, "0.0"), (97.94, "97.9"), (97.96, ""), (102.04, ""), (102.06, "102.1"))
+  elements = "element A wt% {total / 2.0} 0 1\nelement B wt% {100.0 - total / 2.0} 0 1"
+  mineral = "mineral m\nbelow 9\nrate 50\npartition A 1000"
+  printed = report_of("water 0\nwall 0\ncool 9 to 8 by 1\n{elements}\n{mineral}", "id,A,B\na,1,1")
+  expect (printed.cut_text("\n  m adds up to ").1 else "").cut(' ').0 == shown
 }
