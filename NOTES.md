@@ -1,10 +1,9 @@
 # Notes
 
 ## Open questions about the spec
-- **What makes up the rest of a crystal once unlisted rock has run out?** Here nothing does, and the
-  report doesn't say so. In examples/arc.rules the best path runs out at 1134 °C. Olivine then grows
-  at as little as 73% of its `rate`, and so has 54 wt% SiO2 where the rules say 39.5. The report
-  could warn of this, or the mineral could stop.
+- **Should a mineral that was on, but had nothing to take, get a warning?** That takes one that
+  `contains` nothing, once unlisted rock and all that it partitions have run out. Its total is 0, but
+  here it counts as never having formed, so the table says "never" and there's no warning.
 - **Should samples be scaled as the rocks are?** Here they aren't, and nothing says that a rock was.
   A parent that adds up to 101.5 wt% can't explain its own analysis: "SiO2 51 ± 0.6, path has
   50.25". Scaling both would need to know that a sample lists all its major elements.
@@ -37,6 +36,8 @@
 5. A candidate's path doesn't depend on which candidates are cooled beside it.
 6. No candidate that's left out of the ranking is better than one that's in it.
 7. The report is exactly what cooling every candidate would give, on any number of cores.
+8. On each path that's shown, a mineral that formed gets a warning exactly when its total is outside
+   the limits.
 
 ## Other rules that a user would notice
 - Water goes from 0 to 99 wt% and wall rock from 0 to 100%, in hundredths. Temperatures go from 3000
@@ -54,6 +55,8 @@
 - Each step is worked out to about seven digits, and the errors add up, so a path of thousands of
   steps may only be good to three. A sample or a threshold that's exactly at its edge may fall either
   way, and an uptake of less than about 3e-8 of what the liquid holds takes nothing.
+- A mineral's share of the liquid is of what the minerals listed before it have left in that step.
+  A step where it's on but takes nothing still counts toward its total.
 - A magma is solid once its molten rock is under 0.01% of its starting mass, and no sample is placed
   from then on. Its water still counts as melt, and `--csv` repeats its last liquid.
 - A placed sample is shown where its worst required element is nearest, and at the hottest such step.

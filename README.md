@@ -80,6 +80,26 @@ and counts them all. Tiles can't be dropped where the candidates fit, where a st
 quarter of the liquid, or where a path goes on long after a mineral has run out of something. Each
 million such candidates take about 0.4 s for 250 steps.
 
+## When a mineral doesn't add up
+
+      olivine adds up to 91.8 wt%, so its makeup is not what the rules give.
+
+A mineral's **total** is all the mass that it took on a path, as a percentage of all that it was to
+grow. That's its `rate`'s share of the liquid at each step where it's on, after any cut because
+something that it `contains` ran short. It gets this warning if the total, to one decimal, is under
+98.0 or over 102.0. A mineral that never formed gets none. The warning changes no path or verdict.
+
+- **Under 98,** unlisted rock ran out, as it does in the example. The crystal is too light, and so
+  richer in each element than its rules say. Give it the major elements that it lacks, or raise its
+  major elements' coefficients.
+- **Over 102,** its partitioned elements overfill it, so it's poorer in what it `contains`. Lower
+  its major elements' coefficients, or what it `contains`.
+- Either way, the surest mend is to give all of its major elements with `contains`, so that they add
+  up to 100, and to `partition` only trace elements.
+
+The total judges the whole path, to the end of `cool`, and not single steps. Some steps may be far
+off though there's no warning, and a sample may be placed before the steps that caused one.
+
 ## What's proved and what's tested
 
 **Mass.** Proved, for every candidate that's cooled:

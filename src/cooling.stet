@@ -134,7 +134,8 @@ spec fn carries_on(before: [Stock], after: [Stock], draws: Int) -> Bool {
 pub data Transfer { step: Size, mineral: Size, component: Component }
 
 // Cools the candidates through the first `steps` temperatures, and returns what's left of them. Any
-// spare lanes repeat the last candidate. Tells `record` of each mass that a crystal takes.
+// spare lanes repeat the last candidate. Tells `announce` of each mineral that's about to grow, and
+// the mass that it's to grow after any cut. Then tells `record` of each mass that it takes.
 //
 // `visit` gets the liquids at the start, and after each step in which some lane grows a crystal. A
 // liquid is each element's concentration in its own unit, leaving out water as a lava does, and
@@ -143,6 +144,7 @@ pub simd fn Plan.cool(
   self,
   candidates: [Candidate],
   steps: Size,
+  announce: fn(Size, Row),
   record: fn(Transfer, Row),
   visit: fn(Size, [Row]),
 ) -> List<Stock> {
@@ -175,7 +177,9 @@ pub simd fn Plan.cool(
         wanted = recipe.wanted_growth(temperature, liquids, mass)
         if not is_any_positive(wanted) { continue }
         has_grown = true
-        grown = recipe.grow(edit stocks, wanted, (component, taken) => {
+        possible = recipe.possible_growth(stocks, wanted)
+        announce(mineral, possible)
+        grown = recipe.grow(edit stocks, wanted, possible, (component, taken) => {
           record(Transfer { step, mineral, component }, taken)
         })
 
@@ -295,11 +299,8 @@ inline fn Recipe.wanted_growth(self, temperature: F32, liquids: [Row], mass: Row
   wanted
 }
 
-// Takes one step's crystals out of the liquid, and returns their mass.
-inline fn Recipe.grow(self, edit stocks: [Stock], wanted: Row, record: fn(Component, Row)) -> Row {
-  claim carries_on(old stocks, stocks, @fixed.size + @partitioned.size + 1)
-
-  // The scarcest of the fixed contents limits the whole crystal, so that it keeps its makeup.
+// The scarcest of the fixed contents limits the whole crystal, so that it keeps its makeup.
+inline fn Recipe.possible_growth(self, stocks: [Stock], wanted: Row) -> Row {
   var possible = wanted
   for uptake in @fixed {
     held = stocks[uptake.component].held
@@ -307,6 +308,19 @@ inline fn Recipe.grow(self, edit stocks: [Stock], wanted: Row, record: fn(Compon
       possible[k] = lesser(held[k] * uptake.reciprocal, possible[k])
     }
   }
+
+  possible
+}
+
+// Takes one step's crystals out of the liquid, and returns their mass.
+inline fn Recipe.grow(
+  self,
+  edit stocks: [Stock],
+  wanted: Row,
+  possible: Row,
+  record: fn(Component, Row),
+) -> Row {
+  claim carries_on(old stocks, stocks, @fixed.size + @partitioned.size + 1)
 
   var pace = zeros, grown = zeros, request = zeros
   for k in 0..lanes {

@@ -12,7 +12,11 @@ pub data History {
   liquids: List<List<F32>>,  // By step.
   melts: List<F64>,          // By step, the fraction of the starting mixture that's still liquid.
   crops: List<Crop?>,        // By mineral. It's none for one that never formed.
+  to_grow: List<F64>,        // By mineral, all that it was to grow, even where it took nothing.
 }
+
+// Returns what the mineral took as a fraction of what it was to grow, or none if it never formed.
+pub fn History.total(self, mineral: Size) -> F64? { (try @crops[mineral]).mass / @to_grow[mineral] }
 
 // Panics if an element's mass isn't conserved, which only a bug could cause.
 pub fn History.new(rules: Rules, candidate: Candidate) -> History {
@@ -21,9 +25,11 @@ pub fn History.new(rules: Rules, candidate: Candidate) -> History {
   var settled = List.filled(rules.component_count(), 0.0)
   var grown_in_step = List.filled(step_count, 0.0)
   var crops: List<Crop?> = List.filled(rules.minerals.size, none)
+  var to_grow = List.filled(rules.minerals.size, 0.0)
   left = Plan(rules).cool(
     [candidate],
     step_count,
+    (mineral, masses) => { to_grow[mineral] += F64(masses[0]) },
     (transfer, taken) => {
       mass = F64(taken[0])
       if mass == 0.0 { return }
@@ -47,7 +53,8 @@ pub fn History.new(rules: Rules, candidate: Candidate) -> History {
     }
   }
 
-  History { liquids, melts: melts(left.sum(stock => F64(stock.held[0])), grown_in_step), crops }
+  last_melt = left.sum(stock => F64(stock.held[0]))
+  History { liquids, melts: melts(last_melt, grown_in_step), crops, to_grow }
 }
 
 // Fills in the steps where nothing grew.

@@ -55,6 +55,7 @@ test "in every lane, crystals take only what's there, and the books balance" (mi
   left = Plan(rules).cool(
     candidates,
     rules.temperatures.size,
+    (_, _) => {},
     (transfer, taken) => {
       for k in 0..lanes {
         edit held = books[k][transfer.component]
@@ -79,6 +80,7 @@ test "a candidate's path doesn't depend on its neighbors" (minerals: u8) {
   _ = Plan(rules).cool(
     candidates,
     rules.temperatures.size,
+    (_, _) => {},
     (_, _) => {},
     (step, rows) => {
       repeat_last(edit beside_others, step)
@@ -168,6 +170,7 @@ test "each crystal and each liquid agrees with a plain model" (minerals: u8) {
   _ = Plan(rules).cool(
     [candidate],
     rules.temperatures.size,
+    (_, _) => {},
     (transfer, taken) => { transfers[transfer] = F64(taken[0]) },
     (_, _) => {},
   )
@@ -220,6 +223,7 @@ test "a mineral that runs short leaves none of something, and stops for good" (m
   _ = Plan(rules).cool(
     [candidate],
     rules.temperatures.size,
+    (_, _) => {},
     (transfer, taken) => {
       masses[transfer.component] -= F64(taken[0])
       if transfer.component != rules.unlisted() { return }  // That's the last that a crystal takes.

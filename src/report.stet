@@ -50,6 +50,9 @@ fn table_text(alignments: Str, rows: [List<Text>]) -> Text {
   unicode.format_table(rows, sides).lines().map(line => "  {line}\n").join("")
 }
 
+// An indented line, which may have names from the files.
+fn note(line: Str) -> Text { table_text("l", [[line]]) }
+
 fn summary(rules: Rules, analyses: Analyses) -> Text {
   steps = rules.temperatures.size - 1
   candidates = rules.candidate_count().with_noun("candidate", "candidates")
@@ -57,7 +60,7 @@ fn summary(rules: Rules, analyses: Analyses) -> Text {
   lavas = analyses.samples.size.with_noun("sample", "samples")
   var out = "Cooled {candidates} {range} in {steps.with_noun("step", "steps")}, against {lavas}.\n"
   if not analyses.unused_columns.is_empty() {
-    out += table_text("l", [["Columns not used: {analyses.unused_columns.join(", ")}"]])
+    out += note("Columns not used: {analyses.unused_columns.join(", ")}")
   }
 
   out
@@ -156,8 +159,10 @@ fn path(rules: Rules, samples: [Sample], trial: Trial, rank: Int) -> List<Text> 
   history = History(rules, candidate)
   diagnosis = Diagnosis(trial, samples, history)
 
+  minerals = mineral_table(rules, history) + mineral_warnings(rules, history)
+
   [
-    "{heading(rank, candidate, trial)}\n{mineral_table(rules, history)}",
+    "{heading(rank, candidate, trial)}\n{minerals}",
     table_text("llrrl", sample_table(rules, samples, history, trial, diagnosis)),
     element_table(rules, history, diagnosis),
   ]
@@ -175,6 +180,24 @@ fn mineral_table(rules: Rules, history: History) -> Text {
   }
 
   table_text("lrrr", rows)
+}
+
+// A mineral gets a warning if its total is outside these, in wt%.
+const lowest_total = 98.0
+const highest_total = 102.0
+
+fn mineral_warnings(rules: Rules, history: History) -> Text {
+  var warnings = ""
+  for index, mineral in rules.minerals {
+    fraction = history.total(index) else continue
+    total = (fraction * 1000.0).round() / 10.0
+    if lowest_total <= total <= highest_total { continue }
+    warnings += note(
+      "{mineral.name} adds up to {total.to_fixed(1)} wt%, so its makeup is not what the rules give."
+    )
+  }
+
+  warnings
 }
 
 // How many rows give this name and this outcome.
@@ -267,8 +290,8 @@ fn miss_text(rules: Rules, miss: Measurement, liquid: [F32]) -> Text {
   modeled = F64(liquid[miss.element])
   digits = digits_to_show(miss, modeled)
   measured = "{rounded(miss.value, digits)} ± {rounded(miss.uncertainty, digits)}"
-  note = if miss.is_required { "" } else { " (optional)" }
-  "{rules.elements[miss.element].name} {measured}, path has {rounded(modeled, digits)}{note}"
+  kind = if miss.is_required { "" } else { " (optional)" }
+  "{rules.elements[miss.element].name} {measured}, path has {rounded(modeled, digits)}{kind}"
 }
 
 // Returns the fewest digits at which the numbers still miss. None may do, for one that's exactly at

@@ -69,6 +69,7 @@ pub fn score_candidates(
     candidates,
     steps,
     (_, _) => {},
+    (_, _) => {},
     (_, liquids) => {
       invariant finder.is_true_to(targets, stretch.path) and stretch.is_on_path()
 

@@ -29,6 +29,12 @@ expect_text out 'Cooled 1,000 candidates'
 expect_text out 'Path 1: 2 wt% water, 8% wall rock, fit'
 expect_text out 'Ba 343 ± 34.3, path has 262.2 (optional)'
 
+# A model in double precision gives totals of 91.76 and 97.43 on that path, and over 99 for the rest.
+expect_exit 0 "$PROGRAM" "$rules" "$lavas" --top 1
+[ "$(grep -c 'adds up to' out)" = 2 ] || { echo "expected two warnings: $(cat out)"; exit 1; }
+expect_text out '  olivine adds up to 91.8 wt%, so its makeup is not what the rules give.'
+expect_text out '  clinopyroxene adds up to 97.4 wt%, so its makeup is not what the rules give.'
+
 # Showing every path checks each score against its verdict, and the count has to agree with those.
 expect_exit 0 "$PROGRAM" "$rules" "$lavas" --top 1000
 expect_text out "$(grep -c '^Path .*, fit$' out) candidates fit every sample"
@@ -49,14 +55,14 @@ expect_text out '5,008 candidates fit every sample, with 1.87 to 2.08 wt% water'
 expect_exit 0 "$PROGRAM" "$examples/sweep.rules" "$examples/sweep.csv"
 expect_text out '1       2.13         8.31   36/40   0.522  no fit'
 cksum < out > checksum
-expect_text checksum '661113110 10106'
+expect_text checksum '3595459912 10562'
 
 # One core gives the same report, where there's a way to ask for one.
 if command -v taskset > /dev/null; then
   core=$(taskset -cp $$ | sed 's/.*: //; s/[-,].*//')
   expect_exit 0 taskset -c "$core" "$PROGRAM" "$examples/sweep.rules" "$examples/sweep.csv"
   cksum < out > checksum
-  expect_text checksum '661113110 10106'
+  expect_text checksum '3595459912 10562'
 fi
 
 # No path places these, so they're ranked by how far they miss. The checksum is found the same way.
@@ -64,7 +70,7 @@ awk -F, -v OFS=, 'NR > 1 { $9 *= 5; $12 *= 2 } 1' "$examples/sweep.csv" > far.cs
 expect_exit 0 "$PROGRAM" "$examples/sweep.rules" far.csv
 expect_text out ' 0/40 '
 cksum < out > checksum
-expect_text checksum '805758881 66367'
+expect_text checksum '2337938221 66823'
 
 # The longest path that the rules allow.
 sed 's/^cool .*/cool 3000 to 0 by 0.1/' "$rules" > longest
