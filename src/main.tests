@@ -266,3 +266,35 @@ test "a mineral's total may be too high or too low, and running short doesn't co
       == CommandResult { stdout: expected }
   })
 }
+
+test "elements that no sample measures are named, and aren't called explained" with scenarios {
+  expected = """
+    Cooled 1 candidate from 1200 to 1200 °C in 0 steps, against 2 samples.
+      Columns not used: x, y
+      Not measured in any sample: Sr, Ba
+    1 candidate fits every sample, with 0 wt% water and 0% wall rock.
+
+    Wall rock %
+      0  #
+         0  water wt%
+      . no sample placed   - under half   + half or more   # fit
+
+    Best paths
+      path  water wt%  wall rock %  placed  misfit  verdict
+         1       0.00         0.00     2/2   0.650  fit
+
+    Path 1: 0 wt% water, 0% wall rock, fit
+      mineral  from °C  to °C  mass %
+
+      sample  outcome    °C  melt %  misses
+      A       placed   1200   100.0
+      B       placed   1200   100.0
+
+      Every measured element is explained.
+
+    """
+  with_tool(() => {
+    expect run_on(with_traces, "id,x,y,SiO2,MgO,Y,Ba\nA,3,4,51,10.4,21,\nB,5,6,51.3,10,,\n")
+      == CommandResult { stdout: expected }
+  })
+}
