@@ -142,3 +142,27 @@ test "a mineral's total is rounded before it's judged, and one that took nothing
   printed = report_of("water 0\nwall 0\ncool 9 to 8 by 1\n{elements}\n{mineral}", "id,A,B\na,1,1")
   expect (printed.cut_text("\n  m adds up to ").1 else "").cut(' ').0 == shown
 }
+
+test "each element is either measured in some sample, or named as not measured" (count: u8) {
+  var rules_text = "water 0\nwall 0\ncool 900\nelement K wt% 50 0 1\n"
+  var rows: List<List<Text>> = [["id", "K"], ["a", "50"], ["b", "50"], ["c", "50"]]
+  var unmeasured = List<Text>()
+  for number in reverse 0..Int(count % 5) {
+    name = "E{number}"
+    rules_text += "element {name} ppm 7 0 1 optional\n"
+    (column, at) = (sim.one_of([name, name, "{name}_err"]), 1 + Sim.below(rows[0].size))
+    cells = List.filled_by(3, _ => sim.one_of(["", "", " ", "7"]))
+    rows[0].insert(at, column)
+    for index, cell in cells { rows[1 + index].insert(at, cell) }
+    if column != name or not cells.has("7") { unmeasured.push(name) }
+  }
+
+  lines = report_of(rules_text, rows.map(row => row.join(",")).join("\n")).lines()
+  expect lines.count(line => line.contains("Not measured")) == Int(not unmeasured.is_empty())
+  if unmeasured.is_empty() {
+    expect lines.last() == "  Every element is explained."
+  } else {
+    expect lines[1] == "  Not measured in any sample: {unmeasured.join(", ")}"
+    expect lines.last() == "  Every measured element is explained."
+  }
+}
