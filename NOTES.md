@@ -13,8 +13,6 @@
 - **Is a sample that's exactly at the edge of its uncertainty placed?** Here rounding decides, so
   50.6 ± 0.6 misses a liquid of 50, while 50.5 ± 0.5 is placed. A tolerance would place both, but
   would also call a path a fit that misses by less than the tolerance.
-- **Is an element explained if it was never measured?** If an optional element has no column, the
-  report can still say "Every element is explained", where it could name the element as not measured.
 - **Does a mineral stay on once its threshold is crossed?** Here it forms only while its thresholds
   hold, so olivine can stop when the magnesium runs low, and start again if it recovers.
 - **When does the wall rock melt in?** The spec speaks of starting mixtures, so all of it is mixed

@@ -52,6 +52,9 @@ that the rules give. A column such as `MgO_err` states a sample's own uncertaint
 element may be blank. Lavas lose their water, so they're compared with the water-free liquid:
 recalculate your analyses without water first.
 
+If an optional element has no column, or is blank in every sample, the report names it after "Not
+measured in any sample". A path with no misses then says "Every measured element is explained."
+
 The file is refused if a column differs from an element's name, or from that name with `_err`, only
 in letter case (A to Z), spaces, hyphens or underscores, as `MgO_Err` does. That doesn't apply to
 the first column, or where the rightly spelled one is there too: `y` beside `Y` is just unused. Any

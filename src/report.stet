@@ -4,7 +4,7 @@ import unicode
 import ./diagnosis { Diagnosis, Finding }
 import ./history { History }
 import ./rules { Candidate, Rules }
-import ./samples { Analyses, Measurement, Sample }
+import ./samples { Analyses, Measurement, Sample, unmeasured }
 import ./search { Results }
 import ./survey { Extent, Grade, Survey, first_wall }
 import ./trial { Trial }
@@ -61,6 +61,11 @@ fn summary(rules: Rules, analyses: Analyses) -> Text {
   var out = "Cooled {candidates} {range} in {steps.with_noun("step", "steps")}, against {lavas}.\n"
   if not analyses.unused_columns.is_empty() {
     out += note("Columns not used: {analyses.unused_columns.join(", ")}")
+  }
+
+  missing = unmeasured(analyses.samples, rules.elements)
+  if not missing.is_empty() {
+    out += note("Not measured in any sample: {missing.join(", ")}")
   }
 
   out
@@ -164,7 +169,7 @@ fn path(rules: Rules, samples: [Sample], trial: Trial, rank: Int) -> List<Text> 
   [
     "{heading(rank, candidate, trial)}\n{minerals}",
     table_text("llrrl", sample_table(rules, samples, history, trial, diagnosis)),
-    element_table(rules, history, diagnosis),
+    element_table(rules, samples, history, diagnosis),
   ]
 }
 
@@ -309,7 +314,7 @@ fn as_printed(concentration: F64, digits: Int) -> Printed {
   Printed.read(rounded(concentration, digits)) else panic("a concentration is at most about 1e6")
 }
 
-fn element_table(rules: Rules, history: History, diagnosis: Diagnosis) -> Text {
+fn element_table(rules: Rules, samples: [Sample], history: History, diagnosis: Diagnosis) -> Text {
   var rows: List<List<Text>> = [["fails to explain", "", "samples above", "samples below"]]
   for index, element in rules.elements {
     (high, low) = diagnosis.miss_counts(index, history)
@@ -317,5 +322,7 @@ fn element_table(rules: Rules, history: History, diagnosis: Diagnosis) -> Text {
     if high + low > 0 { rows.push([element.name, kind, "{high}", "{low}"]) }
   }
 
-  if rows.size == 1 { "  Every element is explained.\n" } else { table_text("llrr", rows) }
+  if rows.size > 1 { return table_text("llrr", rows) }
+  which = if unmeasured(samples, rules.elements).is_empty() { "" } else { "measured " }
+  note("Every {which}element is explained.")
 }

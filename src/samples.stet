@@ -21,6 +21,17 @@ pub data Sample { name: Text, measurements: List<Measurement> }
 
 pub data Analyses { samples: List<Sample>, unused_columns: List<Text> }
 
+// Returns the names of the elements that no sample has a value for.
+pub fn unmeasured(samples: [Sample], elements: [Element]) -> List<Text> {
+  var names = List<Text>()
+  for index, element in elements {
+    is_measured = samples.any(sample => sample.measurements.any(each => each.element == index))
+    if not is_measured { names.push(element.name) }
+  }
+
+  names
+}
+
 const uncertainty_suffix = "_err"
 const separators: List<csv.Separator> = [',', ';', '\t']
 
