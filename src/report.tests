@@ -166,3 +166,35 @@ test "each element is either measured in some sample, or named as not measured" 
     expect lines.last() == "  Every measured element is explained."
   }
 }
+
+type Hundredths = Decimal(2)
+
+// Returns five amounts in ppm, which often add up to exactly 100 wt% or to a tie in rounding.
+fn any_rock() -> List<Int> {
+  excess = sim.one_of([0, 49, 50, 51, 20_000, 50 * Sim.below(400), Sim.below(40_000) - 20_000])
+  amounts = List.filled_by(4, _ => 10_000 + Sim.below(200_000))
+  amounts + [1_000_000 + excess - amounts.sum()]
+}
+
+test "a rock is said to be scaled exactly if its total rounds to over 100" (_run: u8) {
+  (parent, wall) = (any_rock(), any_rock())
+  var rules_text = "water 0\nwall 0\ncool 900\n"
+  for index in 0..5 {
+    rules_text += if Sim.below(2) == 0 {
+      "element E{index} ppm {parent[index]} {wall[index]} 1\n"
+    } else {
+      "element E{index} wt% {F64(parent[index]) / 1e4} {F64(wall[index]) / 1e4} 1\n"
+    }
+  }
+
+  var expected = ""
+  for (rock, ppm) in [("parent", parent.sum()), ("wall rock", wall.sum())] {
+    total = Hundredths.units((ppm + 50) / 100)
+    if total > 100 {
+      expected += "  The {rock} adds up to {total} wt% and is scaled to 100. Samples are not scaled.\n"
+    }
+  }
+
+  printed = report_of(rules_text, "id,E0,E1,E2,E3,E4\na,0,0,0,0,0")
+  expect printed.cut('\n').1?.cut_text("No candidate fits").0 == expected
+}
