@@ -4,9 +4,6 @@
 - **Should a mineral that was on, but had nothing to take, get a warning?** That takes one that
   `contains` nothing, once unlisted rock and all that it partitions have run out. Its total is 0, but
   here it counts as never having formed, so the table says "never" and there's no warning.
-- **Should samples be scaled as the rocks are?** Here they aren't, and nothing says that a rock was.
-  A parent that adds up to 101.5 wt% can't explain its own analysis: "SiO2 51 ± 0.6, path has
-  50.25". Scaling both would need to know that a sample lists all its major elements.
 - **Can a sample lie between two steps?** Here it can't, so the steps decide what fits. The example
   has 6 fits in steps of 1 °C, 9 in steps of 5, 1 in steps of 10 and none in steps of 25. Samples
   could be placed on the line between two steps, which would make the search slower.
@@ -41,7 +38,8 @@
 - Water goes from 0 to 99 wt% and wall rock from 0 to 100%, in hundredths. Temperatures go from 3000
   to 0 °C, in tenths. A range's steps have to land on its last value.
 - A rock or a mineral that adds up to between 100 and 102 wt% is scaled down to 100, and more than
-  that is refused. Samples are never scaled.
+  that is refused. The report names a scaled rock even if no candidate has any of it, and never
+  names a scaled mineral. A rock's total is rounded half up, so 100.005 is shown as 100.01.
 - At least one element must be required, and no two elements, minerals or samples may share a name.
 - An uncertainty is at least 1e-9, so a value of 0 needs one that isn't a percentage. A partition
   coefficient is at most 1e9.

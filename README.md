@@ -45,6 +45,11 @@ take 3 ms, and the two million of examples/sweep.rules and sweep.csv take 14 ms 
 A mineral must have `below` and `rate`. It can name water as `H2O`, in wt%. An uncertainty is in the
 element's unit, or with `%` it's a share of the measured value.
 
+A parent or a wall rock that adds up to between 100 and 102 wt%, with its trace elements, is scaled
+to 100. The report says so if its total, to two decimals, is over 100.00. Samples are never scaled,
+so a scaled parent may fail to explain its own analysis. Recalculate the rocks and the samples in
+the same way, such as to 100 wt% without water, before you enter them.
+
 ## The samples file
 
 This is CSV, with the samples' names in the first column, and a column for each element in the unit

@@ -68,6 +68,12 @@ fn summary(rules: Rules, analyses: Analyses) -> Text {
     out += note("Not measured in any sample: {missing.join(", ")}")
   }
 
+  for (rock, total) in [("parent", rules.parent_total), ("wall rock", rules.wall_total)] {
+    if total > 100 {
+      out += note("The {rock} adds up to {total} wt% and is scaled to 100. Samples are not scaled.")
+    }
+  }
+
   out
 }
 

@@ -47,6 +47,8 @@ pub data Mineral {
 
 pub data Rules {
   elements: List<Element>,
+  parent_total: Percent,  // In wt%, before any scaling, as `wall_total` is.
+  wall_total: Percent,
   minerals: List<Mineral>,
   waters: List<Percent>,
   walls: List<Percent>,

@@ -27,11 +27,14 @@ fn Line.expected(self, form: Str) -> Mistake { @mistake("expected '{@keyword} {f
 pub fn parse(text: Str) -> Rules {
   lines = split_lines(text)
   blocks = mineral_blocks(lines)
-  elements = read_elements(lines)
+  var elements = read_elements(lines)
+  (parent_total, wall_total) = scale_rocks(edit elements)
 
   Rules {
     minerals: read_minerals(blocks, elements),
     elements,
+    parent_total,
+    wall_total,
     waters: read_range<Percent>(required_line(lines, "water"), :rising, 99),
     walls: read_range<Percent>(required_line(lines, "wall"), :rising, 100),
     temperatures: read_range<Celsius>(required_line(lines, "cool"), :falling, max_celsius),
@@ -108,14 +111,27 @@ fn read_elements(lines: [Line]) -> List<Element> {
     fail Mistake { line: none, message: "there must be an element that isn't optional" }
   }
 
-  parent_mass = rock_mass("parent", elements.sum(element => element.in_parent))
-  wall_mass = rock_mass("wall rock", elements.sum(element => element.in_wall))
+  elements
+}
+
+// Scales down a rock that's over 100 wt%. Returns what the parent and the wall rock added up to.
+fn scale_rocks(edit elements: [Element]) -> (Percent, Percent) {
+  parent_total = elements.sum(element => element.in_parent)
+  wall_total = elements.sum(element => element.in_wall)
+  parent_mass = rock_mass("parent", parent_total)
+  wall_mass = rock_mass("wall rock", wall_total)
   for edit element in elements {
     element.in_parent /= parent_mass
     element.in_wall /= wall_mass
   }
 
-  elements
+  (as_percent(parent_total), as_percent(wall_total))
+}
+
+// A tie, such as 100 wt% and 50 ppm, goes up whichever way its sum was rounded.
+fn as_percent(total: F64) -> Percent {
+  Percent.from_float((total + total_rounding) * 100.0, :half_up)
+    else panic("a rock is at most 102 wt%")
 }
 
 // Returns the mass of a rock whose elements add up to `total`. Unlisted rock fills any shortfall.
