@@ -4,23 +4,6 @@
 - **Should a mineral that was on, but had nothing to take, get a warning?** That takes one that
   `contains` nothing, once unlisted rock and all that it partitions have run out. Its total is 0, but
   here it counts as never having formed, so the table says "never" and there's no warning.
-- **Can a sample lie between two steps?** Here it can't, so the steps decide what fits. The example
-  has 6 fits in steps of 1 °C, 9 in steps of 5, 1 in steps of 10 and none in steps of 25. Samples
-  could be placed on the line between two steps, which would make the search slower.
-- **Is a sample that's exactly at the edge of its uncertainty placed?** Here rounding decides, so
-  50.6 ± 0.6 misses a liquid of 50, while 50.5 ± 0.5 is placed. A tolerance would place both, but
-  would also call a path a fit that misses by less than the tolerance.
-- **Does a mineral stay on once its threshold is crossed?** Here it forms only while its thresholds
-  hold, so olivine can stop when the magnesium runs low, and start again if it recovers.
-- **When does the wall rock melt in?** The spec speaks of starting mixtures, so all of it is mixed
-  in before cooling begins, and none is added on the way.
-- **Is a series of lavas in order?** Here it isn't. Each sample is placed by its makeup alone,
-  whatever its row in the file.
-- **What if a sample lacks a required element?** The file is refused, since a fit couldn't be
-  checked against that element.
-- **Does every candidate have to be cooled?** Here one is skipped if bounds on its path show that it
-  can't change the report, and the report's "Cooled N candidates" still counts it. The rest are
-  cooled step by step, one in each lane.
 
 ## Rules that must always hold
 1. No element is made or lost: what's in the liquid and the crystals adds up to what the mixture
@@ -30,7 +13,8 @@
 4. A path is never called a fit if a required element of any sample misses its stated uncertainty.
 5. A candidate's path doesn't depend on which candidates are cooled beside it.
 6. No candidate that's left out of the ranking is better than one that's in it.
-7. The report is exactly what cooling every candidate would give, on any number of cores.
+7. The report is exactly what cooling every candidate would give, on any number of cores. One that
+   can't change the report may be skipped, and "Cooled N candidates" still counts it.
 8. On each path that's shown, a mineral that formed gets a warning exactly when its total is outside
    the limits.
 
@@ -40,6 +24,13 @@
 - A rock or a mineral that adds up to between 100 and 102 wt% is scaled down to 100, and more than
   that is refused. The report names a scaled rock even if no candidate has any of it, and never
   names a scaled mineral. A rock's total is rounded half up, so 100.005 is shown as 100.01.
+- All of the wall rock is mixed in before cooling begins, and none is added on the way.
+- A mineral forms only while its thresholds hold, so it can stop and start again.
+- Samples have no order. Each is placed by its makeup alone, whatever its row in the file.
+- Nothing is placed between steps, so the size of a step decides what fits.
+- Rounding decides at the exact edge of an uncertainty: 50.6 ± 0.6 misses a liquid of 50, while
+  50.5 ± 0.5 is placed.
+- A samples file is refused if a required element is blank in any sample.
 - At least one element must be required, and no two elements, minerals or samples may share a name.
 - An uncertainty is at least 1e-9, so a value of 0 needs one that isn't a percentage. A partition
   coefficient is at most 1e9.
@@ -49,8 +40,9 @@
 - Only the first misspelled column is named. If the rules have two names that it could be, such as
   `Co` and `CO`, it's refused unless both are there. Only a plain space counts as a space.
 - Each step is worked out to about seven digits, and the errors add up, so a path of thousands of
-  steps may only be good to three. A sample or a threshold that's exactly at its edge may fall either
-  way, and an uptake of less than about 3e-8 of what the liquid holds takes nothing.
+  steps may only be good to three. A threshold that's exactly at its edge may fall either way. An
+  uptake of less than about 3e-8 of what the liquid holds takes nothing, which lowers a mineral's
+  total.
 - A mineral's share of the liquid is of what the minerals listed before it have left in that step.
   A step where it's on but takes nothing still counts toward its total.
 - A magma is solid once its molten rock is under 0.01% of its starting mass, and no sample is placed

@@ -161,6 +161,10 @@ candidate had been cooled. The tests compare it with a plain search that cools a
 - The crystals' masses that are reported for such a path balance its liquid, element by element, to
   one part in a million.
 
+**The notes on the input are only tested,** each on drawn inputs: that a misspelled column is
+refused, that unmeasured elements and scaled rocks are named, and that a mineral gets a warning
+exactly when a plain model's total is outside the limits.
+
 **Also only tested:** the cooling agrees with a plain model, with Rayleigh's law and with the lever
 rule; a lane isn't affected by its neighbors; the search ends; and the elements that are named are
 right.
