@@ -1,9 +1,9 @@
 # Notes
 
 ## Open questions about the spec
-- **Should a mineral that was on, but had nothing to take, get a warning?** That takes one that
-  `contains` nothing, once unlisted rock and all that it partitions have run out. Its total is 0, but
-  here it counts as never having formed, so the table says "never" and there's no warning.
+- **Should a mineral that was on, but took nothing at all, get a warning?** One that `contains`
+  nothing can do that, once unlisted rock and all that it partitions have run out. Its total is 0,
+  but here it counts as never having formed, so the table says "never" and there's no warning.
 
 ## Rules that must always hold
 1. No element is made or lost: what's in the liquid and the crystals adds up to what the mixture

@@ -169,7 +169,6 @@ fn path(rules: Rules, samples: [Sample], trial: Trial, rank: Int) -> List<Text> 
   candidate = rules.candidate(trial.number)
   history = History(rules, candidate)
   diagnosis = Diagnosis(trial, samples, history)
-
   minerals = mineral_table(rules, history) + mineral_warnings(rules, history)
 
   [

@@ -191,7 +191,8 @@ test "a rock is said to be scaled exactly if its total rounds to over 100" (_run
   for (rock, ppm) in [("parent", parent.sum()), ("wall rock", wall.sum())] {
     total = Hundredths.units((ppm + 50) / 100)
     if total > 100 {
-      expected += "  The {rock} adds up to {total} wt% and is scaled to 100. Samples are not scaled.\n"
+      expected += "  The {rock} adds up to {total} wt% and is scaled to 100. "
+      expected += "Samples are not scaled.\n"
     }
   }
 

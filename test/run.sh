@@ -29,7 +29,7 @@ expect_text out 'Cooled 1,000 candidates'
 expect_text out 'Path 1: 2 wt% water, 8% wall rock, fit'
 expect_text out 'Ba 343 ± 34.3, path has 262.2 (optional)'
 
-# A model in double precision gives totals of 91.76 and 97.43 on that path, and over 99 for the rest.
+# A double-precision model gives totals of 91.76 and 97.43, and 99 to 100 for the rest.
 expect_exit 0 "$PROGRAM" "$rules" "$lavas" --top 1
 [ "$(grep -c 'adds up to' out)" = 2 ] || { echo "expected two warnings: $(cat out)"; exit 1; }
 expect_text out '  olivine adds up to 91.8 wt%, so its makeup is not what the rules give.'
