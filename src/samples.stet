@@ -23,10 +23,14 @@ pub data Analyses { samples: List<Sample>, unused_columns: List<Text> }
 
 // Returns the names of the elements that no sample has a value for.
 pub fn unmeasured(samples: [Sample], elements: [Element]) -> List<Text> {
+  var is_measured = List.filled(elements.size, false)
+  for sample in samples {
+    for measurement in sample.measurements { is_measured[measurement.element] = true }
+  }
+
   var names = List<Text>()
   for index, element in elements {
-    is_measured = samples.any(sample => sample.measurements.any(each => each.element == index))
-    if not is_measured { names.push(element.name) }
+    if not is_measured[index] { names.push(element.name) }
   }
 
   names
