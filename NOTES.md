@@ -1,13 +1,11 @@
 # Notes
 
 ## Open questions about the spec
-- **Should a mineral that was on, but took nothing at all, get a warning?** One that `contains`
-  nothing can do that, once unlisted rock and all that it partitions have run out. Its total is 0,
-  but here it counts as never having formed, so the table says "never" and there's no warning.
+None.
 
 ## Rules that must always hold
-1. No element is made or lost: what's in the liquid and the crystals adds up to what the mixture
-   began with.
+1. No element is made or lost: what's in the liquid and the crystals adds up to the starting mixture
+   plus the wall rock melted, to one part in a million of that sum, over the whole path.
 2. No crystal takes more of anything than the liquid holds.
 3. For each path that's shown, every sample is listed exactly once, as placed or as unexplained.
 4. A path is never called a fit if a required element of any sample misses its stated uncertainty.
@@ -17,15 +15,21 @@
    can't change the report may be skipped, and "Cooled N candidates" still counts it.
 8. On each path that's shown, a mineral that formed gets a warning exactly when its total is outside
    the limits.
+9. With r of 0, a candidate's path is exactly what it is without `assimilate`.
 
 ## Other rules that a user would notice
-- Water goes from 0 to 99 wt% and wall rock from 0 to 100%, in hundredths. Temperatures go from 3000
-  to 0 °C, in tenths. A range's steps have to land on its last value.
+- Water goes from 0 to 99 wt%, wall rock from 0 to 100% and r from 0 to 0.99, in hundredths.
+  Temperatures go from 3000 to 0 °C, in tenths. A range's steps have to land on its last value.
 - A rock or a mineral that adds up to between 100 and 102 wt% is scaled down to 100, and more than
   that is refused. The report names a scaled rock even if no candidate has any of it, and never
   names a scaled mineral. A rock's total is rounded half up, so 100.005 is shown as 100.01.
-- All of the wall rock is mixed in before cooling begins, and none is added on the way.
-- A mineral forms only while its thresholds hold, so it can stop and start again.
+- The wall rock that `wall` gives is mixed in before cooling begins. More melts on the way only with
+  `assimilate`: after each step's minerals, r times the mass that they really took, with their water.
+- None melts at a step whose new temperature is below `wall-solidus`, or once crystals have left the
+  magma solid, even in that same step. `wall-solidus` is refused without `assimilate`.
+- A mineral forms only while its thresholds hold, so it can stop and start again. One that ran out of
+  something forms again if wall rock brings more.
+- A mineral that took nothing never formed, even if it was on, and gets no warning.
 - Samples have no order. Each is placed by its makeup alone, whatever its row in the file.
 - Nothing is placed between steps, so the size of a step decides what fits.
 - Rounding decides at the exact edge of an uncertainty: 50.6 ± 0.6 misses a liquid of 50, while
@@ -53,6 +57,9 @@
 - A miss is printed to four digits, or to as many more as it takes to see that it misses.
 - Optional elements never affect a sample's place or a path's rank, but are named when they miss.
 - If a path places nothing, its misfit is averaged over all the samples.
-- Misfits are compared to the three places that are printed. A tie goes to less water, and then to
-  less wall rock.
-- The map is at most 64 by 25 cells. In a larger grid, each cell shows its best candidate.
+- Misfits are compared to the three places that are printed. A tie goes to less water, then to less
+  wall rock, and then to less r.
+- The report and `--csv` show r and what was assimilated whenever there's an `assimilate` line, even
+  `assimilate 0`.
+- The map is at most 64 by 25 cells. In a larger grid, each cell shows its best candidate. Its rows
+  are r if `wall` has one value and r has several. Otherwise a cell covers every r.
