@@ -3,6 +3,9 @@
 pub type Percent = Decimal(2)
 pub type Celsius = Decimal(1)
 
+// DePaolo's r: the mass of wall rock that melts, over the mass that crystallizes.
+pub type R = Decimal(2)
+
 // `whole` is the concentration of a pure substance.
 pub table Unit | symbol: Str | whole: F64 {
   percent      | "wt%"       | 100.0
@@ -52,11 +55,14 @@ pub data Rules {
   minerals: List<Mineral>,
   waters: List<Percent>,
   walls: List<Percent>,
+  has_assimilate_line: Bool,
+  r_values: List<R>,            // Without that line, this is just 0.
+  wall_solidus: Celsius,        // No wall rock melts below this.
   temperatures: List<Celsius>,  // Falling. The first is that of the starting mixture.
 }
 
-// A starting mixture.
-pub data Candidate { water: Percent, wall: Percent }
+// A starting mixture, and how fast it melts more wall rock.
+pub data Candidate { water: Percent, wall: Percent, r: R = 0 }
 
 pub const water_name = "H2O"
 
@@ -64,23 +70,28 @@ pub fn Rules.water(self) -> Component { @elements.size }
 pub fn Rules.unlisted(self) -> Component { @elements.size + 1 }
 pub fn Rules.component_count(self) -> Size { @elements.size + 2 }
 
-pub fn Rules.candidate_count(self) -> Size { @waters.size * @walls.size }
+pub fn Rules.candidate_count(self) -> Size { @waters.size * @walls.size * @r_values.size }
 
-pub spec fn Rules.has_number(self, number: Size) -> Bool { number < @waters.size * @walls.size }
-
-// Candidates are numbered by water and then by wall rock. Neighbors then tend to grow the same
-// minerals at the same time, which keeps the lanes of a vector busy together.
-pub fn Rules.position(self, number: Size) -> (Size, Size) {
-  require number < @candidate_count()
-
-  (number / @walls.size, number % @walls.size)
+pub spec fn Rules.has_number(self, number: Size) -> Bool {
+  number < @waters.size * @walls.size * @r_values.size
 }
 
-pub fn Rules.number(self, water: Size, wall: Size) -> Size { water * @walls.size + wall }
+// Candidates are numbered by water, then by wall rock and then by r. Neighbors then tend to grow
+// the same minerals at the same time, which keeps the lanes of a vector busy together.
+pub fn Rules.position(self, number: Size) -> (Size, Size, Size) {
+  require number < @candidate_count()
+
+  mixture = number / @r_values.size
+  (mixture / @walls.size, mixture % @walls.size, number % @r_values.size)
+}
+
+pub fn Rules.number(self, water: Size, wall: Size, r: Size) -> Size {
+  (water * @walls.size + wall) * @r_values.size + r
+}
 
 pub fn Rules.candidate(self, number: Size) -> Candidate {
-  (water, wall) = @position(number)
-  Candidate { water: @waters[water], wall: @walls[wall] }
+  (water, wall, r) = @position(number)
+  Candidate { water: @waters[water], wall: @walls[wall], r: @r_values[r] }
 }
 
 // Returns the mass of each component in a unit mass of the candidate's starting mixture.

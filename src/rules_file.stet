@@ -1,12 +1,12 @@
 // Reads a rules file, whose format is in README.md.
 import ./fields { Field, Mistake }
 import ./rules {
-  Celsius, Component, Content, Element, Mineral, Partition, Percent, Rules, Side, Threshold, Unit,
-  water_name,
+  Celsius, Component, Content, Element, Mineral, Partition, Percent, R, Rules, Side, Threshold,
+  Unit, water_name,
 }
 
 // No rock is still solid at this temperature.
-const max_celsius = 3000
+const max_celsius: Celsius = 3000
 
 // A good analysis can add up to a little over 100 wt%. More than this is taken for a slip.
 const max_total = 1.02
@@ -29,6 +29,7 @@ pub fn parse(text: Str) -> Rules {
   blocks = mineral_blocks(lines)
   var elements = read_elements(lines)
   (parent_total, wall_total) = scale_rocks(edit elements)
+  assimilate = single_line(lines, "assimilate")
 
   Rules {
     minerals: read_minerals(blocks, elements),
@@ -37,8 +38,22 @@ pub fn parse(text: Str) -> Rules {
     wall_total,
     waters: read_range<Percent>(required_line(lines, "water"), :rising, 99),
     walls: read_range<Percent>(required_line(lines, "wall"), :rising, 100),
+    has_assimilate_line: assimilate is not none,
+    r_values: if assimilate is some(line) { read_range<R>(line, :rising, 0.99) } else { [0] },
+    wall_solidus: read_solidus(lines, assimilate is not none),
     temperatures: read_range<Celsius>(required_line(lines, "cool"), :falling, max_celsius),
   }
+}
+
+// Without the line, wall rock melts at every temperature.
+fn read_solidus(lines: [Line], has_assimilate_line: Bool) -> Celsius {
+  line = single_line(lines, "wall-solidus") else return 0
+  if not has_assimilate_line {
+    fail line.mistake("'wall-solidus' needs an 'assimilate' line")
+  }
+
+  [word] = line.words else fail line.expected("TEMPERATURE")
+  read_decimal<Celsius>(line.field(word), max_celsius)
 }
 
 fn split_lines(text: Str) -> List<Line> {
@@ -70,7 +85,7 @@ table Direction | sign: Int | order: Str {
 }
 
 // Ranges are exact decimals, so that rounding can't drop the last value.
-fn read_range<D: Decimal>(line: Line, direction: Direction, limit: Int) -> List<D> {
+fn read_range<D: Decimal>(line: Line, direction: Direction, limit: D) -> List<D> {
   if line.words is [only] { return [read_decimal<D>(line.field(only), limit)] }
   [from, "to", to, "by", by] = line.words else fail line.expected("FIRST to LAST by STEP")
   first = read_decimal<D>(line.field(from), limit).units
@@ -87,12 +102,10 @@ fn read_range<D: Decimal>(line: Line, direction: Direction, limit: Int) -> List<
   List.filled_by(span / step + 1, i => D.units(first + i * step * direction.sign))
 }
 
-fn read_decimal<D: Decimal>(field: Field, limit: Int) -> D {
-  if D.read(field.text) is some(value) and 0 <= value.units <= limit * 10.pow(D.places) {
-    return value
-  }
-
-  fail field.mistake("expected a multiple of {D.units(1)} from 0 to {limit}, not '{field.text}'")
+fn read_decimal<D: Decimal>(field: Field, limit: D) -> D {
+  if D.read(field.text) is some(value) and 0 <= value.units <= limit.units { return value }
+  range = "from 0 to {limit.text().without_trailing_zeros()}"
+  fail field.mistake("expected a multiple of {D.units(1)} {range}, not '{field.text}'")
 }
 
 fn read_elements(lines: [Line]) -> List<Element> {
@@ -168,7 +181,7 @@ fn mineral_blocks(lines: [Line]) -> List<MineralBlock> {
   var blocks = List<MineralBlock>()
   for line in lines {
     match line.keyword {
-      "element" | "water" | "wall" | "cool" => {}
+      "element" | "water" | "wall" | "assimilate" | "wall-solidus" | "cool" => {}
       "mineral" => blocks.push(MineralBlock { heading: line, lines: [] })
       "below" | "per-water" | "rate" | "needs" | "contains" | "partition" => {
         edit block =

@@ -19,6 +19,37 @@ test "ranges include both ends, and every pair of water and wall rock is a candi
   expect parse("water 2\nwall 0\ncool 900\n{silica}").waters == [2]
 }
 
+test "each combination of water, wall rock and r is a candidate" {
+  rules = parse("{ranges}assimilate 0.09 to 0.99 by 0.45\nwall-solidus 1100.5\n{silica}")
+  expect rules.has_assimilate_line and rules.wall_solidus == 1100.5
+  expect rules.candidate_count() == 18
+  expect rules.candidate(1) == Candidate { water: 0, wall: 10, r: 0.54 }
+  expect rules.candidate(3) == Candidate { water: 0, wall: 20, r: 0.09 }
+  expect rules.candidate(8) == Candidate { water: 0.5, wall: 10, r: 0.99 }
+}
+
+test "a bad 'assimilate' or 'wall-solidus' line is refused" {
+  (lines, message) = each(
+    ("assimilate 0\nwall-solidus 3000", "accepted"),
+    ("wall-solidus 0\nassimilate 0.99", "accepted"),
+    ("assimilate", "1: expected 'assimilate FIRST to LAST by STEP'"),
+    ("assimilate 1", "1: expected a multiple of 0.01 from 0 to 0.99, not '1'"),
+    ("assimilate -0.1", "1: expected a multiple of 0.01 from 0 to 0.99, not '-0.1'"),
+    ("assimilate 0.125", "1: expected a multiple of 0.01 from 0 to 0.99, not '0.125'"),
+    ("assimilate 0.5 to 0 by 0.1", "1: 'assimilate' must go from low to high"),
+    ("assimilate 0 to 0.5 by 0.2", "1: steps of 0.2 from 0 don't land on 0.5"),
+    ("assimilate 0\nassimilate 0", "2: 'assimilate' is given twice"),
+    ("wall-solidus 900", "1: 'wall-solidus' needs an 'assimilate' line"),
+    ("assimilate 0\nwall-solidus 9\nwall-solidus 9", "3: 'wall-solidus' is given twice"),
+    ("assimilate 0\nwall-solidus 8 to 9 by 1", "2: expected 'wall-solidus TEMPERATURE'"),
+    ("assimilate 0\nwall-solidus 3001", "2: expected a multiple of 0.1 from 0 to 3000, not '3001'"),
+    ("assimilate 0\nwall-solidus 9.25", "2: expected a multiple of 0.1 from 0 to 3000, not '9.25'"),
+  )
+  expect refusal("{lines}\n{ranges}{silica}") == message
+}
+
+expect refusal("water 0\nassimilate 0.3\ncool 900\n{silica}") == "0: there's no 'wall' line"
+
 test "elements are read as fractions, past comments, CR LF and a byte-order mark" {
   rules = parse("\u{feff}{ranges}# note\r\n\r\n{silica}\telement Ni ppm 250 0 10% optional # x\r\n")
   expect rules.elements[0].is_required and rules.elements[0].uncertainty == :absolute(0.5)

@@ -40,9 +40,11 @@ pub spec fn Entry.new(rules: Rules, path: PathScore) -> Entry {
   require rules.has_number(path.score.number)
 
   number = path.score.number
+  mixture = number / rules.r_values.size
   candidate = Candidate {
-    water: rules.waters[number / rules.walls.size],
-    wall: rules.walls[number % rules.walls.size],
+    water: rules.waters[mixture / rules.walls.size],
+    wall: rules.walls[mixture % rules.walls.size],
+    r: rules.r_values[number % rules.r_values.size],
   }
 
   Entry { path, candidate, column: column_of(rules, number), row: row_of(rules, number) }
@@ -132,7 +134,7 @@ pub fn Survey.mark(edit self, rules: Rules, path: PathScore) {
   claim identical(@marked, old @marked + [Entry(rules, path)]) and identical(@counted, old @counted)
   claim @builds_on(old self)
 
-  (water, wall) = rules.position(path.score.number)
+  (water, wall, _) = rules.position(path.score.number)
   edit grade = @cells[Axis.of_walls(rules).cell_of(wall)][Axis.of_waters(rules).cell_of(water)]
   grade = better(grade, Grade.of(path.score))
   @marked = proof_only(@marked + [Entry(rules, path)])

@@ -1,4 +1,4 @@
-// A rectangle of neighboring candidates, and how it lies on the map.
+// A box of neighboring candidates, and how it lies on the map.
 import ./rules { Rules }
 
 // The map has to suit a terminal. In a larger grid, neighbors share a cell.
@@ -31,13 +31,15 @@ pub fn Axis.cells_of(self, run: Run) -> Run {
 pub spec fn column_of(rules: Rules, number: Size) -> Int {
   require rules.has_number(number)
 
-  scaled(number / rules.walls.size, min(rules.waters.size, max_columns), rules.waters.size)
+  water = number / rules.r_values.size / rules.walls.size
+  scaled(water, min(rules.waters.size, max_columns), rules.waters.size)
 }
 
 pub spec fn row_of(rules: Rules, number: Size) -> Int {
   require rules.has_number(number)
 
-  scaled(number % rules.walls.size, min(rules.walls.size, max_rows), rules.walls.size)
+  wall = number / rules.r_values.size % rules.walls.size
+  scaled(wall, min(rules.walls.size, max_rows), rules.walls.size)
 }
 
 spec fn scaled(position: Int, cells: Int, size: Int) -> Int {
@@ -58,16 +60,18 @@ fn Run.cut(self, at: Size, visit: fn(Run)) {
 
 pub spec fn Run.holds(self, position: Int) -> Bool { @first <= position <= @last }
 
-pub data Tile { waters: Run, walls: Run }
+pub data Tile { waters: Run, walls: Run, r_values: Run = Run { first: 0, last: 0 } }
 
-spec fn Tile.spans(self, water: Int, wall: Int) -> Bool {
-  @waters.holds(water) and @walls.holds(wall)
+spec fn Tile.spans(self, water: Int, wall: Int, r: Int) -> Bool {
+  @waters.holds(water) and @walls.holds(wall) and @r_values.holds(r)
 }
 
 // Says whether the candidate with this number is in the tile.
 pub spec fn Tile.holds(self, rules: Rules, number: Size) -> Bool {
-  walls = rules.walls.size
-  walls > 0 and @spans(number / walls, number % walls)
+  (walls, r_values) = (rules.walls.size, rules.r_values.size)
+  walls > 0
+    and r_values > 0
+    and @spans(number / r_values / walls, number / r_values % walls, number % r_values)
 }
 
 pub fn Tile.whole(rules: Rules) -> Tile {
@@ -76,20 +80,26 @@ pub fn Tile.whole(rules: Rules) -> Tile {
   Tile {
     waters: Run { first: 0, last: rules.waters.size - 1 },
     walls: Run { first: 0, last: rules.walls.size - 1 },
+    r_values: Run { first: 0, last: rules.r_values.size - 1 },
   }
 }
 
-pub fn Tile.size(self) -> Size { @waters.size() * @walls.size() }
+pub fn Tile.size(self) -> Size { @waters.size() * @walls.size() * @r_values.size() }
 
-pub fn Tile.first_number(self, rules: Rules) -> Size { rules.number(@waters.first, @walls.first) }
-pub fn Tile.last_number(self, rules: Rules) -> Size { rules.number(@waters.last, @walls.last) }
+pub fn Tile.first_number(self, rules: Rules) -> Size {
+  rules.number(@waters.first, @walls.first, @r_values.first)
+}
+
+pub fn Tile.last_number(self, rules: Rules) -> Size {
+  rules.number(@waters.last, @walls.last, @r_values.last)
+}
 
 pub fn Tile.middle_number(self, rules: Rules) -> Size {
-  rules.number(@waters.middle(), @walls.middle())
+  rules.number(@waters.middle(), @walls.middle(), @r_values.middle())
 }
 
 pub fn Tile.numbers(self, rules: Rules) -> List<Size> {
-  require @walls.last < rules.walls.size
+  require @walls.last < rules.walls.size, @r_values.last < rules.r_values.size
 
   // Each of its candidates is listed exactly once, and no other is.
   claim every number: Size { result.count_of(number) == Int(@holds(rules, number)) }
@@ -98,12 +108,16 @@ pub fn Tile.numbers(self, rules: Rules) -> List<Size> {
   numbers.reserve(@size())
   for water in @waters.first..@waters.last + 1 {
     for wall in @walls.first..@walls.last + 1 {
-      invariant every number: Size {
-        numbers.count_of(number)
-          == Int(@holds(rules, number) and number < water * rules.walls.size + wall)
-      }
+      for r in @r_values.first..@r_values.last + 1 {
+        invariant every number: Size {
+          numbers.count_of(number) == Int(
+            @holds(rules, number)
+              and number < (water * rules.walls.size + wall) * rules.r_values.size + r
+          )
+        }
 
-      numbers.push(rules.number(water, wall))
+        numbers.push(rules.number(water, wall, r))
+      }
     }
   }
 
@@ -126,7 +140,7 @@ pub fn Tile.is_in_one_cell(self, rules: Rules) -> Bool {
   columns.size() == 1 and rows.size() == 1
 }
 
-// Cuts it into as many as four parts. Until it's in one cell it's cut between cells, and only
+// Cuts it into as many as eight parts. Until it's in one cell it's cut between cells, and only
 // across its longer side if it's far from square there.
 pub fn Tile.split(self, rules: Rules) -> List<Tile> {
   // Each of its candidates is in exactly one part, and no other candidate is in any.
@@ -141,18 +155,26 @@ pub fn Tile.split(self, rules: Rules) -> List<Tile> {
     wall = cut_between_cells(Axis.of_walls(rules), @walls, columns.size())
   }
 
-  @cut(water, wall)
+  @cut(water, wall, @r_values.middle())
 }
 
-fn Tile.cut(self, water: Size, wall: Size) -> List<Tile> {
+fn Tile.cut(self, water: Size, wall: Size, r: Size) -> List<Tile> {
   require @waters.first <= water <= @waters.last, @walls.first <= wall <= @walls.last
+  require @r_values.first <= r <= @r_values.last
 
   claim every x: Size {
-    every y: Size { result.count(part => part.spans(x, y)) == Int(@spans(x, y)) }
+    every y: Size {
+      every z: Size {
+        result.count(part => part.spans(x, y, z)) == Int(@spans(x, y, z))
+      }
+    }
   }
 
   var parts = List<Tile>()
-  @waters.cut(water, waters => @walls.cut(wall, walls => parts.push(Tile { waters, walls })))
+  @waters.cut(water, waters => @walls.cut(wall, walls => {
+    @r_values.cut(r, r_values => parts.push(Tile { waters, walls, r_values }))
+  }))
+
   parts
 }
 
