@@ -1,4 +1,5 @@
-// The mass of one component in each lane's liquid. Crystals can only get at it through `withdraw`.
+// The mass of one component in each lane's liquid. Crystals can only get at it through `withdraw`,
+// and wall rock through `deposit`.
 part proofs/stock
 
 // A row fills several registers, so that the processor has other work while one waits on a result.
@@ -11,13 +12,22 @@ pub type Lane = Int where 0 <= it < lanes
 
 pub const zeros: Row = [0.0; lanes]
 
-// A mass is a fraction of the starting mixture.
+// A mass is a fraction of the starting mixture. Less wall rock melts than crystallizes, so a mass
+// can only pass 1 by rounding, and never comes near this.
+const max_mass: F32 = 2.0
+
+// The mass of wall rock that melted in each lane, and the fraction of it that's this component.
+pub data Deposit { melted: Row, fraction: F32 }
+
 pub type Stock {
   pub readonly held: Row,
+  // What was deposited, but is still too little for the last digit of `held`.
+  pending: Row = zeros,
   pub readonly start: ProofOnly<Row>,
   pub readonly withdrawals: ProofOnly<List<Row>> = proof_only([]),
+  pub readonly deposits: ProofOnly<List<Deposit>> = proof_only([]),
 }
-  claim every k in 0..lanes { 0.0 <= @held[k] <= @start[k] <= 1.0 }
+  claim every k in 0..lanes { 0.0 <= @held[k] <= max_mass }
   claim every k in 0..lanes { is_on_track(@start[k], @held[k], @withdrawals, k) }
 
 // The claims add up withdrawals in double precision, which is only close enough for this many.
@@ -28,10 +38,16 @@ pub spec fn total_taken(withdrawals: [Row], k: Lane) -> F64 {
   total_taken(withdrawals[..withdrawals.size - 1], k) + F64(last[k])
 }
 
-// What's left and all that was ever taken add up to the starting mass, to one part in a million.
+pub spec fn total_supplied(start: Row, deposits: [Deposit], k: Lane) -> F64 {
+  last = deposits.last() else return F64(start[k])
+  total_supplied(start, deposits[..deposits.size - 1], k) + F64(last.melted[k]) * F64(last.fraction)
+}
+
+// What's left and all that was ever taken add up to the starting mass and its share of all the wall
+// rock that melted, to one part in a million.
 pub spec fn Stock.is_conserved(self, k: Lane) -> Bool {
-  start = F64(@start[k])
-  (F64(@held[k]) + total_taken(@withdrawals, k) - start).abs() <= start * 1e-6 + 1e-30
+  supplied = total_supplied(@start, @deposits, k)
+  (F64(@held[k]) + total_taken(@withdrawals, k) - supplied).abs() <= supplied * 1e-6 + 1e-30
 }
 
 pub proof fn mass_is_conserved(stock: Stock, k: Lane) {
@@ -50,7 +66,7 @@ pub fn Stock.new(held: Row) -> Stock {
   require every k in 0..lanes { 0.0 <= held[k] <= 1.0 }
 
   claim identical(result.held, held) and identical(result.start, held)
-  claim result.withdrawals.is_empty()
+  claim result.withdrawals.is_empty() and result.deposits.is_empty()
 
   Stock { held, start: proof_only(held) }
 }
@@ -65,6 +81,7 @@ pub inline fn Stock.withdraw(edit self, wanted: Row) -> Row {
 
   // The books record exactly what's handed over.
   claim identical(@withdrawals, old @withdrawals + [result]) and identical(@start, old @start)
+  claim identical(@deposits, old @deposits)
 
   var taken = zeros, left = zeros
   for k in 0..lanes { (left[k], taken[k]) = split(@held[k], wanted[k]) }
@@ -84,7 +101,7 @@ pub spec fn is_split(held: F32, left: F32, taken: F32) -> Bool {
 // Returns what's left and what's taken. The second is worked out from the first, so that it
 // includes the first's rounding, and errors don't build up over a path.
 inline fn split(held: F32, wanted: F32) -> (F32, F32) {
-  proved require 0.0 <= held <= 1.0
+  proved require 0.0 <= held <= max_mass
 
   claim 0.0 <= result.0 <= held and 0.0 <= result.1 <= held
   claim is_split(held, result.0, result.1) and identical(result.1, held - result.0)
@@ -92,6 +109,33 @@ inline fn split(held: F32, wanted: F32) -> (F32, F32) {
 
   left = lesser(greater(held - wanted, 0.0), held)
   (left, held - left)
+}
+
+// Adds this component's fraction of the wall rock that has melted, and returns what each lane
+// gained. A lane where none has melted is left exactly as it was.
+pub inline fn Stock.deposit(edit self, melted: Row, fraction: F32) -> Row {
+  claim identical(@deposits, old @deposits + [Deposit { melted, fraction }])
+  claim identical(@withdrawals, old @withdrawals) and identical(@start, old @start)
+
+  var held = zeros, pending = zeros, gained = zeros
+  for k in 0..lanes {
+    owed = @pending[k] + melted[k] * fraction
+    held[k] = if melted[k] > 0.0 { sum_rounded_down(@held[k], owed) } else { @held[k] }
+    gained[k] = held[k] - @held[k]
+    pending[k] = owed - gained[k]
+  }
+
+  if lanes_where(k => held[k] <= max_mass) != u32.max_value() { panic("a liquid gained mass") }
+  (@held, @pending) = (held, pending)
+  @deposits = proof_only(@deposits + [Deposit { melted, fraction }])
+  gained
+}
+
+// What a deposit loses to rounding is kept for the next one, or it would build up over a path. This
+// rounds down, so that what's kept is never a debt, which could outlast the mass that it came from.
+inline fn sum_rounded_down(held: F32, owed: F32) -> F32 {
+  sum = held + owed
+  if sum - held > owed { sum * (1.0 - F32.epsilon() / 2.0) } else { sum }
 }
 
 // Unlike `min` and `max`, which have rules for NaN and -0, each of these is one instruction.
@@ -126,4 +170,23 @@ test "a withdrawal gets what it asks for, as far as there is any" {
   wanted[..4].copy_from([0.125, 2.0, -1.0, F32.nan()])
   expect stock.withdraw(wanted)[..3] == [0.125, 0.5, 0.0]
   expect stock.held[..5] == [0.375, 0.0, 0.5, 0.0, 0.5]
+}
+
+test "deposits add up, even if each is too small to change the last digit" {
+  var stock = Stock([0.5; lanes]), melted = zeros
+  melted[..2].copy_from([0.25, 2e-8])
+  expect stock.deposit(melted, 0.5)[..3] == [0.125, 0.0, 0.0]
+  melted[0] = 0.0
+  for _ in 1..1000 { _ = stock.deposit(melted, 0.5) }
+  expect stock.held[0] == 0.625 and stock.held[2] == 0.5
+  expect 0.0 <= 0.50001 - F64(stock.held[1]) < 6e-8
+}
+
+test "what's pending is never a debt, and is at most a few roundings" (held: u32, melted: u32) {
+  scale: F32 = each(1.0, 1e-3, 1e-8)
+  var stock = Stock([F32(F64(held) / 5e9) * each(1.0, 1e-4); lanes])
+  for _ in 0..3 {
+    _ = stock.deposit([F32(F64(melted) / 2e10) * scale; lanes], 0.7)
+    expect 0.0 <= stock.pending[0] <= stock.held[0] * 1.5 * F32.epsilon()
+  }
 }
