@@ -1,4 +1,4 @@
-// Fractional crystallization, with one candidate in each lane of a vector.
+// Fractional crystallization and assimilation, with one candidate in each lane of a vector.
 import ./rules { Candidate, Component, Mineral, Rules }
 import ./stock {
   Row, Stock, greater, is_any_positive, lanes, lesser, mass_is_conserved, max_withdrawals, zeros,
@@ -82,18 +82,23 @@ pub type Plan {
   pub readonly rules: Rules,
   pub readonly recipes: List<Recipe>,
   pub readonly temperatures: List<F32>,
-  pub readonly wholes: List<F32>,  // What turns each element's fraction into its own unit.
+  pub readonly wholes: List<F32>,     // What turns each element's fraction into its own unit.
+  pub readonly wall_rock: List<F32>,  // Each component's fraction of it.
+  pub readonly melting_steps: Size,   // Wall rock can only melt at steps before this one.
 }
   claim every whole in @wholes { 0.0 <= whole <= 1e6 }
 
 pub fn Plan.new(rules: Rules) -> Plan {
   degrees = if rules.temperatures is [first, second, ..] { F64(first - second) } else { 0.0 }
+  can_melt = rules.r_values.any(r => r > 0)
 
   Plan {
     rules,
     recipes: rules.minerals.map(mineral => Recipe(mineral, degrees)),
     temperatures: rules.temperatures.map(temperature => F32(F64(temperature))),
     wholes: rules.elements.map(element => F32(element.unit.whole)),
+    wall_rock: rules.wall_rock().map(fraction => F32(fraction)),
+    melting_steps: rules.temperatures.count(each => can_melt and each >= rules.wall_solidus),
   }
 }
 
@@ -136,6 +141,8 @@ pub data Transfer { step: Size, mineral: Size, component: Component }
 // Cools the candidates through the first `steps` temperatures, and returns what's left of them. Any
 // spare lanes repeat the last candidate. Tells `announce` of each mineral that's about to grow, and
 // the mass that it's to grow after any cut. Then tells `record` of each mass that it takes.
+// After the minerals, it tells `announce_melt` of the step and the wall rock that melts in it, and
+// `record_melt` of each component's mass before and after that.
 //
 // `visit` gets the liquids at the start, and after each step in which some lane grows a crystal. A
 // liquid is each element's concentration in its own unit, leaving out water as a lava does, and
@@ -146,6 +153,8 @@ pub simd fn Plan.cool(
   steps: Size,
   announce: fn(Size, Row),
   record: fn(Transfer, Row),
+  announce_melt: fn(Size, Row),
+  record_melt: fn(Size, Component, Row, Row),
   visit: fn(Size, [Row]),
 ) -> List<Stock> {
   require 1 <= candidates.size <= lanes, 1 <= steps <= @temperatures.size
@@ -160,6 +169,7 @@ pub simd fn Plan.cool(
 
   var stocks = mix(@rules, candidates)
   spec mixed = stocks
+  r = r_values(candidates)
   var liquids = List.filled(@wholes.size + 1, zeros), mass = zeros
   for step, temperature in @temperatures[..steps] {
     invariant carries_on(mixed, stocks, step * draws_per_step(@recipes))
@@ -168,7 +178,7 @@ pub simd fn Plan.cool(
     invariant is_sane(liquids)
 
     if step > 0 {
-      var has_grown = false
+      var has_grown = false, crystals = zeros
       spec before = stocks
       for mineral, recipe in @recipes {
         invariant carries_on(before, stocks, draws_per_step(@recipes[..mineral]))
@@ -183,10 +193,22 @@ pub simd fn Plan.cool(
           record(Transfer { step, mineral, component }, taken)
         })
 
-        for k in 0..lanes { mass[k] = greater(mass[k] - grown[k], 0.0) }
+        for k in 0..lanes {
+          mass[k] = greater(mass[k] - grown[k], 0.0)
+          crystals[k] += grown[k]
+        }
       }
 
       if not has_grown { continue }
+      if step < @melting_steps {
+        melted = wall_to_melt(stocks, r, crystals)
+        announce_melt(step, melted)
+        for component, edit stock in stocks {
+          held = stock.held
+          stock.deposit(melted, @wall_rock[component])
+          record_melt(step, component, held, stock.held)
+        }
+      }
     }
 
     mass = analyze(stocks, @wholes, edit liquids)
@@ -223,6 +245,35 @@ inline fn mix(rules: Rules, candidates: [Candidate]) -> List<Stock> {
   rows.map(row => Stock(row))
 }
 
+inline fn r_values(candidates: [Candidate]) -> Row {
+  var r = zeros
+  for k in 0..lanes { r[k] = F32(F64(candidates[min(k, candidates.size - 1)].r)) }
+  r
+}
+
+// Returns the mass of wall rock that a step's crystals melt. It's none where they've left the magma
+// solid.
+inline fn wall_to_melt(stocks: [Stock], r: Row, crystals: Row) -> Row {
+  rock = molten_rock(stocks)
+  var melted = zeros
+  for k in 0..lanes {
+    melted[k] = if rock[k] >= min_melt { r[k] * crystals[k] } else { 0.0 }
+  }
+
+  melted
+}
+
+// Returns the mass of each liquid without its water.
+inline fn molten_rock(stocks: [Stock]) -> Row {
+  water = stocks.size - 2
+  var rock = stocks[water + 1].held
+  for element in 0..water {
+    for k in 0..lanes { rock[k] += stocks[element].held[k] }
+  }
+
+  rock
+}
+
 // Writes the liquids' concentrations, and returns their masses. A lane that has turned solid has
 // no mass for minerals to grow from, and keeps its previous liquid, so no sample is placed there.
 inline fn analyze(stocks: [Stock], wholes: [F32], edit liquids: [Row]) -> Row {
@@ -234,11 +285,7 @@ inline fn analyze(stocks: [Stock], wholes: [F32], edit liquids: [Row]) -> Row {
 
   spec was_sane = is_sane(liquids) and every whole in wholes { 0.0 <= whole <= 1e6 }
   water = wholes.size
-  var rock = stocks[water + 1].held
-  for element in 0..water {
-    for k in 0..lanes { rock[k] += stocks[element].held[k] }
-  }
-
+  rock = molten_rock(stocks)
   var per_rock = zeros, mass = zeros, next = zeros
   for k in 0..lanes { per_rock[k] = 1.0 / rock[k] }
   prove every k in 0..lanes { identical(per_rock[k], 1.0 / rock[k]) }

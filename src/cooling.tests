@@ -72,3 +72,37 @@ test "a melt of exactly 0.01% is still liquid, and a smaller one isn't" {
   text = "water 0\nwall 0\ncool 9 to 8 by 1\nelement Rb ppm {ppm} 0 1\nmineral m\nbelow 9\nrate 100"
   expect is_close(History(rules_file.parse(text), dry).liquids[1], [expected, 0.0])
 }
+
+// This is DePaolo's (1981) equation, which holds in the limit of small steps.
+test "trace elements follow the equations of AFC" {
+  r = each(0.3, 0.8)
+  text = magma.replace("by 2", "by 0.1") + "assimilate {r}\nmineral m\nbelow 1300\nrate 0.2\n"
+  rules = rules_file.parse(text + "partition Ni 5 MgO 1")
+  history = History(rules, rules.candidate(0))
+  (melt, liquid) = (history.melts[1000], history.liquids[1000])
+  expect history.assimilated[1000].is_near((1.0 - melt) * r / (1.0 - r), 1e-6)
+  for index, (start, wall, coefficient) in [
+    (10.0, 2.0, 1.0),
+    (200.0, 0.0, 5.0),
+    (10.0, 110.0, 0.0),
+  ] {
+    z = (r + coefficient - 1.0) / (r - 1.0)
+    expected = start * melt.pow(-z) + r / (r - 1.0) * wall / z * (1.0 - melt.pow(-z))
+    expect F64(liquid[index]).is_near(expected, 2e-4 * expected)
+  }
+}
+
+test "wall rock melts at its solidus, and not below" {
+  (solidus, last_step) = each(("1190", 5), ("1190.1", 4), ("1189.9", 5), ("1200", 0), ("0", 50))
+  text = "{magma}assimilate 0.5\nwall-solidus {solidus}\nmineral m\nbelow 1300\nrate 1"
+  rules = rules_file.parse(text)
+  assimilated = History(rules, rules.candidate(0)).assimilated
+  expect assimilated.find(assimilated[50]) == last_step
+}
+
+test "wall rock can't melt a magma again that crystals have left solid" {
+  (ppm, assimilated) = each((100, 0.5 * 0.9999), (99, 0.0))
+  text = "water 0\nwall 0\nassimilate 0.5\ncool 9 to 8 by 1\nelement Rb ppm {ppm} 0 1\n"
+  rules = rules_file.parse(text + "mineral m\nbelow 9\nrate 100")
+  expect History(rules, rules.candidate(0)).assimilated[1].is_near(assimilated, 1e-7)
+}

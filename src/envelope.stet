@@ -51,6 +51,9 @@ type Envelope {
 pub simd fn follow(plan: Plan, tiles: [Tile], steps: Size, visit: fn(Size, [Row], [Row])) -> u32 {
   require 1 <= tiles.size <= lanes, 1 <= steps <= plan.temperatures.size
 
+  // The bounds don't allow for wall rock that melts on the way.
+  if plan.melting_steps > 1 { return u32.max_value() }
+
   var envelope = Envelope(plan, tiles), lost: u32 = 0
   for step, temperature in plan.temperatures[..steps] {
     if step > 0 and not envelope.cool(plan, temperature) { continue }

@@ -2,7 +2,7 @@
 // run out, huge coefficients, rocks with nothing unlisted, and magmas that turn solid.
 import sim
 import ./history { History }
-import ./rules { Rules }
+import ./rules { R, Rules }
 import ./rules_file
 import ./samples { Sample }
 import ./tile { Run, Tile }
@@ -129,4 +129,26 @@ fn any_run(size: Size) -> Run {
 
 pub fn any_tile(rules: Rules) -> Tile {
   Tile { waters: any_run(rules.waters.size), walls: any_run(rules.walls.size) }
+}
+
+// Gives the rules a few values of r, and often a solidus at or between their temperatures.
+pub fn assimilating(rules: Rules) -> Rules {
+  lists: List<List<R>> = [[0.3], [0, 0.01, 0.02], [0.29, 0.3], [0, 0.99], [0.98, 0.99]]
+  temperature = sim.one_of(rules.temperatures)
+
+  Rules {
+    ..rules,
+    has_assimilate_line: true,
+    r_values: sim.one_of(lists),
+    wall_solidus: sim.one_of([0, 0, temperature, temperature + 0.1]),
+  }
+}
+
+// Draws any of the three kinds of rules, with wall rock that melts.
+pub fn any_assimilating_rules(mineral_count: Int) -> Rules {
+  assimilating(match Sim.below(3) {
+    0 => any_gentle_rules(mineral_count)
+    1 => any_rules(mineral_count)
+    else => any_coarse_rules()
+  })
 }

@@ -1,6 +1,8 @@
 import sim
 import ./cooling { Transfer }
-import ./generated { any_coarse_rules, any_gentle_rules, any_rules }
+import ./generated {
+  any_assimilating_rules, any_coarse_rules, any_gentle_rules, any_rules, assimilating,
+}
 import ./plain
 import ./rules { Mineral }
 import ./rules_file
@@ -64,6 +66,8 @@ test "in every lane, crystals take only what's there, and the books balance" (mi
       }
     },
     (_, _) => {},
+    (_, _, _, _) => {},
+    (_, _) => {},
   )
 
   for k in 0..lanes {
@@ -72,9 +76,10 @@ test "in every lane, crystals take only what's there, and the books balance" (mi
   }
 }
 
-test "a candidate's path doesn't depend on its neighbors" (minerals: u8) {
-  rules = any_rules(minerals % 5)
-  candidates = List.filled_by(1 + Sim.below(lanes), _ => rules.candidate(Sim.below(35)))
+test "a candidate's path doesn't depend on its neighbors" (minerals: u8, assimilates: Bool) {
+  rules = if assimilates { any_assimilating_rules(minerals % 5) } else { any_rules(minerals % 5) }
+  candidates =
+    List.filled_by(1 + Sim.below(lanes), _ => rules.candidate(Sim.below(rules.candidate_count())))
   lane = Sim.below(candidates.size)
   var beside_others = List<List<F32>>()
   _ = Plan(rules).cool(
@@ -82,6 +87,8 @@ test "a candidate's path doesn't depend on its neighbors" (minerals: u8) {
     rules.temperatures.size,
     (_, _) => {},
     (_, _) => {},
+    (_, _) => {},
+    (_, _, _, _) => {},
     (step, rows) => {
       repeat_last(edit beside_others, step)
       beside_others.push(rows.map(row => row[lane]))
@@ -155,6 +162,12 @@ fn Model.grow(edit self, mineral: Mineral, degrees: F64) {
   unlisted -= shortfall.clamp(0.0, unlisted)
 }
 
+fn Model.melt_wall(edit self, mass: F64) {
+  for index, element in @rules.elements { @masses[index] += mass * element.in_wall }
+  listed = @rules.elements.sum(element => element.in_wall)
+  @masses[@rules.elements.size + 1] += mass * max(1.0 - listed, 0.0)
+}
+
 // Compares the masses, and then carries on from the code's. Otherwise a crystal that's limited by
 // a nearly spent element would magnify the earlier rounding of that element without bound.
 fn Model.catch_up(edit self, masses: [F64], tolerance: F64) {
@@ -162,25 +175,31 @@ fn Model.catch_up(edit self, masses: [F64], tolerance: F64) {
   @masses = copy masses
 }
 
-test "each crystal and each liquid agrees with a plain model" (minerals: u8) {
-  rules = any_rules(minerals % 5)
-  candidate = rules.candidate(Sim.below(35))
+test "each crystal and each liquid agrees with a plain model" (minerals: u8, assimilates: Bool) {
+  rules = if assimilates { assimilating(any_rules(minerals % 5)) } else { any_rules(minerals % 5) }
+  candidate = rules.candidate(Sim.below(rules.candidate_count()))
   history = History(rules, candidate)
-  var transfers = Map<Transfer, F64>()
+  var transfers = Map<Transfer, F64>(), gains = Map<(Size, Size), F64>()
   _ = Plan(rules).cool(
     [candidate],
     rules.temperatures.size,
     (_, _) => {},
     (transfer, taken) => { transfers[transfer] = F64(taken[0]) },
     (_, _) => {},
+    (step, component, before, after) => {
+      gains[(step, component)] = F64(after[0]) - F64(before[0])
+    },
+    (_, _) => {},
   )
 
   var model = Model(rules, candidate)
   var masses = rules.mixture(candidate).map(mass => F64(F32(mass)))
+  var assimilated = 0.0
   model.catch_up(masses, 1e-7)
   for step, temperature in rules.temperatures {
     can_grow = step > 0 and not model.is_solid()
-    tolerance = 1e-6 * masses.sum()
+    before = masses.sum()
+    tolerance = 1e-6 * before
     for number, mineral in rules.minerals {
       if can_grow and forms(mineral, F32(F64(temperature)), history.liquids[step - 1]) {
         model.grow(mineral, F64(rules.temperatures[step - 1] - temperature))
@@ -193,6 +212,15 @@ test "each crystal and each liquid agrees with a plain model" (minerals: u8) {
       model.catch_up(masses, tolerance)
     }
 
+    if temperature >= rules.wall_solidus and not model.is_solid() {
+      melted = F64(candidate.r) * (before - masses.sum())
+      model.melt_wall(melted)
+      assimilated += melted
+    }
+
+    for component in 0..masses.size { masses[component] += (gains.get((step, component)) else 0.0) }
+    model.catch_up(masses, tolerance)
+    expect history.assimilated[step].is_near(assimilated, 1e-6 * assimilated + 1e-14)
     expect history.melts[step].is_near(masses.sum(), 1e-12)
     if model.is_solid() {
       expect history.liquids[step] == history.liquids[step - 1]
@@ -237,5 +265,97 @@ test "a mineral that runs short leaves none of something, and stops for good" (m
       before = copy masses
     },
     (_, _) => {},
+    (_, _, _, _) => {},
+    (_, _) => {},
   )
+}
+
+test "with r of 0, a path is exactly what it is without assimilation" (minerals: u8) {
+  rules = sim.one_of([any_rules(minerals % 5), any_gentle_rules(minerals % 5)])
+  candidate = rules.candidate(Sim.below(rules.candidate_count()))
+  expect History(assimilating(rules), candidate) == History(rules, candidate)
+}
+
+// Checks each lane's books from the crystals alone, without asking how much wall rock melted.
+fn expect_balanced(rules: Rules, candidates: [Candidate]) {
+  var settled = List.filled(candidates.size, List.filled(rules.component_count(), 0.0))
+  var grown = List.filled(candidates.size, List.filled(rules.temperatures.size, 0.0))
+  left = Plan(rules).cool(
+    candidates,
+    rules.temperatures.size,
+    (_, _) => {},
+    (transfer, taken) => {
+      for k in 0..candidates.size {
+        settled[k][transfer.component] += F64(taken[k])
+        grown[k][transfer.step] += F64(taken[k])
+      }
+    },
+    (_, _) => {},
+    (_, _, _, _) => {},
+    (_, _) => {},
+  )
+
+  for k, candidate in candidates {
+    end = left.map(stock => F64(stock.held[k]))
+    is_solid = F32(end.sum() - end[rules.water()]) < 1e-4
+    if is_solid and grown[k].find_last_where(mass => mass > 0.0) is some(last) {
+      grown[k][last] = 0.0
+    }
+
+    hot_steps = rules.temperatures.count(temperature => temperature >= rules.wall_solidus)
+    melted = F64(candidate.r) * grown[k][..hot_steps].sum()
+    start = rules.mixture(candidate)
+    for index, element in rules.elements {
+      supplied = start[index] + melted * element.in_wall
+      expect (end[index] + settled[k][index]).is_near(supplied, 1e-6 * supplied + 1e-38)
+    }
+
+    expect (end.sum() + settled[k].sum()).is_near(1.0 + melted, 1e-6 * (1.0 + melted))
+  }
+}
+
+test "liquid and crystals add up to the mixture and the wall rock melted" (minerals: u8) {
+  rules = any_assimilating_rules(1 + minerals % 4)
+  expect_balanced(
+    rules,
+    List.filled_by(4, _ => rules.candidate(Sim.below(rules.candidate_count()))),
+  )
+}
+
+// Each step's wall rock brings too little A to change its last digit, so a plain sum would lose it
+// all. At the faster rate, about 95 times the starting mass melts.
+test "rounding doesn't build up over a long path with assimilation" {
+  rules = rules_file.parse("""
+    water 0
+    wall 0
+    assimilate 0.99
+    cool 300 to 0 by 0.1
+    element A wt% 60 0.02 1
+    element B wt% 30 70 1
+    mineral m
+      below 3000
+      rate {each("0.1", "65")}
+      partition A {each("0", "1")} B 1
+    """)
+  expect_balanced(rules, [rules.candidate(0)])
+}
+
+// Scaling leaves some of these a little short of 100 wt%.
+test "a wall rock that's listed in full brings no unlisted rock for a mineral to grow from" {
+  rules = rules_file.parse("""
+    water 0
+    wall 0
+    assimilate 0.5
+    cool 5 to 0 by 1
+    element A wt% 50 {each("60.1", "60.2", "60.3", "60.4", "60.5", "60.6", "60.7")} 1
+    element B wt% 50 40 1
+    mineral steady
+      below 3000
+      rate 1
+      contains A 100
+    mineral unlisted
+      below 3000
+      rate 1
+    """)
+  expect History(rules, rules.candidate(0)).crops[1] is none
 }

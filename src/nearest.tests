@@ -14,6 +14,8 @@ test "skipping stretches finds what trying every step does" (is_gentle: Bool, mi
     rules.temperatures.size,
     (_, _) => {},
     (_, _) => {},
+    (_, _) => {},
+    (_, _, _, _) => {},
     (_, liquids) => {
       if stretch.is_full() { finder.search_paths(targets, edit stretch) }
       stretch.push(liquids)

@@ -9,6 +9,8 @@ import ./verdict { judge }
 
 type Magma {
   held: List<F32>,
+  pending: List<F32>,
+  grown: F32 = 0.0,  // In this step.
   mass: F32 = 0.0,
   liquid: List<F32> = [],
   crystals: List<Crystal> = [],
@@ -17,9 +19,14 @@ type Magma {
 // One step of one mineral: the mass that it was to grow, and the mass that it took.
 type Crystal { mineral: Text, to_grow: F64, took: F64 }
 
-fn Magma.analyze(edit self, rules: Rules) {
+fn Magma.rock(self, rules: Rules) -> F32 {
   var rock = @held[rules.unlisted()]
   for held in @held[..rules.water()] { rock += held }
+  rock
+}
+
+fn Magma.analyze(edit self, rules: Rules) {
+  rock = @rock(rules)
   if rock < 1e-4 {
     @mass = 0.0
     return
@@ -77,14 +84,26 @@ fn Magma.grow(edit self, mineral: Mineral, degrees: F64) {
   unlisted = @held.size - 1
   grown += withdraw(edit @held[unlisted], possible - grown)
   @mass = max(@mass - grown, 0.0)
+  @grown += grown
 
   took = List.filled_by(before.size, i => F64(before[i]) - F64(@held[i])).sum()
   @crystals.push(Crystal { mineral: mineral.name, to_grow: F64(possible), took })
 }
 
+fn Magma.melt_wall(edit self, rules: Rules, melted: F32) {
+  if melted == 0.0 or @rock(rules) < 1e-4 { return }
+  for component, fraction in rules.wall_rock() {
+    (before, owed) = (@held[component], @pending[component] + melted * F32(fraction))
+    var after = before + owed
+    if after - before > owed { after = after.nextafter(0.0) }
+    (@held[component], @pending[component]) = (after, owed - (after - before))
+  }
+}
+
 // Returns the liquid at each step, and every crystal.
 fn cool(rules: Rules, candidate: Candidate) -> (List<List<F32>>, List<Crystal>) {
-  var magma = Magma { held: rules.mixture(candidate).map(mass => F32(mass)) }
+  held = rules.mixture(candidate).map(mass => F32(mass))
+  var magma = Magma { pending: held.map(_ => F32(0.0)), held }
   var liquids = List<List<F32>>()
   for step, temperature in rules.temperatures {
     for mineral in rules.minerals {
@@ -93,6 +112,11 @@ fn cool(rules: Rules, candidate: Candidate) -> (List<List<F32>>, List<Crystal>) 
       }
     }
 
+    if temperature >= rules.wall_solidus {
+      magma.melt_wall(rules, F32(F64(candidate.r)) * magma.grown)
+    }
+
+    magma.grown = 0.0
     magma.analyze(rules)
     liquids.push(magma.liquid)
   }

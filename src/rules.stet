@@ -66,6 +66,9 @@ pub data Candidate { water: Percent, wall: Percent, r: R = 0 }
 
 pub const water_name = "H2O"
 
+// This is more than rounding adds to a total, and far less than any analysis can tell.
+pub const total_rounding = 1e-12
+
 pub fn Rules.water(self) -> Component { @elements.size }
 pub fn Rules.unlisted(self) -> Component { @elements.size + 1 }
 pub fn Rules.component_count(self) -> Size { @elements.size + 2 }
@@ -109,4 +112,12 @@ pub fn Rules.mixture(self, candidate: Candidate) -> List<F64> {
   masses[@water()] = water
   masses[@unlisted()] = max(unlisted, 0.0)  // Rounding can take a full analysis past 100%.
   masses
+}
+
+// The same for the wall rock, which is dry. If it's listed in full it has no unlisted rock at all,
+// or minerals would go on growing from what rounding leaves.
+pub fn Rules.wall_rock(self) -> List<F64> {
+  listed = @elements.map(element => element.in_wall)
+  unlisted = 1.0 - listed.sum()
+  listed + [0.0, if unlisted > total_rounding { unlisted } else { 0.0 }]
 }

@@ -2,7 +2,7 @@
 import ./fields { Field, Mistake }
 import ./rules {
   Celsius, Component, Content, Element, Mineral, Partition, Percent, R, Rules, Side, Threshold,
-  Unit, water_name,
+  Unit, total_rounding, water_name,
 }
 
 // No rock is still solid at this temperature.
@@ -10,9 +10,6 @@ const max_celsius: Celsius = 3000
 
 // A good analysis can add up to a little over 100 wt%. More than this is taken for a slip.
 const max_total = 1.02
-
-// This is more than rounding adds to a total, and far less than any analysis can tell.
-const total_rounding = 1e-12
 
 // This is well above any that has been measured.
 const max_coefficient = 1e9

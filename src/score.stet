@@ -70,6 +70,8 @@ pub fn score_candidates(
     steps,
     (_, _) => {},
     (_, _) => {},
+    (_, _) => {},
+    (_, _, _, _) => {},
     (_, liquids) => {
       invariant finder.is_true_to(targets, stretch.path) and stretch.is_on_path()
 

@@ -111,24 +111,22 @@ inline fn split(held: F32, wanted: F32) -> (F32, F32) {
   (left, held - left)
 }
 
-// Adds this component's fraction of the wall rock that has melted, and returns what each lane
-// gained. A lane where none has melted is left exactly as it was.
-pub inline fn Stock.deposit(edit self, melted: Row, fraction: F32) -> Row {
+// Adds this component's fraction of the wall rock that has melted. A lane where none has melted is
+// left exactly as it was.
+pub inline fn Stock.deposit(edit self, melted: Row, fraction: F32) {
   claim identical(@deposits, old @deposits + [Deposit { melted, fraction }])
   claim identical(@withdrawals, old @withdrawals) and identical(@start, old @start)
 
-  var held = zeros, pending = zeros, gained = zeros
+  var held = zeros, pending = zeros
   for k in 0..lanes {
     owed = @pending[k] + melted[k] * fraction
     held[k] = if melted[k] > 0.0 { sum_rounded_down(@held[k], owed) } else { @held[k] }
-    gained[k] = held[k] - @held[k]
-    pending[k] = owed - gained[k]
+    pending[k] = owed - (held[k] - @held[k])
   }
 
   if lanes_where(k => held[k] <= max_mass) != u32.max_value() { panic("a liquid gained mass") }
   (@held, @pending) = (held, pending)
   @deposits = proof_only(@deposits + [Deposit { melted, fraction }])
-  gained
 }
 
 // What a deposit loses to rounding is kept for the next one, or it would build up over a path. This
@@ -175,9 +173,10 @@ test "a withdrawal gets what it asks for, as far as there is any" {
 test "deposits add up, even if each is too small to change the last digit" {
   var stock = Stock([0.5; lanes]), melted = zeros
   melted[..2].copy_from([0.25, 2e-8])
-  expect stock.deposit(melted, 0.5)[..3] == [0.125, 0.0, 0.0]
+  stock.deposit(melted, 0.5)
+  expect stock.held[..3] == [0.625, 0.5, 0.5]
   melted[0] = 0.0
-  for _ in 1..1000 { _ = stock.deposit(melted, 0.5) }
+  for _ in 1..1000 { stock.deposit(melted, 0.5) }
   expect stock.held[0] == 0.625 and stock.held[2] == 0.5
   expect 0.0 <= 0.50001 - F64(stock.held[1]) < 6e-8
 }
@@ -186,7 +185,7 @@ test "what's pending is never a debt, and is at most a few roundings" (held: u32
   scale: F32 = each(1.0, 1e-3, 1e-8)
   var stock = Stock([F32(F64(held) / 5e9) * each(1.0, 1e-4); lanes])
   for _ in 0..3 {
-    _ = stock.deposit([F32(F64(melted) / 2e10) * scale; lanes], 0.7)
+    stock.deposit([F32(F64(melted) / 2e10) * scale; lanes], 0.7)
     expect 0.0 <= stock.pending[0] <= stock.held[0] * 1.5 * F32.epsilon()
   }
 }
