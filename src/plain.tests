@@ -174,11 +174,13 @@ pub fn overview_of(survey: Survey) -> Overview {
 fn fits_among(rules: Rules, trials: [Trial]) -> Fits? {
   fits = trials.filter(one => one.verdict.is_fit()).map(one => rules.candidate(one.number))
   (waters, walls) = (fits.map(fit => fit.water), fits.map(fit => fit.wall))
+  r_values = fits.map(fit => fit.r)
 
   Fits {
     count: fits.size,
     water: Extent { low: try waters.min(), high: try waters.max() },
     wall: Extent { low: try walls.min(), high: try walls.max() },
+    r: Extent { low: try r_values.min(), high: try r_values.max() },
   }
 }
 

@@ -10,7 +10,13 @@ const digits = 6
 
 pub fn csv_text(rules: Rules, best: [Trial]) -> Text {
   var out = csv.Writer.for_people(',', line_ending: :lf)
-  for heading in ["path", "water", "wall", "celsius", "melt"] { out.write_cell(heading) }
+  headings: List<Text> = if rules.has_assimilate_line {
+    ["path", "water", "wall", "r", "celsius", "melt", "assimilated"]
+  } else {
+    ["path", "water", "wall", "celsius", "melt"]
+  }
+
+  for heading in headings { out.write_cell(heading) }
   for element in rules.elements { out.write_cell(element.name) }
   out.write_cell(water_name)
   out.end_row()
@@ -19,13 +25,18 @@ pub fn csv_text(rules: Rules, best: [Trial]) -> Text {
     candidate = rules.candidate(trial.number)
     history = History(rules, candidate)
     for step, liquid in history.liquids {
-      place: List<Text> = [
+      var place: List<Text> = [
         "{index + 1}",
         "{candidate.water}",
         "{candidate.wall}",
         "{rules.temperatures[step]}",
         (history.melts[step] * 100.0).to_fixed(3),
       ]
+
+      if rules.has_assimilate_line {
+        place.insert(3, "{candidate.r}")
+        place.push((history.assimilated[step] * 100.0).to_fixed(3))
+      }
 
       out.write_row(place + liquid.map(concentration => rounded(F64(concentration), digits)))
     }

@@ -10,10 +10,11 @@ import ./survey { Extent, Grade, Survey, first_wall }
 import ./trial { Trial }
 
 pub fn text(rules: Rules, analyses: Analyses, results: Results) -> Text {
+  alignments = if rules.has_assimilate_line { "rrrrrrl" } else { "rrrrrl" }
   var sections: List<Text> = [
-    summary(rules, analyses) + fit_summary(results.survey),
+    summary(rules, analyses) + fit_summary(rules, results.survey),
     map_text(rules, results.survey),
-    "Best paths\n{table_text("rrrrrl", ranking_rows(rules, results.best))}",
+    "Best paths\n{table_text(alignments, ranking_rows(rules, results.best))}",
   ]
 
   sections.append(parallel.filled_by(results.best.size, index => {
@@ -77,12 +78,12 @@ fn summary(rules: Rules, analyses: Analyses) -> Text {
   out
 }
 
-fn extent_text(extent: Extent) -> Text {
+fn extent_text<D: Decimal>(extent: Extent<D>) -> Text {
   if extent.low == extent.high { return short(extent.low) }
   "{short(extent.low)} to {short(extent.high)}"
 }
 
-fn fit_summary(survey: Survey) -> Text {
+fn fit_summary(rules: Rules, survey: Survey) -> Text {
   claim if survey.fits is some(fits) {
     (decimal_with_commas(fits.count) + " candidate").is_prefix_of(result)
   } else {
@@ -90,7 +91,13 @@ fn fit_summary(survey: Survey) -> Text {
   }
 
   fits = survey.fits else return "No candidate fits every sample.\n"
-  mixtures = "{extent_text(fits.water)} wt% water and {extent_text(fits.wall)}% wall rock"
+  (water, wall) = ("{extent_text(fits.water)} wt% water", "{extent_text(fits.wall)}% wall rock")
+  mixtures = if rules.has_assimilate_line {
+    "{water}, {wall} and r {extent_text(fits.r)}"
+  } else {
+    "{water} and {wall}"
+  }
+
   "{fits.count.with_noun("candidate fits", "candidates fit")} every sample, with {mixtures}.\n"
 }
 
@@ -129,38 +136,44 @@ fn verdict_text(trial: Trial) -> Text {
 
 fn ranking_rows(rules: Rules, best: [Trial]) -> List<List<Text>> {
   claim result.size == best.size + 1
-    and every index, trial in best { sums_up(result[index + 1], trial) }
+    and every index, trial in best { sums_up(result[index + 1], rules, trial) }
 
-  var rows: List<List<Text>> = [["path", "water wt%", "wall rock %", "placed", "misfit", "verdict"]]
+  var headings: List<Text> = ["path", "water wt%", "wall rock %", "placed", "misfit", "verdict"]
+  if rules.has_assimilate_line { headings.insert(3, "r") }
+  var rows: List<List<Text>> = [headings]
   for index, trial in best {
     invariant rows.size == index + 1
-      and every done in 0..index { sums_up(rows[done + 1], best[done]) }
+      and every done in 0..index { sums_up(rows[done + 1], rules, best[done]) }
 
     candidate = rules.candidate(trial.number)
-    rows.push([
+    var row: List<Text> = [
       "{index + 1}",
       "{candidate.water}",
       "{candidate.wall}",
       "{trial.verdict.placed.size}/{trial.steps.size}",
       trial.misfit.to_fixed(3),
       verdict_text(trial),
-    ])
+    ]
+
+    if rules.has_assimilate_line { row.insert(3, "{candidate.r}") }
+    rows.push(row)
   }
 
   rows
 }
 
 // A row of the ranking has the verdict's own count and outcome.
-spec fn sums_up(row: [Text], trial: Trial) -> Bool {
-  row.size == 6
-    and row[3] == "{trial.verdict.placed.size}/{trial.steps.size}"
-    and row[5] == if trial.verdict.is_fit() { "fit" } else { "no fit" }
+spec fn sums_up(row: [Text], rules: Rules, trial: Trial) -> Bool {
+  row.size == 6 + Int(rules.has_assimilate_line)
+    and row[row.size - 3] == "{trial.verdict.placed.size}/{trial.steps.size}"
+    and row[row.size - 1] == if trial.verdict.is_fit() { "fit" } else { "no fit" }
 }
 
-fn heading(rank: Int, candidate: Candidate, trial: Trial) -> Text {
+fn heading(rules: Rules, rank: Int, candidate: Candidate, trial: Trial) -> Text {
   claim result.ends_with(if trial.verdict.is_fit() { ", fit" } else { ", no fit" })
 
-  mixture = "{short(candidate.water)} wt% water, {short(candidate.wall)}% wall rock"
+  var mixture = "{short(candidate.water)} wt% water, {short(candidate.wall)}% wall rock"
+  if rules.has_assimilate_line { mixture += ", r {short(candidate.r)}" }
   "Path {rank}: {mixture}, {verdict_text(trial)}"
 }
 
@@ -170,10 +183,11 @@ fn path(rules: Rules, samples: [Sample], trial: Trial, rank: Int) -> List<Text> 
   history = History(rules, candidate)
   diagnosis = Diagnosis(trial, samples, history)
   minerals = mineral_table(rules, history) + mineral_warnings(rules, history)
+  alignments = if rules.has_assimilate_line { "llrrrl" } else { "llrrl" }
 
   [
-    "{heading(rank, candidate, trial)}\n{minerals}",
-    table_text("llrrl", sample_table(rules, samples, history, trial, diagnosis)),
+    "{heading(rules, rank, candidate, trial)}\n{minerals}",
+    table_text(alignments, sample_table(rules, samples, history, trial, diagnosis)),
     element_table(rules, samples, history, diagnosis),
   ]
 }
@@ -235,7 +249,9 @@ fn sample_table(
         == times_named(trial.verdict.unexplained, samples, name)
   }
 
-  var rows: List<List<Text>> = [["sample", "outcome", "°C", "melt %", "misses"]]
+  var headings: List<Text> = ["sample", "outcome", "°C", "melt %", "misses"]
+  if rules.has_assimilate_line { headings.insert(4, "assimilated %") }
+  var rows: List<List<Text>> = [headings]
   rows.append(outcome_rows(rules, samples, history, "placed", diagnosis.placed))
   rows.append(outcome_rows(rules, samples, history, "unexplained", diagnosis.unexplained))
   rows
@@ -288,8 +304,10 @@ fn sample_rows(
     [name, outcome, short(rules.temperatures[step]), percent(history.melts[step])],
   ]
 
+  if rules.has_assimilate_line { rows[0].push(percent(history.assimilated[step])) }
+  width = rows[0].size
   for index, miss in finding.misses {
-    if index > 0 { rows.push(["", "", "", ""]) }
+    if index > 0 { rows.push(List.filled(width, "")) }
     rows[index].push(miss_text(rules, miss, history.liquids[step]))
   }
 

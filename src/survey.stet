@@ -1,5 +1,5 @@
 // What all the candidates showed, in a size that doesn't grow with their number.
-import ./rules { Candidate, Percent, Rules }
+import ./rules { Candidate, Percent, R, Rules }
 import ./score { PathScore, Score }
 import ./tile { Axis, Tile, column_of, row_of }
 
@@ -23,15 +23,15 @@ fn better(a: Grade, b: Grade) -> Grade {
   if Int(a) > Int(b) { a } else { b }
 }
 
-pub data Extent { low: Percent, high: Percent }
+pub data Extent<D: Decimal> { low: D, high: D }
 
-fn Extent.new(only: Percent) -> Extent { Extent { low: only, high: only } }
+fn Extent.new(only: D) -> Extent<D> { Extent { low: only, high: only } }
 
-fn Extent.joined(self, other: Extent) -> Extent {
+fn Extent.joined(self, other: Extent<D>) -> Extent<D> {
   Extent { low: min(@low, other.low), high: max(@high, other.high) }
 }
 
-pub data Fits { count: Size, water: Extent, wall: Extent }
+pub data Fits { count: Size, water: Extent<Percent>, wall: Extent<Percent>, r: Extent<R> }
 
 // A cooled candidate, and where it is in the grid and on the map.
 pub spec data Entry { path: PathScore, candidate: Candidate, column: Int, row: Int }
@@ -53,7 +53,7 @@ pub spec fn Entry.new(rules: Rules, path: PathScore) -> Entry {
 pub spec fn Entry.is_fit(self) -> Bool { @path.score.is_fit() }
 
 // The extent runs from the least value among the fits to the greatest.
-spec fn Extent.spans(self, entries: [Entry], value: fn(Candidate) -> Percent) -> Bool {
+spec fn Extent.spans(self, entries: [Entry], value: fn(Candidate) -> D) -> Bool {
   (every entry in entries {
     if entry.is_fit() { @low <= value(entry.candidate) <= @high }
   })
@@ -67,6 +67,7 @@ spec fn sums_up(fits: Fits?, entries: [Entry]) -> Bool {
   summary.count == count
     and summary.water.spans(entries, candidate => candidate.water)
     and summary.wall.spans(entries, candidate => candidate.wall)
+    and summary.r.spans(entries, candidate => candidate.r)
 }
 
 // The grade is the best among the entries in that cell.
@@ -153,6 +154,7 @@ pub fn Survey.add(edit self, rules: Rules, path: PathScore) {
       count: 1,
       water: Extent(candidate.water),
       wall: Extent(candidate.wall),
+      r: Extent(candidate.r),
     })
   }
 
@@ -200,6 +202,7 @@ fn combined(so_far: Fits?, more: Fits) -> Fits {
     count: fits.count + more.count,
     water: fits.water.joined(more.water),
     wall: fits.wall.joined(more.wall),
+    r: fits.r.joined(more.r),
   }
 }
 

@@ -24,6 +24,7 @@ test "the survey agrees with the whole ranking" (minerals: u8) {
     count: fits.size,
     water: Extent { low: waters[0], high: waters[fits.size - 1] },
     wall: Extent { low: walls[0], high: walls[fits.size - 1] },
+    r: Extent { low: 0, high: 0 },
   }
 }
 
