@@ -144,6 +144,21 @@ pub fn assimilating(rules: Rules) -> Rules {
   }
 }
 
+// Has at most a few hundred candidates, so that the plain search can cool them all. The map's rows
+// may be wall rock or r, and there may be more values of r than rows.
+pub fn any_assimilating_grid(mineral_count: Int) -> Rules {
+  base = if Sim.below(4) < 3 { any_gentle_rules(mineral_count) } else { any_rules(mineral_count) }
+  (waters, walls, count) = sim.one_of([(4, 4, 8), (4, 1, 30), (70, 1, 3), (2, 30, 3), (6, 6, 1)])
+  first = sim.one_of([20, 0, 100 - count])
+
+  Rules {
+    ..assimilating(base),
+    waters: base.waters.first_items(waters),
+    walls: base.walls.first_items(walls),
+    r_values: List.filled_by(count, i => R.units(first + i)),
+  }
+}
+
 // Draws any of the three kinds of rules, with wall rock that melts.
 pub fn any_assimilating_rules(mineral_count: Int) -> Rules {
   assimilating(match Sim.below(3) {

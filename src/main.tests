@@ -588,3 +588,124 @@ test "'assimilate 0' shows r, on the same paths" with scenarios {
     expect lines.has("late placed 1198 25.0 0.0")
   })
 }
+
+test "with one wall and several r, the map's rows are r" with scenarios {
+  rules = """
+    water 0
+    wall 0
+    assimilate 0 to 0.5 by 0.25
+    cool 1200 to 1170 by 10
+    element SiO2 wt% 50 72 0.6
+    element MgO wt% 12 1 0.3
+    element Rb ppm 10 200 10%
+    mineral olivine
+      below 1300
+      rate 0.5
+      contains SiO2 40 MgO 45
+    """
+  expected = """
+    Cooled 3 candidates from 1200 to 1170 °C in 3 steps, against 2 samples.
+    1 candidate fits every sample, with 0 wt% water, 0% wall rock and r 0.5.
+
+    Assimilation r
+       0.5  #
+      0.25  .
+         0  .
+            0  water wt%
+      . no sample placed   - under half   + half or more   # fit
+
+    Best paths
+      path  water wt%  wall rock %     r  placed  misfit  verdict
+         1       0.00         0.00  0.50     2/2   0.364  fit
+         2       0.00         0.00  0.25     0/2   2.350  no fit
+
+    Path 1: 0 wt% water, 0% wall rock, r 0.5, fit
+      mineral  from °C  to °C  mass %
+      olivine     1190   1170    14.3
+
+      sample  outcome    °C  melt %  assimilated %  misses
+      A       placed   1190    97.6            2.4
+      B       placed   1170    92.8            7.2
+
+      Every element is explained.
+
+    Path 2: 0 wt% water, 0% wall rock, r 0.25, no fit
+      mineral  from °C  to °C  mass %
+      olivine     1190   1170    14.1
+
+      sample  outcome        °C  melt %  assimilated %  misses
+      A       unexplained  1190    96.3            1.2  Rb 15.7 ± 1.57, path has 12.92
+      B       unexplained  1170    89.4            3.5  Rb 27 ± 2.7, path has 19.09
+
+      fails to explain            samples above  samples below
+      Rb                required              2              0
+
+    """
+  with_tool(() => {
+    expect run_on(rules, "id,SiO2,MgO,Rb\nA,51,10.1,15.7\nB,53,6.2,27\n", "--top 2")
+      == CommandResult { stdout: expected }
+  })
+}
+
+test "a tie goes to less water, and then to less r" with scenarios {
+  rules = """
+    water 0 to 1 by 1
+    wall 0
+    assimilate 0.98 to 0.99 by 0.01
+    cool 1400 to 1380 by 10
+    element SiO2 wt% 50 72 0.6
+    element MgO wt% 12 1 0.3
+    element Rb ppm 10 200 10%
+    mineral olivine
+      below 1300
+      rate 0.5
+      contains SiO2 40 MgO 45
+    """
+  expected = """
+    Cooled 4 candidates from 1400 to 1380 °C in 2 steps, against 1 sample.
+    4 candidates fit every sample, with 0 to 1 wt% water, 0% wall rock and r 0.98 to 0.99.
+
+    Assimilation r
+      0.99  ##
+      0.98  ##
+            0 1  water wt%
+      . no sample placed   - under half   + half or more   # fit
+
+    Best paths
+      path  water wt%  wall rock %     r  placed  misfit  verdict
+         1       0.00         0.00  0.98     1/1   0.500  fit
+         2       0.00         0.00  0.99     1/1   0.500  fit
+         3       1.00         0.00  0.98     1/1   0.500  fit
+
+    Path 1: 0 wt% water, 0% wall rock, r 0.98, fit
+      mineral  from °C  to °C  mass %
+      olivine    never
+
+      sample  outcome    °C  melt %  assimilated %  misses
+      A       placed   1400   100.0            0.0
+
+      Every element is explained.
+
+    Path 2: 0 wt% water, 0% wall rock, r 0.99, fit
+      mineral  from °C  to °C  mass %
+      olivine    never
+
+      sample  outcome    °C  melt %  assimilated %  misses
+      A       placed   1400   100.0            0.0
+
+      Every element is explained.
+
+    Path 3: 1 wt% water, 0% wall rock, r 0.98, fit
+      mineral  from °C  to °C  mass %
+      olivine    never
+
+      sample  outcome    °C  melt %  assimilated %  misses
+      A       placed   1400   100.0            0.0
+
+      Every element is explained.
+
+    """
+  with_tool(() => {
+    expect run_on(rules, "id,SiO2,MgO,Rb\nA,50.3,12,10\n") == CommandResult { stdout: expected }
+  })
+}

@@ -185,12 +185,21 @@ fn fits_among(rules: Rules, trials: [Trial]) -> Fits? {
 }
 
 fn map_of(rules: Rules, trials: [Trial], samples: Size) -> List<List<Grade>> {
-  (waters, walls) = (rules.waters.size, rules.walls.size)
-  (columns, rows) = (min(waters, 64), min(walls, 25))
+  is_by_r = rules.walls.size == 1 and rules.r_values.size > 1
+  (width, height) =
+    (rules.waters.size, if is_by_r { rules.r_values.size } else { rules.walls.size })
+  (columns, rows) = (min(width, 64), min(height, 25))
   var most_placed = List.filled(rows, List.filled(columns, 0))
   for one in trials {
-    edit most =
-      most_placed[one.number % walls * rows / walls][one.number / walls * columns / waters]
+    candidate = rules.candidate(one.number)
+    x = rules.waters.count(water => water < candidate.water)
+    y = if is_by_r {
+      rules.r_values.count(r => r < candidate.r)
+    } else {
+      rules.walls.count(wall => wall < candidate.wall)
+    }
+
+    edit most = most_placed[y * rows / height][x * columns / width]
     most = max(most, one.verdict.placed.size)
   }
 

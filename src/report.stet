@@ -6,7 +6,8 @@ import ./history { History }
 import ./rules { Candidate, Rules }
 import ./samples { Analyses, Measurement, Sample, unmeasured }
 import ./search { Results }
-import ./survey { Extent, Grade, Survey, first_wall }
+import ./survey { Extent, Grade, Survey }
+import ./tile { Axis, rows_are_r }
 import ./trial { Trial }
 
 pub fn text(rules: Rules, analyses: Analyses, results: Results) -> Text {
@@ -110,11 +111,15 @@ fn map_row(grades: [Grade]) -> Text {
   row
 }
 
+// Returns the least r, or the least share of wall rock, that falls in a row of the map.
+pub fn row_label(rules: Rules, row: Size) -> Text {
+  first = Axis.of_rows(rules).first_in(row)
+  if rows_are_r(rules) { short(rules.r_values[first]) } else { short(rules.walls[first]) }
+}
+
 fn map_text(rules: Rules, survey: Survey) -> Text {
   var rows = List<List<Text>>()
-  for row, grades in reverse survey.cells {
-    rows.push([short(first_wall(rules, row)), map_row(grades)])
-  }
+  for row, grades in reverse survey.cells { rows.push([row_label(rules, row), map_row(grades)]) }
 
   var axis = short(rules.waters[0])
   if rules.waters.size > 1 {
@@ -124,7 +129,8 @@ fn map_text(rules: Rules, survey: Survey) -> Text {
 
   rows.push(["", "{axis}  water wt%"])
   key = Grade.all.map(grade => "{grade.symbol} {grade.meaning}").join("   ")
-  "Wall rock %\n{table_text("rl", rows)}  {key}\n"
+  title = if rows_are_r(rules) { "Assimilation r" } else { "Wall rock %" }
+  "{title}\n{table_text("rl", rows)}  {key}\n"
 }
 
 fn verdict_text(trial: Trial) -> Text {

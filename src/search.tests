@@ -1,5 +1,5 @@
 import sim
-import ./generated { any_gentle_rules, any_rules, any_samples }
+import ./generated { any_assimilating_grid, any_gentle_rules, any_rules, any_samples }
 import ./history { History }
 import ./plain
 import ./rules { Candidate }
@@ -87,6 +87,14 @@ test "the top few are the start of the whole ranking, which is in order" (minera
 
 test "the results are exactly the plain search's" (is_gentle: Bool, minerals: u8, extra: u8) {
   rules = if is_gentle { any_gentle_rules(minerals % 4) } else { any_rules(minerals % 4) }
+  lavas = any_samples(rules, 1 + extra % 4)
+  top = sim.one_of([3, 1, 20])
+  results = run(rules, lavas, top)
+  expect (results.best, plain.overview_of(results.survey)) == plain.search(rules, lavas, top)
+}
+
+test "with r too, the results are exactly the plain search's" (minerals: u8, extra: u8) {
+  rules = any_assimilating_grid(1 + minerals % 3)
   lavas = any_samples(rules, 1 + extra % 4)
   top = sim.one_of([3, 1, 20])
   results = run(rules, lavas, top)

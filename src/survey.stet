@@ -1,7 +1,7 @@
 // What all the candidates showed, in a size that doesn't grow with their number.
 import ./rules { Candidate, Percent, R, Rules }
 import ./score { PathScore, Score }
-import ./tile { Axis, Tile, column_of, row_of }
+import ./tile { Axis, Tile, column_of, row_of, rows_are_r }
 
 // These go from worst to best.
 pub table Grade | symbol: Str | meaning: Str {
@@ -88,7 +88,7 @@ spec fn is_map_of(cells: [List<Grade>], entries: [Entry]) -> Bool {
 
 pub type Survey {
   pub readonly fits: Fits? = none,
-  // The best grade in each cell, by wall rock and then by water.
+  // The best grade in each cell, by row and then by column.
   pub readonly cells: List<List<Grade>>,
   pub readonly counted: ProofOnly<List<Entry>> = proof_only([]),
   pub readonly marked: ProofOnly<List<Entry>> = proof_only([]),
@@ -127,7 +127,7 @@ pub fn Survey.new(rules: Rules) -> Survey {
   claim result.counted.is_empty() and result.marked.is_empty()
 
   row = List.filled(Axis.of_waters(rules).cells, Grade.nothing)
-  Survey { cells: List.filled(Axis.of_walls(rules).cells, row) }
+  Survey { cells: List.filled(Axis.of_rows(rules).cells, row) }
 }
 
 // Puts a candidate on the map, which does no harm if it's there already.
@@ -135,8 +135,9 @@ pub fn Survey.mark(edit self, rules: Rules, path: PathScore) {
   claim identical(@marked, old @marked + [Entry(rules, path)]) and identical(@counted, old @counted)
   claim @builds_on(old self)
 
-  (water, wall, _) = rules.position(path.score.number)
-  edit grade = @cells[Axis.of_walls(rules).cell_of(wall)][Axis.of_waters(rules).cell_of(water)]
+  (water, wall, r) = rules.position(path.score.number)
+  row = Axis.of_rows(rules).cell_of(if rows_are_r(rules) { r } else { wall })
+  edit grade = @cells[row][Axis.of_waters(rules).cell_of(water)]
   grade = better(grade, Grade.of(path.score))
   @marked = proof_only(@marked + [Entry(rules, path)])
 }
@@ -224,9 +225,4 @@ pub fn Survey.could_change(self, rules: Rules, tile: Tile, bound: Score) -> Bool
   @cells[rows.first..rows.last + 1].any(row => {
     row[columns.first..columns.last + 1].any(grade => better(grade, best) != grade)
   })
-}
-
-// Returns the least share of wall rock that falls in a row of the map.
-pub fn first_wall(rules: Rules, row: Size) -> Percent {
-  rules.walls[Axis.of_walls(rules).first_in(row)]
 }

@@ -5,15 +5,19 @@ import ./rules { Rules }
 const max_columns = 64
 const max_rows = 25
 
-// How the list of waters or of walls is shared out among the map's columns or rows.
+// Otherwise the map's rows are wall rock, and each cell covers every r.
+pub fn rows_are_r(rules: Rules) -> Bool { rules.walls.size == 1 and rules.r_values.size > 1 }
+
+// How a list of waters, of walls or of r is shared out among the map's columns or rows.
 pub data Axis { size: Size, cells: Size }
 
 pub fn Axis.of_waters(rules: Rules) -> Axis {
   Axis { size: rules.waters.size, cells: min(rules.waters.size, max_columns) }
 }
 
-pub fn Axis.of_walls(rules: Rules) -> Axis {
-  Axis { size: rules.walls.size, cells: min(rules.walls.size, max_rows) }
+pub fn Axis.of_rows(rules: Rules) -> Axis {
+  size = if rows_are_r(rules) { rules.r_values.size } else { rules.walls.size }
+  Axis { size, cells: min(size, max_rows) }
 }
 
 pub fn Axis.cell_of(self, position: Size) -> Size { position * @cells / @size }
@@ -38,8 +42,12 @@ pub spec fn column_of(rules: Rules, number: Size) -> Int {
 pub spec fn row_of(rules: Rules, number: Size) -> Int {
   require rules.has_number(number)
 
-  wall = number / rules.r_values.size % rules.walls.size
-  scaled(wall, min(rules.walls.size, max_rows), rules.walls.size)
+  (walls, r_values) = (rules.walls.size, rules.r_values.size)
+  if walls == 1 and r_values > 1 {
+    scaled(number % r_values, min(r_values, max_rows), r_values)
+  } else {
+    scaled(number / r_values % walls, min(walls, max_rows), walls)
+  }
 }
 
 spec fn scaled(position: Int, cells: Int, size: Int) -> Int {
@@ -132,7 +140,8 @@ pub fn Tile.cells(self, rules: Rules) -> (Run, Run) {
     }
   }
 
-  (Axis.of_waters(rules).cells_of(@waters), Axis.of_walls(rules).cells_of(@walls))
+  down = if rows_are_r(rules) { @r_values } else { @walls }
+  (Axis.of_waters(rules).cells_of(@waters), Axis.of_rows(rules).cells_of(down))
 }
 
 pub fn Tile.is_in_one_cell(self, rules: Rules) -> Bool {
@@ -148,14 +157,18 @@ pub fn Tile.split(self, rules: Rules) -> List<Tile> {
     result.count(part => part.holds(rules, number)) == Int(@holds(rules, number))
   }
 
-  var water = @waters.middle(), wall = @walls.middle()
+  var water = @waters.middle(), wall = @walls.middle(), r = @r_values.middle()
   if not @is_in_one_cell(rules) {
     (columns, rows) = @cells(rules)
     water = cut_between_cells(Axis.of_waters(rules), @waters, rows.size())
-    wall = cut_between_cells(Axis.of_walls(rules), @walls, columns.size())
+    if rows_are_r(rules) {
+      r = cut_between_cells(Axis.of_rows(rules), @r_values, columns.size())
+    } else {
+      wall = cut_between_cells(Axis.of_rows(rules), @walls, columns.size())
+    }
   }
 
-  @cut(water, wall, @r_values.middle())
+  @cut(water, wall, r)
 }
 
 fn Tile.cut(self, water: Size, wall: Size, r: Size) -> List<Tile> {

@@ -2,10 +2,16 @@ import sim
 import ./rules_file
 
 test "a tile's parts cover it once, and are smaller" (waters: u8, walls: u8, r_values: u8) {
+  (last_wall, last_r) = sim.one_of([
+    (walls % 60, 0),
+    (0, r_values % 100),
+    (walls % 30, r_values % 4),
+    (1, r_values % 60),
+  ])
   rules = rules_file.parse("""
     water 0 to {F64(waters) / 100.0} by 0.01
-    wall 0 to {walls % 60} by 1
-    assimilate 0 to 0.0{r_values % 3} by 0.01
+    wall 0 to {last_wall} by 1
+    assimilate 0 to {F64(last_r) / 100.0} by 0.01
     cool 900
     element K wt% 1 1 1
     """)
