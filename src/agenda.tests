@@ -1,5 +1,5 @@
 import sim
-import ./generated { any_gentle_rules, any_samples }
+import ./generated { any_assimilating_grid, any_gentle_rules, any_samples }
 import ./nearest { Horizon }
 import ./plain
 import ./rules_file
@@ -30,10 +30,17 @@ fn work(
   }
 }
 
-// Small sizes make a small grid go through every stage.
 test "dropping tiles loses nothing, in any order" (minerals: u8, extra: u8, horizon: Horizon) {
-  rules = any_gentle_rules(minerals % 4)
-  lavas = any_samples(rules, 1 + extra % 4)
+  expect_nothing_lost(any_gentle_rules(minerals % 4), 1 + extra % 4, horizon)
+}
+
+test "dropping tiles loses nothing with r" (minerals: u8, extra: u8, horizon: Horizon) {
+  expect_nothing_lost(any_assimilating_grid(1 + minerals % 3), 1 + extra % 4, horizon)
+}
+
+// Small sizes make a small grid go through every stage.
+fn expect_nothing_lost(rules: Rules, sample_count: Int, horizon: Horizon) {
+  lavas = any_samples(rules, sample_count)
   top = sim.one_of([3, 1, 20])
   sizes = Sizes {
     max_cooled: 1 + Sim.below(2),
@@ -59,4 +66,24 @@ test "most of a fine grid is never cooled" {
   (found, cooled) = work(rules, Targets(lavas, :placement), 1, Sizes {}, _ => 0)
   expect found.leaders.ranking() == [Score { number: 440, placed: 1, unexplained: 1, misfit: 0.0 }]
   expect cooled < rules.candidate_count() / 100
+}
+
+// A tenth of the liquid crystallizes, and the sample lies on the path at 20% wall rock and r 0.4.
+test "most of a fine grid with r is never cooled" {
+  rules = rules_file.parse("""
+    water 0 to 0.5 by 0.01
+    wall 0 to 50 by 0.5
+    assimilate 0 to 0.99 by 0.01
+    cool 9 to 8 by 1
+    element K wt% 0 50 0.05
+    element Sr ppm 100 0 0.1
+    mineral m
+      below 9
+      rate 10
+    """)
+  lavas = samples.parse("id,K,Sr\na,12.77,85.11\nstray,99,0", rules.elements).samples
+  (found, cooled) = work(rules, Targets(lavas, :placement), 1, Sizes {}, _ => 0)
+  best = rules.candidate(found.leaders.ranking()[0].number)
+  expect best.wall == 20 and best.r == 0.4
+  expect cooled < rules.candidate_count() / 10
 }

@@ -3,7 +3,7 @@
 // This is interval arithmetic on `Plan.cool`, including its rounding, so a change to how a crystal
 // grows has to be made in both. It follows each component's ratio to the molten rock. Those hardly
 // depend on each other, so their bounds stay narrow, as bounds on the masses wouldn't.
-part bound, lag
+part bound, lag, melting
 
 import ./cooling { Plan, Recipe }
 import ./rules { Component }
@@ -41,6 +41,9 @@ type Envelope {
   highs: List<Row>,     // And the greatest.
   lags: List<Lag>,      // By mineral.
   strain: Row = zeros,  // The share of the rock that this step has taken so far.
+  least_melt: Melt,
+  most_melt: Melt,
+  pending: List<Row>,  // More than each stock has pending, on the scale of the high bound.
 }
 
 // Gives `visit` the least and the greatest liquids that each tile can have, at the start and after
@@ -51,12 +54,9 @@ type Envelope {
 pub simd fn follow(plan: Plan, tiles: [Tile], steps: Size, visit: fn(Size, [Row], [Row])) -> u32 {
   require 1 <= tiles.size <= lanes, 1 <= steps <= plan.temperatures.size
 
-  // The bounds don't allow for wall rock that melts on the way.
-  if plan.melting_steps > 1 { return u32.max_value() }
-
   var envelope = Envelope(plan, tiles), lost: u32 = 0
-  for step, temperature in plan.temperatures[..steps] {
-    if step > 0 and not envelope.cool(plan, temperature) { continue }
+  for step in 0..steps {
+    if step > 0 and not envelope.cool(plan, step) { continue }
     lost |= envelope.strained_lanes()
     if lost == u32.max_value() { break }
 
@@ -69,7 +69,8 @@ pub simd fn follow(plan: Plan, tiles: [Tile], steps: Size, visit: fn(Size, [Row]
 }
 
 // Takes one step, and returns whether anything may have grown.
-inline fn Envelope.cool(edit self, plan: Plan, temperature: F32) -> Bool {
+inline fn Envelope.cool(edit self, plan: Plan, step: Size) -> Bool {
+  (temperature, is_melting) = (plan.temperatures[step], step < plan.melting_steps)
   var has_grown = false
   @strain = zeros
   for mineral, recipe in plan.recipes {
@@ -77,9 +78,10 @@ inline fn Envelope.cool(edit self, plan: Plan, temperature: F32) -> Bool {
     on = Switches(recipe, temperature, plan.wholes.size, each => (@lows[each], @highs[each]))
     if not is_any_positive(on.may) { continue }
     has_grown = true
-    @grow(mineral, recipe, on, temperature)
+    @grow(mineral, recipe, on, temperature, is_melting)
   }
 
+  if has_grown and is_melting { @melt_wall(plan.wall_rock) }
   has_grown
 }
 
@@ -91,10 +93,12 @@ inline fn Envelope.strained_lanes(self) -> u32 {
 fn Envelope.new(plan: Plan, tiles: [Tile]) -> Envelope {
   (rules, margin) = (plan.rules, Margin(plan))
   var lows = List.filled(rules.component_count(), zeros), highs = copy lows
+  var least_melt = Melt {}, most_melt = Melt {}
   for k in 0..lanes {
     tile = tiles[min(k, tiles.size - 1)]
-    first = rules.mixture(rules.candidate(tile.first_number(rules)))
-    last = rules.mixture(rules.candidate(tile.last_number(rules)))
+    corners = (rules.candidate(tile.first_number(rules)), rules.candidate(tile.last_number(rules)))
+    (least_melt.r[k], most_melt.r[k]) = (F32(F64(corners.0.r)), F32(F64(corners.1.r)))
+    (first, last) = (rules.mixture(corners.0), rules.mixture(corners.1))
     (first_rock, last_rock) = (1.0 - first[rules.water()], 1.0 - last[rules.water()])
     for component in 0..first.size {
       (a, b) = (F32(first[component] / first_rock), F32(last[component] / last_rock))
@@ -115,6 +119,9 @@ fn Envelope.new(plan: Plan, tiles: [Tile]) -> Envelope {
     lows: liquids,
     highs: liquids,
     lags: plan.recipes.map(recipe => Lag(recipe, liquids.size, margin)),
+    least_melt,
+    most_melt,
+    pending: List.filled(rules.component_count(), zeros),
   }
 }
 
@@ -150,7 +157,14 @@ inline fn Switches.new(
 }
 
 // Takes one step's crystals from both bounds, and adds the share that they take to `strain`.
-inline fn Envelope.grow(edit self, mineral: Size, recipe: Recipe, on: Switches, temperature: F32) {
+inline fn Envelope.grow(
+  edit self,
+  mineral: Size,
+  recipe: Recipe,
+  on: Switches,
+  temperature: F32,
+  is_melting: Bool,
+) {
   least = @low.crystal(recipe, @margin.less)
   most = @high.crystal(recipe, @margin.more)
   supply = @low.supply(recipe, least.per_rock)
@@ -166,6 +180,11 @@ inline fn Envelope.grow(edit self, mineral: Size, recipe: Recipe, on: Switches, 
   }
 
   (for_low, for_high) = @take_unlisted(least, most, pace, slack)
+  if is_melting {
+    @least_melt.count(pace.must, for_low.loss, least.water, @low.rock)
+    @most_melt.count(pace.may, for_high.loss, most.water, @high.rock)
+  }
+
   if lanes_where(k => pace.must[k] < pace.may[k]) == 0 {
     @low.withdraw(recipe, pace.may, for_low, (_, _, left) => greater(left, 0.0))
     @high.withdraw(recipe, pace.may, for_high, (_, _, left) => greater(left, trace_amount))
@@ -175,7 +194,11 @@ inline fn Envelope.grow(edit self, mineral: Size, recipe: Recipe, on: Switches, 
   // Where it's in doubt, it grows at anything from none of its rate to all of it. A ratio moves one
   // way as that pace rises, so only the two ends matter. Each bound's rock follows the end that's
   // worst for it, and `boost` and `keep` try the other end for the components that are taken.
-  pace = @advance_lag(mineral, recipe, temperature, pace, supply, for_low, for_high)
+  // A lag can't begin until wall rock has stopped melting, which would change a step's effect.
+  if not is_melting {
+    pace = @advance_lag(mineral, recipe, temperature, pace, supply, for_low, for_high)
+  }
+
   var boost = zeros, keep = zeros, doubted_low = copy for_low
   for k in 0..lanes {
     doubt = pace.may[k] - pace.must[k]

@@ -1,5 +1,7 @@
 import sim
-import ./generated { any_coarse_rules, any_gentle_rules, any_rules, any_tile }
+import ./generated {
+  any_assimilating_rules, any_coarse_rules, any_gentle_rules, any_rules, any_tile,
+}
 import ./plain
 import ./rules { Rules }
 import ./rules_file
@@ -42,6 +44,14 @@ test "every path in a tile stays inside its envelope" (is_gentle: Bool, minerals
   }
 }
 
+test "paths that melt wall rock stay inside their envelope" (minerals: u8) {
+  rules = any_assimilating_rules(1 + minerals % 4)
+  tiles = List.filled_by(1 + Sim.below(3), _ => any_tile(rules))
+  for lane, tile in tiles {
+    if limits(rules, tiles, lane) is some(by_step) { expect_enclosed(rules, tile, by_step) }
+  }
+}
+
 const sweep: [u8] = embed "../examples/sweep.rules"
 
 fn sweep_rules() -> Rules { rules_file.parse(sweep.utf8_lossy()) }
@@ -56,6 +66,49 @@ test "the sweep's paths stay inside their envelopes" {
   }
 
   rules = sweep_rules()
+  expect_enclosed(rules, tile, limits(rules, [tile], 0) else panic("the lane was lost"))
+}
+
+// Olivine flickers both above and below the solidus of 1080.
+test "the sweep's paths stay inside their envelopes as they melt wall rock" {
+  lines = "assimilate 0 to 0.99 by 0.01\nwall-solidus {each(0, 1080)}\n"
+  rules = rules_file.parse(lines + sweep.utf8_lossy())
+  (water, wall, r) = each((213, 837, 5), (0, 3997, 30), (498, 0, 98))
+  tile = Tile {
+    waters: Run { first: water, last: water + each(0, 1) },
+    walls: Run { first: wall, last: wall },
+    r_values: Run { first: r, last: r + each(0, 1) },
+  }
+
+  expect_enclosed(rules, tile, limits(rules, [tile], 0) else panic("the lane was lost"))
+}
+
+test "melting wall rock keeps the envelope of one candidate narrow" {
+  rules = rules_file.parse(
+    "water 2.13\nwall 4\nassimilate 0.3\ncool {sweep.utf8_lossy().cut_text("\ncool").1 else ""}"
+  )
+  by_step = limits(rules, [Tile.whole(rules)], 0) else panic("the lane was lost")
+  for i, low in by_step[300].lows { expect by_step[300].highs[i] < low * 1.002 }
+}
+
+// Wall rock brings too little A to change its last digit, so some is pending when the second
+// mineral takes all the rest. It shows up in the liquid at the end of that step.
+test "what a stock has pending stays inside the envelope" {
+  rules = rules_file.parse("""
+    water 0
+    wall 0
+    assimilate 0.5
+    cool 100 to 0 by 1
+    element A wt% 10 {each("1e-7", "3e-7", "1e-6")} 1
+    mineral steady
+      below 3000
+      rate 1
+    mineral greedy
+      below 50
+      rate 1
+      partition A 1e6
+    """)
+  tile = Tile.whole(rules)
   expect_enclosed(rules, tile, limits(rules, [tile], 0) else panic("the lane was lost"))
 }
 
@@ -86,8 +139,9 @@ test "rounding that builds up over a long path stays inside the envelope" {
   rules = rules_file.parse("""
     water {each(0, 40)}
     wall 0
+    assimilate {each("0", "0.99")}
     cool 1000 to 0 by 1
-    element A wt% {each(26, 49)} 0 1
+    element A wt% {each(26, 49)} {each(0, 90)} 1
     mineral m
       below 3000
       rate 2e-6
@@ -187,10 +241,10 @@ fn lag_after_one_step(rate: Str) -> F32 {
 // Takes the whole grid's envelope through each step, as `follow` does, until it's lost.
 fn cool_envelope(plan: Plan, after_step: fn(Envelope)) -> Envelope {
   var envelope = Envelope(plan, [Tile.whole(plan.rules)])
-  for temperature in plan.temperatures[1..] {
+  for step in 1..plan.temperatures.size {
     envelope.low.analyze(plan.wholes, envelope.margin.less, -trace_amount, edit envelope.lows)
     envelope.high.analyze(plan.wholes, envelope.margin.more, trace_amount, edit envelope.highs)
-    _ = envelope.cool(plan, temperature)
+    _ = envelope.cool(plan, step)
     if envelope.strained_lanes() != 0 { break }
     after_step(envelope)
   }
@@ -259,4 +313,29 @@ test "an envelope starts around every mixture, even where unlisted rock is only 
       expect F64(low) <= mass / rock <= F64(high)
     }
   }
+}
+
+// Returns the envelope of a liquid that's half A, and can melt wall rock that has none.
+fn melting_envelope() -> (Envelope, List<F32>) {
+  rules = rules_file.parse("water 0\nwall 0\nassimilate 0.5\ncool 900\nelement A wt% 50 0 1")
+  plan = Plan(rules)
+  var envelope = Envelope(plan, [Tile.whole(rules)])
+  envelope.most_melt.crystals[0] = 1e-20
+  (envelope, plan.wall_rock)
+}
+
+test "melting allows for its rounding, however little may melt" {
+  var (envelope, wall_rock) = melting_envelope()
+  envelope.melt_wall(wall_rock)
+  expect envelope.low.rock[0] >= 1.0 + 13.0 * rounding and envelope.low.rock[1] == 1.0
+  expect envelope.high.rock[0] <= 1.0 - 13.0 * rounding and envelope.high.rock[1] == 1.0
+}
+
+// A stock has at most three roundings pending, which stock.stet tests.
+test "the high bound keeps room for what's pending, even if crystals take all that's held" {
+  var (envelope, wall_rock) = melting_envelope()
+  envelope.melt_wall(wall_rock)
+  envelope.high.amounts[0] = zeros
+  envelope.melt_wall(wall_rock)
+  expect envelope.high.amounts[0][0] >= 0.5 * 3.0 * rounding
 }

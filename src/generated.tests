@@ -128,7 +128,11 @@ fn any_run(size: Size) -> Run {
 }
 
 pub fn any_tile(rules: Rules) -> Tile {
-  Tile { waters: any_run(rules.waters.size), walls: any_run(rules.walls.size) }
+  Tile {
+    waters: any_run(rules.waters.size),
+    walls: any_run(rules.walls.size),
+    r_values: any_run(rules.r_values.size),
+  }
 }
 
 // Gives the rules a few values of r, and often a solidus at or between their temperatures.

@@ -1,5 +1,5 @@
 import sim
-import ./generated { any_gentle_rules, any_rules, any_samples, any_tile }
+import ./generated { any_assimilating_grid, any_gentle_rules, any_rules, any_samples, any_tile }
 import ./nearest { Horizon }
 import ./plain
 import ./rules { Rules }
@@ -44,6 +44,14 @@ test "no candidate beats its tile's bound, or needs more steps" (
   horizon: Horizon,
 ) {
   rules = if is_gentle { any_gentle_rules(minerals % 4) } else { any_rules(minerals % 4) }
+  expect_bounded(rules, horizon)
+}
+
+test "nor does one that melts wall rock" (minerals: u8, horizon: Horizon) {
+  expect_bounded(any_assimilating_grid(1 + minerals % 3), horizon)
+}
+
+fn expect_bounded(rules: Rules, horizon: Horizon) {
   lavas = any_samples(rules, 3)
   targets = Targets(lavas, horizon)
   (bound, steps) = (Score.perfect(0, targets), rules.temperatures.size)
