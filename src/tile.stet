@@ -168,7 +168,16 @@ pub fn Tile.split(self, rules: Rules) -> List<Tile> {
     }
   }
 
+  if @is_wider_in_wall(rules) { r = @r_values.first }
   @cut(water, wall, r)
+}
+
+// Cutting r does little to narrow an envelope while the walls differ by more wall rock than the
+// values of r would melt, if about half of the magma crystallized. This only affects time.
+fn Tile.is_wider_in_wall(self, rules: Rules) -> Bool {
+  percent_mixed_in = rules.walls[@walls.last] - rules.walls[@walls.first]
+  percent_melted = (rules.r_values[@r_values.last] - rules.r_values[@r_values.first]) * 50
+  percent_mixed_in.units > percent_melted.units
 }
 
 fn Tile.cut(self, water: Size, wall: Size, r: Size) -> List<Tile> {

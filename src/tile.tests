@@ -24,3 +24,11 @@ test "a tile's parts cover it once, and are smaller" (waters: u8, walls: u8, r_v
     tile = parts[Sim.below(parts.size)]
   }
 }
+
+test "r isn't cut while the walls span more wall rock" {
+  (walls, parts) = each(("0 to 10 by 1", 2), ("0 to 1 by 0.1", 4))
+  rules = rules_file.parse(
+    "water 0\nwall {walls}\nassimilate 0 to 0.1 by 0.01\ncool 900\nelement K wt% 1 1 1"
+  )
+  expect Tile.whole(rules).split(rules).size == parts
+}
