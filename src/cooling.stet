@@ -169,7 +169,7 @@ pub simd fn Plan.cool(
 
   var stocks = mix(@rules, candidates)
   spec mixed = stocks
-  r = r_values(candidates)
+  r = if @melting_steps > 0 { r_values(candidates) } else { zeros }
   var liquids = List.filled(@wholes.size + 1, zeros), mass = zeros
   for step, temperature in @temperatures[..steps] {
     invariant carries_on(mixed, stocks, step * draws_per_step(@recipes))

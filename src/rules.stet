@@ -84,6 +84,8 @@ pub spec fn Rules.has_number(self, number: Size) -> Bool {
 pub fn Rules.position(self, number: Size) -> (Size, Size, Size) {
   require number < @candidate_count()
 
+  // A division is slow enough to show in the time of a short path.
+  if @r_values.size == 1 { return (number / @walls.size, number % @walls.size, 0) }
   mixture = number / @r_values.size
   (mixture / @walls.size, mixture % @walls.size, number % @r_values.size)
 }
