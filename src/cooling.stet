@@ -1,7 +1,8 @@
 // Fractional crystallization and assimilation, with one candidate in each lane of a vector.
 import ./rules { Candidate, Component, Mineral, Rules }
 import ./stock {
-  Row, Stock, greater, is_any_positive, lanes, lesser, mass_is_conserved, max_withdrawals, zeros,
+  Deposit, Row, Stock, entries_per_deposit, greater, is_any_positive, lanes, lanes_where, lesser,
+  mass_is_conserved, max_entries, zeros,
 }
 
 // A magma with less molten rock than this, as a fraction of its starting mass, is solid.
@@ -127,12 +128,33 @@ pub spec fn is_starting_mass(
   rules.mixture(candidate).get(component) is some(mass) and identical(held, F32(mass))
 }
 
-// The same books, with at most this many more withdrawals in each.
-spec fn carries_on(before: [Stock], after: [Stock], draws: Int) -> Bool {
-  after.size == before.size and every i, stock in after {
-    identical(stock.start, before[i].start)
-      and stock.withdrawals.size <= before[i].withdrawals.size + draws
+// All the stocks were given the same masses of wall rock, each with its own fraction of that rock.
+pub spec fn share_wall_rock(stocks: [Stock], wall_rock: [F32]) -> Bool {
+  every component, stock in stocks {
+    stock.deposits.size == stocks[0].deposits.size and every i, deposit in stock.deposits {
+      identical(deposit.melted, stocks[0].deposits[i].melted)
+        and component < wall_rock.size
+        and identical(deposit.fraction, wall_rock[component])
+    }
   }
+}
+
+// The same books, with at most this many more entries in each.
+spec fn carries_on(before: [Stock], after: [Stock], entries: Int) -> Bool {
+  after.size == before.size and every i, stock in after {
+    identical(stock.start, before[i].start) and stock.entries() <= before[i].entries() + entries
+  }
+}
+
+// Those entries are all withdrawals.
+spec fn draws_on(before: [Stock], after: [Stock], draws: Int) -> Bool {
+  carries_on(before, after, draws)
+    and every i, stock in after { identical(stock.deposits, before[i].deposits) }
+}
+
+// The most entries that this many steps make in a stock's books.
+pub spec fn Plan.entries(self, steps: Int) -> Int {
+  steps * draws_per_step(@recipes) + min(steps, @melting_steps) * entries_per_deposit
 }
 
 // Says where a mass went, when a crystal takes it from the liquid.
@@ -160,8 +182,8 @@ pub simd fn Plan.cool(
   require 1 <= candidates.size <= lanes, 1 <= steps <= @temperatures.size
 
   // No element is made or lost, in any lane, over the whole path.
-  claim starts_from(result, @rules, candidates)
-  claim if steps * draws_per_step(@recipes) <= max_withdrawals {
+  claim starts_from(result, @rules, candidates) and share_wall_rock(result, @wall_rock)
+  claim if @entries(steps) <= max_entries {
     every stock in result {
       every k in 0..lanes { stock.is_conserved(k) }
     }
@@ -172,7 +194,8 @@ pub simd fn Plan.cool(
   r = if @melting_steps > 0 { r_values(candidates) } else { zeros }
   var liquids = List.filled(@wholes.size + 1, zeros), mass = zeros
   for step, temperature in @temperatures[..steps] {
-    invariant carries_on(mixed, stocks, step * draws_per_step(@recipes))
+    invariant carries_on(mixed, stocks, @entries(step))
+    invariant share_wall_rock(stocks, @wall_rock)
 
     // The search's proof relies on this of each liquid that's visited.
     invariant is_sane(liquids)
@@ -181,7 +204,7 @@ pub simd fn Plan.cool(
       var has_grown = false, crystals = zeros
       spec before = stocks
       for mineral, recipe in @recipes {
-        invariant carries_on(before, stocks, draws_per_step(@recipes[..mineral]))
+        invariant draws_on(before, stocks, draws_per_step(@recipes[..mineral]))
 
         if temperature >= recipe.hottest { continue }
         wanted = recipe.wanted_growth(temperature, liquids, mass)
@@ -203,11 +226,9 @@ pub simd fn Plan.cool(
       if step < @melting_steps {
         melted = wall_to_melt(stocks, r, crystals)
         announce_melt(step, melted)
-        for component, edit stock in stocks {
-          held = stock.held
-          stock.deposit(melted, @wall_rock[component])
-          record_melt(step, component, held, stock.held)
-        }
+        melt_wall(edit stocks, @wall_rock, melted, (component, held, now_held) => {
+          record_melt(step, component, held, now_held)
+        })
       }
     }
 
@@ -217,7 +238,7 @@ pub simd fn Plan.cool(
 
   prove every stock in stocks {
     every k in 0..lanes {
-      if stock.withdrawals.size <= max_withdrawals { stock.is_conserved(k) }
+      if stock.entries() <= max_entries { stock.is_conserved(k) }
     }
   } by {
     mass_is_conserved(stock, k)
@@ -228,7 +249,7 @@ pub simd fn Plan.cool(
 
 inline fn mix(rules: Rules, candidates: [Candidate]) -> List<Stock> {
   claim starts_from(result, rules, candidates)
-  claim every stock in result { stock.withdrawals.is_empty() }
+  claim every stock in result { stock.withdrawals.is_empty() and stock.deposits.is_empty() }
 
   var rows = List.filled(rules.component_count(), zeros)
   for k in 0..lanes {
@@ -254,13 +275,51 @@ inline fn r_values(candidates: [Candidate]) -> Row {
 // Returns the mass of wall rock that a step's crystals melt. It's none where they've left the magma
 // solid.
 inline fn wall_to_melt(stocks: [Stock], r: Row, crystals: Row) -> Row {
+  claim every k in 0..lanes { 0.0 <= result[k] <= 1.0 }
+
   rock = molten_rock(stocks)
   var melted = zeros
   for k in 0..lanes {
     melted[k] = if rock[k] >= min_melt { r[k] * crystals[k] } else { 0.0 }
   }
 
+  if lanes_where(k => (melted[k] >= 0.0) & (melted[k] <= 1.0)) != u32.max_value() {
+    panic("a step melts less than the starting mass")
+  }
+
   melted
+}
+
+inline fn melt_wall(
+  edit stocks: [Stock],
+  wall_rock: [F32],
+  melted: Row,
+  record: fn(Component, Row, Row),
+) {
+  require wall_rock.size == stocks.size
+  proved require every k in 0..lanes { 0.0 <= melted[k] <= 1.0 }
+
+  claim carries_on(old stocks, stocks, entries_per_deposit)
+  claim if share_wall_rock(old stocks, wall_rock) { share_wall_rock(stocks, wall_rock) }
+
+  for component, fraction in wall_rock {
+    invariant carries_on(old stocks, stocks, entries_per_deposit)
+    invariant every i, stock in stocks {
+      if i < component {
+        identical(
+          stock.deposits,
+          (old stocks)[i].deposits + [Deposit { melted, fraction: wall_rock[i] }],
+        )
+      } else {
+        identical(stock, (old stocks)[i])
+      }
+    }
+
+    edit stock = stocks[component]
+    held = stock.held
+    stock.deposit(melted, fraction)
+    record(component, held, stock.held)
+  }
 }
 
 // Returns the mass of each liquid without its water.
@@ -367,7 +426,7 @@ inline fn Recipe.grow(
   possible: Row,
   record: fn(Component, Row),
 ) -> Row {
-  claim carries_on(old stocks, stocks, @fixed.size + @partitioned.size + 1)
+  claim draws_on(old stocks, stocks, @fixed.size + @partitioned.size + 1)
 
   var pace = zeros, grown = zeros, request = zeros
   for k in 0..lanes {
@@ -386,7 +445,7 @@ inline fn Recipe.grow(
   }
 
   for done, uptake in @partitioned {
-    invariant carries_on(old stocks, stocks, @fixed.size + done)
+    invariant draws_on(old stocks, stocks, @fixed.size + done)
 
     edit stock = stocks[uptake.component]
     for k in 0..lanes { request[k] = stock.held[k] * uptake.fraction * pace[k] }

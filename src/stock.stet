@@ -27,11 +27,17 @@ pub type Stock {
   pub readonly withdrawals: ProofOnly<List<Row>> = proof_only([]),
   pub readonly deposits: ProofOnly<List<Deposit>> = proof_only([]),
 }
-  claim every k in 0..lanes { 0.0 <= @held[k] <= max_mass }
-  claim every k in 0..lanes { is_on_track(@start[k], @held[k], @withdrawals, k) }
+  claim every k in 0..lanes { 0.0 <= @held[k] <= max_mass and 0.0 <= @pending[k] <= 1.0 }
+  claim every k in 0..lanes {
+    books_of(@start, @held[k], @pending[k], @withdrawals, @deposits, k).is_on_track()
+  }
 
-// The claims add up withdrawals in double precision, which is only close enough for this many.
-pub const max_withdrawals = 100_000_000
+// The claims add up the books in double precision, which is only close enough for this many
+// entries. A withdrawal is one, and a deposit counts as several, since it rounds more.
+pub const max_entries = 100_000_000
+pub const entries_per_deposit = 25
+
+pub spec fn Stock.entries(self) -> Int { @withdrawals.size + @deposits.size * entries_per_deposit }
 
 pub spec fn total_taken(withdrawals: [Row], k: Lane) -> F64 {
   last = withdrawals.last() else return 0.0
@@ -51,14 +57,15 @@ pub spec fn Stock.is_conserved(self, k: Lane) -> Bool {
 }
 
 pub proof fn mass_is_conserved(stock: Stock, k: Lane) {
-  require stock.withdrawals.size <= max_withdrawals
+  require stock.entries() <= max_entries
   claim stock.is_conserved(k)
 
   stays_close(
-    stock.start[k],
     stock.held[k],
+    stock.pending[k],
     total_taken(stock.withdrawals, k),
-    stock.withdrawals.size,
+    total_supplied(stock.start, stock.deposits, k),
+    stock.entries(),
   )
 }
 
@@ -85,8 +92,19 @@ pub inline fn Stock.withdraw(edit self, wanted: Row) -> Row {
 
   var taken = zeros, left = zeros
   for k in 0..lanes { (left[k], taken[k]) = split(@held[k], wanted[k]) }
-  prove every k in 0..lanes { is_on_track(@start[k], left[k], @withdrawals + [taken], k) } by {
-    stays_on_track(@start[k], @held[k], left[k], @withdrawals, taken, k)
+  prove every k in 0..lanes {
+    books_of(@start, left[k], @pending[k], @withdrawals + [taken], @deposits, k).is_on_track()
+  } by {
+    withdrawal_stays_on_track(
+      @start,
+      @held[k],
+      left[k],
+      @pending[k],
+      @withdrawals,
+      @deposits,
+      taken,
+      k,
+    )
   }
 
   @held = left
@@ -114,26 +132,69 @@ inline fn split(held: F32, wanted: F32) -> (F32, F32) {
 // Adds this component's fraction of the wall rock that has melted. A lane where none has melted is
 // left exactly as it was.
 pub inline fn Stock.deposit(edit self, melted: Row, fraction: F32) {
+  proved require every k in 0..lanes { 0.0 <= melted[k] <= 1.0 }
+  require 0.0 <= fraction <= 1.0
+
   claim identical(@deposits, old @deposits + [Deposit { melted, fraction }])
   claim identical(@withdrawals, old @withdrawals) and identical(@start, old @start)
 
   var held = zeros, pending = zeros
   for k in 0..lanes {
-    owed = @pending[k] + melted[k] * fraction
-    held[k] = if melted[k] > 0.0 { sum_rounded_down(@held[k], owed) } else { @held[k] }
-    pending[k] = owed - (held[k] - @held[k])
+    (held[k], pending[k]) = added(@held[k], @pending[k], melted[k], fraction)
   }
 
-  if lanes_where(k => held[k] <= max_mass) != u32.max_value() { panic("a liquid gained mass") }
+  if lanes_where(k => (held[k] <= max_mass) & (pending[k] >= 0.0)) != u32.max_value() {
+    panic("a deposit added more than it was given")
+  }
+
+  prove every k in 0..lanes {
+    books_of(
+      @start,
+      held[k],
+      pending[k],
+      @withdrawals,
+      @deposits + [Deposit { melted, fraction }],
+      k,
+    ).is_on_track()
+  } by {
+    deposit_stays_on_track(
+      @start,
+      @held[k],
+      @pending[k],
+      held[k],
+      pending[k],
+      @withdrawals,
+      @deposits,
+      Deposit { melted, fraction },
+      k,
+    )
+  }
+
   (@held, @pending) = (held, pending)
   @deposits = proof_only(@deposits + [Deposit { melted, fraction }])
 }
 
-// What a deposit loses to rounding is kept for the next one, or it would build up over a path. This
-// rounds down, so that what's kept is never a debt, which could outlast the mass that it came from.
-inline fn sum_rounded_down(held: F32, owed: F32) -> F32 {
+// Multiplying by this gives the next number down.
+const just_under_one: F32 = 1.0 - F32.epsilon() / 2.0
+
+// Returns what's held and what's pending. What a deposit loses to rounding is kept for the next
+// one, or it would build up over a path. The sum is rounded down, so that what's kept is never a
+// debt, which could outlast the mass that it came from.
+inline fn added(held: F32, pending: F32, melted: F32, fraction: F32) -> (F32, F32) {
+  proved require 0.0 <= held <= max_mass, 0.0 <= pending <= 1.0
+  proved require 0.0 <= melted <= 1.0, 0.0 <= fraction <= 1.0
+
+  claim 0.0 <= result.0 and result.1 <= 1.0
+  claim if result.1 >= 0.0 {
+    is_added(held, pending, F64(melted) * F64(fraction), result.0, result.1)
+  }
+
+  owed = pending + melted * fraction
   sum = held + owed
-  if sum - held > owed { sum * (1.0 - F32.epsilon() / 2.0) } else { sum }
+  next = if sum - held > owed { sum * just_under_one } else { sum }
+  rest = owed - (next - held)
+  proof rest_makes_up(held, pending, melted, fraction, owed, next)
+  if melted > 0.0 { (next, rest) } else { (held, pending) }
 }
 
 // Unlike `min` and `max`, which have rules for NaN and -0, each of these is one instruction.

@@ -149,14 +149,20 @@ pub fn Tile.is_in_one_cell(self, rules: Rules) -> Bool {
   columns.size() == 1 and rows.size() == 1
 }
 
-// Cuts it into as many as eight parts. Until it's in one cell it's cut between cells, and only
-// across its longer side if it's far from square there.
+// Cuts it into as many as eight parts.
 pub fn Tile.split(self, rules: Rules) -> List<Tile> {
   // Each of its candidates is in exactly one part, and no other candidate is in any.
   claim every number: Size {
     result.count(part => part.holds(rules, number)) == Int(@holds(rules, number))
   }
 
+  (water, wall, r) = @where_to_cut(rules)
+  @cut(water, wall, r)
+}
+
+// Until it's in one cell it's cut between cells, and only across its longer side if it's far from
+// square there.
+fn Tile.where_to_cut(self, rules: Rules) -> (Size, Size, Size) {
   var water = @waters.middle(), wall = @walls.middle(), r = @r_values.middle()
   if not @is_in_one_cell(rules) {
     (columns, rows) = @cells(rules)
@@ -169,7 +175,7 @@ pub fn Tile.split(self, rules: Rules) -> List<Tile> {
   }
 
   if @is_wider_in_wall(rules) { r = @r_values.first }
-  @cut(water, wall, r)
+  (water, wall, r)
 }
 
 // Cutting r does little to narrow an envelope while the walls differ by more wall rock than the
