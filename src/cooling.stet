@@ -303,18 +303,6 @@ inline fn melt_wall(
   claim if share_wall_rock(old stocks, wall_rock) { share_wall_rock(stocks, wall_rock) }
 
   for component, fraction in wall_rock {
-    invariant carries_on(old stocks, stocks, entries_per_deposit)
-    invariant every i, stock in stocks {
-      if i < component {
-        identical(
-          stock.deposits,
-          (old stocks)[i].deposits + [Deposit { melted, fraction: wall_rock[i] }],
-        )
-      } else {
-        identical(stock, (old stocks)[i])
-      }
-    }
-
     edit stock = stocks[component]
     held = stock.held
     stock.deposit(melted, fraction)

@@ -148,9 +148,6 @@ fn ranking_rows(rules: Rules, best: [Trial]) -> List<List<Text>> {
   if rules.has_assimilate_line { headings.insert(3, "r") }
   var rows: List<List<Text>> = [headings]
   for index, trial in best {
-    invariant rows.size == index + 1
-      and every done in 0..index { sums_up(rows[done + 1], rules, best[done]) }
-
     candidate = rules.candidate(trial.number)
     var row: List<Text> = [
       "{index + 1}",

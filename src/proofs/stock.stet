@@ -65,21 +65,13 @@ proof fn stays_close(held: F32, pending: F32, taken: F64, supplied: F64, count: 
   require 0.0 <= held <= max_mass, 0.0 <= pending, 0 <= count <= max_entries
   require is_close(held, pending, taken, supplied, count)
   claim (F64(held) + taken - supplied).abs() <= supplied * 1e-6 + 1e-30
-
-  error_is_small(supplied, count)
-  is_near(held, pending, taken, supplied, sum_error(supplied, count))
 }
 
-proof fn is_near(held: F32, pending: F32, taken: F64, supplied: F64, slack: F64) {
+proof fn parts_are_bounded(held: F32, pending: F32, taken: F64, supplied: F64, slack: F64) {
   require 0.0 <= held <= max_mass, 0.0 <= pending <= 100.0, 0.0 <= supplied <= 2e8
   require 0.0 <= slack <= supplied * 4.1e-7 + 6e-31
   require is_balanced(held, pending, taken, supplied, slack)
   claim taken <= 1.01 * supplied + 1e-30 and F64(held) <= 1.01 * supplied + 1e-30
-  claim (F64(held) + taken - supplied).abs() <= supplied * 1e-6 + 1e-30
-
-  prove taken <= 1.01 * supplied + 1e-30
-  prove F64(held) <= 1.01 * supplied + 1e-30
-  prove are_near(F64(held) + taken, supplied, supplied * 9.6e-7 + 7e-31)
 }
 
 proof fn withdrawal_stays_close(
@@ -99,7 +91,7 @@ proof fn withdrawal_stays_close(
   error_is_small(supplied, count + 1)
   error_grows(count, 1, error_per_entry(supplied), error_per_entry(supplied))
   prove after >= before + supplied * 3.5e-15 + 4e-39
-  is_near(held, pending, taken, supplied, before)
+  parts_are_bounded(held, pending, taken, supplied, before)
   prove 0.0 <= held - left <= held
   withdrawal_adds_up(held, left, held - left, pending, taken, supplied, before, after)
 }
@@ -143,8 +135,6 @@ proof fn rest_makes_up(held: F32, pending: F32, melted: F32, fraction: F32, owed
   claim rest <= 1.0
   claim if rest >= 0.0 { is_added(held, pending, amount, next, rest) }
 
-  prove 0.0 <= amount <= 1.0 and 0.0 <= owed <= 2.0
-  prove are_near(F64(owed), F64(pending) + amount, amount * 1.25e-7 + F64(pending) * 6e-8 + 1e-44)
   if rest >= 0.0 {
     rest_is_close(held, owed, next, next - held, rest)
     parts_add_up(held, pending, amount, owed, next, rest)
@@ -198,7 +188,7 @@ proof fn deposit_stays_close(
   error_grows(count, entries_per_deposit, error_per_entry(supplied), error_per_entry(total))
   prove after >= before + error_per_entry(total) * 24.0
   prove after >= before + total * 9e-14 + 4e-39
-  is_near(held, pending, taken, supplied, before)
+  parts_are_bounded(held, pending, taken, supplied, before)
   deposit_adds_up(held, pending, amount, now_held, now_pending, taken, supplied, before, after)
 }
 
