@@ -72,11 +72,32 @@ expect_text out ' 0/40 '
 cksum < out > checksum
 expect_text checksum '2337938221 66823'
 
+# These lavas came from a separate double-precision model too, at 2 wt% water and r 0.3. Wall rock
+# that's only mixed in at the start can't explain them.
+expect_exit 0 "$PROGRAM" "$examples/afc.rules" "$examples/afc.csv"
+expect_text out 'fit every sample, with 1.9 to 2.1 wt% water, 0% wall rock and r 0.25 to 0.35.'
+expect_text out 'Path 1: 2 wt% water, 0% wall rock, r 0.3, fit'
+expect_text out 'AF-5    placed   1075    70.2           12.8'
+expect_exit 0 "$PROGRAM" "$examples/sweep.rules" "$examples/afc.csv"
+expect_text out 'No candidate fits every sample.'
+
+# Two million candidates with r. The checksum is of the report that cooling them all gave.
+sed 's/^water .*/water 0 to 3.98 by 0.02/; s/^wall .*/wall 0 to 19.8 by 0.2/
+  s/^assimilate .*/assimilate 0 to 0.99 by 0.01/' "$examples/afc.rules" > fine
+expect_exit 0 "$PROGRAM" fine "$examples/afc.csv"
+expect_text out 'Cooled 2,000,000 candidates'
+cksum < out > checksum
+expect_text checksum '3560663277 4621'
+
 # The longest path that the rules allow.
 sed 's/^cool .*/cool 3000 to 0 by 0.1/' "$rules" > longest
 expect_exit 0 "$PROGRAM" longest "$lavas"
 expect_text out 'in 30,000 steps'
 expect_text out 'Path 1: 2 wt% water, 8% wall rock, fit'
+
+sed 's/^cool .*/cool 3000 to 0 by 0.1/' "$examples/afc.rules" > longest
+expect_exit 0 "$PROGRAM" longest "$examples/afc.csv" --top 20
+expect_text out 'Path 1: 2 wt% water, 0% wall rock, r 0.3, fit'
 
 # The largest grid that they allow, with no cooling so that it's quick.
 printf 'water 0 to 99 by 0.01\nwall 0 to 100 by 0.01\ncool 900\n' > widest
@@ -85,6 +106,11 @@ printf 'id,K\na,50\n' > half.csv
 expect_exit 0 "$PROGRAM" widest half.csv
 expect_text out 'Cooled 99,019,901 candidates'
 expect_text out '9,901 candidates fit every sample, with 0 to 99 wt% water and 50% wall rock.'
+
+echo 'assimilate 0 to 0.99 by 0.01' >> widest
+expect_exit 0 "$PROGRAM" widest half.csv
+expect_text out 'Cooled 9,901,990,100 candidates'
+expect_text out '990,100 candidates fit every sample, with 0 to 99 wt% water, 50% wall rock and r 0'
 
 expect_exit 1 "$PROGRAM" "$lavas" "$rules"
 expect_text err 'lavas.csv:1: no rule begins with'
