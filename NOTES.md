@@ -1,7 +1,11 @@
 # Notes
 
 ## Open questions about the spec
-None.
+- **When does a mineral stop, if it lives only on the wall rock that its own crystals melt?** Once
+  it has run out of something that the wall rock has, and nothing else is growing, each step's
+  crystals are a fraction of the last's, and never quite nothing. Here its "to °C" is the last step
+  at which it takes any mass that single precision can hold, about 1e-45. No printed mass depends on
+  this.
 
 ## Rules that must always hold
 1. No element is made or lost: what's in the liquid and the crystals adds up to the starting mixture
@@ -24,11 +28,12 @@ None.
   that is refused. The report names a scaled rock even if no candidate has any of it, and never
   names a scaled mineral. A rock's total is rounded half up, so 100.005 is shown as 100.01.
 - The wall rock that `wall` gives is mixed in before cooling begins. More melts on the way only with
-  `assimilate`: after each step's minerals, r times the mass that they really took, with their water.
+  `assimilate`: after each step's minerals, r times the mass that they really took, with their
+  water.
 - None melts at a step whose new temperature is below `wall-solidus`, or once crystals have left the
   magma solid, even in that same step. `wall-solidus` is refused without `assimilate`.
-- A mineral forms only while its thresholds hold, so it can stop and start again. One that ran out of
-  something forms again if wall rock brings more.
+- A mineral forms only while its thresholds hold, so it can stop and start again. One that ran out
+  of something forms again if wall rock brings more.
 - A mineral that took nothing never formed, even if it was on, and gets no warning.
 - Samples have no order. Each is placed by its makeup alone, whatever its row in the file.
 - Nothing is placed between steps, so the size of a step decides what fits.
@@ -51,9 +56,10 @@ None.
   A step where it's on but takes nothing still counts toward its total.
 - A magma is solid once its molten rock is under 0.01% of its starting mass, and no sample is placed
   from then on. Its water still counts as melt, and `--csv` repeats its last liquid.
-- A placed sample is shown where its worst required element is nearest, and at the hottest such step.
-- An unexplained sample is shown where the fewest required elements miss, and then where their summed
-  distance is least.
+- A placed sample is shown where its worst required element is nearest, and at the hottest such
+  step.
+- An unexplained sample is shown where the fewest required elements miss, and then where their
+  summed distance is least.
 - A miss is printed to four digits, or to as many more as it takes to see that it misses.
 - Optional elements never affect a sample's place or a path's rank, but are named when they miss.
 - If a path places nothing, its misfit is averaged over all the samples.

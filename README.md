@@ -1,12 +1,13 @@
 # Cooling a Thousand Magmas
 
 `magmas` crystallizes many candidate magmas step by step, and finds which starting mixtures could
-explain a series of sampled lavas. Each candidate is one parent magma with its own water content and
-share of melted wall rock, and is cooled in its own SIMD lane.
+explain a series of sampled lavas. Each candidate is one parent magma with its own water content,
+share of melted wall rock and rate of assimilation, and is cooled in its own SIMD lane.
 
     stet build -o tmp/magmas
     tmp/magmas examples/arc.rules examples/lavas.csv                # the three best paths
     tmp/magmas examples/arc.rules examples/lavas.csv --top 1 --csv  # the best one, for plotting
+    tmp/magmas examples/afc.rules examples/afc.csv                  # lavas that need assimilation
 
 The report says how many candidates fit, maps them by water and wall rock, and ranks the best. For
 each of those it lists the minerals that formed, places the samples, and names the elements that the
@@ -21,12 +22,14 @@ path fails to explain. This is part of it:
 
 It exits with 0 whether or not anything fits, 1 for a mistake in a file, 2 for a wrong option or a
 file that can't be read, and 3 if output was lost. On four cores, the example's thousand candidates
-take 3 ms, and the two million of examples/sweep.rules and sweep.csv take 14 ms and 3.4 MB.
+take 2 ms, and the two million of examples/sweep.rules and sweep.csv take 8 ms and 4 MB. Two million
+with r take 50 ms and 4 MB: that's examples/afc.rules with `water 0 to 3.98 by 0.02`,
+`wall 0 to 19.8 by 0.2` and `assimilate 0 to 0.99 by 0.01`.
 
 ## The rules file
 
     water 0 to 4 by 0.5       # wt% of the starting mixture. A single number will do too
-    wall  0 to 20 by 2        # melted wall rock, as % of the mixture's rock
+    wall  0 to 20 by 2        # wall rock mixed in at the start, as % of the mixture's rock
     cool  1250 to 1000 by 1   # degrees Celsius
 
     #        name  unit  parent  wall rock  uncertainty
@@ -50,6 +53,44 @@ to 100. The report says so if its total, to two decimals, is over 100.00. Sample
 so a scaled parent may fail to explain its own analysis. Recalculate the rocks and the samples in
 the same way, such as to 100 wt% without water, before you enter them.
 
+## Melting wall rock on the way
+
+A real magma melts its walls as its crystals give off heat. That's assimilation and fractional
+crystallization, or AFC (DePaolo, 1981), and **r** is the mass assimilated over the mass
+crystallized. Two optional lines turn it on:
+
+    assimilate 0 to 0.6 by 0.05  # r, in hundredths up to 0.99. A single number will do too
+    wall-solidus 1100            # no wall rock melts below this. Without it, there's no limit
+
+Each combination of water, `wall` and r is a candidate. After each step's minerals have grown, r
+times the mass that they really took, with their water, melts into the liquid. It's dry, has the
+wall rock's makeup and never runs out. That step's liquid includes it. None melts once crystals have
+left the magma solid.
+
+**Heat isn't modeled.** Nothing checks that the crystals give off enough to melt that much, melting
+doesn't cool the magma, and r stays the same all along a path. So a fit doesn't show that its r is
+physically possible.
+
+The lavas of examples/afc.csv were made with r of 0.3. With examples/arc.rules, the best path places
+two of the six. With examples/afc.rules, which adds `assimilate`, the report has this:
+
+    8 candidates fit every sample, with 1.9 to 2.1 wt% water, 0% wall rock and r 0.25 to 0.35.
+
+    Assimilation r
+       0.4  -------------------++++---++++++++++++++
+      0.35  -----------------+++##++++++++++++++++++
+       0.3  ----------------+++###++++++++++++++++++
+      0.25  ----------------+++###++++++++++++++++++
+       0.2  ----------------+++++++++++++++---------
+            0                                    3.9  water wt%
+
+The map's rows are r if `wall` has one value and r has several, as here. Otherwise they're wall
+rock, and each cell shows its best candidate over every r.
+
+The table of samples and `--csv` then say how much has been **assimilated**. That's all the wall
+rock melted up to and including that step, without what was mixed in at the start. Like `melt %` and
+a mineral's `mass %`, it's a share of the starting mixture, so the minerals can pass 100.
+
 ## The samples file
 
 This is CSV, with the samples' names in the first column, and a column for each element in the unit
@@ -72,8 +113,8 @@ meets its thresholds. Those that are on grow in the order listed, and settle out
 
 - Partitioned elements follow Rayleigh's law.
 - If something that a crystal `contains` runs short, the whole crystal grows that much less.
-- Rock that the rules don't list makes up the rest of a crystal, while there is any. A crystal weighs
-  what it takes, so if you list all the major elements, give each mineral all of its own.
+- Rock that the rules don't list makes up the rest of a crystal, while there is any. A crystal
+  weighs what it takes, so if you list all the major elements, give each mineral all of its own.
 - Water stays dissolved, and builds up in the liquid unless a mineral takes it.
 
 A sample is **placed** at a step where every required element is within its uncertainty, and
@@ -86,7 +127,8 @@ neighboring candidates at once, allowing for rounding, and drops the tile if non
 be among the best or change the map. The report is the same as if every candidate had been cooled,
 and counts them all. Tiles can't be dropped where the candidates fit, where a step takes over a
 quarter of the liquid, or where a path goes on long after a mineral has run out of something. Each
-million such candidates take about 0.4 s for 250 steps.
+million such candidates take about 0.2 s for 250 steps, or 0.3 s with r. Fewer tiles are dropped
+where a mineral switches on and off while wall rock melts.
 
 ## When a mineral doesn't add up
 
@@ -113,15 +155,17 @@ off though there's no warning, and a sample may be placed before the steps that 
 **Mass.** Proved, for every candidate that's cooled:
 - A crystal never takes more of an element than the liquid holds, or less than nothing.
 - Over the whole path, what's left of each element and all that crystals took of it add up to its
-  mass in the starting mixture, to one part in a million plus 1e-30 of the mixture's mass. That's
-  proved for up to 100 million withdrawals: the steps, times the minerals and all that they take up.
+  mass in the starting mixture plus its share of the wall rock melted. That's to one part in a
+  million of that sum, plus 1e-30 of the mixture's mass. It's proved for up to 100 million entries:
+  the steps, times the minerals and all that they take up, and 25 for each step that can melt.
 
-Working out the mixture, how much a crystal asks for, what it weighs and the liquid's concentrations
-are only tested.
+Working out the mixture and the wall rock's makeup, how much a crystal asks for, what it weighs, how
+much wall rock melts and when, and the liquid's concentrations are only tested. So is that r of 0
+leaves a path as it is without `assimilate`.
 
 **Fits.** Proved:
-- A candidate is only counted as a fit, put in the ranges of water and wall rock, or marked `#`, if
-  for every sample some liquid on its path has each required element within its uncertainty. That
+- A candidate is only counted as a fit, put in the ranges of water, wall rock and r, or marked `#`,
+  if for every sample some liquid on its path has each required element within its uncertainty. That
   allows for rounding. The count, the ranges and each `#` are exactly those of the scores that were
   recorded, and a tile's bound can't be recorded as one.
 - The verdict on a path that's shown lists every sample exactly once. A sample is placed exactly
@@ -143,9 +187,9 @@ laying the rows out and joining them into the report, and the rest of what's pri
 - A tile is only dropped if no score up to its bound could fit, be ranked or change the map, then or
   at any later time.
 - The paths that are shown are in order by their own verdicts, and none is there twice.
-- A cooled candidate is only left out of the ranking if that's full and it beats none of those in it,
-  or if it places nothing in the first, quicker search. Searching again when such a path is needed,
-  and showing all of the ranking, are only tested.
+- A cooled candidate is only left out of the ranking if that's full and it beats none of those in
+  it, or if it places nothing in the first, quicker search. Searching again when such a path is
+  needed, and showing all of the ranking, are only tested.
 
 These take it on trust that std's `parallel.work_through` runs each job once and hands it back.
 
@@ -158,13 +202,15 @@ candidate had been cooled. The tests compare it with a plain search that cools a
 - Each path that's shown is cooled again, alone, and its verdict and misfit agree with the score
   that ranked it.
 - No candidate is ranked with two scores. The proof of the ranking relies on this check.
-- The crystals' masses that are reported for such a path balance its liquid, element by element, to
-  one part in a million.
+- The crystals' masses and the wall rock melted that are reported for such a path balance its
+  liquid, element by element, to one part in a million.
+- No step melts more than the starting mass, adds more of an element than the wall rock brought, or
+  leaves over twice the starting mass of one. The proof of the mass relies on these checks.
 
 **The notes on the input are only tested,** each on drawn inputs: that a misspelled column is
 refused, that unmeasured elements and scaled rocks are named, and that a mineral gets a warning
 exactly when a plain model's total is outside the limits.
 
-**Also only tested:** the cooling agrees with a plain model, with Rayleigh's law and with the lever
-rule; a lane isn't affected by its neighbors; the search ends; and the elements that are named are
-right.
+**Also only tested:** the cooling agrees with a plain model, with Rayleigh's law, with the lever
+rule and with DePaolo's equation; a lane isn't affected by its neighbors; the search ends; and the
+elements that are named are right.
