@@ -186,10 +186,16 @@ proof fn deposit_stays_close(
   error_is_small(supplied, count)
   error_is_small(total, count + entries_per_deposit)
   error_grows(count, entries_per_deposit, error_per_entry(supplied), error_per_entry(total))
-  prove after >= before + error_per_entry(total) * 24.0
-  prove after >= before + total * 9e-14 + 4e-39
+  deposit_has_room(total, before, after)
   parts_are_bounded(held, pending, taken, supplied, before)
   deposit_adds_up(held, pending, amount, now_held, now_pending, taken, supplied, before, after)
+}
+
+// Without this lemma, the proof of `deposit_stays_close` takes a long search.
+proof fn deposit_has_room(supplied: F64, before: F64, after: F64) {
+  require 0.0 <= supplied <= 2e8, 0.0 <= before <= 100.0, before <= supplied * 1e-6 + 1e-30
+  require after >= before + F64(entries_per_deposit) * error_per_entry(supplied) * 0.99
+  claim after >= before + supplied * 9e-14 + 4e-39
 }
 
 proof fn deposit_adds_up(
