@@ -1,11 +1,11 @@
 # Notes
 
 ## Open questions about the spec
-- **When does a mineral stop, if it lives only on the wall rock that its own crystals melt?** Once
-  it has run out of something that the wall rock has, and nothing else is growing, each step's
-  crystals are a fraction of the last's, and never quite nothing. Here its "to °C" is the last step
-  at which it takes any mass that single precision can hold, about 1e-45. No printed mass depends on
-  this.
+- **How should `--labels` show several samples at one step of a path?** The ticket gives a row one
+  name and one outcome, but similar lavas often share a step. Here that step's row is repeated for
+  each of them, in the report's order, so that none is lost and each cell has one value. The plot is
+  the same, but the table then has more rows than it does without `--labels`. The other way would be
+  to join the names, and the outcomes, in one row.
 
 ## Rules that must always hold
 1. No element is made or lost: what's in the liquid and the crystals adds up to the starting mixture
@@ -20,6 +20,9 @@
 8. On each path that's shown, a mineral that formed gets a warning exactly when its total is outside
    the limits.
 9. With r of 0, a candidate's path is exactly what it is without `assimilate`.
+10. A label never disagrees with the report for the same files and `--top`, in its path, its
+    temperature or its outcome.
+11. The paths, their order and their numbers are the same with `--labels` as without it.
 
 ## Other rules that a user would notice
 - Water goes from 0 to 99 wt%, wall rock from 0 to 100% and r from 0 to 0.99, in hundredths.
@@ -34,6 +37,9 @@
   magma solid, even in that same step. `wall-solidus` is refused without `assimilate`.
 - A mineral forms only while its thresholds hold, so it can stop and start again. One that ran out
   of something forms again if wall rock brings more.
+- A mineral that lives only on the wall rock that its own crystals melt dwindles without stopping.
+  Its "to °C" is the last step at which it takes any mass that single precision can hold, about
+  1e-45. No printed mass depends on this.
 - A mineral that took nothing never formed, even if it was on, and gets no warning.
 - Samples have no order. Each is placed by its makeup alone, whatever its row in the file.
 - Nothing is placed between steps, so the size of a step decides what fits.
@@ -67,5 +73,8 @@
   wall rock, and then to less r.
 - The report and `--csv` show r and what was assimilated whenever there's an `assimilate` line, even
   `assimilate 0`.
+- A label's name is quoted as the header's names are. One that a spreadsheet could run as a formula,
+  such as `=A1`, gets a `'` before it. An unusual one, such as `#3`, is put in quotes, and so is its
+  outcome, but the row's numbers never are.
 - The map is at most 64 by 25 cells. In a larger grid, each cell shows its best candidate. Its rows
   are r if `wall` has one value and r has several. Otherwise a cell covers every r.
