@@ -16,7 +16,8 @@ data Options {
   samples: cli.File,  // the lava analyses, as CSV
   top: Top = 3,       // how many of the best paths to show
   csv: Bool,          // print those paths step by step, in place of the report
-}
+  labels: Bool,       // with --csv, name each sample and its outcome at its step
+} where csv or not labels, "--labels needs --csv"
 
 Options is cli.Cli { rules as "RULES", samples as "SAMPLES", top as "-n --top" }
 
@@ -36,7 +37,7 @@ fn run(options: Options) {
   analyses = load(options.samples, text => samples.parse(text, rules.elements))
   results = search.run(rules, analyses.samples, options.top)
   output = if options.csv {
-    plot_data.csv_text(rules, results.best)
+    plot_data.csv_text(rules, analyses.samples, results.best, has_labels: options.labels)
   } else {
     report.text(rules, analyses, results)
   }

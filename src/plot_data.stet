@@ -1,14 +1,16 @@
 // The best paths, step by step, for plotting in a spreadsheet.
 import csv
+import ./diagnosis { Diagnosis, Finding }
 import ./history { History }
 import ./report { rounded }
 import ./rules { Rules, water_name }
+import ./samples { Sample }
 import ./trial { Trial }
 
 // Any more would be the noise of single precision.
 const digits = 6
 
-pub fn csv_text(rules: Rules, best: [Trial]) -> Text {
+pub fn csv_text(rules: Rules, samples: [Sample], best: [Trial], has_labels: Bool) -> Text {
   var out = csv.Writer.for_people(',', line_ending: :lf)
   headings: List<Text> = if rules.has_assimilate_line {
     ["path", "water", "wall", "r", "celsius", "melt", "assimilated"]
@@ -19,11 +21,16 @@ pub fn csv_text(rules: Rules, best: [Trial]) -> Text {
   for heading in headings { out.write_cell(heading) }
   for element in rules.elements { out.write_cell(element.name) }
   out.write_cell(water_name)
+  if has_labels {
+    for heading in ["sample", "outcome"] { out.write_cell(heading) }
+  }
+
   out.end_row()
 
   for index, trial in best {
     candidate = rules.candidate(trial.number)
     history = History(rules, candidate)
+    diagnosis: Diagnosis? = if has_labels { Diagnosis(trial, samples, history) } else { none }
     for step, liquid in history.liquids {
       var place: List<Text> = [
         "{index + 1}",
@@ -38,9 +45,44 @@ pub fn csv_text(rules: Rules, best: [Trial]) -> Text {
         place.push((history.assimilated[step] * 100.0).to_fixed(3))
       }
 
-      out.write_row(place + liquid.map(concentration => rounded(F64(concentration), digits)))
+      numbers = place + liquid.map(concentration => rounded(F64(concentration), digits))
+      if diagnosis is some(found) {
+        for label in labels_at(step, samples, found) { write_labeled(edit out, numbers, label) }
+      } else {
+        out.write_row(numbers)
+      }
     }
   }
 
   out.take_text()
+}
+
+data Label { name: Text = "", outcome: Text = "" }
+
+// Returns a label for each sample that the report shows at this step, in the report's order, or
+// else a blank one. Each label gets a row of its own.
+fn labels_at(step: Size, samples: [Sample], diagnosis: Diagnosis) -> List<Label> {
+  labels = labels_for(step, samples, "placed", diagnosis.placed)
+    + labels_for(step, samples, "unexplained", diagnosis.unexplained)
+  if labels.is_empty() { [Label {}] } else { labels }
+}
+
+fn labels_for(step: Size, samples: [Sample], outcome: Str, findings: [Finding]) -> List<Label> {
+  var labels = List<Label>()
+  for finding in findings {
+    if finding.step == step {
+      labels.push(Label { name: samples[finding.sample].name, outcome })
+    }
+  }
+
+  labels
+}
+
+// This goes cell by cell, as the header does. Given a whole row with a name such as #3, the writer
+// would put the numbers in quotes too.
+fn write_labeled(edit out: csv.Writer, numbers: [Text], label: Label) {
+  for number in numbers { out.write_cell(number) }
+  out.write_cell(label.name)
+  out.write_cell(label.outcome)
+  out.end_row()
 }
