@@ -59,15 +59,42 @@ pub fn csv_text(rules: Rules, samples: [Sample], best: [Trial], has_labels: Bool
 
 data Label { name: Text = "", outcome: Text = "" }
 
+spec fn times_labeled(labels: [Label], name: Str, outcome: Str) -> Int {
+  labels.count(label => label.name == name and label.outcome == outcome)
+}
+
+spec fn times_found(findings: [Finding], samples: [Sample], name: Str, step: Size) -> Int {
+  findings.count(found => {
+    found.step == step and found.sample < samples.size and samples[found.sample].name == name
+  })
+}
+
 // Returns a label for each sample that the report shows at this step, in the report's order, or
 // else a blank one. Each label gets a row of its own.
 fn labels_at(step: Size, samples: [Sample], diagnosis: Diagnosis) -> List<Label> {
+  // Each name has each outcome exactly as often as the diagnosis has it so at this step.
+  claim every name: Text {
+    times_labeled(result, name, "placed") == times_found(diagnosis.placed, samples, name, step)
+      and times_labeled(result, name, "unexplained")
+        == times_found(diagnosis.unexplained, samples, name, step)
+  }
+
+  // No step loses its row, and any other label is blank and alone.
+  claim result.size >= 1
+  claim result == [Label { name: "", outcome: "" }]
+    or every label in result { label.outcome == "placed" or label.outcome == "unexplained" }
+
   labels = labels_for(step, samples, "placed", diagnosis.placed)
     + labels_for(step, samples, "unexplained", diagnosis.unexplained)
   if labels.is_empty() { [Label {}] } else { labels }
 }
 
 fn labels_for(step: Size, samples: [Sample], outcome: Str, findings: [Finding]) -> List<Label> {
+  claim every label in result { label.outcome == outcome }
+  claim every name: Text {
+    times_labeled(result, name, outcome) == times_found(findings, samples, name, step)
+  }
+
   var labels = List<Label>()
   for finding in findings {
     if finding.step == step {
