@@ -199,3 +199,19 @@ test "a rock is said to be scaled exactly if its total rounds to over 100" (_run
   printed = report_of(rules_text, "id,E0,E1,E2,E3,E4\na,0,0,0,0,0")
   expect printed.cut('\n').1?.cut_text("No candidate fits").0 == expected
 }
+
+// The wall rock brings back a tenth of the P2O5 that each step's crystals took, or less.
+test "a mineral that dwindles on the wall rock it melts ends where single precision does" {
+  rules_text = """
+    water 0
+    wall 0
+    assimilate 0.5
+    cool 1200 to 1100 by 1
+    element P2O5 wt% 0.4 8 0.1
+    mineral apatite
+      below 1300
+      rate 5
+      contains P2O5 40
+    """
+  expect report_of(rules_text, "id,P2O5\nA,0.4").contains("\n  apatite     1199   1167     1.1\n")
+}
