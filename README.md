@@ -26,6 +26,24 @@ take 2 ms, and the two million of examples/sweep.rules and sweep.csv take 8 ms a
 with r take 50 ms and 4 MB: that's examples/afc.rules with `water 0 to 3.98 by 0.02`,
 `wall 0 to 19.8 by 0.2` and `assimilate 0 to 0.99 by 0.01`.
 
+## Marking the lavas on a plot
+
+With `--csv`, `--labels` adds two columns after `H2O`. On the row of the step where the report shows
+a sample on that path, they have its name and its outcome, `placed` or `unexplained`. On other rows
+they're empty.
+
+    tmp/magmas examples/arc.rules examples/lavas.csv --top 1 --csv --labels
+
+This is part of what that prints, with most of the elements left out:
+
+    path,water,wall,celsius,melt,SiO2,...,Ni,Rb,Sr,Ba,H2O,sample,outcome
+    1,2.00,8.00,1196.0,98.964,51.9317,...,156.284,21.8712,364.655,181.519,2.02094,,
+    1,2.00,8.00,1195.0,98.835,51.9482,...,154.068,21.9003,365.139,181.76,2.02357,AV-1,placed
+    1,2.00,8.00,1194.0,98.707,51.9647,...,151.883,21.9294,365.624,182.001,2.0262,,
+
+A row's numbers are the path's, and not the lava's own analysis. If several samples share a step,
+its row is repeated for each of them, so the table can be longer than it is without `--labels`.
+
 ## The rules file
 
     water 0 to 4 by 0.5       # wt% of the starting mixture. A single number will do too
@@ -179,6 +197,11 @@ For a candidate that isn't shown, the proof starts from the samples and the liqu
 is given. It's only tested that those are all the samples and the candidate's own liquids, and that
 the search overlooks no sample's nearest step. So are reading the files, the map's other symbols,
 laying the rows out and joining them into the report, and the rest of what's printed.
+
+**Labels.** Proved: given the step and the outcome that were found for each sample, a step's labels
+name exactly the samples that are there, each with its outcome, and no step is left without a row.
+Finding those steps and writing the rows are only tested. So is that the labels agree with the
+printed report, and that the paths and their numbers are the same as without them.
 
 **Skipping and ranking.** Proved:
 - The first tile is the whole grid, and a split covers its tile exactly once.

@@ -35,6 +35,10 @@ expect_exit 0 "$PROGRAM" "$rules" "$lavas" --top 1
 expect_text out '  olivine adds up to 91.8 wt%, so its makeup is not what the rules give.'
 expect_text out '  clinopyroxene adds up to 97.4 wt%, so its makeup is not what the rules give.'
 
+# The README's example of labels.
+expect_exit 0 "$PROGRAM" "$rules" "$lavas" --top 1 --csv --labels
+expect_text out '154.068,21.9003,365.139,181.76,2.02357,AV-1,placed'
+
 # Showing every path checks each score against its verdict, and the count has to agree with those.
 expect_exit 0 "$PROGRAM" "$rules" "$lavas" --top 1000
 expect_text out "$(grep -c '^Path .*, fit$' out) candidates fit every sample"
@@ -98,6 +102,13 @@ expect_text out 'Path 1: 2 wt% water, 8% wall rock, fit'
 sed 's/^cool .*/cool 3000 to 0 by 0.1/' "$examples/afc.rules" > longest
 expect_exit 0 "$PROGRAM" longest "$examples/afc.csv" --top 20
 expect_text out 'Path 1: 2 wt% water, 0% wall rock, r 0.3, fit'
+
+# Labels on those paths leave their numbers alone. A step that has several samples is repeated.
+expect_exit 0 "$PROGRAM" longest "$examples/afc.csv" --csv
+mv out unlabeled
+expect_exit 0 "$PROGRAM" longest "$examples/afc.csv" --csv --labels
+[ "$(grep -c ',placed$' out)" = 18 ] || { echo "expected six labels on each path"; exit 1; }
+sed 's/,[^,]*,[^,]*$//' out | uniq | cmp - unlabeled
 
 # The largest grid that they allow, with no cooling so that it's quick.
 printf 'water 0 to 99 by 0.01\nwall 0 to 100 by 0.01\ncool 900\n' > widest
