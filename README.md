@@ -170,65 +170,66 @@ off though there's no warning, and a sample may be placed before the steps that 
 
 ## What's proved and what's tested
 
+Reading the files is only tested, so the proofs start from the rules and the samples as they were
+read. What's printed is only tested too, apart from the few things that are named here.
+
 **Mass.** Proved, for every candidate that's cooled:
 - A crystal never takes more of an element than the liquid holds, or less than nothing.
-- Over the whole path, what's left of each element and all that crystals took of it add up to its
-  mass in the starting mixture plus its share of the wall rock melted. That's to one part in a
-  million of that sum, plus 1e-30 of the mixture's mass. It's proved for up to 100 million entries:
-  the steps, times the minerals and all that they take up, and 25 for each step that can melt.
+- No element is made or lost. What's left of it and all that crystals took add up to what the
+  starting mixture and the melted wall rock brought, to one part in a million (plus 1e-30 of the
+  mixture's mass). This covers even the longest path, for up to 3,300 minerals and `contains` or
+  `partition` entries in all.
 
-Working out the mixture and the wall rock's makeup, how much a crystal asks for, what it weighs, how
-much wall rock melts and when, and the liquid's concentrations are only tested. So is that r of 0
-leaves a path as it is without `assimilate`.
+It isn't proved that a crystal takes the *right* amount. That's only tested, as are the makeup of
+the mixture and of the wall rock, how much wall rock melts and when, the liquid's concentrations,
+and that r of 0 leaves a path as it is without `assimilate`.
 
 **Fits.** Proved:
-- A candidate is only counted as a fit, put in the ranges of water, wall rock and r, or marked `#`,
-  if for every sample some liquid on its path has each required element within its uncertainty. That
-  allows for rounding. The count, the ranges and each `#` are exactly those of the scores that were
-  recorded, and a tile's bound can't be recorded as one.
-- The verdict on a path that's shown lists every sample exactly once. A sample is placed exactly
-  when each required element is within its uncertainty at the step of that path that was chosen for
-  it, and the path is a fit exactly when that goes for every sample.
-- The ranking's rows and each path's heading say "fit" exactly when the verdict does, and the table
-  of samples has each one once, with the verdict's outcome. The line about fits begins with their
-  count, and a row of the map has `#` exactly where a cell has a fit.
+- A candidate is only counted as a fit, or marked `#`, if each sample matches some liquid on its
+  path, with every required element within its uncertainty. The count of fits, their ranges and
+  each `#` come only from candidates that were really cooled.
+- Each path that's shown lists every sample exactly once. A sample is judged at one step of the
+  path, and is placed exactly when it matches the liquid there. The path is a fit exactly when every
+  sample is placed.
+- The report prints those results: "fit" or "no fit" in the ranking and in each path's heading, each
+  sample's outcome, the count of fits, and each `#` within its row of the map.
 
-For a candidate that isn't shown, the proof starts from the samples and the liquids that the search
-is given. It's only tested that those are all the samples and the candidate's own liquids, and that
-the search overlooks no sample's nearest step. So are reading the files, the map's other symbols,
-laying the rows out and joining them into the report, and the rest of what's printed.
+Choosing the best step for a sample is only tested, on every path. So **it's tested, and not proved,
+that an unexplained sample matches no step, and that no fit is missed.** For a path that isn't
+shown, it's also only tested that the search is given all the samples and that path's own liquids.
 
-**Labels.** Proved: given the step and the outcome that were found for each sample, a step's labels
-name exactly the samples that are there, each with its outcome, and no step is left without a row.
-Finding those steps and writing the rows are only tested. So is that the labels agree with the
-printed report, and that the paths and their numbers are the same as without them.
+**Labels.** Proved: the labels made for a step name exactly the samples that were found there, each
+with its outcome. A step with no sample gets one blank label. It's only tested that the rows carry
+those labels, that they agree with the printed report, and that the paths and their numbers are the
+same as without `--labels`.
 
-**Skipping and ranking.** Proved:
-- The first tile is the whole grid, and a split covers its tile exactly once.
-- No part of the search loses or repeats a candidate. Each is queued, in a job, dropped or counted,
-  and only one of those, so no fit is counted twice. There's always a job while a tile is queued.
-- A tile is only dropped if no score up to its bound could fit, be ranked or change the map, then or
-  at any later time.
-- The paths that are shown are in order by their own verdicts, and none is there twice.
-- A cooled candidate is only left out of the ranking if that's full and it beats none of those in
-  it, or if it places nothing in the first, quicker search. Searching again when such a path is
-  needed, and showing all of the ranking, are only tested.
+**Ranking.** Proved:
+- The paths that are shown are in order, by samples placed and then by misfit, and none is there
+  twice. Working out the misfit is only tested.
+- A cooled candidate that places a sample is only left out of the ranking if that's full, and it
+  beats none of those in it. It's only tested that candidates that place nothing fill any spare
+  places, and that all of the ranking is shown.
 
-These take it on trust that std's `parallel.work_through` runs each job once and hands it back.
+**Skipping.** The search cuts the grid into tiles of neighboring candidates, and works out a bound
+for each, which is the best that any of its candidates could do. Proved:
+- The first tile is the whole grid, and no single step of the search loses or repeats a candidate.
+  Running those steps together until none is left, on several cores, is only tested.
+- A tile is only skipped if, going by its bound, none of its candidates could fit, be ranked or
+  change the map.
 
-**The bounds themselves are only tested:** that every path stays inside its tile's envelope, that no
-candidate beats the bound or needs more steps, and that each allowance for rounding or for large
-steps does its job. So it's tested, and not proved, that the report is the same as if every
-candidate had been cooled. The tests compare it with a plain search that cools and judges them all.
+The bounds themselves are only tested, and so is stopping a path early once it has passed every
+sample. So **it's tested, and not proved, that the report is the same as if every candidate had been
+cooled.** The tests compare it with a plain search that cools and judges them all.
 
-**Checked on every run,** and the program stops if one fails:
-- Each path that's shown is cooled again, alone, and its verdict and misfit agree with the score
-  that ranked it.
-- No candidate is ranked with two scores. The proof of the ranking relies on this check.
-- The crystals' masses and the wall rock melted that are reported for such a path balance its
-  liquid, element by element, to one part in a million.
+**Checked on every run,** and the program stops if one fails. The proofs of the ranking rely on the
+first two, and the proof of the mass on the last.
+- Each path that's shown is cooled again, alone, and must place as many samples, with the same
+  misfit, as it did when it was ranked.
+- No candidate is ranked with two different results.
+- On each path that's shown, the crystals and the melted wall rock balance the liquid, element by
+  element, to one part in a million.
 - No step melts more than the starting mass, adds more of an element than the wall rock brought, or
-  leaves over twice the starting mass of one. The proof of the mass relies on these checks.
+  leaves over twice the starting mass of one.
 
 **The notes on the input are only tested,** each on drawn inputs: that a misspelled column is
 refused, that unmeasured elements and scaled rocks are named, and that a mineral gets a warning
@@ -236,4 +237,6 @@ exactly when a plain model's total is outside the limits.
 
 **Also only tested:** the cooling agrees with a plain model, with Rayleigh's law, with the lever
 rule and with DePaolo's equation; a lane isn't affected by its neighbors; the search ends; and the
-elements that are named are right.
+elements that are named are right. Rayleigh's law is only tested for a mineral that has enough of
+all that it `contains`. Where one runs short, it can take far too little of an element with a large
+coefficient, which is an open bug in REVIEWS.md.
