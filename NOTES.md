@@ -1,11 +1,7 @@
 # Notes
 
 ## Open questions about the spec
-- **How should `--labels` show several samples at one step of a path?** The ticket gives a row one
-  name and one outcome, but similar lavas often share a step. Here that step's row is repeated for
-  each of them, in the report's order, so that none is lost and each cell has one value. The plot is
-  the same, but the table then has more rows than it does without `--labels`. The other way would be
-  to join the names, and the outcomes, in one row.
+None.
 
 ## Rules that must always hold
 1. No element is made or lost: what's in the liquid and the crystals adds up to the starting mixture

@@ -42,7 +42,8 @@ This is part of what that prints, with most of the elements left out:
     1,2.00,8.00,1194.0,98.707,51.9647,...,151.883,21.9294,365.624,182.001,2.0262,,
 
 A row's numbers are the path's, and not the lava's own analysis. If several samples share a step,
-its row is repeated for each of them, so the table can be longer than it is without `--labels`.
+its row is repeated for each of them, in the report's order, so the table can be longer than it is
+without `--labels`.
 
 ## The rules file
 
