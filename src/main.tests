@@ -880,3 +880,112 @@ test "a name is written as it is in the header, and leaves the numbers alone" wi
     ]
   })
 }
+
+test "a sulfide that runs out of sulfur takes copper by Rayleigh's law" with scenarios {
+  rules = """
+    water 0
+    wall 0
+    cool 1200 to 1100 by 1
+    element S ppm 1000 0 10 optional
+    element Cu ppm 100 0 5%
+    mineral sulfide
+      below 1200
+      rate 1
+      contains S 350000
+      partition Cu 1000
+    """
+  expected = """
+    Cooled 1 candidate from 1200 to 1100 °C in 100 steps, against 1 sample.
+      Not measured in any sample: S
+    1 candidate fits every sample, with 0 wt% water and 0% wall rock.
+
+    Wall rock %
+      0  #
+         0  water wt%
+      . no sample placed   - under half   + half or more   # fit
+
+    Best paths
+      path  water wt%  wall rock %  placed  misfit  verdict
+         1       0.00         0.00     1/1   0.013  fit
+
+    Path 1: 0 wt% water, 0% wall rock, fit
+      mineral  from °C  to °C  mass %
+      sulfide     1199   1199     0.3
+
+      sample  outcome    °C  melt %  misses
+      A       placed   1199    99.7
+
+      Every measured element is explained.
+
+    """
+  with_tool(() => {
+    expect run_on(rules, "id,Cu\nA,5.74\n") == CommandResult { stdout: expected }
+  })
+}
+
+test "a sulfide runs short after another mineral, in a wet magma that melts its walls"
+    with scenarios {
+  rules = """
+    water 4
+    wall 0
+    assimilate 0 to 0.4 by 0.4
+    cool 1200 to 1170 by 10
+    element MgO wt% 12 1 0.3
+    element S ppm 500 3000 20 optional
+    element Cu ppm 100 40 10%
+    mineral olivine
+      below 1300
+      rate 0.8
+      contains MgO 45
+    mineral sulfide
+      below 1300
+      rate 0.5
+      contains S 350000
+      partition Cu 600
+    """
+  expected = """
+    Cooled 2 candidates from 1200 to 1170 °C in 3 steps, against 2 samples.
+      Not measured in any sample: S
+    1 candidate fits every sample, with 4 wt% water, 0% wall rock and r 0.
+
+    Assimilation r
+      0.4  +
+        0  #
+           4  water wt%
+      . no sample placed   - under half   + half or more   # fit
+
+    Best paths
+      path  water wt%  wall rock %     r  placed  misfit  verdict
+         1       4.00         0.00  0.00     2/2   0.413  fit
+         2       4.00         0.00  0.40     1/2   0.669  no fit
+
+    Path 1: 4 wt% water, 0% wall rock, r 0, fit
+      mineral  from °C  to °C  mass %
+      olivine     1190   1170    21.4
+      sulfide     1190   1190     0.1
+
+      sample  outcome    °C  melt %  assimilated %  misses
+      A       placed   1190    92.1            0.0
+      B       placed   1170    78.5            0.0
+
+      Every measured element is explained.
+
+    Path 2: 4 wt% water, 0% wall rock, r 0.4, no fit
+      mineral  from °C  to °C  mass %
+      olivine     1190   1170    22.1
+      sulfide     1190   1170     0.2
+
+      sample  outcome        °C  melt %  assimilated %  misses
+      A       placed       1190    95.3            3.1
+      B       unexplained  1170    86.6            8.9  MgO 2.5 ± 0.3, path has 2.022
+                                                        Cu 50 ± 5, path has 36.65
+
+      fails to explain            samples above  samples below
+      MgO               required              1              0
+      Cu                required              1              0
+
+    """
+  with_tool(() => {
+    expect run_on(rules, "id,MgO,Cu\nA,9.05,44\nB,2.5,50\n") == CommandResult { stdout: expected }
+  })
+}
