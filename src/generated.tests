@@ -107,6 +107,37 @@ pub fn any_coarse_rules() -> Rules {
   rules_file.parse(text)
 }
 
+// The second mineral soon runs short of S, and wall rock may bring it a little more at each step.
+// Its coefficients are on both sides of 1, where its uptake bends opposite ways as it's cut.
+pub fn any_starved_rules() -> Rules {
+  (a, b) = sim.one_of([(50, 10), (90, 5), (60, 40)])
+  var text = """
+    water {sim.one_of(["0", "4 to 4.02 by 0.01", "40"])}
+    wall {sim.one_of(["0 to 0.04 by 0.01", "0 to 100 by 12.5"])}
+    cool {sim.one_of([2, 6, 20])} to 0 by {sim.one_of([1, 2])}
+    element A wt% {a} {a} 1
+    element B wt% {b} {sim.one_of([b, 1])} 0.25
+    element C ppm 90 {sim.one_of([90, 20])} 2
+    element S wt% {sim.one_of(["0.1", "0", "1.5", "1e-5"])} {sim.one_of(["0.3", "0", "2"])} 1 optional
+    mineral steady
+    below 3000
+    rate {sim.one_of(["0", "0.5", "4"])}
+    needs B above {sim.one_of([0, b - 1])}
+    partition B 3
+    mineral starved
+    below 3000
+    rate {sim.one_of(["1", "0.1", "10", "20"])}
+    contains S {sim.one_of([35, 10])}
+
+    """
+  text += "partition C {sim.one_of(["1000", "30", "0.5", "1e7"])}\n"
+  for component in ["A", "B", "H2O"] {
+    text += "partition {component} {sim.one_of(["0", "0.5", "0.9", "1", "2"])}\n"
+  }
+
+  rules_file.parse(text)
+}
+
 // Each sample is on or near the path of one of three candidates, so that some paths fit them all.
 pub fn any_samples(rules: Rules, count: Int) -> List<Sample> {
   var text = "name,A,B,C\n"

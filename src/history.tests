@@ -1,7 +1,8 @@
 import sim
 import ./cooling { Transfer }
 import ./generated {
-  any_assimilating_rules, any_coarse_rules, any_gentle_rules, any_rules, assimilating,
+  any_assimilating_rules, any_coarse_rules, any_gentle_rules, any_rules, any_starved_rules,
+  assimilating,
 }
 import ./plain
 import ./rules { Mineral }
@@ -152,9 +153,9 @@ fn Model.grow(edit self, mineral: Mineral, degrees: F64) {
     mass = max(mass - crystal * content.fraction, 0.0)
   }
 
+  left = if crystal < full { 1.0 - crystal / before } else { remaining }
   for partition in mineral.partitions {
-    share = 1.0 - remaining.pow(partition.coefficient)
-    @masses[partition.component] *= 1.0 - share * crystal / full
+    @masses[partition.component] *= left.pow(partition.coefficient)
   }
 
   shortfall = crystal - (before - @masses.sum())
@@ -268,6 +269,25 @@ test "a mineral that runs short leaves none of something, and stops for good" (m
     (_, _, _, _) => {},
     (_, _) => {},
   )
+}
+
+test "a mineral that runs short takes what it would at a rate that's just enough" (_run: u8) {
+  var rules = any_starved_rules()
+  rules.temperatures.truncate(2)
+  if Sim.below(2) == 1 { rules = assimilating(rules) }
+  candidate = rules.candidate(Sim.below(rules.candidate_count()))
+  rules.minerals[1].rate = sim.one_of([0.3, 0.9, 1.0])
+  starved = History(rules, candidate)
+
+  scarce = rules.minerals[1].contents[0]
+  crystal = rules.mixture(candidate)[scarce.component] / scarce.fraction
+  share = crystal / (1.0 - (starved.crops[0]?.mass else 0.0))
+  degrees = F64(rules.temperatures[0] - rules.temperatures[1])
+  rules.minerals[1].rate = 1.0 - (1.0 - share).pow(1.0 / degrees)
+  for component, fed in History(rules, candidate).liquids[1] {
+    tolerance = 1e-5 * (fed + starved.liquids[0][component])
+    expect starved.liquids[1][component].is_near(fed, tolerance)
+  }
 }
 
 test "with r of 0, a path is exactly what it is without assimilation" (minerals: u8) {
