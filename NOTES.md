@@ -19,6 +19,8 @@ None.
 10. A label never disagrees with the report for the same files and `--top`, in its path, its
     temperature or its outcome.
 11. The paths, their order and their numbers are the same with `--labels` as without it.
+12. A mineral that runs short takes what it would if its rate were just enough to grow that mass in
+    that step.
 
 ## Other rules that a user would notice
 - Water goes from 0 to 99 wt%, wall rock from 0 to 100% and r from 0 to 0.99, in hundredths.

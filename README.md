@@ -130,8 +130,10 @@ other name, such as `MgO_sd`, is only listed as not used, and `--csv` doesn't sh
 At each step, a mineral is on if the new temperature is below its own and the previous step's liquid
 meets its thresholds. Those that are on grow in the order listed, and settle out for good.
 
-- Partitioned elements follow Rayleigh's law.
 - If something that a crystal `contains` runs short, the whole crystal grows that much less.
+- Partitioned elements follow Rayleigh's law, for the mass that's to grow after any such cut. If
+  that's a share g of the liquid that the minerals before it left, water included, the crystal takes
+  1 − (1 − g)^D of an element whose coefficient is D.
 - Rock that the rules don't list makes up the rest of a crystal, while there is any. A crystal
   weighs what it takes, so if you list all the major elements, give each mineral all of its own.
 - Water stays dissolved, and builds up in the liquid unless a mineral takes it.
@@ -237,7 +239,6 @@ refused, that unmeasured elements and scaled rocks are named, and that a mineral
 exactly when a plain model's total is outside the limits.
 
 **Also only tested:** the cooling agrees with a plain model, with Rayleigh's law, with the lever
-rule and with DePaolo's equation; a lane isn't affected by its neighbors; the search ends; and the
-elements that are named are right. Rayleigh's law is only tested for a mineral that has enough of
-all that it `contains`. Where one runs short, it can take far too little of an element with a large
-coefficient, which is an open bug in REVIEWS.md.
+rule and with DePaolo's equation; a mineral that runs short takes what it would at a rate that's
+just enough; a lane isn't affected by its neighbors; the search ends; and the elements that are
+named are right.

@@ -29,7 +29,7 @@ pub inline fn Gate.is_open(self, concentration: F32) -> Bool {
 pub data FixedUptake { component: Component, fraction: F32, reciprocal: F32 }
 
 // `fraction` is of what the liquid holds, for a step in which the crystal grows at its full rate.
-pub data PartitionedUptake { component: Component, fraction: F32 }
+pub data PartitionedUptake { component: Component, coefficient: F32, fraction: F32 }
 
 // A mineral's rules, worked out for one step of cooling.
 pub data Recipe {
@@ -59,6 +59,7 @@ fn Recipe.new(mineral: Mineral, degrees: F64) -> Recipe {
   // This is Rayleigh's law, which holds however large the step or the coefficient is.
   partitioned = mineral.partitions.map(partition => PartitionedUptake {
     component: partition.component,
+    coefficient: F32(partition.coefficient),
     fraction: F32(1.0 - remaining.pow(partition.coefficient)),
   })
 
@@ -212,7 +213,7 @@ pub simd fn Plan.cool(
         has_grown = true
         possible = recipe.possible_growth(stocks, wanted)
         announce(mineral, possible)
-        grown = recipe.grow(edit stocks, wanted, possible, (component, taken) => {
+        grown = recipe.grow(edit stocks, mass, wanted, possible, (component, taken) => {
           record(Transfer { step, mineral, component }, taken)
         })
 
@@ -406,20 +407,55 @@ inline fn Recipe.possible_growth(self, stocks: [Stock], wanted: Row) -> Row {
   possible
 }
 
-// Takes one step's crystals out of the liquid, and returns their mass.
+// How far a crystal grows in each lane.
+type Pace {
+  full: Row,      // This is 1 where it grows at its full rate, and otherwise 0.
+  log_left: Row,  // Where it's cut short, the logarithm of the share of the liquid that it leaves.
+  is_any_cut: Bool,
+}
+
+// Logarithms and powers are slow, so they're left out unless some lane grows part of its crystal.
+inline fn Pace.new(mass: Row, wanted: Row, possible: Row) -> Pace {
+  var full = zeros, cut = zeros, log_left = zeros
+  for k in 0..lanes {
+    full[k] = if (wanted[k] > 0.0) & (possible[k] >= wanted[k]) { 1.0 } else { 0.0 }
+    cut[k] = if possible[k] < wanted[k] { possible[k] } else { 0.0 }
+  }
+
+  is_any_cut = is_any_positive(cut)
+  if is_any_cut {
+    for k in 0..lanes {
+      log_left[k] = if cut[k] > 0.0 { (-cut[k] / mass[k]).log1p() } else { 0.0 }
+    }
+  }
+
+  Pace { full, log_left, is_any_cut }
+}
+
+// Returns the share of a component that Rayleigh's law gives to each lane's crystal.
+inline fn Pace.share(self, uptake: PartitionedUptake) -> Row {
+  var share = zeros
+  for k in 0..lanes { share[k] = uptake.fraction * @full[k] }
+  if @is_any_cut {
+    for k in 0..lanes { share[k] -= (uptake.coefficient * @log_left[k]).expm1() }
+  }
+
+  share
+}
+
+// Takes one step's crystals out of a liquid of this mass, and returns their mass.
 inline fn Recipe.grow(
   self,
   edit stocks: [Stock],
+  mass: Row,
   wanted: Row,
   possible: Row,
   record: fn(Component, Row),
 ) -> Row {
   claim draws_on(old stocks, stocks, @fixed.size + @partitioned.size + 1)
 
-  var pace = zeros, grown = zeros, request = zeros
-  for k in 0..lanes {
-    pace[k] = if wanted[k] > 0.0 { possible[k] / wanted[k] } else { 0.0 }
-  }
+  pace = Pace(mass, wanted, possible)
+  var grown = zeros, request = zeros
 
   // What limits it is taken whole, or rounding would leave a trace for minerals to grow from.
   for uptake in @fixed {
@@ -436,7 +472,8 @@ inline fn Recipe.grow(
     invariant draws_on(old stocks, stocks, @fixed.size + done)
 
     edit stock = stocks[uptake.component]
-    for k in 0..lanes { request[k] = stock.held[k] * uptake.fraction * pace[k] }
+    share = pace.share(uptake)
+    for k in 0..lanes { request[k] = stock.held[k] * share[k] }
     record(uptake.component, settle(edit stock, request, edit grown))
   }
 

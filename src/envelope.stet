@@ -170,16 +170,21 @@ inline fn Envelope.grow(
   supply = @low.supply(recipe, least.per_rock)
 
   // A mineral that may be short of something isn't sure to grow at its full rate.
-  var pace = on, slack = zeros
+  var pace = on, ample = zeros, slack = zeros, bend = zeros
   water = @high.amounts[@high.amounts.size - 2]
   for k in 0..lanes {
-    pace.must[k] = if supply[k] >= most.wanted[k] { on.must[k] } else { 0.0 }
+    ample[k] = if supply[k] >= most.wanted[k] { 1.0 } else { 0.0 }
+    pace.must[k] = on.must[k] * ample[k]
+
+    // Part of a crystal takes less than that part of what a whole one does, where a coefficient is
+    // under 1. The shortfall is at most `growth` squared of the liquid.
+    bend[k] = (1.0 - ample[k]) * recipe.growth * most.wanted[k]
 
     // The rounding of the water that's taken counts too, since unlisted rock makes up for it.
     slack[k] = (water[k] * most.per_rock[k]).mul_add(drift, drift)
   }
 
-  (for_low, for_high) = @take_unlisted(least, most, pace, slack)
+  (for_low, for_high) = @take_unlisted(least, most, pace, slack, bend)
   if is_melting {
     @least_melt.count(pace.must, for_low.loss, least.water, @low.rock)
     @most_melt.count(pace.may, for_high.loss, most.water, @high.rock)
@@ -191,9 +196,10 @@ inline fn Envelope.grow(
     return
   }
 
-  // Where it's in doubt, it grows at anything from none of its rate to all of it. A ratio moves one
-  // way as that pace rises, so only the two ends matter. Each bound's rock follows the end that's
-  // worst for it, and `boost` and `keep` try the other end for the components that are taken.
+  // Where it's in doubt, each bound's rock follows what's worst for it, which is no crystal or a
+  // whole one, and `boost` and `keep` try the other end for the components that are taken. A ratio
+  // is always least at one of those ends. But it can peak between them, so where a crystal may be
+  // cut short, the high bound keeps its amounts whole.
   // A lag can't begin until wall rock has stopped melting, which would change a step's effect.
   if not is_melting {
     pace = @advance_lag(mineral, recipe, temperature, pace, supply, for_low, for_high)
@@ -202,8 +208,8 @@ inline fn Envelope.grow(
   var boost = zeros, keep = zeros, doubted_low = copy for_low
   for k in 0..lanes {
     doubt = pace.may[k] - pace.must[k]
-    boost[k] = doubt.mul_add(least.listed[k] - 0.5 * slack[k], 1.0)
-    keep[k] = doubt * (1.0 - (most.listed[k] - 0.5 * slack[k]))
+    boost[k] = doubt.mul_add(greater(least.listed[k] - bend[k], 0.0) - 0.5 * slack[k], 1.0)
+    keep[k] = doubt * (1.0 - (most.listed[k] * ample[k] - 0.5 * slack[k]))
     doubted_low.loss[k] = if doubt > 0.0 { -slack[k] } else { for_low.loss[k] }
   }
 
@@ -224,6 +230,7 @@ inline fn Envelope.take_unlisted(
   most: Crystal,
   pace: Switches,
   slack: Row,
+  bend: Row,
 ) -> (Portion, Portion) {
   unlisted = @low.amounts.size - 1
   var low = @low.amounts[unlisted], high = @high.amounts[unlisted]
@@ -237,7 +244,7 @@ inline fn Envelope.take_unlisted(
     @strain[k] = pace.may[k].mul_add((most_loss[k] + most.water[k]).abs(), @strain[k])
 
     least_rest = greater(least_dry - most.listed[k] - 0.25 * slack[k], 0.0)
-    most_rest = greater(most_dry - least.listed[k] + 0.25 * slack[k], 0.0)
+    most_rest = greater(most_dry - least.listed[k] + bend[k] + 0.25 * slack[k], 0.0)
     low[k] = greater((-pace.may[k] * most_rest).mul_add(@low.rock[k], low[k]), 0.0)
     high[k] = greater((-pace.must[k] * least_rest).mul_add(@high.rock[k], high[k]), trace_amount)
   }

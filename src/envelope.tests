@@ -1,6 +1,7 @@
 import sim
 import ./generated {
-  any_assimilating_rules, any_coarse_rules, any_gentle_rules, any_rules, any_tile,
+  any_assimilating_rules, any_coarse_rules, any_gentle_rules, any_rules, any_starved_rules,
+  any_tile, assimilating,
 }
 import ./plain
 import ./rules { Rules }
@@ -50,6 +51,12 @@ test "paths that melt wall rock stay inside their envelope" (minerals: u8) {
   for lane, tile in tiles {
     if limits(rules, tiles, lane) is some(by_step) { expect_enclosed(rules, tile, by_step) }
   }
+}
+
+test "paths where a mineral runs short stay inside their envelope" (assimilates: Bool) {
+  rules = if assimilates { assimilating(any_starved_rules()) } else { any_starved_rules() }
+  tile = any_tile(rules)
+  if limits(rules, [tile], 0) is some(by_step) { expect_enclosed(rules, tile, by_step) }
 }
 
 const sweep: [u8] = embed "../examples/sweep.rules"
@@ -192,6 +199,44 @@ test "the rounding of a very wet magma's water stays inside the envelope" {
     """)
   tile = Tile.whole(rules)
   expect_enclosed(rules, tile, limits(rules, [tile], 0) else panic("the lane was lost"))
+}
+
+// A whole crystal would leave B about level, and one that's cut to a third lowers it.
+test "a ratio that dips where a crystal is cut short stays inside the envelope" {
+  rules = rules_file.parse("""
+    water 0
+    wall 0
+    cool 1 to 0 by 1
+    element A wt% 60 0 1
+    element B wt% 40 0 1
+    element S ppm 30 0 1
+    mineral m
+      below 3000
+      rate 90
+      contains S 100 B 2
+      partition A 0.02
+    """)
+  tile = Tile.whole(rules)
+  expect_enclosed(rules, tile, limits(rules, [tile], 0) else panic("the lane was lost"))
+}
+
+// A whole crystal would need hardly any, and the half that grows takes half of what there is.
+test "the low bound allows for the unlisted rock that a cut crystal takes" {
+  rules = rules_file.parse("""
+    water 0
+    wall 0
+    cool 1 to 0 by 1
+    element A wt% 98.9 0 1
+    element S wt% 1 0 1
+    mineral m
+      below 3000
+      rate 20
+      contains S 10
+      partition A 0.9
+    """)
+  low = cool_envelope(Plan(rules), _ => {}).low
+  unlisted = 1.0 - plain.path(rules, rules.candidate(0))[1].sum() / 100.0
+  expect low.amounts[rules.unlisted()][0] / low.rock[0] <= unlisted
 }
 
 // No path is known that leaves its envelope without one of the allowances below, since the others

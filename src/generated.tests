@@ -118,7 +118,7 @@ pub fn any_starved_rules() -> Rules {
     element A wt% {a} {a} 1
     element B wt% {b} {sim.one_of([b, 1])} 0.25
     element C ppm 90 {sim.one_of([90, 20])} 2
-    element S wt% {sim.one_of(["0.1", "0", "1.5", "1e-5"])} {sim.one_of(["0.3", "0", "2"])} 1 optional
+    element S wt% {sim.one_of(["0.1", "0", "1.5", "1e-5"])} {sim.one_of(["0.3", "0", "1.5"])} 1 optional
     mineral steady
     below 3000
     rate {sim.one_of(["0", "0.5", "4"])}
@@ -126,13 +126,14 @@ pub fn any_starved_rules() -> Rules {
     partition B 3
     mineral starved
     below 3000
-    rate {sim.one_of(["1", "0.1", "10", "20"])}
+    rate {sim.one_of(["1", "0.1", "10", "20", "100"])}
     contains S {sim.one_of([35, 10])}
 
     """
   text += "partition C {sim.one_of(["1000", "30", "0.5", "1e7"])}\n"
-  for component in ["A", "B", "H2O"] {
-    text += "partition {component} {sim.one_of(["0", "0.5", "0.9", "1", "2"])}\n"
+  text += "{sim.one_of(["contains A 40", "partition A 0.5", "partition A 0.9", "partition A 2"])}\n"
+  for component in ["B", "H2O"] {
+    text += "partition {component} {sim.one_of(["0", "0.5", "0.9", "1", "2", "50"])}\n"
   }
 
   rules_file.parse(text)

@@ -77,8 +77,13 @@ fn Magma.grow(edit self, mineral: Mineral, degrees: F64) {
 
   for partition in mineral.partitions {
     edit held = @held[partition.component]
-    request = held * F32(1.0 - remaining.pow(partition.coefficient)) * (possible / wanted)
-    grown += withdraw(edit held, request)
+    share = if possible < wanted {
+      -(F32(partition.coefficient) * (-possible / @mass).log1p()).expm1()
+    } else {
+      F32(1.0 - remaining.pow(partition.coefficient))
+    }
+
+    grown += withdraw(edit held, held * share)
   }
 
   unlisted = @held.size - 1

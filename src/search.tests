@@ -1,5 +1,7 @@
 import sim
-import ./generated { any_assimilating_grid, any_gentle_rules, any_rules, any_samples }
+import ./generated {
+  any_assimilating_grid, any_gentle_rules, any_rules, any_samples, any_starved_rules, assimilating,
+}
 import ./history { History }
 import ./plain
 import ./rules { Candidate }
@@ -99,4 +101,11 @@ test "with r too, the results are exactly the plain search's" (minerals: u8, ext
   top = sim.one_of([3, 1, 20])
   results = run(rules, lavas, top)
   expect (results.best, plain.overview_of(results.survey)) == plain.search(rules, lavas, top)
+}
+
+test "where a mineral runs short too, the results are the plain search's" (assimilates: Bool) {
+  rules = if assimilates { assimilating(any_starved_rules()) } else { any_starved_rules() }
+  lavas = any_samples(rules, 1 + Sim.below(4))
+  results = run(rules, lavas, 3)
+  expect (results.best, plain.overview_of(results.survey)) == plain.search(rules, lavas, 3)
 }
