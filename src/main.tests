@@ -989,3 +989,32 @@ test "a sulfide runs short after another mineral, in a wet magma that melts its 
     expect run_on(rules, "id,MgO,Cu\nA,9.05,44\nB,2.5,50\n") == CommandResult { stdout: expected }
   })
 }
+
+const short_path = """
+  water 0
+  wall 0
+  cool 1220 to 1190 by 10
+  element SiO2 wt% 50 70 0.5
+  element MgO wt% 10 1 0.3
+  mineral olivine
+    below 1205
+    rate 0.4
+    needs MgO above 4
+    contains SiO2 40 MgO 45
+  """
+
+test "ditto marks are refused, at the row where the first one is" with scenarios {
+  (analyses, options, line) = each(
+    ("id,SiO2,MgO,site\nA,50,10,Avacha\nB,50.4,8.6,\"\nC,58,2,\"\nD,50.8,7,Koryak\n", "", 3),
+    (
+      "id,site,SiO2,MgO\nA,Avacha,50,10\nB,\"Avacha, top\",50.4,8.6\nC,\",58,2\nD,\",50.8,7\n",
+      "--csv --labels",
+      4,
+    ),
+  )
+
+  stderr = "magmas: a.csv:{line}: a cell holds a line break, and a stray quote (\") may be why\n"
+  with_tool(() => {
+    expect run_on(short_path, analyses, options) == CommandResult { exit_code: 1, stderr }
+  })
+}
