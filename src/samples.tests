@@ -151,3 +151,44 @@ test "elements whose names are alike each keep their own column" {
   expect parse("id,MgO,Co,CO,co\na,8,1,2,3", elements).unused_columns == ["co"]
   expect parse("id,MgO,Co,co\na,8,1,3", elements) fails Mistake { line: some(1), .. }
 }
+
+test "whatever quotes it has, a file gives each lava its own analysis or is refused" (count: u8) {
+  remarks = ["rim", `"`, `"`, "", `""`, `"a, b; c"`, `"a ""b"""`, `"rim`, `5"`, `" `]
+  lavas = List.filled_by(1 + Int(count % 5), number => {
+    Sample { name: "lava-{number}", measurements: [mgo(F64(number), 0.5)] }
+  })
+
+  var rows: List<List<Text>> = [["id", "MgO"]]
+  for number, lava in lavas { rows.push([lava.name, "{number}"]) }
+  for _ in 0..1 + Sim.below(2) {
+    at = 1 + Sim.below(rows[0].size)
+    for edit row in rows { row.insert(at, sim.one_of(remarks)) }
+  }
+
+  separator = sim.one_of([",", ";", "\t"])
+  text = rows.map(row => row.join(separator)).join(sim.one_of(["\n", "\r\n"]))
+  found = analyses(text) catch _ {
+    expect rows.any(row => row.any(cell => cell.count("\"") % 2 == 1))
+    return
+  }
+
+  expect found.samples == lavas
+}
+
+const broken_cell = `a cell holds a line break, and a stray quote (") may be why`
+
+test "a line break in any cell is refused, at the line where its row begins" (blanks: u8) {
+  var rows: List<List<Text>> = [
+    ["id", "MgO", "site"],
+    ["a", "8", "rim"],
+    ["", "", ""],
+    ["b", "4", ""],
+  ]
+  at = Sim.below(rows.size)
+  edit cell = rows[at][Sim.below(3)]
+  cell = "\"{cell}{sim.one_of(["\n", "\r\n", "\r", "\n\nmore, and, more, yet"])}\""
+
+  (separator, gap) = (sim.one_of([",", ";", "\t"]), Int(blanks % 3))
+  text = rows.map(row => " \n".repeat(gap) + row.join(separator)).join("\n")
+  expect refusal(text) == "{(at + 1) * (gap + 1)}: {broken_cell}"
+}
