@@ -21,6 +21,7 @@ None.
 11. The paths, their order and their numbers are the same with `--labels` as without it.
 12. A mineral that runs short takes what it would if its rate were just enough to grow that mass in
     that step.
+13. Every lava in a samples file is listed with its own analysis, or the file is refused.
 
 ## Other rules that a user would notice
 - Water goes from 0 to 99 wt%, wall rock from 0 to 100% and r from 0 to 0.99, in hundredths.
@@ -44,6 +45,7 @@ None.
 - Rounding decides at the exact edge of an uncertainty: 50.6 ± 0.6 misses a liquid of 50, while
   50.5 ± 0.5 is placed.
 - A samples file is refused if a required element is blank in any sample.
+- A line break in a cell is an LF or a CR, and is refused even in a row that's otherwise blank.
 - At least one element must be required, and no two elements, minerals or samples may share a name.
 - An uncertainty is at least 1e-9, so a value of 0 needs one that isn't a percentage. A partition
   coefficient is at most 1e9.

@@ -117,6 +117,10 @@ that the rules give. A column such as `MgO_err` states a sample's own uncertaint
 element may be blank. Lavas lose their water, so they're compared with the water-free liquid:
 recalculate your analyses without water first.
 
+A cell may be in quotes, but none may hold a line break, even a heading or a cell that isn't used.
+Such a file is refused, because a ditto mark (`"`) can't be told from a quote, and a pair of them
+would swallow the lavas between. Write the value out in place of a ditto mark.
+
 If an optional element has no column, or is blank in every sample, the report names it after "Not
 measured in any sample". A path with no misses then says "Every measured element is explained."
 

@@ -39,9 +39,20 @@ pub fn unmeasured(samples: [Sample], elements: [Element]) -> List<Text> {
 const uncertainty_suffix = "_err"
 const separators: List<csv.Separator> = [',', ';', '\t']
 
+// A cell holds a line break, in the row that begins on this line. CSV allows that, but it's also
+// how a pair of ditto marks is read, with the lavas between them as the cell.
+type BrokenCell { line: Int }
+
 pub fn parse(text: Str, elements: [Element]) -> Analyses {
-  read_rows(text, elements) catch csv.ParseError(error) {
-    fail Mistake { line: error.line, message: "{error.kind.message()}" }
+  read_rows(text, elements) catch failure {
+    fail match failure {
+      Mistake(mistake) => mistake
+      csv.ParseError(error) => Mistake { line: error.line, message: "{error.kind.message()}" }
+      BrokenCell(cell) => Mistake {
+        line: cell.line,
+        message: `a cell holds a line break, and a stray quote (") may be why`,
+      }
+    }
   }
 }
 
@@ -70,14 +81,18 @@ fn read_rows(text: Str, elements: [Element]) -> Analyses {
   Analyses { samples, unused_columns: unused_columns(columns, elements) }
 }
 
-// The right one gives a header with each required column, or else with a misspelled one. A guess
-// from the shape of the rows can be misled by blank ones, but it's the best way to say what's wrong
-// with any other header.
+// The right one gives a header with each required column, or else with a misspelled or a broken
+// one. A guess from the shape of the rows can be misled by blank ones, but it's the best way to say
+// what's wrong with any other header.
 fn separator_of(text: Str, elements: [Element]) -> csv.Separator {
   var second_best: csv.Separator? = none
   for separator in separators {
     var reader = csv.reader(text, separator)
-    columns = read_header(edit reader, elements) catch _ { continue }
+    columns = read_header(edit reader, elements) catch failure {
+      if second_best is none and failure is BrokenCell(_) { second_best = separator }
+      continue
+    }
+
     if missing_column(columns, elements) is none { return separator }
     if second_best is none and misspelling(columns, elements) is not none {
       second_best = separator
@@ -87,9 +102,24 @@ fn separator_of(text: Str, elements: [Element]) -> csv.Separator {
   second_best else csv.guess_separator(text)
 }
 
+// Returns false if there are no more rows.
+fn next_row(edit reader: csv.Reader) -> Bool {
+  has_row = reader.next() catch error {
+    // A quote that was left open can end at a cell that's rightly quoted, on a later line.
+    if error.line > reader.line { fail BrokenCell { line: reader.line } }
+    fail error
+  }
+
+  if has_row and reader.row.any(cell => cell.has('\n') or cell.has('\r')) {
+    fail BrokenCell { line: reader.line }
+  }
+
+  has_row
+}
+
 // Passes over blank rows, and returns false if there's no other.
 fn next_filled_row(edit reader: csv.Reader) -> Bool {
-  while reader.next() {
+  while next_row(edit reader) {
     if not reader.row.all(cell => cell.is_blank()) { return true }
   }
 

@@ -192,3 +192,8 @@ test "a line break in any cell is refused, at the line where its row begins" (bl
   text = rows.map(row => " \n".repeat(gap) + row.join(separator)).join("\n")
   expect refusal(text) == "{(at + 1) * (gap + 1)}: {broken_cell}"
 }
+
+test "a ditto mark with no partner is refused at its own line" {
+  expect refusal("id,MgO,site\na,8,\"\nb,4,rim\nc,2,\"rim, top\"\n") == "2: {broken_cell}"
+  expect refusal("id,MgO,site\na,8,\"\nb,4,rim\n") == "2: a quote isn't closed"
+}
