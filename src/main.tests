@@ -1018,3 +1018,51 @@ test "ditto marks are refused, at the row where the first one is" with scenarios
     expect run_on(short_path, analyses, options) == CommandResult { exit_code: 1, stderr }
   })
 }
+
+test "of two rare minerals, only the one that's really off gets a warning" with scenarios {
+  rules = """
+    water 0
+    wall 0
+    cool 900 to 700 by 0.1
+    element SiO2 wt% 72 0 0.6
+    element ZrO2 wt% 0.027 0 5%
+    element Ce ppm 200 0 10% optional
+    mineral zircon
+      below 900
+      rate 0.0001
+      contains SiO2 32.8 ZrO2 67.2
+    mineral allanite
+      below 900
+      rate 0.0001
+      contains SiO2 90
+      partition Ce 800
+    """
+  expected = """
+    Cooled 1 candidate from 900 to 700 °C in 2,000 steps, against 1 sample.
+    1 candidate fits every sample, with 0 wt% water and 0% wall rock.
+
+    Wall rock %
+      0  #
+         0  water wt%
+      . no sample placed   - under half   + half or more   # fit
+
+    Best paths
+      path  water wt%  wall rock %  placed  misfit  verdict
+         1       0.00         0.00     1/1   0.000  fit
+
+    Path 1: 0 wt% water, 0% wall rock, fit
+      mineral   from °C  to °C  mass %
+      zircon      899.9    700     0.0
+      allanite    899.9    700     0.0
+      allanite adds up to 104.8 wt%, so its makeup is not what the rules give.
+
+      sample  outcome   °C  melt %  misses
+      A       placed   900   100.0
+
+      Every element is explained.
+
+    """
+  with_tool(() => {
+    expect run_on(rules, "id,SiO2,ZrO2,Ce\nA,72,0.027,200\n") == CommandResult { stdout: expected }
+  })
+}
