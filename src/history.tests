@@ -136,31 +136,34 @@ fn forms(mineral: Mineral, temperature: F32, liquid: [F32]) -> Bool {
     })
 }
 
-fn Model.grow(edit self, mineral: Mineral, degrees: F64) {
+// Returns the mass that the crystal was to grow, and the mass that it took.
+fn Model.grow(edit self, mineral: Mineral, degrees: F64) -> (F64, F64) {
   remaining = (1.0 - mineral.rate).pow(degrees)
   before = @masses.sum()
   full = before * (1.0 - remaining)
-  if full == 0.0 { return }
+  if full == 0.0 { return (0.0, 0.0) }
 
-  var crystal = full
+  var crystal = full, taken = List.filled(@masses.size, 0.0)
   for content in mineral.contents {
     if content.fraction < 1e-38 { continue }
     crystal = min(crystal, @masses[content.component] / content.fraction)
   }
 
   for content in mineral.contents {
-    edit mass = @masses[content.component]
-    mass = max(mass - crystal * content.fraction, 0.0)
+    taken[content.component] = min(crystal * content.fraction, @masses[content.component])
   }
 
-  left = if crystal < full { 1.0 - crystal / before } else { remaining }
+  log_left = if crystal < full { (-crystal / before).log1p() } else { remaining.ln() }
   for partition in mineral.partitions {
-    @masses[partition.component] *= left.pow(partition.coefficient)
+    if partition.coefficient == 0.0 { continue }
+    share = -(partition.coefficient * log_left).expm1()
+    taken[partition.component] = @masses[partition.component] * share
   }
 
-  shortfall = crystal - (before - @masses.sum())
-  edit unlisted = @masses[@rules.elements.size + 1]
-  unlisted -= shortfall.clamp(0.0, unlisted)
+  unlisted = @rules.elements.size + 1
+  taken[unlisted] = (crystal - taken.sum()).clamp(0.0, @masses[unlisted])
+  for component, mass in taken { @masses[component] -= mass }
+  (crystal, taken.sum())
 }
 
 fn Model.melt_wall(edit self, mass: F64) {
@@ -203,7 +206,7 @@ test "each crystal and each liquid agrees with a plain model" (minerals: u8, ass
     tolerance = 1e-6 * before
     for number, mineral in rules.minerals {
       if can_grow and forms(mineral, F32(F64(temperature)), history.liquids[step - 1]) {
-        model.grow(mineral, F64(rules.temperatures[step - 1] - temperature))
+        _ = model.grow(mineral, F64(rules.temperatures[step - 1] - temperature))
       }
 
       for component in 0..masses.size {
@@ -232,6 +235,64 @@ test "each crystal and each liquid agrees with a plain model" (minerals: u8, ass
       expect F64(history.liquids[step][component]).is_near(expected, 1e-6 * expected + 1e-30)
     }
   }
+}
+
+// Unlike above, the model never catches up, so it has none of the path's rounding.
+test "each total is a plain model's, with the same minerals on at each step" (minerals: u8) {
+  base = match Sim.below(3) {
+    0 => any_gentle_rules(1 + minerals % 4)
+    1 => any_rules(1 + minerals % 4)
+    else => any_starved_rules()
+  }
+
+  rules = if Sim.below(2) == 1 { assimilating(base) } else { base }
+  candidate = rules.candidate(Sim.below(rules.candidate_count()))
+  history = History(rules, candidate)
+  var model = Model(rules, candidate)
+  var to_grow = List.filled(rules.minerals.size, 0.0), took = copy to_grow
+  for step in 1..rules.temperatures.size {
+    if model.is_solid() { break }
+    temperature = rules.temperatures[step]
+    var grown = 0.0
+    for number, mineral in rules.minerals {
+      if not forms(mineral, F32(F64(temperature)), history.liquids[step - 1]) { continue }
+      (crystal, taken) = model.grow(mineral, F64(rules.temperatures[step - 1] - temperature))
+      to_grow[number] += crystal
+      took[number] += taken
+      grown += taken
+    }
+
+    if temperature >= rules.wall_solidus and not model.is_solid() {
+      model.melt_wall(F64(candidate.r) * grown)
+    }
+  }
+
+  for number, crop in history.crops {
+    total = history.total(number)
+    expect (total is none) == (crop is none or to_grow[number] == 0.0)
+    if total is some(found) { expect found.is_near(took[number] / to_grow[number], 1e-4) }
+  }
+}
+
+// The mineral has plenty of what it contains, and the rock has at most a trace to make up the rest.
+test "a total is right however rare the mineral or small the step" (_run: u8) {
+  (rate, step) = ((10.0).powi(-2 - Sim.below(12)), sim.one_of([1.0, 0.1, 5.0]))
+  (contents, unlisted) = (sim.one_of([100, 90, 97, 99]), sim.one_of([0.0, 1e-7, 1e-5, 1e-9]))
+  rules = rules_file.parse("""
+    water 0
+    wall 0
+    cool 20 to 0 by {step}
+    element A wt% 72 0 1
+    element B wt% {28.0 - 100.0 * (unlisted + rate)} 0 1
+    element C wt% {100.0 * rate} 0 1
+    mineral rare
+      below 3000
+      rate {rate}
+      contains A {contents - 60} C 60
+    """)
+  to_grow = -(20.0 * (-rate / 100.0).log1p()).expm1()
+  total = History(rules, rules.candidate(0)).total(0) else panic("it takes some C")
+  expect total.is_near(min(F64(contents) / 100.0 + unlisted / to_grow, 1.0), 1e-4)
 }
 
 // Says whether there's too little of one of its contents for a whole step, by more than rounding.
