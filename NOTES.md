@@ -1,7 +1,10 @@
 # Notes
 
 ## Open questions about the spec
-None.
+- **Should a mineral that's too rare to change the liquid at all get a warning?** If rounding leaves
+  it nothing at every step, the table says "never", though exact arithmetic would grow a trace. Here
+  it counts as never formed, and gets no warning whatever its rules add up to, so that the two
+  agree. The other way would be to list it as formed, with a mass of 0.0, and judge its total.
 
 ## Rules that must always hold
 1. No element is made or lost: what's in the liquid and the crystals adds up to the starting mixture
@@ -14,7 +17,7 @@ None.
 7. The report is exactly what cooling every candidate would give, on any number of cores. One that
    can't change the report may be skipped, and "Cooled N candidates" still counts it.
 8. On each path that's shown, a mineral that formed gets a warning exactly when its total is outside
-   the limits.
+   the limits. The total is what exact arithmetic gives on that path, to within 0.1.
 9. With r of 0, a candidate's path is exactly what it is without `assimilate`.
 10. A label never disagrees with the report for the same files and `--top`, in its path, its
     temperature or its outcome.
@@ -56,8 +59,11 @@ None.
   `Co` and `CO`, it's refused unless both are there. Only a plain space counts as a space.
 - Each step is worked out to about seven digits, and the errors add up, so a path of thousands of
   steps may only be good to three. A threshold that's exactly at its edge may fall either way. An
-  uptake of less than about 3e-8 of what the liquid holds takes nothing, which lowers a mineral's
-  total.
+  uptake of less than about 3e-8 of what the liquid holds takes nothing, and one near that is
+  rounded coarsely, so a rare mineral's mass can be well off.
+- A total has none of that rounding. It's worked out from the starting mixture, with each mineral on
+  at just the steps where the path has it on. A mineral that only grew on what rounding left of
+  something that it contains has no total.
 - A mineral's share of the liquid is of what the minerals listed before it have left in that step.
   A step where it's on but takes nothing still counts toward its total.
 - A magma is solid once its molten rock is under 0.01% of its starting mass, and no sample is placed

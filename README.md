@@ -163,6 +163,8 @@ A mineral's **total** is all the mass that it took on a path, as a percentage of
 grow. That's its `rate`'s share of the liquid at each step where it's on, after any cut because
 something that it `contains` ran short. It gets this warning if the total, to one decimal, is under
 98.0 or over 102.0. A mineral that never formed gets none. The warning changes no path or verdict.
+A total is worked out apart from the path's own rounding, and is good to 0.1 however rare the
+mineral or small the step.
 
 - **Under 98,** unlisted rock ran out, as it does in the example. The crystal is too light, and so
   richer in each element than its rules say. Give it the major elements that it lacks, or raise its
@@ -239,8 +241,8 @@ first two, and the proof of the mass on the last.
   leaves over twice the starting mass of one.
 
 **The notes on the input are only tested,** each on drawn inputs: that a misspelled column is
-refused, that unmeasured elements and scaled rocks are named, and that a mineral gets a warning
-exactly when a plain model's total is outside the limits.
+refused, that unmeasured elements and scaled rocks are named, that a mineral's total is a plain
+model's, and that it gets a warning exactly when that's outside the limits.
 
 **Also only tested:** the cooling agrees with a plain model, with Rayleigh's law, with the lever
 rule and with DePaolo's equation; a mineral that runs short takes what it would at a rate that's

@@ -1,4 +1,5 @@
 // Fractional crystallization and assimilation, with one candidate in each lane of a vector.
+// A change to how a crystal grows has to be made in envelope.stet and totals.stet too.
 import ./rules { Candidate, Component, Mineral, Rules }
 import ./stock {
   Deposit, Row, Stock, entries_per_deposit, greater, is_any_positive, lanes, lanes_where, lesser,
@@ -49,10 +50,9 @@ fn Recipe.new(mineral: Mineral, degrees: F64) -> Recipe {
     Gate { component: threshold.component, sign, signed_level: sign * F32(threshold.level) }
   })
 
-  // A content of zero has no reciprocal, and takes nothing.
   fixed = mineral.contents.filter_map(content => {
+    if content.is_negligible() { return none }
     fraction = F32(content.fraction)
-    if fraction < F32.smallest_normal() { return none }
     some(FixedUptake { component: content.component, fraction, reciprocal: 1.0 / fraction })
   })
 
@@ -91,7 +91,7 @@ pub type Plan {
   claim every whole in @wholes { 0.0 <= whole <= 1e6 }
 
 pub fn Plan.new(rules: Rules) -> Plan {
-  degrees = if rules.temperatures is [first, second, ..] { F64(first - second) } else { 0.0 }
+  degrees = rules.degrees_per_step()
   can_melt = rules.r_values.any(r => r > 0)
 
   Plan {
@@ -162,8 +162,8 @@ pub spec fn Plan.entries(self, steps: Int) -> Int {
 pub data Transfer { step: Size, mineral: Size, component: Component }
 
 // Cools the candidates through the first `steps` temperatures, and returns what's left of them. Any
-// spare lanes repeat the last candidate. Tells `announce` of each mineral that's about to grow, and
-// the mass that it's to grow after any cut. Then tells `record` of each mass that it takes.
+// spare lanes repeat the last candidate. Tells `announce` of the step and of each mineral that's on
+// in it. Then tells `record` of each mass that the mineral takes.
 // After the minerals, it tells `announce_melt` of the step and the wall rock that melts in it, and
 // `record_melt` of each component's mass before and after that.
 //
@@ -174,7 +174,7 @@ pub simd fn Plan.cool(
   self,
   candidates: [Candidate],
   steps: Size,
-  announce: fn(Size, Row),
+  announce: fn(Size, Size),
   record: fn(Transfer, Row),
   announce_melt: fn(Size, Row),
   record_melt: fn(Size, Component, Row, Row),
@@ -211,9 +211,8 @@ pub simd fn Plan.cool(
         wanted = recipe.wanted_growth(temperature, liquids, mass)
         if not is_any_positive(wanted) { continue }
         has_grown = true
-        possible = recipe.possible_growth(stocks, wanted)
-        announce(mineral, possible)
-        grown = recipe.grow(edit stocks, mass, wanted, possible, (component, taken) => {
+        announce(step, mineral)
+        grown = recipe.grow(edit stocks, mass, wanted, (component, taken) => {
           record(Transfer { step, mineral, component }, taken)
         })
 
@@ -449,11 +448,11 @@ inline fn Recipe.grow(
   edit stocks: [Stock],
   mass: Row,
   wanted: Row,
-  possible: Row,
   record: fn(Component, Row),
 ) -> Row {
   claim draws_on(old stocks, stocks, @fixed.size + @partitioned.size + 1)
 
+  possible = @possible_growth(stocks, wanted)
   pace = Pace(mass, wanted, possible)
   var grown = zeros, request = zeros
 

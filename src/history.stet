@@ -9,16 +9,16 @@ const mass_tolerance = 1e-6
 // What one mineral grew over a whole path. The mass is a fraction of the starting mixture.
 pub data Crop { first_step: Size, last_step: Size, mass: F64 }
 
+// A step at which a mineral was on, even if it took nothing.
+pub data Turn { step: Size, mineral: Size }
+
 pub data History {
   liquids: List<List<F32>>,  // By step.
   melts: List<F64>,          // By step, the fraction of the starting mixture that's still liquid.
   assimilated: List<F64>,    // By step, all the wall rock melted so far, as a fraction of the same.
   crops: List<Crop?>,        // By mineral. It's none for one that never formed.
-  to_grow: List<F64>,        // By mineral, all that it was to grow, even where it took nothing.
+  turns: List<Turn>,         // In the order that they were taken.
 }
-
-// Returns what the mineral took as a fraction of what it was to grow, or none if it never formed.
-pub fn History.total(self, mineral: Size) -> F64? { (try @crops[mineral]).mass / @to_grow[mineral] }
 
 // Panics if an element's mass isn't conserved, which only a bug could cause.
 pub fn History.new(rules: Rules, candidate: Candidate) -> History {
@@ -28,11 +28,11 @@ pub fn History.new(rules: Rules, candidate: Candidate) -> History {
   var grown_in_step = List.filled(step_count, 0.0), gained_in_step = List.filled(step_count, 0.0)
   var assimilated = List.filled(step_count, 0.0)
   var crops: List<Crop?> = List.filled(rules.minerals.size, none)
-  var to_grow = List.filled(rules.minerals.size, 0.0)
+  var turns = List<Turn>()
   left = Plan(rules).cool(
     [candidate],
     step_count,
-    (mineral, masses) => { to_grow[mineral] += F64(masses[0]) },
+    (step, mineral) => turns.push(Turn { step, mineral }),
     (transfer, taken) => {
       mass = F64(taken[0])
       if mass == 0.0 { return }
@@ -63,7 +63,7 @@ pub fn History.new(rules: Rules, candidate: Candidate) -> History {
 
   last_melt = left.sum(stock => F64(stock.held[0]))
   lost_in_step = List.filled_by(step_count, step => grown_in_step[step] - gained_in_step[step])
-  History { liquids, melts: melts(last_melt, lost_in_step), assimilated, crops, to_grow }
+  History { liquids, melts: melts(last_melt, lost_in_step), assimilated, crops, turns }
 }
 
 // Fills in the steps where nothing grew.

@@ -8,6 +8,7 @@ import ./plain
 import ./rules { Mineral }
 import ./rules_file
 import ./stock { lanes }
+import ./totals { mineral_totals }
 
 expect is_conserved(0.5, 0.5000001) and is_conserved(0.0, 0.0)
 expect not is_conserved(1e-9, 1.00001e-9) and not is_conserved(0.5, F64.nan())
@@ -267,9 +268,8 @@ test "each total is a plain model's, with the same minerals on at each step" (mi
     }
   }
 
-  for number, crop in history.crops {
-    total = history.total(number)
-    expect (total is none) == (crop is none or to_grow[number] == 0.0)
+  for number, total in mineral_totals(rules, candidate, history) {
+    expect (total is none) == (history.crops[number] is none or to_grow[number] == 0.0)
     if total is some(found) { expect found.is_near(took[number] / to_grow[number], 1e-4) }
   }
 }
@@ -291,7 +291,9 @@ test "a total is right however rare the mineral or small the step" (_run: u8) {
       contains A {contents - 60} C 60
     """)
   to_grow = -(20.0 * (-rate / 100.0).log1p()).expm1()
-  total = History(rules, rules.candidate(0)).total(0) else panic("it takes some C")
+  candidate = rules.candidate(0)
+  total =
+    mineral_totals(rules, candidate, History(rules, candidate))[0] else panic("it takes some C")
   expect total.is_near(min(F64(contents) / 100.0 + unlisted / to_grow, 1.0), 1e-4)
 }
 

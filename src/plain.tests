@@ -13,11 +13,7 @@ type Magma {
   grown: F32 = 0.0,  // In this step.
   mass: F32 = 0.0,
   liquid: List<F32> = [],
-  crystals: List<Crystal> = [],
 }
-
-// One step of one mineral: the mass that it was to grow, and the mass that it took.
-type Crystal { mineral: Text, to_grow: F64, took: F64 }
 
 fn Magma.rock(self, rules: Rules) -> F32 {
   var rock = @held[rules.unlisted()]
@@ -62,7 +58,6 @@ fn Magma.grow(edit self, mineral: Mineral, degrees: F64) {
   if wanted == 0.0 { return }
 
   contents = mineral.contents.filter(content => F32(content.fraction) >= F32.smallest_normal())
-  before = copy @held
   var possible = wanted, grown: F32 = 0.0
   for content in contents {
     possible = min(possible, @held[content.component] * (1.0 / F32(content.fraction)))
@@ -90,9 +85,6 @@ fn Magma.grow(edit self, mineral: Mineral, degrees: F64) {
   grown += withdraw(edit @held[unlisted], possible - grown)
   @mass = max(@mass - grown, 0.0)
   @grown += grown
-
-  took = List.filled_by(before.size, i => F64(before[i]) - F64(@held[i])).sum()
-  @crystals.push(Crystal { mineral: mineral.name, to_grow: F64(possible), took })
 }
 
 fn Magma.melt_wall(edit self, rules: Rules, melted: F32) {
@@ -105,8 +97,8 @@ fn Magma.melt_wall(edit self, rules: Rules, melted: F32) {
   }
 }
 
-// Returns the liquid at each step, and every crystal.
-fn cool(rules: Rules, candidate: Candidate) -> (List<List<F32>>, List<Crystal>) {
+// Returns the liquid at each step.
+pub fn path(rules: Rules, candidate: Candidate) -> List<List<F32>> {
   held = rules.mixture(candidate).map(mass => F32(mass))
   var magma = Magma { pending: held.map(_ => F32(0.0)), held }
   var liquids = List<List<F32>>()
@@ -126,19 +118,7 @@ fn cool(rules: Rules, candidate: Candidate) -> (List<List<F32>>, List<Crystal>) 
     liquids.push(magma.liquid)
   }
 
-  (liquids, magma.crystals)
-}
-
-pub fn path(rules: Rules, candidate: Candidate) -> List<List<F32>> { cool(rules, candidate).0 }
-
-// Returns the total in wt% of each mineral that formed.
-pub fn totals(rules: Rules, candidate: Candidate) -> List<(Text, F64)> {
-  crystals = cool(rules, candidate).1
-  rules.minerals.filter_map(mineral => {
-    own = crystals.filter(crystal => crystal.mineral == mineral.name)
-    (took, to_grow) = (own.sum(crystal => crystal.took), own.sum(crystal => crystal.to_grow))
-    if took > 0.0 { some((mineral.name, 100.0 * took / to_grow)) } else { none }
-  })
+  liquids
 }
 
 pub fn distance(sample: Sample, liquid: [F32]) -> F32 {

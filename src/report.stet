@@ -8,6 +8,7 @@ import ./samples { Analyses, Measurement, Sample, unmeasured }
 import ./search { Results }
 import ./survey { Extent, Grade, Survey }
 import ./tile { Axis, rows_are_r }
+import ./totals { mineral_totals }
 import ./trial { Trial }
 
 pub fn text(rules: Rules, analyses: Analyses, results: Results) -> Text {
@@ -185,7 +186,7 @@ fn path(rules: Rules, samples: [Sample], trial: Trial, rank: Int) -> List<Text> 
   candidate = rules.candidate(trial.number)
   history = History(rules, candidate)
   diagnosis = Diagnosis(trial, samples, history)
-  minerals = mineral_table(rules, history) + mineral_warnings(rules, history)
+  minerals = mineral_table(rules, history) + mineral_warnings(rules, candidate, history)
   alignments = if rules.has_assimilate_line { "llrrrl" } else { "llrrl" }
 
   [
@@ -213,10 +214,11 @@ fn mineral_table(rules: Rules, history: History) -> Text {
 const lowest_total = 98.0
 const highest_total = 102.0
 
-fn mineral_warnings(rules: Rules, history: History) -> Text {
+fn mineral_warnings(rules: Rules, candidate: Candidate, history: History) -> Text {
+  fractions = mineral_totals(rules, candidate, history)
   var warnings = ""
   for index, mineral in rules.minerals {
-    fraction = history.total(index) else continue
+    fraction = fractions[index] else continue
     total = (fraction * 1000.0).round() / 10.0
     if lowest_total <= total <= highest_total { continue }
     warnings += note(

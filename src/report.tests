@@ -1,6 +1,5 @@
 import sim
 import ./generated { any_gentle_rules, any_rules, any_samples }
-import ./plain
 import ./rules_file
 
 expect [0.0, 0.000123456, 9.99996, 262.24, 123400.0].map(rounded)
@@ -115,8 +114,11 @@ test "on each path, a mineral gets a warning exactly when its total is off" (min
   printed = text(rules, Analyses { samples: lavas, unused_columns: [] }, results)
   for rank, section in printed.split_text("\nPath ").list()[1..] {
     var expected = List<Text>()
-    for (name, total) in plain.totals(rules, rules.candidate(results.best[rank].number)) {
-      shown = Tenths.from_float(total, :half_up) else panic("the total is huge")
+    candidate = rules.candidate(results.best[rank].number)
+    for index, found in mineral_totals(rules, candidate, History(rules, candidate)) {
+      total = found else continue
+      name = rules.minerals[index].name
+      shown = Tenths.from_float(100.0 * total, :half_up) else panic("the total is huge")
       if shown < 98.0 or shown > 102.0 {
         expected.push("  {name} adds up to {shown} wt%, so its makeup is not what the rules give.")
       }

@@ -35,6 +35,9 @@ pub data Threshold { component: Component, side: Side, level: F64 }
 // A component that makes up a fixed fraction of a crystal's mass.
 pub data Content { component: Component, fraction: F64 }
 
+// Such a content has no reciprocal in single precision. It takes nothing, and limits nothing.
+pub fn Content.is_negligible(self) -> Bool { F32(@fraction) < F32.smallest_normal() }
+
 // A component whose concentration in a crystal is a multiple of that in the liquid.
 pub data Partition { component: Component, coefficient: F64 }
 
@@ -72,6 +75,10 @@ pub const total_rounding = 1e-12
 pub fn Rules.water(self) -> Component { @elements.size }
 pub fn Rules.unlisted(self) -> Component { @elements.size + 1 }
 pub fn Rules.component_count(self) -> Size { @elements.size + 2 }
+
+pub fn Rules.degrees_per_step(self) -> F64 {
+  if @temperatures is [first, second, ..] { F64(first - second) } else { 0.0 }
+}
 
 pub fn Rules.candidate_count(self) -> Size { @waters.size * @walls.size * @r_values.size }
 
