@@ -42,6 +42,7 @@
 - A mineral that lives only on the wall rock that its own crystals melt dwindles without stopping.
   Its "to °C" is the last step at which it takes any mass that single precision can hold, about
   1e-45. No printed mass depends on this.
+- A crystal that's cut by less than a millionth takes partitioned elements as a whole one does.
 - A mineral that took nothing never formed, even if it was on, and gets no warning.
 - Samples have no order. Each is placed by its makeup alone, whatever its row in the file.
 - Nothing is placed between steps, so the size of a step decides what fits.

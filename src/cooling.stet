@@ -406,6 +406,10 @@ inline fn Recipe.possible_growth(self, stocks: [Stock], wanted: Row) -> Row {
   possible
 }
 
+// A crystal counts as whole from this share of what it wanted, since the rest may only be rounding.
+// If it wants all of the liquid, Rayleigh's law would make far more of so small a cut.
+pub const nearly_whole: F32 = 0.999999
+
 // How far a crystal grows in each lane.
 type Pace {
   full: Row,      // This is 1 where it grows at its full rate, and otherwise 0.
@@ -417,8 +421,9 @@ type Pace {
 inline fn Pace.new(mass: Row, wanted: Row, possible: Row) -> Pace {
   var full = zeros, cut = zeros, log_left = zeros
   for k in 0..lanes {
-    full[k] = if (wanted[k] > 0.0) & (possible[k] >= wanted[k]) { 1.0 } else { 0.0 }
-    cut[k] = if possible[k] < wanted[k] { possible[k] } else { 0.0 }
+    is_whole = (wanted[k] > 0.0) & (possible[k] >= wanted[k] * nearly_whole)
+    full[k] = if is_whole { 1.0 } else { 0.0 }
+    cut[k] = if is_whole { 0.0 } else { possible[k] }
   }
 
   is_any_cut = is_any_positive(cut)

@@ -106,3 +106,22 @@ test "wall rock can't melt a magma again that crystals have left solid" {
   rules = rules_file.parse(text + "mineral m\nbelow 9\nrate 100")
   expect History(rules, rules.candidate(0)).assimilated[1].is_near(assimilated, 1e-7)
 }
+
+// With a small coefficient, a ten-millionth of the liquid would keep a fifth of the Rb.
+test "rounding doesn't cut a mineral that has just enough to take the whole liquid" {
+  amount = each(1..40)
+  rules = rules_file.parse("""
+    water 0
+    wall 0
+    cool 9 to 8 by 1
+    element A wt% {amount} 0 1
+    element B wt% 50 0 1
+    element Rb ppm 10 0 1
+    mineral m
+      below 9
+      rate 100
+      contains A {amount}
+      partition Rb 0.1
+    """)
+  expect History(rules, dry).liquids[1][2] == 0.0
+}

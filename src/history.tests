@@ -154,7 +154,7 @@ fn Model.grow(edit self, mineral: Mineral, degrees: F64) -> (F64, F64) {
     taken[content.component] = min(crystal * content.fraction, @masses[content.component])
   }
 
-  log_left = if crystal < full { (-crystal / before).log1p() } else { remaining.ln() }
+  log_left = if crystal < full * 0.999999 { (-crystal / before).log1p() } else { remaining.ln() }
   for partition in mineral.partitions {
     if partition.coefficient == 0.0 { continue }
     share = -(partition.coefficient * log_left).expm1()

@@ -72,7 +72,7 @@ fn Magma.grow(edit self, mineral: Mineral, degrees: F64) {
 
   for partition in mineral.partitions {
     edit held = @held[partition.component]
-    share = if possible < wanted {
+    share = if possible < wanted * 0.999999 {
       -(F32(partition.coefficient) * (-possible / @mass).log1p()).expm1()
     } else {
       F32(1.0 - remaining.pow(partition.coefficient))

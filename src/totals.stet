@@ -3,6 +3,7 @@
 // The cooling rounds each uptake to the last digit of what the liquid holds, which can be as much
 // as a rare mineral takes in a step. So this grows the path's crystals again, in double precision.
 // It has to follow the same rules as `Plan.cool`.
+import ./cooling { nearly_whole }
 import ./history { History }
 import ./rules { Candidate, Mineral, Rules, total_rounding }
 
@@ -57,8 +58,9 @@ fn grow(mineral: Mineral, degrees: F64, edit held: [F64]) -> Growth {
     taken += withdraw(edit stock, request)
   }
 
-  // At a rate of 100% this is infinite, so it mustn't meet a coefficient of zero.
-  log_left = if to_grow < wanted { (-to_grow / mass).log1p() } else { full_log }
+  // At a rate of 100% the logarithm is infinite, so it mustn't meet a coefficient of zero.
+  is_cut = to_grow < wanted * F64(nearly_whole)
+  log_left = if is_cut { (-to_grow / mass).log1p() } else { full_log }
   for partition in mineral.partitions {
     if partition.coefficient == 0.0 { continue }
     edit stock = held[partition.component]
