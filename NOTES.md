@@ -64,7 +64,7 @@
   rounded coarsely, so a rare mineral's mass can be well off.
 - A total has none of that rounding. It's worked out from the starting mixture, with each mineral on
   at just the steps where the path has it on. A mineral that only grew on what rounding left of
-  something that it contains has no total.
+  something that it contains has no total. A total is rounded half up.
 - A mineral's share of the liquid is of what the minerals listed before it have left in that step.
   A step where it's on but takes nothing still counts toward its total.
 - A magma is solid once its molten rock is under 0.01% of its starting mass, and no sample is placed

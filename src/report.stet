@@ -3,7 +3,7 @@ import parallel
 import unicode
 import ./diagnosis { Diagnosis, Finding }
 import ./history { History }
-import ./rules { Candidate, Rules }
+import ./rules { Candidate, Rules, total_rounding }
 import ./samples { Analyses, Measurement, Sample, unmeasured }
 import ./search { Results }
 import ./survey { Extent, Grade, Survey }
@@ -219,7 +219,9 @@ fn mineral_warnings(rules: Rules, candidate: Candidate, history: History) -> Tex
   var warnings = ""
   for index, mineral in rules.minerals {
     fraction = fractions[index] else continue
-    total = (fraction * 1000.0).round() / 10.0
+
+    // A tie, such as 97.95, goes up whichever way its sums were rounded.
+    total = ((fraction + total_rounding) * 1000.0).round() / 10.0
     if lowest_total <= total <= highest_total { continue }
     warnings += note(
       "{mineral.name} adds up to {total.to_fixed(1)} wt%, so its makeup is not what the rules give."

@@ -118,7 +118,7 @@ test "on each path, a mineral gets a warning exactly when its total is off" (min
     for index, found in mineral_totals(rules, candidate, History(rules, candidate)) {
       total = found else continue
       name = rules.minerals[index].name
-      shown = Tenths.from_float(100.0 * total, :half_up) else panic("the total is huge")
+      shown = Tenths.from_float(100.0 * total + 1e-10, :half_up) else panic("the total is huge")
       if shown < 98.0 or shown > 102.0 {
         expected.push("  {name} adds up to {shown} wt%, so its makeup is not what the rules give.")
       }
@@ -142,6 +142,14 @@ test "a mineral's total is rounded before it's judged, and one that took nothing
   elements = "element A wt% {total / 2.0} 0 1\nelement B wt% {100.0 - total / 2.0} 0 1"
   mineral = "mineral m\nbelow 9\nrate 50\npartition A 1000"
   printed = report_of("water 0\nwall 0\ncool 9 to 8 by 1\n{elements}\n{mineral}", "id,A,B\na,1,1")
+  expect (printed.cut_text("\n  m adds up to ").1 else "").cut(' ').0 == shown
+}
+
+test "a total that's exactly a tie goes up, whatever the rate" {
+  (total, shown) = each(("91.65", "91.7"), ("97.85", "97.9"), ("97.95", ""))
+  mineral = "mineral m\nbelow 9\nrate {each(1..10)}\ncontains A {total}"
+  rules_text = "water 0\nwall 0\ncool 9 to 0 by 1\nelement A wt% 100 0 1\n{mineral}"
+  printed = report_of(rules_text, "id,A\na,1")
   expect (printed.cut_text("\n  m adds up to ").1 else "").cut(' ').0 == shown
 }
 
