@@ -1066,3 +1066,52 @@ test "of two rare minerals, only the one that's really off gets a warning" with 
     expect run_on(rules, "id,SiO2,ZrO2,Ce\nA,72,0.027,200\n") == CommandResult { stdout: expected }
   })
 }
+
+test "with --csv, a column that isn't used is named on standard error" with scenarios {
+  stdout = """
+    path,water,wall,celsius,melt,SiO2,MgO,H2O,sample,outcome
+    1,0.00,0.00,1220.0,100.000,50,10,0,,
+    1,0.00,0.00,1210.0,100.000,50,10,0,,
+    1,0.00,0.00,1200.0,96.071,50.4089,8.5687,0,B,placed
+    1,0.00,0.00,1200.0,96.071,50.4089,8.5687,0,A,placed
+    1,0.00,0.00,1200.0,96.071,50.4089,8.5687,0,X,unexplained
+    1,0.00,0.00,1190.0,92.297,50.8346,7.07887,0,,
+
+    """
+  stderr = "magmas: Columns not used: MgO_sd\n"
+  analyses = "id,SiO2,MgO,MgO_sd\nX,53,8.6,0.01\nB,50.4,8.5,0.01\nA,50.3,8.7,0.01\n"
+  with_tool(() => {
+    expect run_on(short_path, analyses, "--csv --labels") == CommandResult { stdout, stderr }
+  })
+}
+
+test "with --csv, a warning on standard error names its path" with scenarios {
+  rules = """
+    water 0
+    wall 0 to 50 by 50
+    cool 1200 to 1190 by 5
+    element SiO2 wt% 50 60 0.6
+    element MgO wt% 10 8 0.3
+    element CaO wt% 39 22 1
+    mineral olivine
+      below 1300
+      rate 1
+      contains SiO2 40 MgO 40
+    """
+  stdout = """
+    path,water,wall,celsius,melt,SiO2,MgO,CaO,H2O
+    1,0.00,50.00,1200.0,100.000,55,9,30.5,0
+    1,0.00,50.00,1195.0,95.099,55.773,7.40239,32.0718,0
+    1,0.00,50.00,1190.0,90.438,56.5859,5.72245,33.7247,0
+    2,0.00,0.00,1200.0,100.000,50,10,39,0
+    2,0.00,0.00,1195.0,95.099,50.5154,8.45393,41.0099,0
+    2,0.00,0.00,1190.0,91.351,50.5473,6.75998,42.6927,0
+
+    """
+  stderr =
+    "magmas: path 2: olivine adds up to 90.5 wt%, so its makeup is not what the rules give.\n"
+  analyses = "id,SiO2,MgO,CaO\nA,55.8,7.4,32\n"
+  with_tool(() => {
+    expect run_on(rules, analyses, "--csv --top 2") == CommandResult { stdout, stderr }
+  })
+}
