@@ -1,4 +1,5 @@
 // These tests run the real main on a simulated machine.
+import sim
 import server/scenarios { CommandResult, run_command }
 
 // Half of the liquid crystallizes in each step, which halves its MgO and doubles its Rb and Ba.
@@ -1113,5 +1114,46 @@ test "with --csv, a warning on standard error names its path" with scenarios {
   analyses = "id,SiO2,MgO,CaO\nA,55.8,7.4,32\n"
   with_tool(() => {
     expect run_on(rules, analyses, "--csv --top 2") == CommandResult { stdout, stderr }
+  })
+}
+
+// Goes by where the report has its notes and warnings, so that it would find a new kind too.
+fn notes_in(printed: Str, mineral_count: Int) -> Text {
+  sections = printed.split_text("\nPath ").map(section => section.cut_text("\n\n").0.lines())
+  var notes = ""
+  for line in sections[0][1..sections[0].size - 1] { notes += "magmas: {line.trim()}\n" }
+  for index, lines in sections[1..] {
+    for line in lines[2 + mineral_count..] { notes += "magmas: path {index + 1}: {line.trim()}\n" }
+  }
+
+  notes
+}
+
+test "--csv has just the report's notes and warnings, in its order" (minerals: u8) with scenarios {
+  count = Int(minerals % 4)
+  var rules = """
+    water 0
+    wall 0 to 100 by 50
+    {sim.one_of(["", "assimilate 0 to 0.5 by 0.5"])}
+    cool 1200 to 1190 by 5
+    element A wt% 60 {sim.one_of([40, 61])} 1
+    element B wt% {sim.one_of([20, 39, 41])} 40 1
+    element C ppm 5 5 1 optional
+
+    """
+  for number in 0..count {
+    rules += "mineral {sim.one_of(["m", "brown mica ", "\u{1b}[31m"])}{number}\n"
+    rules += "below {sim.one_of([1300, 900])}\nrate 1\ncontains A {sim.one_of([60, 30, 90])}\n"
+    rules += "partition B 1\n"
+  }
+
+  column = sim.one_of(["C", "A_sd", "site name", "Ní\u{7}\u{200f}", "x".repeat(20_000)])
+  analyses = "id,A,B,{column}\na,{sim.one_of([60, 40])},40,5\n"
+  top = "--top {1 + Sim.below(4)}"
+  with_tool(() => {
+    in_report = run_on(rules, analyses, top)
+    in_csv = run_on(rules, analyses, "{top} --csv {sim.one_of(["", "--labels"])}")
+    expect (in_report.exit_code, in_report.stderr) == (0, "")
+    expect (in_csv.exit_code, in_csv.stderr) == (0, notes_in(in_report.stdout, count))
   })
 }
