@@ -80,6 +80,8 @@
   wall rock, and then to less r.
 - The report and `--csv` show r and what was assimilated whenever there's an `assimilate` line, even
   `assimilate 0`.
+- With `--csv`, the notes and warnings are written before the table. If they can't be written, the
+  table and the exit code are the same.
 - A label's name is quoted as the header's names are. One that a spreadsheet could run as a formula,
   such as `=A1`, gets a `'` before it. An unusual one, such as `#3`, is put in quotes, and so is its
   outcome, but the row's numbers never are.

@@ -26,6 +26,13 @@ take 2 ms, and the two million of examples/sweep.rules and sweep.csv take 8 ms a
 with r take 50 ms and 4 MB: that's examples/afc.rules with `water 0 to 3.98 by 0.02`,
 `wall 0 to 19.8 by 0.2` and `assimilate 0 to 0.99 by 0.01`.
 
+With `--csv`, the report's notes and warnings go to standard error, one on a line and in the same
+order: unused columns, unmeasured elements, scaled rocks, and each shown path's totals. Otherwise a
+run that succeeds writes nothing there.
+
+    magmas: Columns not used: MgO_sd
+    magmas: path 2: olivine adds up to 90.5 wt%, so its makeup is not what the rules give.
+
 ## Marking the lavas on a plot
 
 With `--csv`, `--labels` adds two columns after `H2O`. On the row of the step where the report shows
@@ -127,7 +134,7 @@ measured in any sample". A path with no misses then says "Every measured element
 The file is refused if a column differs from an element's name, or from that name with `_err`, only
 in letter case (A to Z), spaces, hyphens or underscores, as `MgO_Err` does. That doesn't apply to
 the first column, or where the rightly spelled one is there too: `y` beside `Y` is just unused. Any
-other name, such as `MgO_sd`, is only listed as not used, and `--csv` doesn't show that list.
+other name, such as `MgO_sd`, is only listed as not used.
 
 ## How it works
 
@@ -242,7 +249,8 @@ first two, and the proof of the mass on the last.
 
 **The notes on the input are only tested,** each on drawn inputs: that a misspelled column is
 refused, that unmeasured elements and scaled rocks are named, that a mineral's total is a plain
-model's, and that it gets a warning exactly when that's outside the limits.
+model's, that it gets a warning exactly when that's outside the limits, and that `--csv` gives the
+same notes and warnings as the report.
 
 **Also only tested:** the cooling agrees with a plain model, with Rayleigh's law, with the lever
 rule and with DePaolo's equation; a mineral that runs short takes what it would at a rate that's

@@ -37,6 +37,8 @@ fn run(options: Options) {
   analyses = load(options.samples, text => samples.parse(text, rules.elements))
   results = search.run(rules, analyses.samples, options.top)
   output = if options.csv {
+    // These come first, so that they're seen even if the output is cut off, as by `| head`.
+    for note in report.notes(rules, analyses, results.best) { io.print_error("magmas: {note}") }
     plot_data.csv_text(rules, analyses.samples, results.best, has_labels: options.labels)
   } else {
     report.text(rules, analyses, results)

@@ -79,7 +79,8 @@ test "the best paths as CSV" with scenarios {
 
     """
   with_tool(() => {
-    expect run_command("rules lavas --csv") == CommandResult { stdout: expected }
+    expect run_command("rules lavas --csv")
+      == CommandResult { stdout: expected, stderr: "magmas: Columns not used: site\n" }
   })
 }
 

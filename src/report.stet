@@ -26,6 +26,18 @@ pub fn text(rules: Rules, analyses: Analyses, results: Results) -> Text {
   sections.join("\n")
 }
 
+// The report's notes and warnings, in its order, for output that has no place for them.
+pub fn notes(rules: Rules, analyses: Analyses, best: [Trial]) -> List<Text> {
+  by_path = parallel.filled_by(best.size, index => {
+    candidate = rules.candidate(best[index].number)
+    warnings = mineral_warnings(rules, candidate, History(rules, candidate))
+    warnings.map(warning => "path {index + 1}: {warning}")
+  })
+
+  lines = input_notes(rules, analyses) + by_path.flat_map(warnings => warnings)
+  lines.map(line => note(line).trim())
+}
+
 fn short<D: Decimal>(number: D) -> Text { number.text().without_trailing_zeros() }
 
 const usual_digits = 4
@@ -61,23 +73,28 @@ fn summary(rules: Rules, analyses: Analyses) -> Text {
   candidates = rules.candidate_count().with_noun("candidate", "candidates")
   range = "from {short(rules.temperatures[0])} to {short(rules.temperatures[steps])} °C"
   lavas = analyses.samples.size.with_noun("sample", "samples")
-  var out = "Cooled {candidates} {range} in {steps.with_noun("step", "steps")}, against {lavas}.\n"
+  "Cooled {candidates} {range} in {steps.with_noun("step", "steps")}, against {lavas}.\n"
+    + input_notes(rules, analyses).map(note).join("")
+}
+
+fn input_notes(rules: Rules, analyses: Analyses) -> List<Text> {
+  var lines = List<Text>()
   if not analyses.unused_columns.is_empty() {
-    out += note("Columns not used: {analyses.unused_columns.join(", ")}")
+    lines.push("Columns not used: {analyses.unused_columns.join(", ")}")
   }
 
   missing = unmeasured(analyses.samples, rules.elements)
   if not missing.is_empty() {
-    out += note("Not measured in any sample: {missing.join(", ")}")
+    lines.push("Not measured in any sample: {missing.join(", ")}")
   }
 
   for (rock, total) in [("parent", rules.parent_total), ("wall rock", rules.wall_total)] {
     if total > 100 {
-      out += note("The {rock} adds up to {total} wt% and is scaled to 100. Samples are not scaled.")
+      lines.push("The {rock} adds up to {total} wt% and is scaled to 100. Samples are not scaled.")
     }
   }
 
-  out
+  lines
 }
 
 fn extent_text<D: Decimal>(extent: Extent<D>) -> Text {
@@ -186,7 +203,8 @@ fn path(rules: Rules, samples: [Sample], trial: Trial, rank: Int) -> List<Text> 
   candidate = rules.candidate(trial.number)
   history = History(rules, candidate)
   diagnosis = Diagnosis(trial, samples, history)
-  minerals = mineral_table(rules, history) + mineral_warnings(rules, candidate, history)
+  minerals =
+    mineral_table(rules, history) + mineral_warnings(rules, candidate, history).map(note).join("")
   alignments = if rules.has_assimilate_line { "llrrrl" } else { "llrrl" }
 
   [
@@ -214,16 +232,16 @@ fn mineral_table(rules: Rules, history: History) -> Text {
 const lowest_total = 98.0
 const highest_total = 102.0
 
-fn mineral_warnings(rules: Rules, candidate: Candidate, history: History) -> Text {
+fn mineral_warnings(rules: Rules, candidate: Candidate, history: History) -> List<Text> {
   fractions = mineral_totals(rules, candidate, history)
-  var warnings = ""
+  var warnings = List<Text>()
   for index, mineral in rules.minerals {
     fraction = fractions[index] else continue
 
     // A tie, such as 97.95, goes up whichever way its sums were rounded.
     total = ((fraction + total_rounding) * 1000.0).round() / 10.0
     if lowest_total <= total <= highest_total { continue }
-    warnings += note(
+    warnings.push(
       "{mineral.name} adds up to {total.to_fixed(1)} wt%, so its makeup is not what the rules give."
     )
   }

@@ -38,6 +38,12 @@ expect_text out '  clinopyroxene adds up to 97.4 wt%, so its makeup is not what 
 # The README's example of labels.
 expect_exit 0 "$PROGRAM" "$rules" "$lavas" --top 1 --csv --labels
 expect_text out '154.068,21.9003,365.139,181.76,2.02357,AV-1,placed'
+expect_text err 'magmas: path 1: olivine adds up to 91.8 wt%'
+
+# Warnings that can't be written change nothing else.
+mv out labeled
+expect_exit 0 sh -c '"$@" 2> /dev/full' sh "$PROGRAM" "$rules" "$lavas" --top 1 --csv --labels
+cmp out labeled
 
 # Showing every path checks each score against its verdict, and the count has to agree with those.
 expect_exit 0 "$PROGRAM" "$rules" "$lavas" --top 1000
