@@ -1158,3 +1158,11 @@ test "--csv has just the report's notes and warnings, in its order" (minerals: u
     expect (in_csv.exit_code, in_csv.stderr) == (0, notes_in(in_report.stdout, count))
   })
 }
+
+test "a rule after a comment and a lone CR isn't dropped in silence" with scenarios {
+  rules = short_path.replace("  needs", "  # note\r  needs")
+  stderr = "magmas: a.rules:9: a CR isn't followed by an LF\n"
+  with_tool(() => {
+    expect run_on(rules, "id,SiO2,MgO\nA,50,10\n") == CommandResult { exit_code: 1, stderr }
+  })
+}
