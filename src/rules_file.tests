@@ -163,3 +163,27 @@ test "a bad mineral is refused" {
 }
 
 expect refusal("rate 1") == "1: 'rate' must come after a 'mineral' line"
+
+test "however its lines end, a file keeps every rule or is refused at its first lone CR" (
+  _run: u8,
+) {
+  tidy = "{ranges}\n{silica}mineral mica\nbelow 900\nrate 1\nneeds SiO2 above 4\ncontains SiO2 40"
+  var text: Text = sim.one_of(["", "\u{feff}"]), first_lone: Int? = none
+  for index, line in tidy.lines() {
+    text += line + sim.one_of([" # note", "", " "])
+    if Sim.below(10) == 9 {
+      text += sim.one_of(["\r ", "\r\r\n"])
+      if first_lone is none { first_lone = index + 1 }
+    } else {
+      text += sim.one_of(["\n", "\r\n"])
+    }
+  }
+
+  if first_lone is some(line) {
+    expect refusal(text) == "{line}: a CR isn't followed by an LF"
+  } else {
+    expect parse(text) == parse(tidy)
+  }
+}
+
+expect refusal("{ranges}{silica}# end\r") == "5: a CR isn't followed by an LF"
