@@ -72,7 +72,8 @@ without `--labels`.
       partition MgO 5.4 Ni 12 # concentration in the crystal, over that in the liquid
 
 A mineral must have `below` and `rate`. It can name water as `H2O`, in wt%. An uncertainty is in the
-element's unit, or with `%` it's a share of the measured value.
+element's unit, or with `%` it's a share of the measured value. Lines end in LF or CR LF, here and in
+the samples file, and a file with any other CR is refused.
 
 A parent or a wall rock that adds up to between 100 and 102 wt%, with its trace elements, is scaled
 to 100. The report says so if its total, to two decimals, is over 100.00. Samples are never scaled,

@@ -56,6 +56,11 @@ fn read_solidus(lines: [Line], has_assimilate_line: Bool) -> Celsius {
 fn split_lines(text: Str) -> List<Line> {
   var lines = List<Line>()
   for index, line in text.trim_prefix("\u{feff}").lines() {
+    // An editor may show this as the end of a line, and a comment would hide the rule after it.
+    if line.has('\r') {
+      fail Mistake { line: index + 1, message: "a CR isn't followed by an LF" }
+    }
+
     words = line.cut('#').0.words().list()
     if words.is_empty() { continue }
     lines.push(Line { number: index + 1, keyword: words[0], words: copy words[1..] })
