@@ -99,6 +99,26 @@ expect_text out 'Cooled 2,000,000 candidates'
 cksum < out > checksum
 expect_text checksum '3560663277 4621'
 
+# Both large grids again, with a sulfide that runs short. The checksums are found the same way.
+cat > sulfide << END
+element S ppm 1000 100 10 optional
+element Cu ppm 100 20 5% optional
+mineral sulfide
+  below 1150
+  rate 0.1
+  contains S 350000
+  partition Cu 1000 Ni 30 FeO 6
+END
+cat "$examples/sweep.rules" sulfide > starved
+expect_exit 0 "$PROGRAM" starved "$examples/sweep.csv"
+cksum < out > checksum
+expect_text checksum '3354866860 10725'
+
+cat fine sulfide > starved
+expect_exit 0 "$PROGRAM" starved "$examples/afc.csv"
+cksum < out > checksum
+expect_text checksum '4006359899 4803'
+
 # The longest path that the rules allow.
 sed 's/^cool .*/cool 3000 to 0 by 0.1/' "$rules" > longest
 expect_exit 0 "$PROGRAM" longest "$lavas"
