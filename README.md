@@ -161,7 +161,8 @@ be among the best or change the map. The report is the same as if every candidat
 and counts them all. Tiles can't be dropped where the candidates fit, where a step takes over a
 quarter of the liquid, or where a path goes on long after a mineral has run out of something. Each
 million such candidates take about 0.2 s for 250 steps, or 0.3 s with r. Fewer tiles are dropped
-where a mineral switches on and off while wall rock melts.
+where a mineral switches on and off while wall rock melts. A mineral that's short at every step, as
+one that lives on the wall rock is, adds about a third.
 
 ## When a mineral doesn't add up
 

@@ -1,5 +1,8 @@
 # Reviews
 
+Both bugs below have since been fixed, and so have the notes that `--csv` dropped, the ditto marks
+and the lone CR.
+
 ## 2027-01-09, at 0d50384
 
 One bug was found.
