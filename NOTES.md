@@ -1,11 +1,5 @@
 # Notes
 
-## Open questions about the spec
-- **Should a mineral that's too rare to change the liquid at all get a warning?** If rounding leaves
-  it nothing at every step, the table says "never", though exact arithmetic would grow a trace. Here
-  it counts as never formed, and gets no warning whatever its rules add up to, so that the two
-  agree. The other way would be to list it as formed, with a mass of 0.0, and judge its total.
-
 ## Rules that must always hold
 1. No element is made or lost: what's in the liquid and the crystals adds up to the starting mixture
    plus the wall rock melted, to one part in a million of that sum, over the whole path.
@@ -16,68 +10,72 @@
 6. No candidate that's left out of the ranking is better than one that's in it.
 7. The report is exactly what cooling every candidate would give, on any number of cores. One that
    can't change the report may be skipped, and "Cooled N candidates" still counts it.
-8. On each path that's shown, a mineral that formed gets a warning exactly when its total is outside
-   the limits. The total is what exact arithmetic gives on that path, to within 0.1.
+8. On each path that's shown, a mineral that formed gets a warning exactly when its total, rounded
+   half up, is outside the limits. The total is what exact arithmetic gives, to within 0.1. It's
+   worked out from the starting mixture, and counts just the steps where the path has the mineral
+   on, even those where it takes nothing. A mineral that only grew on what rounding left of
+   something that it contains has no total.
 9. With r of 0, a candidate's path is exactly what it is without `assimilate`.
 10. A label never disagrees with the report for the same files and `--top`, in its path, its
-    temperature or its outcome.
-11. The paths, their order and their numbers are the same with `--labels` as without it.
-12. A mineral that runs short takes what it would if its rate were just enough to grow that mass in
-    that step.
-13. Every lava in a samples file is listed with its own analysis, or the file is refused.
+    temperature or its outcome. The paths, their order and their numbers are the same with
+    `--labels` as without it.
+11. A mineral that runs short takes what it would if its rate were just enough to grow that mass in
+    that step. A crystal that's cut by less than a millionth takes partitioned elements as a whole
+    one does.
+12. Every lava in a samples file is listed with its own analysis, or the file is refused.
 
 ## Other rules that a user would notice
-- Water goes from 0 to 99 wt%, wall rock from 0 to 100% and r from 0 to 0.99, in hundredths.
-  Temperatures go from 3000 to 0 °C, in tenths. A range's steps have to land on its last value.
-- A rock or a mineral that adds up to between 100 and 102 wt% is scaled down to 100, and more than
-  that is refused. The report names a scaled rock even if no candidate has any of it, and never
-  names a scaled mineral. A rock's total is rounded half up, so 100.005 is shown as 100.01.
-- The wall rock that `wall` gives is mixed in before cooling begins. More melts on the way only with
-  `assimilate`: after each step's minerals, r times the mass that they really took, with their
-  water.
-- None melts at a step whose new temperature is below `wall-solidus`, or once crystals have left the
-  magma solid, even in that same step. `wall-solidus` is refused without `assimilate`.
-- A mineral forms only while its thresholds hold, so it can stop and start again. One that ran out
-  of something forms again if wall rock brings more.
-- A mineral that lives only on the wall rock that its own crystals melt dwindles without stopping.
-  Its "to °C" is the last step at which it takes any mass that single precision can hold, about
-  1e-45. No printed mass depends on this.
-- A crystal that's cut by less than a millionth takes partitioned elements as a whole one does.
-- A mineral that took nothing never formed, even if it was on, and gets no warning.
-- Samples have no order. Each is placed by its makeup alone, whatever its row in the file.
-- Nothing is placed between steps, so the size of a step decides what fits.
-- Rounding decides at the exact edge of an uncertainty: 50.6 ± 0.6 misses a liquid of 50, while
-  50.5 ± 0.5 is placed.
-- A samples file is refused if a required element is blank in any sample.
-- A line break in a cell is an LF or a CR, and is refused even in a row that's otherwise blank.
+
+### The rules file
+- Water goes from 0 to 99 wt% and wall rock from 0 to 100%, in hundredths. Temperatures go from 3000
+  to 0 °C, in tenths. A range's steps have to land on its last value.
+- `wall-solidus` is refused without `assimilate`.
+- A mineral that adds up to between 100 and 102 wt% is scaled to 100, as a rock is, but the report
+  never names it. A rock or a mineral of more than that is refused.
+- The report names a scaled rock even if no candidate has any of it. Its total is rounded half up,
+  so 100.005 is shown as 100.01.
 - At least one element must be required, and no two elements, minerals or samples may share a name.
 - An uncertainty is at least 1e-9, so a value of 0 needs one that isn't a percentage. A partition
   coefficient is at most 1e9.
-- Cells may be separated by commas, semicolons or tabs, and numbers have a decimal point. Columns
-  that the rules don't name, and that aren't misspelled, are listed in the report and otherwise
-  ignored, so only those may share a name. Blank rows are ignored too.
+
+### The samples file
+- Cells may be separated by commas, semicolons or tabs, and numbers have a decimal point. Only
+  columns that aren't used may share a name.
+- A blank row is ignored, unless one of its cells holds a line break, which is an LF or a CR.
 - Only the first misspelled column is named. If the rules have two names that it could be, such as
   `Co` and `CO`, it's refused unless both are there. Only a plain space counts as a space.
+
+### Cooling
 - Each step is worked out to about seven digits, and the errors add up, so a path of thousands of
   steps may only be good to three. A threshold that's exactly at its edge may fall either way. An
   uptake of less than about 3e-8 of what the liquid holds takes nothing, and one near that is
   rounded coarsely, so a rare mineral's mass can be well off.
-- A total has none of that rounding. It's worked out from the starting mixture, with each mineral on
-  at just the steps where the path has it on. A mineral that only grew on what rounding left of
-  something that it contains has no total. A total is rounded half up.
-- A mineral's share of the liquid is of what the minerals listed before it have left in that step.
-  A step where it's on but takes nothing still counts toward its total.
-- A magma is solid once its molten rock is under 0.01% of its starting mass, and no sample is placed
-  from then on. Its water still counts as melt, and `--csv` repeats its last liquid.
+- A mineral that took nothing never formed, even if it was on. That includes one that rounding
+  leaves with nothing at every step, which gets no warning whatever its rules add up to.
+- A mineral that ran out of something forms again if wall rock brings more. One that lives only on
+  the wall rock that its own crystals melt dwindles without stopping. Its "to °C" is the last step
+  at which it takes any mass that single precision can hold, about 1e-45, and no printed mass
+  depends on this.
+- It's a step's new temperature that's compared with `wall-solidus`.
+- A magma is solid once its molten rock is under 0.01% of its starting mass. From that same step on,
+  no wall rock melts and no sample is placed. Its water still counts as melt, and `--csv` repeats
+  its last liquid.
+
+### Placing and ranking
+- Samples have no order. Each is placed by its makeup alone, whatever its row in the file.
+- Rounding decides at the exact edge of an uncertainty: 50.6 ± 0.6 misses a liquid of 50, while
+  50.5 ± 0.5 is placed.
 - A placed sample is shown where its worst required element is nearest, and at the hottest such
-  step.
-- An unexplained sample is shown where the fewest required elements miss, and then where their
+  step. An unexplained one is shown where the fewest required elements miss, and then where their
   summed distance is least.
-- A miss is printed to four digits, or to as many more as it takes to see that it misses.
 - Optional elements never affect a sample's place or a path's rank, but are named when they miss.
 - If a path places nothing, its misfit is averaged over all the samples.
 - Misfits are compared to the three places that are printed. A tie goes to less water, then to less
   wall rock, and then to less r.
+
+### What's printed
+- A miss is printed to four digits, or to as many more as it takes to see that it misses.
+- The map is at most 64 by 25 cells. In a larger grid, each cell shows its best candidate.
 - The report and `--csv` show r and what was assimilated whenever there's an `assimilate` line, even
   `assimilate 0`.
 - With `--csv`, the notes and warnings are written before the table. If they can't be written, the
@@ -85,5 +83,3 @@
 - A label's name is quoted as the header's names are. One that a spreadsheet could run as a formula,
   such as `=A1`, gets a `'` before it. An unusual one, such as `#3`, is put in quotes, and so is its
   outcome, but the row's numbers never are.
-- The map is at most 64 by 25 cells. In a larger grid, each cell shows its best candidate. Its rows
-  are r if `wall` has one value and r has several. Otherwise a cell covers every r.
