@@ -1166,3 +1166,282 @@ test "a rule after a comment and a lone CR isn't dropped in silence" with scenar
     expect run_on(rules, "id,SiO2,MgO\nA,50,10\n") == CommandResult { exit_code: 1, stderr }
   })
 }
+
+test "a mineral that rounding leaves with nothing never formed, and gets no warning"
+    with scenarios {
+  rules = """
+    water 0
+    wall 0
+    cool 900 to 890 by 1
+    element SiO2 wt% 72 0 0.6
+    element Al2O3 wt% 28 0 0.4
+    mineral speck
+      below 900
+      rate 0.000000001
+      contains SiO2 50
+    """
+  stdout = """
+    Cooled 1 candidate from 900 to 890 °C in 10 steps, against 1 sample.
+    1 candidate fits every sample, with 0 wt% water and 0% wall rock.
+
+    Wall rock %
+      0  #
+         0  water wt%
+      . no sample placed   - under half   + half or more   # fit
+
+    Best paths
+      path  water wt%  wall rock %  placed  misfit  verdict
+         1       0.00         0.00     1/1   0.500  fit
+
+    Path 1: 0 wt% water, 0% wall rock, fit
+      mineral  from °C  to °C  mass %
+      speck      never
+
+      sample  outcome   °C  melt %  misses
+      A       placed   900   100.0
+
+      Every element is explained.
+
+    """
+  with_tool(() => {
+    expect run_on(rules, "id,SiO2,Al2O3\nA,72.3,28\n") == CommandResult { stdout }
+  })
+}
+
+test "'needs' and the CSV leave out the water, and 'partition' doesn't" with scenarios {
+  rules = """
+    water 6
+    wall 0
+    cool 1200 to 1160 by 10
+    element MgO wt% 4.2 0 0.1
+    element Sr ppm 300 0 5%
+    mineral feldspar
+      below 1300
+      rate 1
+      needs MgO above 4
+      partition Sr 1
+    """
+  stdout = """
+    path,water,wall,celsius,melt,MgO,Sr,H2O
+    1,6.00,0.00,1200.0,100.000,4.2,300,6
+    1,6.00,0.00,1190.0,90.438,4.67561,302.038,6.63436
+    1,6.00,0.00,1180.0,81.791,5.20908,304.325,7.3358
+    1,6.00,0.00,1170.0,73.970,5.80844,306.893,8.11139
+    1,6.00,0.00,1160.0,66.897,6.48306,309.785,8.96899
+
+    """
+  with_tool(() => {
+    expect run_on(rules, "id,MgO,Sr\nA,4.2,300\n", "--csv") == CommandResult { stdout }
+  })
+}
+
+test "a file with a byte-order mark, semicolons, CR LF and its own uncertainties is read"
+    with scenarios {
+  rules = """
+    water 0
+    wall 0
+    cool 900
+    element SiO2 wt% 50 0 0.5
+    element Ni ppm 200 0 5%
+    """
+  stdout = """
+    Cooled 1 candidate from 900 to 900 °C in 0 steps, against 2 samples.
+    No candidate fits every sample.
+
+    Wall rock %
+      0  +
+         0  water wt%
+      . no sample placed   - under half   + half or more   # fit
+
+    Best paths
+      path  water wt%  wall rock %  placed  misfit  verdict
+         1       0.00         0.00     1/2   0.800  no fit
+
+    Path 1: 0 wt% water, 0% wall rock, no fit
+      mineral  from °C  to °C  mass %
+
+      sample  outcome       °C  melt %  misses
+      A       placed       900   100.0
+      B       unexplained  900   100.0  SiO2 50.503 ± 0.5, path has 50
+
+      fails to explain            samples above  samples below
+      SiO2              required              1              0
+
+    """
+  with_tool(() => {
+    expect run_on(
+      rules,
+      "\u{feff}id;SiO2;SiO2_err;Ni;Ni_err\r\nA;50.8;1;230;20%\r\n;;;;\r\nB;50.503;;200;\r\n",
+    ) == CommandResult { stdout }
+  })
+}
+
+test "a grid that's larger than the map shares its cells" with scenarios {
+  rules = """
+    water 0 to 6.9 by 0.1
+    wall 0 to 29 by 1
+    cool 1200 to 1150 by 10
+    element MgO wt% 10 1 0.2
+    element K2O wt% 0.5 5 0.06
+    mineral olivine
+      below 1213
+      per-water -9
+      rate 0.4
+      partition MgO 4
+    """
+  stdout = """
+    Cooled 2,100 candidates from 1200 to 1150 °C in 5 steps, against 3 samples.
+    102 candidates fit every sample, with 0 to 3.6 wt% water and 11 to 13% wall rock.
+
+    Wall rock %
+      29  ................................................................
+      28  ................................................................
+      27  ................................................................
+      26  ................................................................
+      24  ................................................................
+      23  ................................................................
+      22  ................................................................
+      21  ................................................................
+      20  ................................................................
+      18  ................................................................
+      17  ................................................................
+      16  ................................................................
+      15  ................................................................
+      14  ................................................................
+      12  #################################+++++++++++++++++++++----------
+      11  #################################+++++++++++++++++++++----------
+      10  ................................................................
+       9  ................................................................
+       8  ................................................................
+       6  ................................................................
+       5  ................................................................
+       4  ................................................................
+       3  ................................................................
+       2  ................................................................
+       0  ................................................................
+          0                                                            6.9  water wt%
+      . no sample placed   - under half   + half or more   # fit
+
+    Best paths
+      path  water wt%  wall rock %  placed  misfit  verdict
+         1       0.00        12.00     3/3   0.079  fit
+
+    Path 1: 0 wt% water, 12% wall rock, fit
+      mineral  from °C  to °C  mass %
+      olivine     1190   1150    18.2
+
+      sample  outcome    °C  melt %  misses
+      A       placed   1200   100.0
+      B       placed   1180    92.3
+      C       placed   1160    85.2
+
+      Every element is explained.
+
+    """
+  with_tool(() => {
+    expect run_on(rules, "id,MgO,K2O\nA,8.9,1.04\nB,7.0,1.13\nC,5.5,1.22\n", "--top 1")
+      == CommandResult { stdout }
+  })
+}
+
+test "minerals take turns at a threshold" with scenarios {
+  rules = """
+    water 0
+    wall 0
+    cool 1200 to 1192 by 1
+    element MgO wt% 5 0 0.1
+    element Al2O3 wt% 16 0 0.3
+    mineral olivine
+      below 1300
+      rate 2
+      needs MgO above 4.5
+      contains MgO 45
+    mineral plagioclase
+      below 1300
+      rate 4
+      needs MgO below 4.5
+      contains Al2O3 32
+    """
+  stdout = """
+    path,water,wall,celsius,melt,MgO,Al2O3,H2O
+    1,0.00,0.00,1200.0,100.000,5,16,0
+    1,0.00,0.00,1199.0,98.000,4.18367,16.3265,0
+    1,0.00,0.00,1198.0,94.080,4.35799,15.6735,0
+    1,0.00,0.00,1197.0,90.317,4.53958,14.9932,0
+    1,0.00,0.00,1196.0,88.510,3.71385,15.2992,0
+    1,0.00,0.00,1195.0,84.970,3.8686,14.6033,0
+    1,0.00,0.00,1194.0,81.571,4.02979,13.8785,0
+    1,0.00,0.00,1193.0,78.308,4.1977,13.1234,0
+    1,0.00,0.00,1192.0,75.176,4.3726,12.3369,0
+
+    """
+  with_tool(() => {
+    expect run_on(rules, "id,MgO,Al2O3\nA,5,16\n", "--csv") == CommandResult { stdout }
+  })
+}
+
+test "a magma that turns solid keeps its water and repeats its last liquid" with scenarios {
+  rules = """
+    water 2
+    wall 0
+    cool 1200 to 1197 by 1
+    element SiO2 wt% 50 0 0.5
+    element MgO wt% 8 0 0.3
+    mineral olivine
+      below 1300
+      rate 10
+      contains SiO2 40 MgO 45
+    mineral glass
+      below 1199
+      rate 100
+      partition SiO2 1 MgO 1
+    """
+  stdout = """
+    path,water,wall,celsius,melt,SiO2,MgO,H2O
+    1,2.00,0.00,1200.0,100.000,50,8,2
+    1,2.00,0.00,1199.0,90.000,51.1364,3.79545,2.22222
+    1,2.00,0.00,1198.0,2.000,51.1364,3.79545,2.22222
+    1,2.00,0.00,1197.0,2.000,51.1364,3.79545,2.22222
+
+    """
+  stderr = "magmas: path 1: glass adds up to 97.6 wt%, so its makeup is not what the rules give.\n"
+  with_tool(() => {
+    expect run_on(rules, "id,SiO2,MgO\nA,50,8\n", "--csv") == CommandResult { stdout, stderr }
+  })
+}
+
+test "an unusual name is quoted with its outcome, and a formula can't run" with scenarios {
+  rules = """
+    water 0
+    wall 0
+    cool 900
+    element SiO2 wt% 50 0 0.5
+    """
+  stdout = """
+    path,water,wall,celsius,melt,SiO2,H2O,sample,outcome
+    1,0.00,0.00,900.0,100.000,50,0,"'=A1","placed"
+    1,0.00,0.00,900.0,100.000,50,0,"#3","unexplained"
+
+    """
+  with_tool(() => {
+    expect run_on(rules, "id,SiO2\n#3,55\n=A1,50\n", "--csv --labels") == CommandResult { stdout }
+  })
+}
+
+test "a mineral of over 102 wt% is refused at its line" with scenarios {
+  rules = """
+    water 0
+    wall 0
+    cool 900
+    element SiO2 wt% 50 0 0.5
+    element MgO wt% 8 0 0.3
+    mineral olivine
+      below 1300
+      rate 1
+      contains SiO2 43 MgO 59.1
+    """
+  stderr = "magmas: a.rules:6: the olivine adds up to 102.10 wt%\n"
+  with_tool(() => {
+    expect run_on(rules, "id,SiO2,MgO\nA,50,8\n") == CommandResult { exit_code: 1, stderr }
+  })
+}
