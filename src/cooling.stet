@@ -158,27 +158,35 @@ pub spec fn Plan.entries(self, steps: Int) -> Int {
   steps * draws_per_step(@recipes) + min(steps, @melting_steps) * entries_per_deposit
 }
 
+// A step at which a mineral was on, even if it took nothing.
+pub data Turn { step: Size, mineral: Size }
+
 // Says where a mass went, when a crystal takes it from the liquid.
 pub data Transfer { step: Size, mineral: Size, component: Component }
 
+// The mass of a component that the liquid held before a step's wall rock melted, and after.
+pub data Gain { step: Size, component: Component, before: Row, after: Row }
+
 // Cools the candidates through the first `steps` temperatures, and returns what's left of them. Any
-// spare lanes repeat the last candidate. Tells `announce` of the step and of each mineral that's on
-// in it. Then tells `record` of each mass that the mineral takes.
-// After the minerals, it tells `announce_melt` of the step and the wall rock that melts in it, and
-// `record_melt` of each component's mass before and after that.
+// spare lanes repeat the last candidate.
 //
-// `visit` gets the liquids at the start, and after each step in which some lane grows a crystal. A
-// liquid is each element's concentration in its own unit, leaving out water as a lava does, and
-// then the water in wt% of the whole liquid.
+// A caller names the events that it watches. Within a step, they come in this order:
+// - `on_turn` gets each mineral that's on in some lane.
+// - `on_transfer` gets each mass that this mineral takes.
+// - `on_melt` gets the step, and the mass of wall rock that its crystals melt.
+// - `on_gain` gets what that wall rock does to each component.
+// - `on_liquids` gets the step and its liquids, at the start and whenever a mineral had a turn. A
+//   liquid is each element's concentration in its own unit, leaving out water as a lava does, and
+//   then the water in wt% of the whole liquid.
 pub simd fn Plan.cool(
   self,
   candidates: [Candidate],
   steps: Size,
-  announce: fn(Size, Size),
-  record: fn(Transfer, Row),
-  announce_melt: fn(Size, Row),
-  record_melt: fn(Size, Component, Row, Row),
-  visit: fn(Size, [Row]),
+  on_turn: fn(Turn) = ignore_turn,
+  on_transfer: fn(Transfer, Row) = ignore_transfer,
+  on_melt: fn(Size, Row) = ignore_melt,
+  on_gain: fn(Gain) = ignore_gain,
+  on_liquids: fn(Size, [Row]) = ignore_liquids,
 ) -> List<Stock> {
   require 1 <= candidates.size <= lanes, 1 <= steps <= @temperatures.size
 
@@ -198,7 +206,7 @@ pub simd fn Plan.cool(
     invariant carries_on(mixed, stocks, @entries(step))
     invariant share_wall_rock(stocks, @wall_rock)
 
-    // The search's proof relies on this of each liquid that's visited.
+    // The search's proof relies on this of each liquid that `on_liquids` gets.
     invariant is_sane(liquids)
 
     if step > 0 {
@@ -211,9 +219,9 @@ pub simd fn Plan.cool(
         wanted = recipe.wanted_growth(temperature, liquids, mass)
         if not is_any_positive(wanted) { continue }
         has_grown = true
-        announce(step, mineral)
+        on_turn(Turn { step, mineral })
         grown = recipe.grow(edit stocks, mass, wanted, (component, taken) => {
-          record(Transfer { step, mineral, component }, taken)
+          on_transfer(Transfer { step, mineral, component }, taken)
         })
 
         for k in 0..lanes {
@@ -225,15 +233,15 @@ pub simd fn Plan.cool(
       if not has_grown { continue }
       if step < @melting_steps {
         melted = wall_to_melt(stocks, r, crystals)
-        announce_melt(step, melted)
+        on_melt(step, melted)
         melt_wall(edit stocks, @wall_rock, melted, (component, held, now_held) => {
-          record_melt(step, component, held, now_held)
+          on_gain(Gain { step, component, before: held, after: now_held })
         })
       }
     }
 
     mass = analyze(stocks, @wholes, edit liquids)
-    visit(step, liquids)
+    on_liquids(step, liquids)
   }
 
   prove every stock in stocks {
@@ -246,6 +254,12 @@ pub simd fn Plan.cool(
 
   stocks
 }
+
+pub inline fn ignore_turn(_turn: Turn) {}
+pub inline fn ignore_transfer(_transfer: Transfer, _taken: Row) {}
+pub inline fn ignore_melt(_step: Size, _melted: Row) {}
+pub inline fn ignore_gain(_gain: Gain) {}
+pub inline fn ignore_liquids(_step: Size, _liquids: [Row]) {}
 
 inline fn mix(rules: Rules, candidates: [Candidate]) -> List<Stock> {
   claim starts_from(result, rules, candidates)

@@ -1,5 +1,5 @@
 // One candidate's cooling in full, with an account of where each element went.
-import ./cooling { Plan }
+import ./cooling { Plan, Turn }
 import ./rules { Candidate, Rules }
 
 // How far an element's books may be out, as a fraction of all that the mixture and the wall rock
@@ -8,9 +8,6 @@ const mass_tolerance = 1e-6
 
 // What one mineral grew over a whole path. The mass is a fraction of the starting mixture.
 pub data Crop { first_step: Size, last_step: Size, mass: F64 }
-
-// A step at which a mineral was on, even if it took nothing.
-pub data Turn { step: Size, mineral: Size }
 
 pub data History {
   liquids: List<List<F32>>,  // By step.
@@ -29,26 +26,29 @@ pub fn History.new(rules: Rules, candidate: Candidate) -> History {
   var assimilated = List.filled(step_count, 0.0)
   var crops: List<Crop?> = List.filled(rules.minerals.size, none)
   var turns = List<Turn>()
-  left = Plan(rules).cool(
-    [candidate],
-    step_count,
-    (step, mineral) => turns.push(Turn { step, mineral }),
-    (transfer, taken) => {
-      mass = F64(taken[0])
-      if mass == 0.0 { return }
-      step = transfer.step
-      settled[transfer.component] += mass
-      grown_in_step[step] += mass
-      crop = crops[transfer.mineral] else Crop { first_step: step, last_step: step, mass: 0.0 }
-      crops[transfer.mineral] = Crop { ..crop, last_step: step, mass: crop.mass + mass }
-    },
-    (step, melted) => { assimilated[step] = F64(melted[0]) },
-    (step, _, before, after) => { gained_in_step[step] += F64(after[0]) - F64(before[0]) },
-    (step, rows) => {
-      repeat_last(edit liquids, step)
-      liquids.push(rows.map(row => row[0]))
-    },
-  )
+  left = Plan(rules)
+    .cool(
+      [candidate],
+      step_count,
+      on_turn: turn => turns.push(turn),
+      on_transfer: (transfer, taken) => {
+        mass = F64(taken[0])
+        if mass == 0.0 { return }
+        step = transfer.step
+        settled[transfer.component] += mass
+        grown_in_step[step] += mass
+        crop = crops[transfer.mineral] else Crop { first_step: step, last_step: step, mass: 0.0 }
+        crops[transfer.mineral] = Crop { ..crop, last_step: step, mass: crop.mass + mass }
+      },
+      on_melt: (step, melted) => { assimilated[step] = F64(melted[0]) },
+      on_gain: gain => {
+        gained_in_step[gain.step] += F64(gain.after[0]) - F64(gain.before[0])
+      },
+      on_liquids: (step, rows) => {
+        repeat_last(edit liquids, step)
+        liquids.push(rows.map(row => row[0]))
+      },
+    )
 
   repeat_last(edit liquids, step_count)
   for step in 1..step_count { assimilated[step] += assimilated[step - 1] }

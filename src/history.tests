@@ -56,21 +56,13 @@ test "in every lane, crystals take only what's there, and the books balance" (mi
   candidates = List.filled_by(lanes, _ => rules.candidate(Sim.below(35)))
   starts = candidates.map(candidate => rules.mixture(candidate).map(mass => F64(F32(mass))))
   var books = copy starts
-  left = Plan(rules).cool(
-    candidates,
-    rules.temperatures.size,
-    (_, _) => {},
-    (transfer, taken) => {
-      for k in 0..lanes {
-        edit held = books[k][transfer.component]
-        expect 0.0 <= F64(taken[k]) <= held
-        held -= F64(taken[k])
-      }
-    },
-    (_, _) => {},
-    (_, _, _, _) => {},
-    (_, _) => {},
-  )
+  left = Plan(rules).cool(candidates, rules.temperatures.size, on_transfer: (transfer, taken) => {
+    for k in 0..lanes {
+      edit held = books[k][transfer.component]
+      expect 0.0 <= F64(taken[k]) <= held
+      held -= F64(taken[k])
+    }
+  })
 
   for k in 0..lanes {
     expect starts[k].sum().is_near(1.0, 1e-6)
@@ -84,18 +76,10 @@ test "a candidate's path doesn't depend on its neighbors" (minerals: u8, assimil
     List.filled_by(1 + Sim.below(lanes), _ => rules.candidate(Sim.below(rules.candidate_count())))
   lane = Sim.below(candidates.size)
   var beside_others = List<List<F32>>()
-  _ = Plan(rules).cool(
-    candidates,
-    rules.temperatures.size,
-    (_, _) => {},
-    (_, _) => {},
-    (_, _) => {},
-    (_, _, _, _) => {},
-    (step, rows) => {
-      repeat_last(edit beside_others, step)
-      beside_others.push(rows.map(row => row[lane]))
-    },
-  )
+  _ = Plan(rules).cool(candidates, rules.temperatures.size, on_liquids: (step, rows) => {
+    repeat_last(edit beside_others, step)
+    beside_others.push(rows.map(row => row[lane]))
+  })
 
   repeat_last(edit beside_others, rules.temperatures.size)
   expect beside_others == History(rules, candidates[lane]).liquids
@@ -185,17 +169,15 @@ test "each crystal and each liquid agrees with a plain model" (minerals: u8, ass
   candidate = rules.candidate(Sim.below(rules.candidate_count()))
   history = History(rules, candidate)
   var transfers = Map<Transfer, F64>(), gains = Map<(Size, Size), F64>()
-  _ = Plan(rules).cool(
-    [candidate],
-    rules.temperatures.size,
-    (_, _) => {},
-    (transfer, taken) => { transfers[transfer] = F64(taken[0]) },
-    (_, _) => {},
-    (step, component, before, after) => {
-      gains[(step, component)] = F64(after[0]) - F64(before[0])
-    },
-    (_, _) => {},
-  )
+  _ = Plan(rules)
+    .cool(
+      [candidate],
+      rules.temperatures.size,
+      on_transfer: (transfer, taken) => { transfers[transfer] = F64(taken[0]) },
+      on_gain: gain => {
+        gains[(gain.step, gain.component)] = F64(gain.after[0]) - F64(gain.before[0])
+      },
+    )
 
   var model = Model(rules, candidate)
   var masses = rules.mixture(candidate).map(mass => F64(F32(mass)))
@@ -312,26 +294,18 @@ test "a mineral that runs short leaves none of something, and stops for good" (m
   candidate = rules.candidate(Sim.below(rules.candidate_count()))
   crops = History(rules, candidate).crops
   var masses = rules.mixture(candidate).map(mass => F64(F32(mass))), before = copy masses
-  _ = Plan(rules).cool(
-    [candidate],
-    rules.temperatures.size,
-    (_, _) => {},
-    (transfer, taken) => {
-      masses[transfer.component] -= F64(taken[0])
-      if transfer.component != rules.unlisted() { return }  // That's the last that a crystal takes.
+  _ = Plan(rules).cool([candidate], rules.temperatures.size, on_transfer: (transfer, taken) => {
+    masses[transfer.component] -= F64(taken[0])
+    if transfer.component != rules.unlisted() { return }  // That's the last that a crystal takes.
 
-      mineral = rules.minerals[transfer.mineral]
-      if is_short(mineral, before, F64(rules.temperatures[0] - rules.temperatures[1])) {
-        expect mineral.contents.any(content => masses[content.component] == 0.0)
-        expect (crops[transfer.mineral]?.last_step else 0) <= transfer.step
-      }
+    mineral = rules.minerals[transfer.mineral]
+    if is_short(mineral, before, F64(rules.temperatures[0] - rules.temperatures[1])) {
+      expect mineral.contents.any(content => masses[content.component] == 0.0)
+      expect (crops[transfer.mineral]?.last_step else 0) <= transfer.step
+    }
 
-      before = copy masses
-    },
-    (_, _) => {},
-    (_, _, _, _) => {},
-    (_, _) => {},
-  )
+    before = copy masses
+  })
 }
 
 test "a mineral that runs short takes what it would at a rate that's just enough" (_run: u8) {
@@ -363,20 +337,12 @@ test "with r of 0, a path is exactly what it is without assimilation" (minerals:
 fn expect_balanced(rules: Rules, candidates: [Candidate]) {
   var settled = List.filled(candidates.size, List.filled(rules.component_count(), 0.0))
   var grown = List.filled(candidates.size, List.filled(rules.temperatures.size, 0.0))
-  left = Plan(rules).cool(
-    candidates,
-    rules.temperatures.size,
-    (_, _) => {},
-    (transfer, taken) => {
-      for k in 0..candidates.size {
-        settled[k][transfer.component] += F64(taken[k])
-        grown[k][transfer.step] += F64(taken[k])
-      }
-    },
-    (_, _) => {},
-    (_, _, _, _) => {},
-    (_, _) => {},
-  )
+  left = Plan(rules).cool(candidates, rules.temperatures.size, on_transfer: (transfer, taken) => {
+    for k in 0..candidates.size {
+      settled[k][transfer.component] += F64(taken[k])
+      grown[k][transfer.step] += F64(taken[k])
+    }
+  })
 
   for k, candidate in candidates {
     end = left.map(stock => F64(stock.held[k]))

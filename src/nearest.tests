@@ -9,18 +9,10 @@ test "skipping stretches finds what trying every step does" (is_gentle: Bool, mi
   targets = Targets([sample], :unlimited)
   candidates = List.filled_by(sim.one_of([1, 2, lanes]), _ => rules.candidate(Sim.below(35)))
   var finder = Finder(targets), stretch = Stretch(rules)
-  _ = Plan(rules).cool(
-    candidates,
-    rules.temperatures.size,
-    (_, _) => {},
-    (_, _) => {},
-    (_, _) => {},
-    (_, _, _, _) => {},
-    (_, liquids) => {
-      if stretch.is_full() { finder.search_paths(targets, edit stretch) }
-      stretch.push(liquids)
-    },
-  )
+  _ = Plan(rules).cool(candidates, rules.temperatures.size, on_liquids: (_, liquids) => {
+    if stretch.is_full() { finder.search_paths(targets, edit stretch) }
+    stretch.push(liquids)
+  })
 
   finder.search_paths(targets, edit stretch)
   for lane, candidate in candidates {

@@ -65,20 +65,12 @@ pub fn score_candidates(
 
   var finder = Finder(targets), stretch = Stretch(plan.rules)
   candidates = numbers.map(number => plan.rules.candidate(number))
-  _ = plan.cool(
-    candidates,
-    steps,
-    (_, _) => {},
-    (_, _) => {},
-    (_, _) => {},
-    (_, _, _, _) => {},
-    (_, liquids) => {
-      invariant finder.is_true_to(targets, stretch.path) and stretch.is_on_path()
+  _ = plan.cool(candidates, steps, on_liquids: (_, liquids) => {
+    invariant finder.is_true_to(targets, stretch.path) and stretch.is_on_path()
 
-      if stretch.is_full() { finder.search_paths(targets, edit stretch) }
-      stretch.push(liquids)
-    },
-  )
+    if stretch.is_full() { finder.search_paths(targets, edit stretch) }
+    stretch.push(liquids)
+  })
 
   finder.search_paths(targets, edit stretch)
   var scores = List<PathScore>()
