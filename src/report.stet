@@ -1,6 +1,6 @@
 // The report that people read.
 import parallel
-import unicode
+import unicode { Align }
 import ./diagnosis { Diagnosis, Finding }
 import ./history { History }
 import ./rules { Candidate, Rules, total_rounding }
@@ -12,11 +12,10 @@ import ./totals { mineral_totals }
 import ./trial { Trial }
 
 pub fn text(rules: Rules, analyses: Analyses, results: Results) -> Text {
-  alignments = if rules.has_assimilate_line { "rrrrrrl" } else { "rrrrrl" }
   var sections: List<Text> = [
     summary(rules, analyses) + fit_summary(rules, results.survey),
     map_text(rules, results.survey),
-    "Best paths\n{table_text(alignments, ranking_rows(rules, results.best))}",
+    "Best paths\n{ranking_table(rules, results.best)}",
   ]
 
   sections.append(parallel.filled_by(results.best.size, index => {
@@ -57,16 +56,13 @@ pub fn rounded(number: F64, digits: Int = usual_digits) -> Text {
 
 fn percent(fraction: F64) -> Text { (fraction * 100.0).to_fixed(1) }
 
-// `alignments` has an l or an r for each column. Names from the files are only ever printed in a
-// table, which replaces their control characters.
-fn table_text(alignments: Str, rows: [List<Text>]) -> Text {
-  sides: List<unicode.Align> =
-    alignments.bytes.map(side => if side == 'r' { :right } else { :left })
-  unicode.format_table(rows, sides).lines().map(line => "  {line}\n").join("")
+// Names from the files are only ever printed in a table, which replaces their control characters.
+fn table_text(alignments: [Align], rows: [List<Text>]) -> Text {
+  unicode.format_table(rows, alignments).lines().map(line => "  {line}\n").join("")
 }
 
 // An indented line, which may have names from the files.
-fn note(line: Str) -> Text { table_text("l", [[line]]) }
+fn note(line: Str) -> Text { table_text([:left], [[line]]) }
 
 fn summary(rules: Rules, analyses: Analyses) -> Text {
   steps = rules.temperatures.size - 1
@@ -97,6 +93,13 @@ fn input_notes(rules: Rules, analyses: Analyses) -> List<Text> {
   lines
 }
 
+// Returns the phrases that describe a mixture, or a range of them.
+fn mixture_phrases(rules: Rules, water: Str, wall: Str, r: Str) -> List<Text> {
+  var phrases: List<Text> = ["{water} wt% water", "{wall}% wall rock"]
+  if rules.has_assimilate_line { phrases.push("r {r}") }
+  phrases
+}
+
 fn extent_text<D: Decimal>(extent: Extent<D>) -> Text {
   if extent.low == extent.high { return short(extent.low) }
   "{short(extent.low)} to {short(extent.high)}"
@@ -110,13 +113,10 @@ fn fit_summary(rules: Rules, survey: Survey) -> Text {
   }
 
   fits = survey.fits else return "No candidate fits every sample.\n"
-  (water, wall) = ("{extent_text(fits.water)} wt% water", "{extent_text(fits.wall)}% wall rock")
-  mixtures = if rules.has_assimilate_line {
-    "{water}, {wall} and r {extent_text(fits.r)}"
-  } else {
-    "{water} and {wall}"
-  }
-
+  phrases =
+    mixture_phrases(rules, extent_text(fits.water), extent_text(fits.wall), extent_text(fits.r))
+  last = phrases.size - 1
+  mixtures = "{phrases[..last].join(", ")} and {phrases[last]}"
   "{fits.count.with_noun("candidate fits", "candidates fit")} every sample, with {mixtures}.\n"
 }
 
@@ -148,7 +148,7 @@ fn map_text(rules: Rules, survey: Survey) -> Text {
   rows.push(["", "{axis}  water wt%"])
   key = Grade.all.map(grade => "{grade.symbol} {grade.meaning}").join("   ")
   title = if rows_are_r(rules) { "Assimilation r" } else { "Wall rock %" }
-  "{title}\n{table_text("rl", rows)}  {key}\n"
+  "{title}\n{table_text([:right, :left], rows)}  {key}\n"
 }
 
 fn verdict_text(trial: Trial) -> Text {
@@ -158,26 +158,45 @@ fn verdict_text(trial: Trial) -> Text {
   if trial.verdict.is_fit() { "fit" } else { "no fit" }
 }
 
+table RankingColumn | heading: Str  | align: Align | needs_assimilate: Bool = false {
+  path              | "path"        | :right
+  water             | "water wt%"   | :right
+  wall              | "wall rock %" | :right
+  r                 | "r"           | :right       | true
+  placed            | "placed"      | :right
+  misfit            | "misfit"      | :right
+  verdict           | "verdict"     | :left
+}
+
+fn RankingColumn.cell(self, rank: Int, candidate: Candidate, trial: Trial) -> Text {
+  match self {
+    :path => "{rank}"
+    :water => "{candidate.water}"
+    :wall => "{candidate.wall}"
+    :r => "{candidate.r}"
+    :placed => "{trial.verdict.placed.size}/{trial.steps.size}"
+    :misfit => trial.misfit.to_fixed(3)
+    :verdict => verdict_text(trial)
+  }
+}
+
+fn RankingColumn.shown(rules: Rules) -> List<RankingColumn> {
+  RankingColumn.all.filter(column => rules.has_assimilate_line or not column.needs_assimilate)
+}
+
+fn ranking_table(rules: Rules, best: [Trial]) -> Text {
+  table_text(RankingColumn.shown(rules).map(column => column.align), ranking_rows(rules, best))
+}
+
 fn ranking_rows(rules: Rules, best: [Trial]) -> List<List<Text>> {
   claim result.size == best.size + 1
     and every index, trial in best { sums_up(result[index + 1], rules, trial) }
 
-  var headings: List<Text> = ["path", "water wt%", "wall rock %", "placed", "misfit", "verdict"]
-  if rules.has_assimilate_line { headings.insert(3, "r") }
-  var rows: List<List<Text>> = [headings]
+  columns = RankingColumn.shown(rules)
+  var rows: List<List<Text>> = [columns.map(column => column.heading)]
   for index, trial in best {
     candidate = rules.candidate(trial.number)
-    var row: List<Text> = [
-      "{index + 1}",
-      "{candidate.water}",
-      "{candidate.wall}",
-      "{trial.verdict.placed.size}/{trial.steps.size}",
-      trial.misfit.to_fixed(3),
-      verdict_text(trial),
-    ]
-
-    if rules.has_assimilate_line { row.insert(3, "{candidate.r}") }
-    rows.push(row)
+    rows.push(columns.map(column => column.cell(index + 1, candidate, trial)))
   }
 
   rows
@@ -193,9 +212,9 @@ spec fn sums_up(row: [Text], rules: Rules, trial: Trial) -> Bool {
 fn heading(rules: Rules, rank: Int, candidate: Candidate, trial: Trial) -> Text {
   claim result.ends_with(if trial.verdict.is_fit() { ", fit" } else { ", no fit" })
 
-  var mixture = "{short(candidate.water)} wt% water, {short(candidate.wall)}% wall rock"
-  if rules.has_assimilate_line { mixture += ", r {short(candidate.r)}" }
-  "Path {rank}: {mixture}, {verdict_text(trial)}"
+  phrases =
+    mixture_phrases(rules, short(candidate.water), short(candidate.wall), short(candidate.r))
+  "Path {rank}: {phrases.join(", ")}, {verdict_text(trial)}"
 }
 
 // Returns the sections that describe one path.
@@ -205,7 +224,7 @@ fn path(rules: Rules, samples: [Sample], trial: Trial, rank: Int) -> List<Text> 
   diagnosis = Diagnosis(trial, samples, history)
   minerals =
     mineral_table(rules, history) + mineral_warnings(rules, candidate, history).map(note).join("")
-  alignments = if rules.has_assimilate_line { "llrrrl" } else { "llrrl" }
+  alignments = SampleColumn.shown(rules).map(column => column.align)
 
   [
     "{heading(rules, rank, candidate, trial)}\n{minerals}",
@@ -225,7 +244,7 @@ fn mineral_table(rules: Rules, history: History) -> Text {
     }
   }
 
-  table_text("lrrr", rows)
+  table_text([:left, :right, :right, :right], rows)
 }
 
 // A mineral gets a warning if its total is outside these, in wt%.
@@ -247,6 +266,26 @@ fn mineral_warnings(rules: Rules, candidate: Candidate, history: History) -> Lis
   }
 
   warnings
+}
+
+table SampleColumn | heading: Str    | align: Align | needs_assimilate: Bool = false {
+  sample           | "sample"        | :left
+  outcome          | "outcome"       | :left
+  celsius          | "°C"            | :right
+  melt             | "melt %"        | :right
+  assimilated      | "assimilated %" | :right       | true
+  misses           | "misses"        | :left
+}
+
+fn SampleColumn.shown(rules: Rules) -> List<SampleColumn> {
+  SampleColumn.all.filter(column => rules.has_assimilate_line or not column.needs_assimilate)
+}
+
+fn sample_headings(rules: Rules) -> List<Text> {
+  // They can't be taken for a sample's row.
+  claim result.size >= 2 and result[1] == "outcome"
+
+  SampleColumn.shown(rules).map(column => column.heading)
 }
 
 // How many rows give this name and this outcome.
@@ -274,9 +313,7 @@ fn sample_table(
         == times_named(trial.verdict.unexplained, samples, name)
   }
 
-  var headings: List<Text> = ["sample", "outcome", "°C", "melt %", "misses"]
-  if rules.has_assimilate_line { headings.insert(4, "assimilated %") }
-  var rows: List<List<Text>> = [headings]
+  var rows: List<List<Text>> = [sample_headings(rules)]
   rows.append(outcome_rows(rules, samples, history, "placed", diagnosis.placed))
   rows.append(outcome_rows(rules, samples, history, "unexplained", diagnosis.unexplained))
   rows
@@ -302,9 +339,12 @@ fn outcome_rows(
   spec chosen = findings.map(finding => finding.sample)
   claim lists(result, outcome, chosen, samples)
 
+  columns = SampleColumn.shown(rules)
   var rows = List<List<Text>>()
   for finding in findings {
-    rows.append(sample_rows(rules, history, samples[finding.sample].name, outcome, finding))
+    rows.append(
+      sample_rows(rules, columns, history, samples[finding.sample].name, outcome, finding)
+    )
   }
 
   rows
@@ -313,11 +353,14 @@ fn outcome_rows(
 // A sample takes one row, and one more for each miss after its first.
 fn sample_rows(
   rules: Rules,
+  columns: [SampleColumn],
   history: History,
   name: Str,
   outcome: Str,
   finding: Finding,
 ) -> List<List<Text>> {
+  proved require columns.size >= 2, columns[0] is :sample, columns[1] is :outcome
+
   claim result.size >= 1
     and result[0].size >= 2
     and result[0][0] == name
@@ -325,15 +368,24 @@ fn sample_rows(
   claim every row in result[1..] { row.size >= 2 and row[1] == "" }
 
   step = finding.step
-  var rows: List<List<Text>> = [
-    [name, outcome, short(rules.temperatures[step]), percent(history.melts[step])],
-  ]
+  liquid = history.liquids[step]
+  first: List<Text> = columns.map(column => match column {
+    :sample => name
+    :outcome => outcome
+    :celsius => short(rules.temperatures[step])
+    :melt => percent(history.melts[step])
+    :assimilated => percent(history.assimilated[step])
+    :misses => if finding.misses is [miss, ..] { miss_text(rules, miss, liquid) } else { "" }
+  })
 
-  if rules.has_assimilate_line { rows[0].push(percent(history.assimilated[step])) }
-  width = rows[0].size
-  for index, miss in finding.misses {
-    if index > 0 { rows.push(List.filled(width, "")) }
-    rows[index].push(miss_text(rules, miss, history.liquids[step]))
+  var rows: List<List<Text>> = [first]
+  for index in 1..finding.misses.size {
+    miss = finding.misses[index]
+    rows.push(columns.map(column => if column is :misses {
+      miss_text(rules, miss, liquid)
+    } else {
+      ""
+    }))
   }
 
   rows
@@ -370,7 +422,7 @@ fn element_table(rules: Rules, samples: [Sample], history: History, diagnosis: D
     if high + low > 0 { rows.push([element.name, kind, "{high}", "{low}"]) }
   }
 
-  if rows.size > 1 { return table_text("llrr", rows) }
+  if rows.size > 1 { return table_text([:left, :left, :right, :right], rows) }
   which = if unmeasured(samples, rules.elements).is_empty() { "" } else { "measured " }
   note("Every {which}element is explained.")
 }

@@ -79,7 +79,7 @@ test "a fit is called one everywhere" {
 }
 
 test "a name can't send control characters to the terminal" {
-  expect table_text("l", [["a\u{1b}[2J\nb"]]) == "  a\u{fffd}[2J\u{fffd}b\n"
+  expect table_text([:left], [["a\u{1b}[2J\nb"]]) == "  a\u{fffd}[2J\u{fffd}b\n"
 }
 
 type Exact = Decimal(12)
