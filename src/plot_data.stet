@@ -3,58 +3,82 @@ import csv
 import ./diagnosis { Diagnosis, Finding }
 import ./history { History }
 import ./report { rounded }
-import ./rules { Rules, water_name }
+import ./rules { Candidate, Rules, water_name }
 import ./samples { Sample }
 import ./trial { Trial }
 
 // Any more would be the noise of single precision.
 const digits = 6
 
+// The columns before the liquid's. A column's heading is its name.
+table Column  | needs_assimilate: Bool {
+  path        | false
+  water       | false
+  wall        | false
+  r           | true
+  celsius     | false
+  melt        | false
+  assimilated | true
+}
+
+fn Column.shown(rules: Rules) -> List<Column> {
+  Column.all.filter(column => rules.has_assimilate_line or not column.needs_assimilate)
+}
+
 pub fn csv_text(rules: Rules, samples: [Sample], best: [Trial], has_labels: Bool) -> Text {
+  columns = Column.shown(rules)
   var out = csv.Writer.for_people(',', line_ending: :lf)
-  headings: List<Text> = if rules.has_assimilate_line {
-    ["path", "water", "wall", "r", "celsius", "melt", "assimilated"]
-  } else {
-    ["path", "water", "wall", "celsius", "melt"]
-  }
-
-  for heading in headings { out.write_cell(heading) }
-  for element in rules.elements { out.write_cell(element.name) }
-  out.write_cell(water_name)
-  if has_labels {
-    for heading in ["sample", "outcome"] { out.write_cell(heading) }
-  }
-
-  out.end_row()
-
+  write_row(edit out, headings(rules, columns), if has_labels { ["sample", "outcome"] } else { [] })
   for index, trial in best {
     candidate = rules.candidate(trial.number)
-    history = History(rules, candidate)
-    diagnosis: Diagnosis? = if has_labels { Diagnosis(trial, samples, history) } else { none }
-    for step, liquid in history.liquids {
-      var place: List<Text> = [
-        "{index + 1}",
-        "{candidate.water}",
-        "{candidate.wall}",
-        "{rules.temperatures[step]}",
-        (history.melts[step] * 100.0).to_fixed(3),
-      ]
-
-      if rules.has_assimilate_line {
-        place.insert(3, "{candidate.r}")
-        place.push((history.assimilated[step] * 100.0).to_fixed(3))
+    path = RankedPath { rank: index + 1, candidate, history: History(rules, candidate) }
+    if has_labels {
+      diagnosis = Diagnosis(trial, samples, path.history)
+      for step in 0..rules.temperatures.size {
+        numbers = path.numbers_at(step, rules, columns)
+        for label in labels_at(step, samples, diagnosis) {
+          write_row(edit out, numbers, [label.name, label.outcome])
+        }
       }
-
-      numbers = place + liquid.map(concentration => rounded(F64(concentration), digits))
-      if diagnosis is some(found) {
-        for label in labels_at(step, samples, found) { write_labeled(edit out, numbers, label) }
-      } else {
-        out.write_row(numbers)
+    } else {
+      for step in 0..rules.temperatures.size {
+        write_row(edit out, path.numbers_at(step, rules, columns), [])
       }
     }
   }
 
   out.take_text()
+}
+
+fn headings(rules: Rules, columns: [Column]) -> List<Text> {
+  var names: List<Text> = columns.map(column => column.name)
+  for element in rules.elements { names.push(element.name) }
+  names.push(water_name)
+  names
+}
+
+data RankedPath { rank: Int, candidate: Candidate, history: History }
+
+fn RankedPath.numbers_at(self, step: Size, rules: Rules, columns: [Column]) -> List<Text> {
+  place: List<Text> = columns.map(column => match column {
+    :path => "{@rank}"
+    :water => "{@candidate.water}"
+    :wall => "{@candidate.wall}"
+    :r => "{@candidate.r}"
+    :celsius => "{rules.temperatures[step]}"
+    :melt => (@history.melts[step] * 100.0).to_fixed(3)
+    :assimilated => (@history.assimilated[step] * 100.0).to_fixed(3)
+  })
+
+  place + @history.liquids[step].map(concentration => rounded(F64(concentration), digits))
+}
+
+// This goes cell by cell. Given a whole row with a name such as #3, the writer would put the
+// numbers in quotes too.
+fn write_row(edit out: csv.Writer, cells: [Text], label_cells: [Str]) {
+  for cell in cells { out.write_cell(cell) }
+  for cell in label_cells { out.write_cell(cell) }
+  out.end_row()
 }
 
 data Label { name: Text = "", outcome: Text = "" }
@@ -103,13 +127,4 @@ fn labels_for(step: Size, samples: [Sample], outcome: Str, findings: [Finding]) 
   }
 
   labels
-}
-
-// This goes cell by cell, as the header does. Given a whole row with a name such as #3, the writer
-// would put the numbers in quotes too.
-fn write_labeled(edit out: csv.Writer, numbers: [Text], label: Label) {
-  for number in numbers { out.write_cell(number) }
-  out.write_cell(label.name)
-  out.write_cell(label.outcome)
-  out.end_row()
 }
