@@ -4,6 +4,7 @@ import io
 import system
 import ./fields { Mistake }
 import ./leaders { Top }
+import ./notes { all_notes }
 import ./plot_data
 import ./report
 import ./rules_file
@@ -38,7 +39,7 @@ fn run(options: Options) {
   results = search.run(rules, analyses.samples, options.top)
   output = if options.csv {
     // These come first, so that they're seen even if the output is cut off, as by `| head`.
-    for note in report.notes(rules, analyses, results.best) { io.print_error("magmas: {note}") }
+    for note in all_notes(rules, analyses, results.best) { io.print_error("magmas: {note}") }
     plot_data.csv_text(rules, analyses.samples, results.best, has_labels: options.labels)
   } else {
     report.text(rules, analyses, results)

@@ -2,7 +2,7 @@
 import csv
 import ./diagnosis { Diagnosis, Finding }
 import ./history { History }
-import ./report { rounded }
+import ./number_text { rounded }
 import ./rules { Candidate, Rules, water_name }
 import ./samples { Sample }
 import ./trial { Trial }

@@ -2,6 +2,7 @@ import sim
 import ./generated { any_gentle_rules, any_rules, any_samples, assimilating }
 import ./samples { Analyses }
 import ./search
+import ./report
 
 data Shown { path: Text, name: Text, outcome: Text, celsius: Text }
 

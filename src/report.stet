@@ -1,14 +1,16 @@
-// The report that people read.
+// Lays out the report that people read.
 import parallel
 import unicode { Align }
 import ./diagnosis { Diagnosis, Finding }
 import ./history { History }
-import ./rules { Candidate, Rules, total_rounding }
+import ./layout { indented_line, table_text }
+import ./notes { input_notes, mineral_warnings }
+import ./number_text { Printed, percent, rounded, short, usual_digits }
+import ./rules { Candidate, Rules }
 import ./samples { Analyses, Measurement, Sample, unmeasured }
 import ./search { Results }
 import ./survey { Extent, Grade, Survey }
 import ./tile { Axis, rows_are_r }
-import ./totals { mineral_totals }
 import ./trial { Trial }
 
 pub fn text(rules: Rules, analyses: Analyses, results: Results) -> Text {
@@ -25,72 +27,13 @@ pub fn text(rules: Rules, analyses: Analyses, results: Results) -> Text {
   sections.join("\n")
 }
 
-// The report's notes and warnings, in its order, for output that has no place for them.
-pub fn notes(rules: Rules, analyses: Analyses, best: [Trial]) -> List<Text> {
-  by_path = parallel.filled_by(best.size, index => {
-    candidate = rules.candidate(best[index].number)
-    warnings = mineral_warnings(rules, candidate, History(rules, candidate))
-    warnings.map(warning => "path {index + 1}: {warning}")
-  })
-
-  lines = input_notes(rules, analyses) + by_path.flat_map(warnings => warnings)
-  lines.map(line => note(line).trim())
-}
-
-fn short<D: Decimal>(number: D) -> Text { number.text().without_trailing_zeros() }
-
-const usual_digits = 4
-
-// Any more would be the noise of double precision.
-const most_digits = 14
-
-// This holds any concentration exactly as it's printed.
-type Printed = Decimal(12)
-
-// Returns the number to that many significant digits, and at most 12 places.
-pub fn rounded(number: F64, digits: Int = usual_digits) -> Text {
-  if number == 0.0 { return "0" }
-  places = (F64(digits - 1) - number.abs().log10().floor()).to_int_clamped(0, Printed.places)
-  number.to_fixed(places).without_trailing_zeros()
-}
-
-fn percent(fraction: F64) -> Text { (fraction * 100.0).to_fixed(1) }
-
-// Names from the files are only ever printed in a table, which replaces their control characters.
-fn table_text(alignments: [Align], rows: [List<Text>]) -> Text {
-  unicode.format_table(rows, alignments).lines().map(line => "  {line}\n").join("")
-}
-
-// An indented line, which may have names from the files.
-fn note(line: Str) -> Text { table_text([:left], [[line]]) }
-
 fn summary(rules: Rules, analyses: Analyses) -> Text {
   steps = rules.temperatures.size - 1
   candidates = rules.candidate_count().with_noun("candidate", "candidates")
   range = "from {short(rules.temperatures[0])} to {short(rules.temperatures[steps])} °C"
   lavas = analyses.samples.size.with_noun("sample", "samples")
   "Cooled {candidates} {range} in {steps.with_noun("step", "steps")}, against {lavas}.\n"
-    + input_notes(rules, analyses).map(note).join("")
-}
-
-fn input_notes(rules: Rules, analyses: Analyses) -> List<Text> {
-  var lines = List<Text>()
-  if not analyses.unused_columns.is_empty() {
-    lines.push("Columns not used: {analyses.unused_columns.join(", ")}")
-  }
-
-  missing = unmeasured(analyses.samples, rules.elements)
-  if not missing.is_empty() {
-    lines.push("Not measured in any sample: {missing.join(", ")}")
-  }
-
-  for (rock, total) in [("parent", rules.parent_total), ("wall rock", rules.wall_total)] {
-    if total > 100 {
-      lines.push("The {rock} adds up to {total} wt% and is scaled to 100. Samples are not scaled.")
-    }
-  }
-
-  lines
+    + input_notes(rules, analyses).map(indented_line).join("")
 }
 
 // Returns the phrases that describe a mixture, or a range of them.
@@ -222,8 +165,8 @@ fn path(rules: Rules, samples: [Sample], trial: Trial, rank: Int) -> List<Text> 
   candidate = rules.candidate(trial.number)
   history = History(rules, candidate)
   diagnosis = Diagnosis(trial, samples, history)
-  minerals =
-    mineral_table(rules, history) + mineral_warnings(rules, candidate, history).map(note).join("")
+  minerals = mineral_table(rules, history)
+    + mineral_warnings(rules, candidate, history).map(indented_line).join("")
   alignments = SampleColumn.shown(rules).map(column => column.align)
 
   [
@@ -245,27 +188,6 @@ fn mineral_table(rules: Rules, history: History) -> Text {
   }
 
   table_text([:left, :right, :right, :right], rows)
-}
-
-// A mineral gets a warning if its total is outside these, in wt%.
-const lowest_total = 98.0
-const highest_total = 102.0
-
-fn mineral_warnings(rules: Rules, candidate: Candidate, history: History) -> List<Text> {
-  fractions = mineral_totals(rules, candidate, history)
-  var warnings = List<Text>()
-  for index, mineral in rules.minerals {
-    fraction = fractions[index] else continue
-
-    // A tie, such as 97.95, goes up whichever way its sums were rounded.
-    total = ((fraction + total_rounding) * 1000.0).round() / 10.0
-    if lowest_total <= total <= highest_total { continue }
-    warnings.push(
-      "{mineral.name} adds up to {total.to_fixed(1)} wt%, so its makeup is not what the rules give."
-    )
-  }
-
-  warnings
 }
 
 table SampleColumn | heading: Str    | align: Align | needs_assimilate: Bool = false {
@@ -399,6 +321,9 @@ fn miss_text(rules: Rules, miss: Measurement, liquid: [F32]) -> Text {
   "{rules.elements[miss.element].name} {measured}, path has {rounded(modeled, digits)}{kind}"
 }
 
+// Any more would be the noise of double precision.
+const most_digits = 14
+
 // Returns the fewest digits at which the numbers still miss. None may do, for one that's exactly at
 // its edge.
 fn digits_to_show(miss: Measurement, modeled: F64) -> Int {
@@ -424,5 +349,5 @@ fn element_table(rules: Rules, samples: [Sample], history: History, diagnosis: D
 
   if rows.size > 1 { return table_text([:left, :left, :right, :right], rows) }
   which = if unmeasured(samples, rules.elements).is_empty() { "" } else { "measured " }
-  note("Every {which}element is explained.")
+  indented_line("Every {which}element is explained.")
 }
