@@ -2,14 +2,14 @@
 //
 // It starts with one tile that covers the grid. A tile is dropped once its bound shows that none of
 // its candidates fits, would be among the leaders or would change the map. Otherwise it's split,
-// until its parts are small enough to cool. The findings are those of cooling every candidate,
+// until its parts are small enough to cool. The standings are those of cooling every candidate,
 // whatever order the jobs finish in.
 import ./cooling { Plan }
-import ./findings { Findings }
 import ./leaders { Top }
 import ./nearest { Targets }
 import ./rules { Rules }
 import ./score { PathScore, Prospect, Score, most_steps, narrowed, score_candidates }
+import ./standings { Standings }
 import ./stock { lanes }
 import ./tile { Tile }
 
@@ -41,7 +41,7 @@ pub type Job = bound(List<Prospect>) | probe(List<Prospect>) | cool(List<Prospec
 pub type Outcome =
   | bounded(List<Prospect>)
   | probed(List<Prospect>, List<PathScore>)
-  | cooled(Findings)
+  | cooled(Standings)
 
 spec fn times_in(prospects: [Prospect], rules: Rules, number: Size) -> Int {
   prospects.count(prospect => prospect.tile.holds(rules, number))
@@ -56,7 +56,7 @@ spec fn Job.prospects(self) -> [Prospect] {
 spec fn Outcome.times_in(self, rules: Rules, number: Size) -> Int {
   match self {
     :bounded(prospects) | :probed(prospects, _) => times_in(prospects, rules, number)
-    :cooled(findings) => findings.survey.times_counted(number)
+    :cooled(standings) => standings.survey.times_counted(number)
   }
 }
 
@@ -76,13 +76,13 @@ pub fn Job.run(take self, plan: Plan, targets: Targets) -> Outcome {
   }
 }
 
-fn cool_all(plan: Plan, targets: Targets, prospects: [Prospect], top: Top) -> Findings {
+fn cool_all(plan: Plan, targets: Targets, prospects: [Prospect], top: Top) -> Standings {
   claim every number: Size {
     result.survey.times_counted(number) == times_in(prospects, plan.rules, number)
   }
 
   rules = plan.rules
-  var numbers = List<Size>(), findings = Findings(rules, top, targets.horizon)
+  var numbers = List<Size>(), standings = Standings(rules, top, targets.horizon)
   for done, prospect in prospects {
     invariant every number: Size {
       numbers.count_of(number) == times_in(prospects[..done], rules, number)
@@ -97,20 +97,20 @@ fn cool_all(plan: Plan, targets: Targets, prospects: [Prospect], top: Top) -> Fi
     end = min(first + lanes, numbers.size)
     for lane, path in score_candidates(plan, targets, numbers[first..end], steps) {
       invariant every number: Size {
-        findings.survey.times_counted(number) == numbers[..first + lane].count_of(number)
+        standings.survey.times_counted(number) == numbers[..first + lane].count_of(number)
       }
 
-      findings.add(rules, path)
+      standings.add(rules, path)
     }
 
     first = end
   }
 
-  findings
+  standings
 }
 
 pub type Agenda {
-  pub readonly findings: Findings,
+  pub readonly standings: Standings,
   rules: Rules,
   sizes: Sizes,
   to_split: Deque<Prospect>,
@@ -119,8 +119,8 @@ pub type Agenda {
   to_cool: Deque<Prospect> = Deque(),
   dropped: ProofOnly<List<Prospect>> = proof_only([]),
 }
-  // Nothing within a dropped tile's bound could change the findings, then or later.
-  claim every prospect in @dropped { @findings.can_drop(@rules, prospect) }
+  // Nothing within a dropped tile's bound could change the standings, then or later.
+  claim every prospect in @dropped { @standings.can_drop(@rules, prospect) }
 
 // How many times a candidate is queued, dropped or counted. The claims below keep this at one,
 // apart from while a job has it.
@@ -130,7 +130,7 @@ spec fn Agenda.times_held(self, number: Size) -> Int {
     + times_in(@to_probe.items(), @rules, number)
     + times_in(@to_cool.items(), @rules, number)
     + times_in(@dropped, @rules, number)
-    + @findings.survey.times_counted(number)
+    + @standings.survey.times_counted(number)
 }
 
 // It holds what it did before, and these too.
@@ -147,17 +147,17 @@ spec fn Agenda.is_idle(self) -> Bool {
 // Once all the jobs are back, a candidate was counted exactly once and offered to the leaders, or
 // else it's in a dropped tile, and can't matter unless it beats that tile's bound.
 pub proof fn nothing_is_missed(agenda: Agenda, score: Score) {
-  spec (rules, findings, number) = (agenda.rules, agenda.findings, score.number)
+  spec (rules, standings, number) = (agenda.rules, agenda.standings, score.number)
 
   require agenda.is_idle(), rules.has_number(number), agenda.times_held(number) == 1
 
-  claim if findings.survey.times_counted(number) > 0 {
-    findings.survey.times_counted(number) == 1
-      and any offered in findings.leaders.offered { offered.number == number }
+  claim if standings.survey.times_counted(number) > 0 {
+    standings.survey.times_counted(number) == 1
+      and any offered in standings.leaders.offered { offered.number == number }
   } else {
     any prospect in agenda.dropped {
       prospect.tile.holds(rules, number)
-        and (findings.can_ignore(rules, score) or not score.is_under(prospect.bound))
+        and (standings.can_ignore(rules, score) or not score.is_under(prospect.bound))
     }
   }
 }
@@ -173,7 +173,7 @@ pub fn Agenda.new(rules: Rules, targets: Targets, top: Top, sizes: Sizes = Sizes
   }
 
   Agenda {
-    findings: Findings(rules, top, targets.horizon),
+    standings: Standings(rules, top, targets.horizon),
     rules,
     sizes,
     to_split: Deque.of([whole]),
@@ -193,7 +193,7 @@ pub fn Agenda.next_job(edit self) -> Job? {
   if count == 0 { return none }
   if @to_bound.size >= count { return :bound(take_first(edit @to_bound, count)) }
   if @to_probe.size >= count { return :probe(take_first(edit @to_probe, count)) }
-  :cool(take_to_cool(edit @to_cool), @findings.leaders.top)
+  :cool(take_to_cool(edit @to_cool), @standings.leaders.top)
 }
 
 // While there's plenty to cool, jobs are large, so that the cores don't queue for the agenda.
@@ -224,11 +224,11 @@ fn take_first(edit queue: Heap<Prospect>, count: Size) -> List<Prospect> {
   first
 }
 
-// Drops the tile if it can't change the findings, and returns whether it did.
+// Drops the tile if it can't change the standings, and returns whether it did.
 fn Agenda.try_drop(edit self, prospect: Prospect) -> Bool {
   claim if result { @has_gained(old self, [prospect]) } else { identical(self, old self) }
 
-  if @findings.could_change(@rules, prospect) { return false }
+  if @standings.could_change(@rules, prospect) { return false }
   @dropped = proof_only(@dropped + [prospect])
   true
 }
@@ -300,7 +300,7 @@ pub fn Agenda.record(edit self, take outcome: Outcome) {
 
       @record_probe(prospect, paths[lane])
     }
-    :cooled(findings) => @findings.merge(findings)
+    :cooled(standings) => @standings.merge(standings)
   }
 }
 
@@ -321,6 +321,6 @@ fn Agenda.record_bound(edit self, prospect: Prospect) {
 fn Agenda.record_probe(edit self, prospect: Prospect, middle: PathScore) {
   claim @has_gained(old self, [prospect])
 
-  @findings.preview(@rules, middle)
+  @standings.preview(@rules, middle)
   if middle.score.is_fit() { @keep_stubborn(prospect) } else { @to_split.push_back(prospect) }
 }

@@ -5,7 +5,7 @@ import ./plain
 import ./rules_file
 import ./samples
 
-// Has several jobs under way at a time, and finishes them in any order. Returns the findings
+// Has several jobs under way at a time, and finishes them in any order. Returns the standings
 // and the number of candidates that were cooled.
 fn work(
   rules: Rules,
@@ -13,12 +13,12 @@ fn work(
   top: Top,
   sizes: Sizes,
   pick: fn(Int) -> Int,
-) -> (Findings, Int) {
+) -> (Standings, Int) {
   plan = Plan(rules)
   var agenda = Agenda(rules, targets, top, sizes), running = List<Job>(), cooled = 0
   loop {
     while running.size < 4 and agenda.next_job() is some(job) { running.push(job) }
-    if running.is_empty() { return (agenda.findings, cooled) }
+    if running.is_empty() { return (agenda.standings, cooled) }
     job = running.swap_remove(pick(running.size))
     cooled += match job {
       :bound(_) => 0

@@ -1,6 +1,6 @@
 part of envelope
 
-// One side of the envelope. It bounds a component's ratio by `amounts[component] / rock`, so that a
+// One edge of the envelope. It bounds a component's ratio by `amounts[component] / rock`, so that a
 // crystal only has to change the rock and the components that it takes.
 type Bound { amounts: List<Row>, rock: Row = [1.0; lanes] }
 

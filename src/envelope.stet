@@ -161,7 +161,7 @@ inline fn Envelope.grow(
   edit self,
   mineral: Size,
   recipe: Recipe,
-  on: Switches,
+  by_rules: Switches,
   temperature: F32,
   is_melting: Bool,
 ) {
@@ -170,11 +170,11 @@ inline fn Envelope.grow(
   supply = @low.supply(recipe, least.per_rock)
 
   // A mineral that may be short of something isn't sure to grow at its full rate.
-  var pace = on, ample = zeros, slack = zeros, bend = zeros
+  var on = by_rules, ample = zeros, slack = zeros, bend = zeros
   water = @high.amounts[@high.amounts.size - 2]
   for k in 0..lanes {
     ample[k] = if supply[k] >= most.wanted[k] { 1.0 } else { 0.0 }
-    pace.must[k] = on.must[k] * ample[k]
+    on.must[k] = by_rules.must[k] * ample[k]
 
     // Part of a crystal takes less than that part of what a whole one does, where a coefficient is
     // under 1. The shortfall is at most `growth` squared of the liquid.
@@ -184,15 +184,15 @@ inline fn Envelope.grow(
     slack[k] = (water[k] * most.per_rock[k]).mul_add(drift, drift)
   }
 
-  (for_low, for_high) = @take_unlisted(least, most, pace, slack, bend)
+  (for_low, for_high) = @take_unlisted(least, most, on, slack, bend)
   if is_melting {
-    @least_melt.count(pace.must, for_low.loss, least.water, @low.rock)
-    @most_melt.count(pace.may, for_high.loss, most.water, @high.rock)
+    @least_melt.count(on.must, for_low.loss, least.water, @low.rock)
+    @most_melt.count(on.may, for_high.loss, most.water, @high.rock)
   }
 
-  if lanes_where(k => pace.must[k] < pace.may[k]) == 0 {
-    @low.withdraw(recipe, pace.may, for_low, (_, _, left) => greater(left, 0.0))
-    @high.withdraw(recipe, pace.may, for_high, (_, _, left) => greater(left, trace_amount))
+  if lanes_where(k => on.must[k] < on.may[k]) == 0 {
+    @low.withdraw(recipe, on.may, for_low, (_, _, left) => greater(left, 0.0))
+    @high.withdraw(recipe, on.may, for_high, (_, _, left) => greater(left, trace_amount))
     return
   }
 
@@ -202,22 +202,22 @@ inline fn Envelope.grow(
   // cut short, the high bound keeps its amounts whole.
   // A lag can't begin until wall rock has stopped melting, which would change a step's effect.
   if not is_melting {
-    pace = @advance_lag(mineral, recipe, temperature, pace, supply, for_low, for_high)
+    on = @advance_lag(mineral, recipe, temperature, on, supply, for_low, for_high)
   }
 
   var boost = zeros, keep = zeros, doubted_low = copy for_low
   for k in 0..lanes {
-    doubt = pace.may[k] - pace.must[k]
+    doubt = on.may[k] - on.must[k]
     boost[k] = doubt.mul_add(greater(least.listed[k] - bend[k], 0.0) - 0.5 * slack[k], 1.0)
     keep[k] = doubt * (1.0 - (most.listed[k] * ample[k] - 0.5 * slack[k]))
     doubted_low.loss[k] = if doubt > 0.0 { -slack[k] } else { for_low.loss[k] }
   }
 
-  @low.withdraw(recipe, pace.may, doubted_low, (k, amount, left) => {
+  @low.withdraw(recipe, on.may, doubted_low, (k, amount, left) => {
     greater(lesser(left * boost[k], amount), 0.0)
   })
 
-  @high.withdraw(recipe, pace.may, for_high, (k, amount, left) => {
+  @high.withdraw(recipe, on.may, for_high, (k, amount, left) => {
     greater(left, amount.mul_add(keep[k], trace_amount))
   })
 }
@@ -228,7 +228,7 @@ inline fn Envelope.take_unlisted(
   edit self,
   least: Crystal,
   most: Crystal,
-  pace: Switches,
+  on: Switches,
   slack: Row,
   bend: Row,
 ) -> (Portion, Portion) {
@@ -241,12 +241,12 @@ inline fn Envelope.take_unlisted(
     most_loss[k] = loss(most.listed[k], most_dry, high[k] * most.per_rock[k]) + slack[k]
 
     // Past too much strain a loss can be negative, which mustn't undo it.
-    @strain[k] = pace.may[k].mul_add((most_loss[k] + most.water[k]).abs(), @strain[k])
+    @strain[k] = on.may[k].mul_add((most_loss[k] + most.water[k]).abs(), @strain[k])
 
     least_rest = greater(least_dry - most.listed[k] - 0.25 * slack[k], 0.0)
     most_rest = greater(most_dry - least.listed[k] + bend[k] + 0.25 * slack[k], 0.0)
-    low[k] = greater((-pace.may[k] * most_rest).mul_add(@low.rock[k], low[k]), 0.0)
-    high[k] = greater((-pace.must[k] * least_rest).mul_add(@high.rock[k], high[k]), trace_amount)
+    low[k] = greater((-on.may[k] * most_rest).mul_add(@low.rock[k], low[k]), 0.0)
+    high[k] = greater((-on.must[k] * least_rest).mul_add(@high.rock[k], high[k]), trace_amount)
   }
 
   (@low.amounts[unlisted], @high.amounts[unlisted]) = (low, high)

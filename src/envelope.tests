@@ -315,16 +315,16 @@ test "a lag's shares stay where its slope holds, with enough for all its steps" 
 
 // A crystal can move a ratio by four roundings. The allowance is twice that, even after its own.
 test "a lag allows for rounding at each step, even if the mineral's effect is steady" {
-  side = each(Side.low, Side.high)
+  edge = each(Edge.low, Edge.high)
   rock: F32 = each(1.0, 0.75, 0.5001, 1e-3)
   recipe = Plan(sweep_rules()).recipes[0]
   var bound = Bound { amounts: List.filled(14, [0.1; lanes]), rock: [rock; lanes] }
   var effect = Effect(recipe, 13, 1.0), can_lag = zeros
   can_lag[0] = 1.0
   steady = Portion { wanted: zeros, loss: zeros, partition_scale: 1.0 }
-  _ = effect.update(recipe, side, can_lag, can_lag, steady, edit bound)
+  _ = effect.update(recipe, edge, can_lag, can_lag, steady, edit bound)
 
-  widening = (F64(bound.rock[0]) / F64(rock) - 1.0) * if side is :low { 1.0 } else { -1.0 }
+  widening = (F64(bound.rock[0]) / F64(rock) - 1.0) * if edge is :low { 1.0 } else { -1.0 }
   expect widening >= 8.0 * F64(rounding)
   expect bound.rock[1] == rock
 }

@@ -26,7 +26,7 @@ fn Lag.new(recipe: Recipe, width: Size, margin: Margin) -> Lag {
   Lag { low: Effect(recipe, width, margin.more), high: Effect(recipe, width, margin.less) }
 }
 
-// Takes a lag through one step. Returns `pace` with the doubts that the lag settles: no step is
+// Takes a lag through one step. Returns `on` with the doubts that the lag settles: no step is
 // added to the most that's been grown if those ahead are off, and one is added to the least if
 // those behind are on.
 inline fn Envelope.advance_lag(
@@ -34,7 +34,7 @@ inline fn Envelope.advance_lag(
   mineral: Size,
   recipe: Recipe,
   temperature: F32,
-  pace: Switches,
+  on: Switches,
   supply: Row,
   for_low: Portion,
   for_high: Portion,
@@ -44,7 +44,7 @@ inline fn Envelope.advance_lag(
   var can_lag = zeros
   for k in 0..lanes {
     is_ample = supply[k] >= (lag.steps[k] + 4.0) * for_low.wanted[k]
-    can_lag[k] = if is_ample { pace.may[k] - pace.must[k] } else { 0.0 }
+    can_lag[k] = if is_ample { on.may[k] - on.must[k] } else { 0.0 }
     lag.steps[k] *= can_lag[k]
   }
 
@@ -56,8 +56,8 @@ inline fn Envelope.advance_lag(
 
   var may = zeros, must = zeros
   for k in 0..lanes {
-    may[k] = lesser(ahead.may[k], pace.may[k])
-    must[k] = greater(behind.must[k] * can_lag[k] * may[k], pace.must[k])
+    may[k] = lesser(ahead.may[k], on.may[k])
+    must[k] = greater(behind.must[k] * can_lag[k] * may[k], on.must[k])
     lag.steps[k] += (may[k] - must[k]) * can_lag[k]
     @strain[k] += low_change[k] + high_change[k]
   }
@@ -95,7 +95,8 @@ inline fn Lag.span(
   (least, most)
 }
 
-type Side = low | high
+// Which of the envelope's two bounds.
+type Edge = low | high
 
 // A share is at most `max_strain`, where the logarithm of what it leaves has less than this slope.
 const max_slope: F32 = 1.4
@@ -107,7 +108,7 @@ claim max_slope * (1.0 - max_strain) > 1.0
 inline fn Effect.update(
   edit self,
   recipe: Recipe,
-  side: Side,
+  edge: Edge,
   steps: Row,
   can_lag: Row,
   portion: Portion,
@@ -119,7 +120,7 @@ inline fn Effect.update(
 
     // A lag needs its own allowance for rounding, since it may skip a step that a candidate takes.
     change[k] = (portion.loss[k] - @loss[k]).abs().mul_add(weight[k], can_lag[k] * 2.0 * drift)
-    bound.rock[k] = scaled(bound.rock[k], change[k], is_up: side is :low)
+    bound.rock[k] = scaled(bound.rock[k], change[k], is_up: edge is :low)
   }
 
   @loss = portion.loss
@@ -127,7 +128,7 @@ inline fn Effect.update(
     (amount, before) = (bound.amounts[uptake.component], @shares[uptake.component])
     for k in 0..lanes {
       share[k] = lesser(crystal[k] * uptake.fraction / amount[k], 1.0)
-      next[k] = scaled(amount[k], (share[k] - before[k]).abs() * weight[k], is_up: side is :high)
+      next[k] = scaled(amount[k], (share[k] - before[k]).abs() * weight[k], is_up: edge is :high)
     }
 
     (bound.amounts[uptake.component], @shares[uptake.component]) = (next, share)

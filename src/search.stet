@@ -3,12 +3,12 @@ import cores
 import parallel
 import ./agenda { Agenda }
 import ./cooling { Plan }
-import ./findings { Findings }
 import ./history { History }
 import ./leaders { Top }
 import ./nearest { Targets }
 import ./rules { Rules }
 import ./samples { Sample }
+import ./standings { Standings }
 import ./survey { Survey }
 import ./trial { Trial }
 
@@ -45,12 +45,12 @@ pub fn run(rules: Rules, samples: [Sample], top: Top) -> Results {
   }
 }
 
-fn explore(plan: Plan, targets: Targets, top: Top) -> Findings {
+fn explore(plan: Plan, targets: Targets, top: Top) -> Standings {
   parallel.work_through(
     Agenda(plan.rules, targets, top),
     at_once: cores.count(),
     next: (edit agenda) => agenda.next_job(),
     run: (take job) => job.run(plan, targets),
     finish: (edit agenda, take outcome) => agenda.record(outcome),
-  ).findings
+  ).standings
 }

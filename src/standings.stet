@@ -5,17 +5,17 @@ import ./rules { Rules }
 import ./score { PathScore, Prospect, Score }
 import ./survey { Survey }
 
-pub type Findings { pub readonly leaders: Leaders, pub readonly survey: Survey }
+pub type Standings { pub readonly leaders: Leaders, pub readonly survey: Survey }
   // The ranking and the map are of the same paths.
   claim identical(@leaders.offered, @survey.marked.map(entry => entry.path.score))
 
 // A candidate with this score doesn't fit, wouldn't be ranked and wouldn't change the map.
-pub spec fn Findings.can_ignore(self, rules: Rules, score: Score) -> Bool {
+pub spec fn Standings.can_ignore(self, rules: Rules, score: Score) -> Bool {
   not @leaders.wants(score) and @survey.can_ignore(rules, score)
 }
 
 // That goes for each candidate in the tile, whatever its score is, up to the bound.
-pub spec fn Findings.can_drop(self, rules: Rules, prospect: Prospect) -> Bool {
+pub spec fn Standings.can_drop(self, rules: Rules, prospect: Prospect) -> Bool {
   every score: Score {
     if rules.has_number(score.number)
         and prospect.tile.holds(rules, score.number)
@@ -26,27 +26,27 @@ pub spec fn Findings.can_drop(self, rules: Rules, prospect: Prospect) -> Bool {
 }
 
 // What could be ignored before still can be.
-pub spec fn Findings.builds_on(self, before: Findings, rules: Rules) -> Bool {
+pub spec fn Standings.builds_on(self, before: Standings, rules: Rules) -> Bool {
   every score: Score {
     if before.can_ignore(rules, score) { @can_ignore(rules, score) }
   }
 }
 
-pub fn Findings.new(rules: Rules, top: Top, horizon: Horizon) -> Findings {
+pub fn Standings.new(rules: Rules, top: Top, horizon: Horizon) -> Standings {
   claim result.survey.counted.is_empty()
 
-  Findings { leaders: Leaders(top, horizon), survey: Survey(rules) }
+  Standings { leaders: Leaders(top, horizon), survey: Survey(rules) }
 }
 
 // Ranks and maps a path without counting it, which does no harm if it's added later.
-pub fn Findings.preview(edit self, rules: Rules, path: PathScore) {
+pub fn Standings.preview(edit self, rules: Rules, path: PathScore) {
   claim @builds_on(old self, rules) and identical(@survey.counted, old @survey.counted)
 
   @survey.mark(rules, path)
   @leaders.offer(path.score)
 }
 
-pub fn Findings.add(edit self, rules: Rules, path: PathScore) {
+pub fn Standings.add(edit self, rules: Rules, path: PathScore) {
   claim every number: Size {
     @survey.times_counted(number)
       == (old @survey).times_counted(number) + Int(number == path.score.number)
@@ -56,7 +56,7 @@ pub fn Findings.add(edit self, rules: Rules, path: PathScore) {
   @leaders.offer(path.score)
 }
 
-pub fn Findings.merge(edit self, other: Findings) {
+pub fn Standings.merge(edit self, other: Standings) {
   claim every rules: Rules { @builds_on(old self, rules) }
   claim identical(@survey.counted, old @survey.counted + other.survey.counted)
 
@@ -64,7 +64,7 @@ pub fn Findings.merge(edit self, other: Findings) {
   @leaders.merge(other.leaders)
 }
 
-pub fn Findings.could_change(self, rules: Rules, prospect: Prospect) -> Bool {
+pub fn Standings.could_change(self, rules: Rules, prospect: Prospect) -> Bool {
   claim result or @can_drop(rules, prospect)
 
   @leaders.would_take(prospect.bound) or @survey.could_change(rules, prospect.tile, prospect.bound)
