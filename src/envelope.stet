@@ -1,9 +1,12 @@
 // Bounds the liquids of every candidate in a tile, without cooling any. Each lane has one tile.
 //
-// This is interval arithmetic on `Plan.cool`, including its rounding, so a change to how a crystal
-// grows has to be made in both. It follows each component's ratio to the molten rock. Those hardly
-// depend on each other, so their bounds stay narrow, as bounds on the masses wouldn't.
-part bound, lag, melting
+// This is interval arithmetic on `Plan.cool`, including its rounding. It follows each component's
+// ratio to the molten rock. Those hardly depend on each other, so their bounds stay narrow, as
+// bounds on the masses wouldn't.
+//
+// A change to how a crystal grows has to be made in three places: in cooling.stet, here (mostly in
+// growing.stet and bound.stet), and in totals.stet.
+part bound, growing, lag, melting
 
 import ./cooling { Plan, Recipe }
 import ./rules { Component }
@@ -129,6 +132,8 @@ fn Envelope.new(plan: Plan, tiles: [Tile]) -> Envelope {
 // The other lanes have 0.
 type Switches { may: Row, must: Row }
 
+inline fn Switches.has_doubt(self) -> Bool { lanes_where(k => @must[k] < @may[k]) != 0 }
+
 // `span` gives the least and the greatest concentration of a component.
 inline fn Switches.new(
   recipe: Recipe,
@@ -154,110 +159,4 @@ inline fn Switches.new(
   }
 
   Switches { may, must }
-}
-
-// Takes one step's crystals from both bounds, and adds the share that they take to `strain`.
-inline fn Envelope.grow(
-  edit self,
-  mineral: Size,
-  recipe: Recipe,
-  by_rules: Switches,
-  temperature: F32,
-  is_melting: Bool,
-) {
-  least = @low.crystal(recipe, @margin.less)
-  most = @high.crystal(recipe, @margin.more)
-  supply = @low.supply(recipe, least.per_rock)
-
-  // A mineral that may be short of something isn't sure to grow at its full rate.
-  var on = by_rules, ample = zeros, slack = zeros, bend = zeros
-  water = @high.amounts[@high.amounts.size - 2]
-  for k in 0..lanes {
-    ample[k] = if supply[k] >= most.wanted[k] { 1.0 } else { 0.0 }
-    on.must[k] = by_rules.must[k] * ample[k]
-
-    // Part of a crystal takes less than that part of what a whole one does, where a coefficient is
-    // under 1. The shortfall is at most `growth` squared of the liquid.
-    bend[k] = (1.0 - ample[k]) * recipe.growth * most.wanted[k]
-
-    // The rounding of the water that's taken counts too, since unlisted rock makes up for it.
-    slack[k] = (water[k] * most.per_rock[k]).mul_add(drift, drift)
-  }
-
-  (for_low, for_high) = @take_unlisted(least, most, on, slack, bend)
-  if is_melting {
-    @least_melt.count(on.must, for_low.loss, least.water, @low.rock)
-    @most_melt.count(on.may, for_high.loss, most.water, @high.rock)
-  }
-
-  if lanes_where(k => on.must[k] < on.may[k]) == 0 {
-    @low.withdraw(recipe, on.may, for_low, (_, _, left) => greater(left, 0.0))
-    @high.withdraw(recipe, on.may, for_high, (_, _, left) => greater(left, trace_amount))
-    return
-  }
-
-  // Where it's in doubt, each bound's rock follows what's worst for it, which is no crystal or a
-  // whole one, and `boost` and `keep` try the other end for the components that are taken. A ratio
-  // is always least at one of those ends. But it can peak between them, so where a crystal may be
-  // cut short, the high bound keeps its amounts whole.
-  // A lag can't begin until wall rock has stopped melting, which would change a step's effect.
-  if not is_melting {
-    on = @advance_lag(mineral, recipe, temperature, on, supply, for_low, for_high)
-  }
-
-  var boost = zeros, keep = zeros, doubted_low = copy for_low
-  for k in 0..lanes {
-    doubt = on.may[k] - on.must[k]
-    boost[k] = doubt.mul_add(greater(least.listed[k] - bend[k], 0.0) - 0.5 * slack[k], 1.0)
-    keep[k] = doubt * (1.0 - (most.listed[k] * ample[k] - 0.5 * slack[k]))
-    doubted_low.loss[k] = if doubt > 0.0 { -slack[k] } else { for_low.loss[k] }
-  }
-
-  @low.withdraw(recipe, on.may, doubted_low, (k, amount, left) => {
-    greater(lesser(left * boost[k], amount), 0.0)
-  })
-
-  @high.withdraw(recipe, on.may, for_high, (k, amount, left) => {
-    greater(left, amount.mul_add(keep[k], trace_amount))
-  })
-}
-
-// Unlisted rock makes up the rest of a crystal, as long as there is any. This takes it, and returns
-// the low and the high bounds' portions, whose losses include it.
-inline fn Envelope.take_unlisted(
-  edit self,
-  least: Crystal,
-  most: Crystal,
-  on: Switches,
-  slack: Row,
-  bend: Row,
-) -> (Portion, Portion) {
-  unlisted = @low.amounts.size - 1
-  var low = @low.amounts[unlisted], high = @high.amounts[unlisted]
-  var least_loss = zeros, most_loss = zeros
-  for k in 0..lanes {
-    (least_dry, most_dry) = (least.wanted[k] - most.water[k], most.wanted[k] - least.water[k])
-    least_loss[k] = loss(least.listed[k], least_dry, low[k] * least.per_rock[k]) - slack[k]
-    most_loss[k] = loss(most.listed[k], most_dry, high[k] * most.per_rock[k]) + slack[k]
-
-    // Past too much strain a loss can be negative, which mustn't undo it.
-    @strain[k] = on.may[k].mul_add((most_loss[k] + most.water[k]).abs(), @strain[k])
-
-    least_rest = greater(least_dry - most.listed[k] - 0.25 * slack[k], 0.0)
-    most_rest = greater(most_dry - least.listed[k] + bend[k] + 0.25 * slack[k], 0.0)
-    low[k] = greater((-on.may[k] * most_rest).mul_add(@low.rock[k], low[k]), 0.0)
-    high[k] = greater((-on.must[k] * least_rest).mul_add(@high.rock[k], high[k]), trace_amount)
-  }
-
-  (@low.amounts[unlisted], @high.amounts[unlisted]) = (low, high)
-
-  (
-    Portion { wanted: most.wanted, loss: least_loss, partition_scale: @margin.more },
-    Portion { wanted: least.wanted, loss: most_loss, partition_scale: @margin.less },
-  )
-}
-
-// Returns the share of the rock that a crystal takes. It rises with each argument.
-inline fn loss(listed: F32, wanted: F32, unlisted: F32) -> F32 {
-  greater(lesser(wanted, listed + unlisted), listed)
 }

@@ -2,7 +2,7 @@
 //
 // The cooling rounds each uptake to the last digit of what the liquid holds, which can be as much
 // as a rare mineral takes in a step. So this grows the path's crystals again, in double precision.
-// It has to follow the same rules as `Plan.cool`.
+// A change to how a crystal grows has to be made in cooling.stet and envelope.stet too.
 import ./cooling { nearly_whole }
 import ./history { History }
 import ./rules { Candidate, Mineral, Rules, total_rounding }
