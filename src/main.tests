@@ -2,6 +2,8 @@
 import sim
 import server/scenarios { CommandResult, run_command }
 
+with scenarios
+
 // Half of the liquid crystallizes in each step, which halves its MgO and doubles its Rb and Ba.
 const halving = """
   water 0
@@ -25,12 +27,19 @@ const halving = """
 const lavas =
   "id,MgO,Rb,Rb_err,Ba,site\nodd,2,90,2,150,rim\nlate,1,80,,,vent\nearly,4.05,20,,100,\n"
 
-fn with_tool(scene: fn()) {
-  files = [("rules", halving), ("lavas", lavas), ("bad", "\nmelt")]
-  scenarios.run(main, autostart: false, files: files.map(x => (x.0, x.1.bytes)), scene)
+// Runs the command on a new machine, whose files a.rules and a.csv hold these texts.
+fn run_with(rules_text: Str, lavas_text: Str, arguments: Str) -> CommandResult {
+  files = [("a.rules", rules_text.bytes), ("a.csv", lavas_text.bytes)]
+  var outcome = CommandResult {}
+  scenarios.run(main, autostart: false, files: files, () => { outcome = run_command(arguments) })
+  outcome
 }
 
-test "a whole report" with scenarios {
+pub fn run_on(rules_text: Str, lavas_text: Str, options: Str = "") -> CommandResult {
+  run_with(rules_text, lavas_text, "a.rules a.csv {options}")
+}
+
+test "a whole report" {
   expected = """
     Cooled 2 candidates from 1200 to 1198 °C in 2 steps, against 3 samples.
       Columns not used: site
@@ -62,12 +71,10 @@ test "a whole report" with scenarios {
       Ba                optional              0              1
 
     """
-  with_tool(() => {
-    expect run_command("rules lavas --top 1") == CommandResult { stdout: expected }
-  })
+  expect run_on(halving, lavas, "--top 1") == CommandResult { stdout: expected }
 }
 
-test "the best paths as CSV" with scenarios {
+test "the best paths as CSV" {
   expected = """
     path,water,wall,celsius,melt,MgO,Rb,Ba,H2O
     1,0.00,50.00,1200.0,100.000,4,20,100,0
@@ -78,23 +85,19 @@ test "the best paths as CSV" with scenarios {
     2,0.00,0.00,1198.0,25.000,2,40,400,0
 
     """
-  with_tool(() => {
-    expect run_command("rules lavas --csv")
-      == CommandResult { stdout: expected, stderr: "magmas: Columns not used: site\n" }
-  })
+  expect run_on(halving, lavas, "--csv")
+    == CommandResult { stdout: expected, stderr: "magmas: Columns not used: site\n" }
 }
 
-test "each exit code" with scenarios {
-  with_tool(() => {
-    expect run_command("bad lavas")
-      == CommandResult { exit_code: 1, stderr: "magmas: bad:2: no rule begins with 'melt'\n" }
-    expect run_command("rules bad")
-      == CommandResult { exit_code: 1, stderr: "magmas: bad:2: there's no column for MgO\n" }
-    expect run_command("rules x")
-      == CommandResult { exit_code: 2, stderr: "magmas: \"x\": no such file or folder\n" }
-    expect run_command("rules lavas --top 0").exit_code == 2
-    expect run_command("--help").stdout.contains("usage")
-  })
+test "each exit code" {
+  expect run_on("\nmelt", lavas)
+    == CommandResult { exit_code: 1, stderr: "magmas: a.rules:2: no rule begins with 'melt'\n" }
+  expect run_on(halving, "\nmelt")
+    == CommandResult { exit_code: 1, stderr: "magmas: a.csv:2: there's no column for MgO\n" }
+  expect run_with(halving, lavas, "a.rules x")
+    == CommandResult { exit_code: 2, stderr: "magmas: \"x\": no such file or folder\n" }
+  expect run_on(halving, lavas, "--top 0").exit_code == 2
+  expect run_with("", "", "--help").stdout.contains("usage")
 }
 
 // Changes one byte of the text, or cuts it off there.
@@ -113,13 +116,6 @@ test "damaged input is refused or reported on" (in_rules: Bool, position: u16, n
   expect report.text(rules, analyses, search.run(rules, analyses.samples, 1)).contains("Path 1")
 }
 
-// Runs the command on these two files.
-fn run_on(rules_text: Str, lavas_text: Str, options: Str = "") -> CommandResult {
-  scenarios.write_file("a.rules", rules_text)
-  scenarios.write_file("a.csv", lavas_text)
-  run_command("a.rules a.csv {options}")
-}
-
 const with_traces = """
   water 0
   wall 0
@@ -131,18 +127,16 @@ const with_traces = """
   element Ba ppm 100 500 10% optional
   """
 
-test "a misspelled column is refused, with or without --csv" with scenarios {
+test "a misspelled column is refused, with or without --csv" {
   (column, cell, right) =
     each(("MgO_Err", "0.1", "MgO_err"), ("mgo err", "0.1", "MgO_err"), ("BA", "900", "Ba"))
   options = each("", "--csv")
   stderr = "magmas: a.csv:1: column '{column}' isn't used, and should be spelled '{right}'\n"
-  with_tool(() => {
-    expect run_on(with_traces, "id,SiO2,MgO,{column}\nA,51,10.4,{cell}\n", options)
-      == CommandResult { exit_code: 1, stderr }
-  })
+  expect run_on(with_traces, "id,SiO2,MgO,{column}\nA,51,10.4,{cell}\n", options)
+    == CommandResult { exit_code: 1, stderr }
 }
 
-test "a mineral that runs out of unlisted rock gets a warning, on that path alone" with scenarios {
+test "a mineral that runs out of unlisted rock gets a warning, on that path alone" {
   rules = """
     water 0
     wall 0 to 50 by 50
@@ -201,14 +195,11 @@ test "a mineral that runs out of unlisted rock gets a warning, on that path alon
       CaO               required              1              0
 
     """
-  with_tool(() => {
-    expect run_on(rules, "id,SiO2,MgO,CaO\nA,50.5,8.5,41\n", "--top 2")
-      == CommandResult { stdout: expected }
-  })
+  expect run_on(rules, "id,SiO2,MgO,CaO\nA,50.5,8.5,41\n", "--top 2")
+    == CommandResult { stdout: expected }
 }
 
-test "a mineral's total may be too high or too low, and running short doesn't count"
-    with scenarios {
+test "a mineral's total may be too high or too low, and running short doesn't count" {
   rules = """
     water 0
     wall 0
@@ -263,13 +254,11 @@ test "a mineral's total may be too high or too low, and running short doesn't co
       Every element is explained.
 
     """
-  with_tool(() => {
-    expect run_on(rules, "id,SiO2,MgO,CaO,P2O5\nA,50.2,20,29.9,0.1\n")
-      == CommandResult { stdout: expected }
-  })
+  expect run_on(rules, "id,SiO2,MgO,CaO,P2O5\nA,50.2,20,29.9,0.1\n")
+    == CommandResult { stdout: expected }
 }
 
-test "elements that no sample measures are named, and aren't called explained" with scenarios {
+test "elements that no sample measures are named, and aren't called explained" {
   expected = """
     Cooled 1 candidate from 1200 to 1200 °C in 0 steps, against 2 samples.
       Columns not used: x, y
@@ -295,13 +284,11 @@ test "elements that no sample measures are named, and aren't called explained" w
       Every measured element is explained.
 
     """
-  with_tool(() => {
-    expect run_on(with_traces, "id,x,y,SiO2,MgO,Y,Ba\nA,3,4,51,10.4,21,\nB,5,6,51.3,10,,\n")
-      == CommandResult { stdout: expected }
-  })
+  expect run_on(with_traces, "id,x,y,SiO2,MgO,Y,Ba\nA,3,4,51,10.4,21,\nB,5,6,51.3,10,,\n")
+    == CommandResult { stdout: expected }
 }
 
-test "a rock that's scaled is named, after the other notes on the input" with scenarios {
+test "a rock that's scaled is named, after the other notes on the input" {
   rules = """
     water 0
     wall 0
@@ -338,13 +325,11 @@ test "a rock that's scaled is named, after the other notes on the input" with sc
       SiO2              required              1              0
 
     """
-  with_tool(() => {
-    expect run_on(rules, "id,SiO2,MgO,CaO,LOI\nA,51,10,40.5,0.3\n")
-      == CommandResult { stdout: expected }
-  })
+  expect run_on(rules, "id,SiO2,MgO,CaO,LOI\nA,51,10,40.5,0.3\n")
+    == CommandResult { stdout: expected }
 }
 
-test "a rock whose total rounds to 100.00 isn't named" with scenarios {
+test "a rock whose total rounds to 100.00 isn't named" {
   rules = """
     water 0
     wall 0
@@ -377,13 +362,11 @@ test "a rock whose total rounds to 100.00 isn't named" with scenarios {
       Every element is explained.
 
     """
-  with_tool(() => {
-    expect run_on(rules, "id,SiO2,MgO,CaO,Ni\nA,50,10.2,40,30\n")
-      == CommandResult { stdout: expected }
-  })
+  expect run_on(rules, "id,SiO2,MgO,CaO,Ni\nA,50,10.2,40,30\n")
+    == CommandResult { stdout: expected }
 }
 
-test "with several walls, each cell of the map shows its best r" with scenarios {
+test "with several walls, each cell of the map shows its best r" {
   rules = """
     water 0 to 2 by 2
     wall 0 to 4 by 2
@@ -423,13 +406,11 @@ test "with several walls, each cell of the map shows its best r" with scenarios 
       Every element is explained.
 
     """
-  with_tool(() => {
-    expect run_on(rules, "id,SiO2,MgO,Rb\nA,52,8,20\n", "--top 1")
-      == CommandResult { stdout: expected }
-  })
+  expect run_on(rules, "id,SiO2,MgO,Rb\nA,52,8,20\n", "--top 1")
+    == CommandResult { stdout: expected }
 }
 
-test "the CSV has r and what was assimilated, which stops below the wall's solidus" with scenarios {
+test "the CSV has r and what was assimilated, which stops below the wall's solidus" {
   rules = """
     water 2.5
     wall 10
@@ -451,12 +432,10 @@ test "the CSV has r and what was assimilated, which stops below the wall's solid
     1,2.50,10.00,0.50,1197.0,81.225,9.750,10.9209,18.4437,2.3755
 
     """
-  with_tool(() => {
-    expect run_on(rules, "id,CaO,Rb\nA,11.0,17\n", "--csv") == CommandResult { stdout: expected }
-  })
+  expect run_on(rules, "id,CaO,Rb\nA,11.0,17\n", "--csv") == CommandResult { stdout: expected }
 }
 
-test "no wall rock melts in the step that leaves the magma solid" with scenarios {
+test "no wall rock melts in the step that leaves the magma solid" {
   rules = """
     water 0
     wall 0
@@ -493,12 +472,10 @@ test "no wall rock melts in the step that leaves the magma solid" with scenarios
       SiO2              required              1              0
 
     """
-  with_tool(() => {
-    expect run_on(rules, "id,SiO2\nA,50.2\nB,72\n") == CommandResult { stdout: expected }
-  })
+  expect run_on(rules, "id,SiO2\nA,50.2\nB,72\n") == CommandResult { stdout: expected }
 }
 
-test "wall rock can start a mineral, and the minerals can pass 100%" with scenarios {
+test "wall rock can start a mineral, and the minerals can pass 100%" {
   rules = """
     water 0
     wall 0
@@ -544,13 +521,10 @@ test "wall rock can start a mineral, and the minerals can pass 100%" with scenar
       K2O               required              0              1
 
     """
-  with_tool(() => {
-    expect run_on(rules, "id,SiO2,K2O\nA,54.5,1.3\nB,62,1.7\n")
-      == CommandResult { stdout: expected }
-  })
+  expect run_on(rules, "id,SiO2,K2O\nA,54.5,1.3\nB,62,1.7\n") == CommandResult { stdout: expected }
 }
 
-test "a mistake in 'assimilate' or 'wall-solidus' gives its line" with scenarios {
+test "a mistake in 'assimilate' or 'wall-solidus' gives its line" {
   (lines, message) = each(
     (
       "assimilate 0 to 1 by 0.5\ncool 1200",
@@ -567,31 +541,26 @@ test "a mistake in 'assimilate' or 'wall-solidus' gives its line" with scenarios
     element MgO wt% 12 1 0.3
     element Rb ppm 10 200 10%
     """
-  with_tool(() => {
-    expect run_on(rules, "id,SiO2,MgO,Rb\nA,50,12,10\n")
-      == CommandResult { exit_code: 1, stderr: "magmas: a.rules:{message}\n" }
-  })
+  expect run_on(rules, "id,SiO2,MgO,Rb\nA,50,12,10\n")
+    == CommandResult { exit_code: 1, stderr: "magmas: a.rules:{message}\n" }
 }
 
-test "'assimilate 0' shows r, on the same paths" with scenarios {
+test "'assimilate 0' shows r, on the same paths" {
   rules = "assimilate 0\n{halving}"
-  with_tool(() => {
-    expect run_on(rules, lavas, "--csv --top 1").stdout.lines() == [
-      "path,water,wall,r,celsius,melt,assimilated,MgO,Rb,Ba,H2O",
-      "1,0.00,50.00,0.00,1200.0,100.000,0.000,4,20,100,0",
-      "1,0.00,50.00,0.00,1199.0,50.000,0.000,2,40,200,0",
-      "1,0.00,50.00,0.00,1198.0,25.000,0.000,1,80,400,0",
-    ]
+  expect run_on(rules, lavas, "--csv --top 1").stdout.lines() == [
+    "path,water,wall,r,celsius,melt,assimilated,MgO,Rb,Ba,H2O",
+    "1,0.00,50.00,0.00,1200.0,100.000,0.000,4,20,100,0",
+    "1,0.00,50.00,0.00,1199.0,50.000,0.000,2,40,200,0",
+    "1,0.00,50.00,0.00,1198.0,25.000,0.000,1,80,400,0",
+  ]
 
-    lines =
-      run_on(rules, lavas, "--top 1").stdout.lines().map(line => line.words().list().join(" "))
-    expect lines.has("1 0.00 50.00 0.00 2/3 0.250 no fit")
-    expect lines.has("Path 1: 0 wt% water, 50% wall rock, r 0, no fit")
-    expect lines.has("late placed 1198 25.0 0.0")
-  })
+  lines = run_on(rules, lavas, "--top 1").stdout.lines().map(line => line.words().list().join(" "))
+  expect lines.has("1 0.00 50.00 0.00 2/3 0.250 no fit")
+  expect lines.has("Path 1: 0 wt% water, 50% wall rock, r 0, no fit")
+  expect lines.has("late placed 1198 25.0 0.0")
 }
 
-test "with one wall and several r, the map's rows are r" with scenarios {
+test "with one wall and several r, the map's rows are r" {
   rules = """
     water 0
     wall 0
@@ -643,13 +612,11 @@ test "with one wall and several r, the map's rows are r" with scenarios {
       Rb                required              2              0
 
     """
-  with_tool(() => {
-    expect run_on(rules, "id,SiO2,MgO,Rb\nA,51,10.1,15.7\nB,53,6.2,27\n", "--top 2")
-      == CommandResult { stdout: expected }
-  })
+  expect run_on(rules, "id,SiO2,MgO,Rb\nA,51,10.1,15.7\nB,53,6.2,27\n", "--top 2")
+    == CommandResult { stdout: expected }
 }
 
-test "a tie goes to less water, and then to less r" with scenarios {
+test "a tie goes to less water, and then to less r" {
   rules = """
     water 0 to 1 by 1
     wall 0
@@ -707,9 +674,7 @@ test "a tie goes to less water, and then to less r" with scenarios {
       Every element is explained.
 
     """
-  with_tool(() => {
-    expect run_on(rules, "id,SiO2,MgO,Rb\nA,50.3,12,10\n") == CommandResult { stdout: expected }
-  })
+  expect run_on(rules, "id,SiO2,MgO,Rb\nA,50.3,12,10\n") == CommandResult { stdout: expected }
 }
 
 // These rules lack only a grid.
@@ -727,7 +692,7 @@ const one_olivine = """
     partition MgO 4 Ni 10
   """
 
-test "each sample is labeled at its step, whatever its row in the file" with scenarios {
+test "each sample is labeled at its step, whatever its row in the file" {
   rules = "water 0\nwall 0\n{one_olivine}"
   analyses = "id,SiO2,MgO,Ni,Ba\nC,52.2,5.4,33,120\nA,50.4,8.9,140,105\nB,51.3,6.9,66,113\n"
   expected = """
@@ -741,12 +706,10 @@ test "each sample is labeled at its step, whatever its row in the file" with sce
     1,0.00,0.00,1160.0,81.840,52.2189,5.48152,32.9407,122.189,0,C,placed
 
     """
-  with_tool(() => {
-    expect run_on(rules, analyses, "--csv --labels") == CommandResult { stdout: expected }
-  })
+  expect run_on(rules, analyses, "--csv --labels") == CommandResult { stdout: expected }
 }
 
-test "an unexplained sample is labeled too, and an optional miss is still placed" with scenarios {
+test "an unexplained sample is labeled too, and an optional miss is still placed" {
   rules = "water 0\nwall 0\n{one_olivine}"
   analyses = "id,SiO2,MgO,Ni,Ba\nA,50.4,8.9,140,300\nX,50.9,7.8,20,110\n"
   expected = """
@@ -760,12 +723,10 @@ test "an unexplained sample is labeled too, and an optional miss is still placed
     1,0.00,0.00,1160.0,81.840,52.2189,5.48152,32.9407,122.189,0,,
 
     """
-  with_tool(() => {
-    expect run_on(rules, analyses, "--labels --csv") == CommandResult { stdout: expected }
-  })
+  expect run_on(rules, analyses, "--labels --csv") == CommandResult { stdout: expected }
 }
 
-test "each path has its own labels" with scenarios {
+test "each path has its own labels" {
   rules = "water 0 to 1.5 by 1.5\nwall 0\n{one_olivine}"
   analyses = "id,SiO2,MgO,Ni,Ba\nA,50.4,8.9,140,105\nC,52.2,5.4,33,120\n"
   expected = """
@@ -786,12 +747,10 @@ test "each path has its own labels" with scenarios {
     2,1.50,0.00,1160.0,88.671,51.2997,6.98532,67.9043,112.997,1.69165,C,unexplained
 
     """
-  with_tool(() => {
-    expect run_on(rules, analyses, "--csv --labels --top 2") == CommandResult { stdout: expected }
-  })
+  expect run_on(rules, analyses, "--csv --labels --top 2") == CommandResult { stdout: expected }
 }
 
-test "labels follow r and what was assimilated" with scenarios {
+test "labels follow r and what was assimilated" {
   rules = "water 0\nwall 0\nassimilate 0 to 0.5 by 0.5\n{one_olivine}"
   analyses = "id,SiO2,MgO,Ni,Ba\nA,50.8,8.7,137,114\nB,53.2,5.8,44,159\n"
   expected = """
@@ -805,12 +764,10 @@ test "labels follow r and what was assimilated" with scenarios {
     1,0.00,0.00,0.50,1160.0,90.556,9.444,54.1713,5.03106,30.3084,172.998,0,,
 
     """
-  with_tool(() => {
-    expect run_on(rules, analyses, "--csv --labels --top 1") == CommandResult { stdout: expected }
-  })
+  expect run_on(rules, analyses, "--csv --labels --top 1") == CommandResult { stdout: expected }
 }
 
-test "a label's name stays in one cell" with scenarios {
+test "a label's name stays in one cell" {
   rules = "water 0\nwall 0\n{one_olivine}"
   analyses =
     "id,SiO2,MgO,Ni,Ba\n\"Flow 1, base\",50,10,200,100\n\"the \"\"grey\"\" flow\",51.3,6.9,66,\n"
@@ -825,12 +782,10 @@ test "a label's name stays in one cell" with scenarios {
     1,0.00,0.00,1160.0,81.840,52.2189,5.48152,32.9407,122.189,0,,
 
     """
-  with_tool(() => {
-    expect run_on(rules, analyses, "--csv --labels") == CommandResult { stdout: expected }
-  })
+  expect run_on(rules, analyses, "--csv --labels") == CommandResult { stdout: expected }
 }
 
-test "without --labels, the CSV names no sample" with scenarios {
+test "without --labels, the CSV names no sample" {
   rules = "water 0\nwall 0\n{one_olivine}"
   analyses = "id,SiO2,MgO,Ni,Ba\nA,50.4,8.9,140,105\n"
   expected = """
@@ -844,46 +799,38 @@ test "without --labels, the CSV names no sample" with scenarios {
     1,0.00,0.00,1160.0,81.840,52.2189,5.48152,32.9407,122.189,0
 
     """
-  with_tool(() => {
-    expect run_on(rules, analyses, "--csv") == CommandResult { stdout: expected }
-  })
+  expect run_on(rules, analyses, "--csv") == CommandResult { stdout: expected }
 }
 
-test "--labels needs --csv, and --help lists it" with scenarios {
+test "--labels needs --csv, and --help lists it" {
   rules = "water 0\nwall 0\n{one_olivine}"
-  with_tool(() => {
-    expect run_on(rules, "id,SiO2,MgO,Ni,Ba\nA,50.4,8.9,140,105\n", "--labels")
-      == CommandResult { exit_code: 2, stderr: "magmas: --labels needs --csv (see --help)\n" }
-    expect run_command("--help").stdout.contains("\n  --labels ")
-  })
+  expect run_on(rules, "id,SiO2,MgO,Ni,Ba\nA,50.4,8.9,140,105\n", "--labels")
+    == CommandResult { exit_code: 2, stderr: "magmas: --labels needs --csv (see --help)\n" }
+  expect run_with("", "", "--help").stdout.contains("\n  --labels ")
 }
 
-test "samples that share a step each get its row, in the report's order" with scenarios {
+test "samples that share a step each get its row, in the report's order" {
   analyses = "id,MgO,Rb\nodd,4,90\nsecond,4.05,20.5\nfirst,4,20\n"
-  with_tool(() => {
-    expect run_on(halving, analyses, "--csv --labels --top 1").stdout.lines() == [
-      "path,water,wall,celsius,melt,MgO,Rb,Ba,H2O,sample,outcome",
-      "1,0.00,0.00,1200.0,100.000,8,10,100,0,,",
-      "1,0.00,0.00,1199.0,50.000,4,20,200,0,second,placed",
-      "1,0.00,0.00,1199.0,50.000,4,20,200,0,first,placed",
-      "1,0.00,0.00,1199.0,50.000,4,20,200,0,odd,unexplained",
-      "1,0.00,0.00,1198.0,25.000,2,40,400,0,,",
-    ]
-  })
+  expect run_on(halving, analyses, "--csv --labels --top 1").stdout.lines() == [
+    "path,water,wall,celsius,melt,MgO,Rb,Ba,H2O,sample,outcome",
+    "1,0.00,0.00,1200.0,100.000,8,10,100,0,,",
+    "1,0.00,0.00,1199.0,50.000,4,20,200,0,second,placed",
+    "1,0.00,0.00,1199.0,50.000,4,20,200,0,first,placed",
+    "1,0.00,0.00,1199.0,50.000,4,20,200,0,odd,unexplained",
+    "1,0.00,0.00,1198.0,25.000,2,40,400,0,,",
+  ]
 }
 
-test "a name is written as it is in the header, and leaves the numbers alone" with scenarios {
+test "a name is written as it is in the header, and leaves the numbers alone" {
   (name, written) = each(("=A1", `"'=A1"`), ("a;b", `"a;b"`), ("(x)", `"(x)"`), ("-5", `"-5"`))
   rules = "water 0\nwall 0\ncool 900\nelement {name} wt% 50 0 1"
-  with_tool(() => {
-    expect run_on(rules, "id,{name}\n{name},50\n", "--csv --labels").stdout.lines() == [
-      "path,water,wall,celsius,melt,{written},\"H2O\",\"sample\",\"outcome\"",
-      "1,0.00,0.00,900.0,100.000,50,0,{written},\"placed\"",
-    ]
-  })
+  expect run_on(rules, "id,{name}\n{name},50\n", "--csv --labels").stdout.lines() == [
+    "path,water,wall,celsius,melt,{written},\"H2O\",\"sample\",\"outcome\"",
+    "1,0.00,0.00,900.0,100.000,50,0,{written},\"placed\"",
+  ]
 }
 
-test "a sulfide that runs out of sulfur takes copper by Rayleigh's law" with scenarios {
+test "a sulfide that runs out of sulfur takes copper by Rayleigh's law" {
   rules = """
     water 0
     wall 0
@@ -920,13 +867,10 @@ test "a sulfide that runs out of sulfur takes copper by Rayleigh's law" with sce
       Every measured element is explained.
 
     """
-  with_tool(() => {
-    expect run_on(rules, "id,Cu\nA,5.74\n") == CommandResult { stdout: expected }
-  })
+  expect run_on(rules, "id,Cu\nA,5.74\n") == CommandResult { stdout: expected }
 }
 
-test "a sulfide runs short after another mineral, in a wet magma that melts its walls"
-    with scenarios {
+test "a sulfide runs short after another mineral, in a wet magma that melts its walls" {
   rules = """
     water 4
     wall 0
@@ -987,9 +931,7 @@ test "a sulfide runs short after another mineral, in a wet magma that melts its 
       Cu                required              1              0
 
     """
-  with_tool(() => {
-    expect run_on(rules, "id,MgO,Cu\nA,9.05,44\nB,2.5,50\n") == CommandResult { stdout: expected }
-  })
+  expect run_on(rules, "id,MgO,Cu\nA,9.05,44\nB,2.5,50\n") == CommandResult { stdout: expected }
 }
 
 const short_path = """
@@ -1005,7 +947,7 @@ const short_path = """
     contains SiO2 40 MgO 45
   """
 
-test "ditto marks are refused, at the row where the first one is" with scenarios {
+test "ditto marks are refused, at the row where the first one is" {
   (analyses, options, line) = each(
     ("id,SiO2,MgO,site\nA,50,10,Avacha\nB,50.4,8.6,\"\nC,58,2,\"\nD,50.8,7,Koryak\n", "", 3),
     (
@@ -1016,12 +958,10 @@ test "ditto marks are refused, at the row where the first one is" with scenarios
   )
 
   stderr = "magmas: a.csv:{line}: a cell holds a line break, and a stray quote (\") may be why\n"
-  with_tool(() => {
-    expect run_on(short_path, analyses, options) == CommandResult { exit_code: 1, stderr }
-  })
+  expect run_on(short_path, analyses, options) == CommandResult { exit_code: 1, stderr }
 }
 
-test "of two rare minerals, only the one that's really off gets a warning" with scenarios {
+test "of two rare minerals, only the one that's really off gets a warning" {
   rules = """
     water 0
     wall 0
@@ -1064,12 +1004,10 @@ test "of two rare minerals, only the one that's really off gets a warning" with 
       Every element is explained.
 
     """
-  with_tool(() => {
-    expect run_on(rules, "id,SiO2,ZrO2,Ce\nA,72,0.027,200\n") == CommandResult { stdout: expected }
-  })
+  expect run_on(rules, "id,SiO2,ZrO2,Ce\nA,72,0.027,200\n") == CommandResult { stdout: expected }
 }
 
-test "with --csv, a column that isn't used is named on standard error" with scenarios {
+test "with --csv, a column that isn't used is named on standard error" {
   stdout = """
     path,water,wall,celsius,melt,SiO2,MgO,H2O,sample,outcome
     1,0.00,0.00,1220.0,100.000,50,10,0,,
@@ -1082,12 +1020,10 @@ test "with --csv, a column that isn't used is named on standard error" with scen
     """
   stderr = "magmas: Columns not used: MgO_sd\n"
   analyses = "id,SiO2,MgO,MgO_sd\nX,53,8.6,0.01\nB,50.4,8.5,0.01\nA,50.3,8.7,0.01\n"
-  with_tool(() => {
-    expect run_on(short_path, analyses, "--csv --labels") == CommandResult { stdout, stderr }
-  })
+  expect run_on(short_path, analyses, "--csv --labels") == CommandResult { stdout, stderr }
 }
 
-test "with --csv, a warning on standard error names its path" with scenarios {
+test "with --csv, a warning on standard error names its path" {
   rules = """
     water 0
     wall 0 to 50 by 50
@@ -1113,9 +1049,7 @@ test "with --csv, a warning on standard error names its path" with scenarios {
   stderr =
     "magmas: path 2: olivine adds up to 90.5 wt%, so its makeup is not what the rules give.\n"
   analyses = "id,SiO2,MgO,CaO\nA,55.8,7.4,32\n"
-  with_tool(() => {
-    expect run_on(rules, analyses, "--csv --top 2") == CommandResult { stdout, stderr }
-  })
+  expect run_on(rules, analyses, "--csv --top 2") == CommandResult { stdout, stderr }
 }
 
 // Goes by where the report has its notes and warnings, so that it would find a new kind too.
@@ -1130,7 +1064,7 @@ fn notes_in(printed: Str, mineral_count: Int) -> Text {
   notes
 }
 
-test "--csv has just the report's notes and warnings, in its order" (minerals: u8) with scenarios {
+test "--csv has just the report's notes and warnings, in its order" (minerals: u8) {
   count = Int(minerals % 4)
   var rules = """
     water 0
@@ -1151,24 +1085,19 @@ test "--csv has just the report's notes and warnings, in its order" (minerals: u
   column = sim.one_of(["C", "A_sd", "site name", "Ní\u{7}\u{200f}", "x".repeat(20_000)])
   analyses = "id,A,B,{column}\na,{sim.one_of([60, 40])},40,5\n"
   top = "--top {1 + Sim.below(4)}"
-  with_tool(() => {
-    in_report = run_on(rules, analyses, top)
-    in_csv = run_on(rules, analyses, "{top} --csv {sim.one_of(["", "--labels"])}")
-    expect (in_report.exit_code, in_report.stderr) == (0, "")
-    expect (in_csv.exit_code, in_csv.stderr) == (0, notes_in(in_report.stdout, count))
-  })
+  in_report = run_on(rules, analyses, top)
+  in_csv = run_on(rules, analyses, "{top} --csv {sim.one_of(["", "--labels"])}")
+  expect (in_report.exit_code, in_report.stderr) == (0, "")
+  expect (in_csv.exit_code, in_csv.stderr) == (0, notes_in(in_report.stdout, count))
 }
 
-test "a rule after a comment and a lone CR isn't dropped in silence" with scenarios {
+test "a rule after a comment and a lone CR isn't dropped in silence" {
   rules = short_path.replace("  needs", "  # note\r  needs")
   stderr = "magmas: a.rules:9: a CR isn't followed by an LF\n"
-  with_tool(() => {
-    expect run_on(rules, "id,SiO2,MgO\nA,50,10\n") == CommandResult { exit_code: 1, stderr }
-  })
+  expect run_on(rules, "id,SiO2,MgO\nA,50,10\n") == CommandResult { exit_code: 1, stderr }
 }
 
-test "a mineral that rounding leaves with nothing never formed, and gets no warning"
-    with scenarios {
+test "a mineral that rounding leaves with nothing never formed, and gets no warning" {
   rules = """
     water 0
     wall 0
@@ -1203,12 +1132,10 @@ test "a mineral that rounding leaves with nothing never formed, and gets no warn
       Every element is explained.
 
     """
-  with_tool(() => {
-    expect run_on(rules, "id,SiO2,Al2O3\nA,72.3,28\n") == CommandResult { stdout }
-  })
+  expect run_on(rules, "id,SiO2,Al2O3\nA,72.3,28\n") == CommandResult { stdout }
 }
 
-test "'needs' and the CSV leave out the water, and 'partition' doesn't" with scenarios {
+test "'needs' and the CSV leave out the water, and 'partition' doesn't" {
   rules = """
     water 6
     wall 0
@@ -1230,13 +1157,10 @@ test "'needs' and the CSV leave out the water, and 'partition' doesn't" with sce
     1,6.00,0.00,1160.0,66.897,6.48306,309.785,8.96899
 
     """
-  with_tool(() => {
-    expect run_on(rules, "id,MgO,Sr\nA,4.2,300\n", "--csv") == CommandResult { stdout }
-  })
+  expect run_on(rules, "id,MgO,Sr\nA,4.2,300\n", "--csv") == CommandResult { stdout }
 }
 
-test "a file with a byte-order mark, semicolons, CR LF and its own uncertainties is read"
-    with scenarios {
+test "a file with a byte-order mark, semicolons, CR LF and its own uncertainties is read" {
   rules = """
     water 0
     wall 0
@@ -1268,15 +1192,13 @@ test "a file with a byte-order mark, semicolons, CR LF and its own uncertainties
       SiO2              required              1              0
 
     """
-  with_tool(() => {
-    expect run_on(
-      rules,
-      "\u{feff}id;SiO2;SiO2_err;Ni;Ni_err\r\nA;50.8;1;230;20%\r\n;;;;\r\nB;50.503;;200;\r\n",
-    ) == CommandResult { stdout }
-  })
+  expect run_on(
+    rules,
+    "\u{feff}id;SiO2;SiO2_err;Ni;Ni_err\r\nA;50.8;1;230;20%\r\n;;;;\r\nB;50.503;;200;\r\n",
+  ) == CommandResult { stdout }
 }
 
-test "a grid that's larger than the map shares its cells" with scenarios {
+test "a grid that's larger than the map shares its cells" {
   rules = """
     water 0 to 6.9 by 0.1
     wall 0 to 29 by 1
@@ -1338,13 +1260,11 @@ test "a grid that's larger than the map shares its cells" with scenarios {
       Every element is explained.
 
     """
-  with_tool(() => {
-    expect run_on(rules, "id,MgO,K2O\nA,8.9,1.04\nB,7.0,1.13\nC,5.5,1.22\n", "--top 1")
-      == CommandResult { stdout }
-  })
+  expect run_on(rules, "id,MgO,K2O\nA,8.9,1.04\nB,7.0,1.13\nC,5.5,1.22\n", "--top 1")
+    == CommandResult { stdout }
 }
 
-test "minerals take turns at a threshold" with scenarios {
+test "minerals take turns at a threshold" {
   rules = """
     water 0
     wall 0
@@ -1375,12 +1295,10 @@ test "minerals take turns at a threshold" with scenarios {
     1,0.00,0.00,1192.0,75.176,4.3726,12.3369,0
 
     """
-  with_tool(() => {
-    expect run_on(rules, "id,MgO,Al2O3\nA,5,16\n", "--csv") == CommandResult { stdout }
-  })
+  expect run_on(rules, "id,MgO,Al2O3\nA,5,16\n", "--csv") == CommandResult { stdout }
 }
 
-test "a magma that turns solid keeps its water and repeats its last liquid" with scenarios {
+test "a magma that turns solid keeps its water and repeats its last liquid" {
   rules = """
     water 2
     wall 0
@@ -1405,12 +1323,10 @@ test "a magma that turns solid keeps its water and repeats its last liquid" with
 
     """
   stderr = "magmas: path 1: glass adds up to 97.6 wt%, so its makeup is not what the rules give.\n"
-  with_tool(() => {
-    expect run_on(rules, "id,SiO2,MgO\nA,50,8\n", "--csv") == CommandResult { stdout, stderr }
-  })
+  expect run_on(rules, "id,SiO2,MgO\nA,50,8\n", "--csv") == CommandResult { stdout, stderr }
 }
 
-test "an unusual name is quoted with its outcome, and a formula can't run" with scenarios {
+test "an unusual name is quoted with its outcome, and a formula can't run" {
   rules = """
     water 0
     wall 0
@@ -1423,12 +1339,10 @@ test "an unusual name is quoted with its outcome, and a formula can't run" with 
     1,0.00,0.00,900.0,100.000,50,0,"#3","unexplained"
 
     """
-  with_tool(() => {
-    expect run_on(rules, "id,SiO2\n#3,55\n=A1,50\n", "--csv --labels") == CommandResult { stdout }
-  })
+  expect run_on(rules, "id,SiO2\n#3,55\n=A1,50\n", "--csv --labels") == CommandResult { stdout }
 }
 
-test "a mineral of over 102 wt% is refused at its line" with scenarios {
+test "a mineral of over 102 wt% is refused at its line" {
   rules = """
     water 0
     wall 0
@@ -1441,7 +1355,5 @@ test "a mineral of over 102 wt% is refused at its line" with scenarios {
       contains SiO2 43 MgO 59.1
     """
   stderr = "magmas: a.rules:6: the olivine adds up to 102.10 wt%\n"
-  with_tool(() => {
-    expect run_on(rules, "id,SiO2,MgO\nA,50,8\n") == CommandResult { exit_code: 1, stderr }
-  })
+  expect run_on(rules, "id,SiO2,MgO\nA,50,8\n") == CommandResult { exit_code: 1, stderr }
 }
