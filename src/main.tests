@@ -1,31 +1,11 @@
 // These tests run the real main on a simulated machine.
 import sim
 import server/scenarios { CommandResult, run_command }
+import ./end_to_end/inputs {
+  halving, lavas, nearly_all_listed, nickel_rules, rubidium_rules, short_path, with_traces,
+}
 
 with scenarios
-
-// Half of the liquid crystallizes in each step, which halves its MgO and doubles its Rb and Ba.
-const halving = """
-  water 0
-  wall 0 to 50 by 50
-  cool 1200 to 1198 by 1
-  element MgO wt% 8 0 0.1
-  element Rb ppm 10 30 10%
-  element Ba ppm 100 100 1 optional
-  mineral olivine
-    below 1300
-    rate 50
-    partition MgO 2
-  mineral mica
-    below 900
-    per-water 5
-    needs H2O above 1
-    rate 1
-    contains MgO 20
-  """
-
-const lavas =
-  "id,MgO,Rb,Rb_err,Ba,site\nodd,2,90,2,150,rim\nlate,1,80,,,vent\nearly,4.05,20,,100,\n"
 
 // Runs the command on a new machine, whose files a.rules and a.csv hold these texts.
 fn run_with(rules_text: Str, lavas_text: Str, arguments: Str) -> CommandResult {
@@ -116,17 +96,6 @@ test "damaged input is refused or reported on" (in_rules: Bool, position: u16, n
   expect report.text(rules, analyses, search.run(rules, analyses.samples, 1)).contains("Path 1")
 }
 
-const with_traces = """
-  water 0
-  wall 0
-  cool 1200
-  element SiO2 wt% 51 70 0.6
-  element MgO wt% 10 1 0.5
-  element Sr ppm 300 100 10% optional
-  element Y ppm 20 30 10% optional
-  element Ba ppm 100 500 10% optional
-  """
-
 test "a misspelled column is refused, with or without --csv" {
   (column, cell, right) =
     each(("MgO_Err", "0.1", "MgO_err"), ("mgo err", "0.1", "MgO_err"), ("BA", "900", "Ba"))
@@ -137,22 +106,7 @@ test "a misspelled column is refused, with or without --csv" {
 }
 
 test "a mineral that runs out of unlisted rock gets a warning, on that path alone" {
-  rules = """
-    water 0
-    wall 0 to 50 by 50
-    cool 1200 to 1190 by 5
-    element SiO2 wt% 50 60 0.6
-    element MgO wt% 10 8 0.3
-    element CaO wt% 39 22 1
-    mineral olivine
-      below 1300
-      rate 1
-      contains SiO2 40 MgO 40
-    mineral quartz
-      below 900
-      rate 1
-      contains SiO2 90
-    """
+  rules = "{nearly_all_listed}\nmineral quartz\nbelow 900\nrate 1\ncontains SiO2 90"
   expected = """
     Cooled 2 candidates from 1200 to 1190 °C in 2 steps, against 1 sample.
     1 candidate fits every sample, with 0 wt% water and 0% wall rock.
@@ -367,20 +321,8 @@ test "a rock whose total rounds to 100.00 isn't named" {
 }
 
 test "with several walls, each cell of the map shows its best r" {
-  rules = """
-    water 0 to 2 by 2
-    wall 0 to 4 by 2
-    assimilate 0.1 to 0.5 by 0.2
-    cool 1200 to 1170 by 10
-    element SiO2 wt% 50 72 0.6
-    element MgO wt% 12 1 0.3
-    element Rb ppm 10 200 10%
-    mineral olivine
-      below 1300
-      rate 0.5
-      contains SiO2 40 MgO 45
-      per-water -70
-    """
+  grid = "water 0 to 2 by 2\nwall 0 to 4 by 2\nassimilate 0.1 to 0.5 by 0.2"
+  rules = rubidium_rules("{grid}\ncool 1200 to 1170 by 10") + "\nper-water -70"
   expected = """
     Cooled 18 candidates from 1200 to 1170 °C in 3 steps, against 1 sample.
     3 candidates fit every sample, with 0 wt% water, 0 to 4% wall rock and r 0.1 to 0.5.
@@ -533,14 +475,7 @@ test "a mistake in 'assimilate' or 'wall-solidus' gives its line" {
     ("cool 1200\nwall-solidus 900", "4: 'wall-solidus' needs an 'assimilate' line"),
   )
 
-  rules = """
-    water 0
-    wall 0
-    {lines}
-    element SiO2 wt% 50 72 0.6
-    element MgO wt% 12 1 0.3
-    element Rb ppm 10 200 10%
-    """
+  rules = rubidium_rules("water 0\nwall 0\n{lines}")
   expect run_on(rules, "id,SiO2,MgO,Rb\nA,50,12,10\n")
     == CommandResult { exit_code: 1, stderr: "magmas: a.rules:{message}\n" }
 }
@@ -561,19 +496,7 @@ test "'assimilate 0' shows r, on the same paths" {
 }
 
 test "with one wall and several r, the map's rows are r" {
-  rules = """
-    water 0
-    wall 0
-    assimilate 0 to 0.5 by 0.25
-    cool 1200 to 1170 by 10
-    element SiO2 wt% 50 72 0.6
-    element MgO wt% 12 1 0.3
-    element Rb ppm 10 200 10%
-    mineral olivine
-      below 1300
-      rate 0.5
-      contains SiO2 40 MgO 45
-    """
+  rules = rubidium_rules("water 0\nwall 0\nassimilate 0 to 0.5 by 0.25\ncool 1200 to 1170 by 10")
   expected = """
     Cooled 3 candidates from 1200 to 1170 °C in 3 steps, against 2 samples.
     1 candidate fits every sample, with 0 wt% water, 0% wall rock and r 0.5.
@@ -617,19 +540,8 @@ test "with one wall and several r, the map's rows are r" {
 }
 
 test "a tie goes to less water, and then to less r" {
-  rules = """
-    water 0 to 1 by 1
-    wall 0
-    assimilate 0.98 to 0.99 by 0.01
-    cool 1400 to 1380 by 10
-    element SiO2 wt% 50 72 0.6
-    element MgO wt% 12 1 0.3
-    element Rb ppm 10 200 10%
-    mineral olivine
-      below 1300
-      rate 0.5
-      contains SiO2 40 MgO 45
-    """
+  grid = "water 0 to 1 by 1\nwall 0\nassimilate 0.98 to 0.99 by 0.01"
+  rules = rubidium_rules("{grid}\ncool 1400 to 1380 by 10")
   expected = """
     Cooled 4 candidates from 1400 to 1380 °C in 2 steps, against 1 sample.
     4 candidates fit every sample, with 0 to 1 wt% water, 0% wall rock and r 0.98 to 0.99.
@@ -677,23 +589,7 @@ test "a tie goes to less water, and then to less r" {
   expect run_on(rules, "id,SiO2,MgO,Rb\nA,50.3,12,10\n") == CommandResult { stdout: expected }
 }
 
-// These rules lack only a grid.
-const one_olivine = """
-  cool 1220 to 1160 by 10
-  element SiO2 wt% 50 70 0.5
-  element MgO wt% 10 1 0.3
-  element Ni ppm 200 10 10%
-  element Ba ppm 100 600 10% optional
-  mineral olivine
-    below 1205
-    per-water -10
-    rate 0.4
-    contains SiO2 40
-    partition MgO 4 Ni 10
-  """
-
 test "each sample is labeled at its step, whatever its row in the file" {
-  rules = "water 0\nwall 0\n{one_olivine}"
   analyses = "id,SiO2,MgO,Ni,Ba\nC,52.2,5.4,33,120\nA,50.4,8.9,140,105\nB,51.3,6.9,66,113\n"
   expected = """
     path,water,wall,celsius,melt,SiO2,MgO,Ni,Ba,H2O,sample,outcome
@@ -706,11 +602,10 @@ test "each sample is labeled at its step, whatever its row in the file" {
     1,0.00,0.00,1160.0,81.840,52.2189,5.48152,32.9407,122.189,0,C,placed
 
     """
-  expect run_on(rules, analyses, "--csv --labels") == CommandResult { stdout: expected }
+  expect run_on(nickel_rules(), analyses, "--csv --labels") == CommandResult { stdout: expected }
 }
 
 test "an unexplained sample is labeled too, and an optional miss is still placed" {
-  rules = "water 0\nwall 0\n{one_olivine}"
   analyses = "id,SiO2,MgO,Ni,Ba\nA,50.4,8.9,140,300\nX,50.9,7.8,20,110\n"
   expected = """
     path,water,wall,celsius,melt,SiO2,MgO,Ni,Ba,H2O,sample,outcome
@@ -723,11 +618,11 @@ test "an unexplained sample is labeled too, and an optional miss is still placed
     1,0.00,0.00,1160.0,81.840,52.2189,5.48152,32.9407,122.189,0,,
 
     """
-  expect run_on(rules, analyses, "--labels --csv") == CommandResult { stdout: expected }
+  expect run_on(nickel_rules(), analyses, "--labels --csv") == CommandResult { stdout: expected }
 }
 
 test "each path has its own labels" {
-  rules = "water 0 to 1.5 by 1.5\nwall 0\n{one_olivine}"
+  rules = nickel_rules("water 0 to 1.5 by 1.5\nwall 0")
   analyses = "id,SiO2,MgO,Ni,Ba\nA,50.4,8.9,140,105\nC,52.2,5.4,33,120\n"
   expected = """
     path,water,wall,celsius,melt,SiO2,MgO,Ni,Ba,H2O,sample,outcome
@@ -751,7 +646,7 @@ test "each path has its own labels" {
 }
 
 test "labels follow r and what was assimilated" {
-  rules = "water 0\nwall 0\nassimilate 0 to 0.5 by 0.5\n{one_olivine}"
+  rules = nickel_rules("water 0\nwall 0\nassimilate 0 to 0.5 by 0.5")
   analyses = "id,SiO2,MgO,Ni,Ba\nA,50.8,8.7,137,114\nB,53.2,5.8,44,159\n"
   expected = """
     path,water,wall,r,celsius,melt,assimilated,SiO2,MgO,Ni,Ba,H2O,sample,outcome
@@ -768,7 +663,6 @@ test "labels follow r and what was assimilated" {
 }
 
 test "a label's name stays in one cell" {
-  rules = "water 0\nwall 0\n{one_olivine}"
   analyses =
     "id,SiO2,MgO,Ni,Ba\n\"Flow 1, base\",50,10,200,100\n\"the \"\"grey\"\" flow\",51.3,6.9,66,\n"
   expected = """
@@ -782,11 +676,10 @@ test "a label's name stays in one cell" {
     1,0.00,0.00,1160.0,81.840,52.2189,5.48152,32.9407,122.189,0,,
 
     """
-  expect run_on(rules, analyses, "--csv --labels") == CommandResult { stdout: expected }
+  expect run_on(nickel_rules(), analyses, "--csv --labels") == CommandResult { stdout: expected }
 }
 
 test "without --labels, the CSV names no sample" {
-  rules = "water 0\nwall 0\n{one_olivine}"
   analyses = "id,SiO2,MgO,Ni,Ba\nA,50.4,8.9,140,105\n"
   expected = """
     path,water,wall,celsius,melt,SiO2,MgO,Ni,Ba,H2O
@@ -799,12 +692,11 @@ test "without --labels, the CSV names no sample" {
     1,0.00,0.00,1160.0,81.840,52.2189,5.48152,32.9407,122.189,0
 
     """
-  expect run_on(rules, analyses, "--csv") == CommandResult { stdout: expected }
+  expect run_on(nickel_rules(), analyses, "--csv") == CommandResult { stdout: expected }
 }
 
 test "--labels needs --csv, and --help lists it" {
-  rules = "water 0\nwall 0\n{one_olivine}"
-  expect run_on(rules, "id,SiO2,MgO,Ni,Ba\nA,50.4,8.9,140,105\n", "--labels")
+  expect run_on(nickel_rules(), "id,SiO2,MgO,Ni,Ba\nA,50.4,8.9,140,105\n", "--labels")
     == CommandResult { exit_code: 2, stderr: "magmas: --labels needs --csv (see --help)\n" }
   expect run_with("", "", "--help").stdout.contains("\n  --labels ")
 }
@@ -934,19 +826,6 @@ test "a sulfide runs short after another mineral, in a wet magma that melts its 
   expect run_on(rules, "id,MgO,Cu\nA,9.05,44\nB,2.5,50\n") == CommandResult { stdout: expected }
 }
 
-const short_path = """
-  water 0
-  wall 0
-  cool 1220 to 1190 by 10
-  element SiO2 wt% 50 70 0.5
-  element MgO wt% 10 1 0.3
-  mineral olivine
-    below 1205
-    rate 0.4
-    needs MgO above 4
-    contains SiO2 40 MgO 45
-  """
-
 test "ditto marks are refused, at the row where the first one is" {
   (analyses, options, line) = each(
     ("id,SiO2,MgO,site\nA,50,10,Avacha\nB,50.4,8.6,\"\nC,58,2,\"\nD,50.8,7,Koryak\n", "", 3),
@@ -1024,18 +903,6 @@ test "with --csv, a column that isn't used is named on standard error" {
 }
 
 test "with --csv, a warning on standard error names its path" {
-  rules = """
-    water 0
-    wall 0 to 50 by 50
-    cool 1200 to 1190 by 5
-    element SiO2 wt% 50 60 0.6
-    element MgO wt% 10 8 0.3
-    element CaO wt% 39 22 1
-    mineral olivine
-      below 1300
-      rate 1
-      contains SiO2 40 MgO 40
-    """
   stdout = """
     path,water,wall,celsius,melt,SiO2,MgO,CaO,H2O
     1,0.00,50.00,1200.0,100.000,55,9,30.5,0
@@ -1049,7 +916,7 @@ test "with --csv, a warning on standard error names its path" {
   stderr =
     "magmas: path 2: olivine adds up to 90.5 wt%, so its makeup is not what the rules give.\n"
   analyses = "id,SiO2,MgO,CaO\nA,55.8,7.4,32\n"
-  expect run_on(rules, analyses, "--csv --top 2") == CommandResult { stdout, stderr }
+  expect run_on(nearly_all_listed, analyses, "--csv --top 2") == CommandResult { stdout, stderr }
 }
 
 // Goes by where the report has its notes and warnings, so that it would find a new kind too.
