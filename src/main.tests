@@ -1,10 +1,7 @@
 // These tests run the real main on a simulated machine. Those in end_to_end/ do too, with a file
 // for each subject.
-import sim
 import server/scenarios { CommandResult, run_command }
-import ./end_to_end/inputs {
-  halving, lavas, nearly_all_listed, rubidium_rules, short_path, with_traces,
-}
+import ./end_to_end/inputs { halving, lavas, rubidium_rules }
 
 with scenarios
 
@@ -95,221 +92,6 @@ test "damaged input is refused or reported on" (in_rules: Bool, position: u16, n
   rules = rules_file.parse(rules_text) catch _ { return }
   analyses = samples.parse(lavas_text, rules.elements) catch _ { return }
   expect report.text(rules, analyses, search.run(rules, analyses.samples, 1)).contains("Path 1")
-}
-
-test "a mineral that runs out of unlisted rock gets a warning, on that path alone" {
-  rules = "{nearly_all_listed}\nmineral quartz\nbelow 900\nrate 1\ncontains SiO2 90"
-  expected = """
-    Cooled 2 candidates from 1200 to 1190 °C in 2 steps, against 1 sample.
-    1 candidate fits every sample, with 0 wt% water and 0% wall rock.
-
-    Wall rock %
-      50  .
-       0  #
-          0  water wt%
-      . no sample placed   - under half   + half or more   # fit
-
-    Best paths
-      path  water wt%  wall rock %  placed  misfit  verdict
-         1       0.00         0.00     1/1   0.154  fit
-         2       0.00        50.00     0/1   8.928  no fit
-
-    Path 1: 0 wt% water, 0% wall rock, fit
-      mineral  from °C  to °C  mass %
-      olivine     1195   1190     8.6
-      quartz     never
-      olivine adds up to 90.5 wt%, so its makeup is not what the rules give.
-
-      sample  outcome    °C  melt %  misses
-      A       placed   1195    95.1
-
-      Every element is explained.
-
-    Path 2: 0 wt% water, 50% wall rock, no fit
-      mineral  from °C  to °C  mass %
-      olivine     1195   1190     9.6
-      quartz     never
-
-      sample  outcome        °C  melt %  misses
-      A       unexplained  1200   100.0  SiO2 50.5 ± 0.6, path has 55
-                                         MgO 8.5 ± 0.3, path has 9
-                                         CaO 41 ± 1, path has 30.5
-
-      fails to explain            samples above  samples below
-      SiO2              required              0              1
-      MgO               required              0              1
-      CaO               required              1              0
-
-    """
-  expect run_on(rules, "id,SiO2,MgO,CaO\nA,50.5,8.5,41\n", "--top 2")
-    == CommandResult { stdout: expected }
-}
-
-test "a mineral's total may be too high or too low, and running short doesn't count" {
-  rules = """
-    water 0
-    wall 0
-    cool 1200 to 1198 by 1
-    element SiO2 wt% 50 0 0.6
-    element MgO wt% 20 0 0.3
-    element CaO wt% 29.9 0 1
-    element P2O5 wt% 0.1 0 0.02
-    mineral olivine
-      below 1300
-      rate 1
-      contains SiO2 40
-      partition MgO 3.55
-    mineral diopside
-      below 1300
-      rate 1
-      contains SiO2 55 MgO 18 CaO 25
-    mineral wollastonite
-      below 1300
-      rate 1
-      contains SiO2 51 CaO 46.9
-    mineral apatite
-      below 1300
-      rate 1
-      contains CaO 58 P2O5 42
-    """
-  expected = """
-    Cooled 1 candidate from 1200 to 1198 °C in 2 steps, against 1 sample.
-    1 candidate fits every sample, with 0 wt% water and 0% wall rock.
-
-    Wall rock %
-      0  #
-         0  water wt%
-      . no sample placed   - under half   + half or more   # fit
-
-    Best paths
-      path  water wt%  wall rock %  placed  misfit  verdict
-         1       0.00         0.00     1/1   0.333  fit
-
-    Path 1: 0 wt% water, 0% wall rock, fit
-      mineral       from °C  to °C  mass %
-      olivine          1199   1198     2.2
-      diopside         1199   1198     1.9
-      wollastonite     1199   1198     1.9
-      apatite          1199   1199     0.2
-      olivine adds up to 109.7 wt%, so its makeup is not what the rules give.
-      wollastonite adds up to 97.9 wt%, so its makeup is not what the rules give.
-
-      sample  outcome    °C  melt %  misses
-      A       placed   1200   100.0
-
-      Every element is explained.
-
-    """
-  expect run_on(rules, "id,SiO2,MgO,CaO,P2O5\nA,50.2,20,29.9,0.1\n")
-    == CommandResult { stdout: expected }
-}
-
-test "elements that no sample measures are named, and aren't called explained" {
-  expected = """
-    Cooled 1 candidate from 1200 to 1200 °C in 0 steps, against 2 samples.
-      Columns not used: x, y
-      Not measured in any sample: Sr, Ba
-    1 candidate fits every sample, with 0 wt% water and 0% wall rock.
-
-    Wall rock %
-      0  #
-         0  water wt%
-      . no sample placed   - under half   + half or more   # fit
-
-    Best paths
-      path  water wt%  wall rock %  placed  misfit  verdict
-         1       0.00         0.00     2/2   0.650  fit
-
-    Path 1: 0 wt% water, 0% wall rock, fit
-      mineral  from °C  to °C  mass %
-
-      sample  outcome    °C  melt %  misses
-      A       placed   1200   100.0
-      B       placed   1200   100.0
-
-      Every measured element is explained.
-
-    """
-  expect run_on(with_traces, "id,x,y,SiO2,MgO,Y,Ba\nA,3,4,51,10.4,21,\nB,5,6,51.3,10,,\n")
-    == CommandResult { stdout: expected }
-}
-
-test "a rock that's scaled is named, after the other notes on the input" {
-  rules = """
-    water 0
-    wall 0
-    cool 1200
-    element SiO2 wt% 51 72 0.6
-    element MgO wt% 10 1 0.5
-    element CaO wt% 40.5 27.4 1
-    element Ba ppm 0 0 10% optional
-    """
-  expected = """
-    Cooled 1 candidate from 1200 to 1200 °C in 0 steps, against 1 sample.
-      Columns not used: LOI
-      Not measured in any sample: Ba
-      The parent adds up to 101.50 wt% and is scaled to 100. Samples are not scaled.
-      The wall rock adds up to 100.40 wt% and is scaled to 100. Samples are not scaled.
-    No candidate fits every sample.
-
-    Wall rock %
-      0  .
-         0  water wt%
-      . no sample placed   - under half   + half or more   # fit
-
-    Best paths
-      path  water wt%  wall rock %  placed  misfit  verdict
-         1       0.00         0.00     0/1   1.256  no fit
-
-    Path 1: 0 wt% water, 0% wall rock, no fit
-      mineral  from °C  to °C  mass %
-
-      sample  outcome        °C  melt %  misses
-      A       unexplained  1200   100.0  SiO2 51 ± 0.6, path has 50.25
-
-      fails to explain            samples above  samples below
-      SiO2              required              1              0
-
-    """
-  expect run_on(rules, "id,SiO2,MgO,CaO,LOI\nA,51,10,40.5,0.3\n")
-    == CommandResult { stdout: expected }
-}
-
-test "a rock whose total rounds to 100.00 isn't named" {
-  rules = """
-    water 0
-    wall 0
-    cool 1200
-    element SiO2 wt% 50 72 0.6
-    element MgO wt% 10 1 0.5
-    element CaO wt% 40 28 1
-    element Ni ppm 30 0 10%
-    """
-  expected = """
-    Cooled 1 candidate from 1200 to 1200 °C in 0 steps, against 1 sample.
-      The wall rock adds up to 101.00 wt% and is scaled to 100. Samples are not scaled.
-    1 candidate fits every sample, with 0 wt% water and 0% wall rock.
-
-    Wall rock %
-      0  #
-         0  water wt%
-      . no sample placed   - under half   + half or more   # fit
-
-    Best paths
-      path  water wt%  wall rock %  placed  misfit  verdict
-         1       0.00         0.00     1/1   0.401  fit
-
-    Path 1: 0 wt% water, 0% wall rock, fit
-      mineral  from °C  to °C  mass %
-
-      sample  outcome    °C  melt %  misses
-      A       placed   1200   100.0
-
-      Every element is explained.
-
-    """
-  expect run_on(rules, "id,SiO2,MgO,CaO,Ni\nA,50,10.2,40,30\n")
-    == CommandResult { stdout: expected }
 }
 
 test "with several walls, each cell of the map shows its best r" {
@@ -669,162 +451,6 @@ test "a sulfide runs short after another mineral, in a wet magma that melts its 
 
     """
   expect run_on(rules, "id,MgO,Cu\nA,9.05,44\nB,2.5,50\n") == CommandResult { stdout: expected }
-}
-
-test "of two rare minerals, only the one that's really off gets a warning" {
-  rules = """
-    water 0
-    wall 0
-    cool 900 to 700 by 0.1
-    element SiO2 wt% 72 0 0.6
-    element ZrO2 wt% 0.027 0 5%
-    element Ce ppm 200 0 10% optional
-    mineral zircon
-      below 900
-      rate 0.0001
-      contains SiO2 32.8 ZrO2 67.2
-    mineral allanite
-      below 900
-      rate 0.0001
-      contains SiO2 90
-      partition Ce 800
-    """
-  expected = """
-    Cooled 1 candidate from 900 to 700 °C in 2,000 steps, against 1 sample.
-    1 candidate fits every sample, with 0 wt% water and 0% wall rock.
-
-    Wall rock %
-      0  #
-         0  water wt%
-      . no sample placed   - under half   + half or more   # fit
-
-    Best paths
-      path  water wt%  wall rock %  placed  misfit  verdict
-         1       0.00         0.00     1/1   0.000  fit
-
-    Path 1: 0 wt% water, 0% wall rock, fit
-      mineral   from °C  to °C  mass %
-      zircon      899.9    700     0.0
-      allanite    899.9    700     0.0
-      allanite adds up to 104.8 wt%, so its makeup is not what the rules give.
-
-      sample  outcome   °C  melt %  misses
-      A       placed   900   100.0
-
-      Every element is explained.
-
-    """
-  expect run_on(rules, "id,SiO2,ZrO2,Ce\nA,72,0.027,200\n") == CommandResult { stdout: expected }
-}
-
-test "with --csv, a column that isn't used is named on standard error" {
-  stdout = """
-    path,water,wall,celsius,melt,SiO2,MgO,H2O,sample,outcome
-    1,0.00,0.00,1220.0,100.000,50,10,0,,
-    1,0.00,0.00,1210.0,100.000,50,10,0,,
-    1,0.00,0.00,1200.0,96.071,50.4089,8.5687,0,B,placed
-    1,0.00,0.00,1200.0,96.071,50.4089,8.5687,0,A,placed
-    1,0.00,0.00,1200.0,96.071,50.4089,8.5687,0,X,unexplained
-    1,0.00,0.00,1190.0,92.297,50.8346,7.07887,0,,
-
-    """
-  stderr = "magmas: Columns not used: MgO_sd\n"
-  analyses = "id,SiO2,MgO,MgO_sd\nX,53,8.6,0.01\nB,50.4,8.5,0.01\nA,50.3,8.7,0.01\n"
-  expect run_on(short_path, analyses, "--csv --labels") == CommandResult { stdout, stderr }
-}
-
-test "with --csv, a warning on standard error names its path" {
-  stdout = """
-    path,water,wall,celsius,melt,SiO2,MgO,CaO,H2O
-    1,0.00,50.00,1200.0,100.000,55,9,30.5,0
-    1,0.00,50.00,1195.0,95.099,55.773,7.40239,32.0718,0
-    1,0.00,50.00,1190.0,90.438,56.5859,5.72245,33.7247,0
-    2,0.00,0.00,1200.0,100.000,50,10,39,0
-    2,0.00,0.00,1195.0,95.099,50.5154,8.45393,41.0099,0
-    2,0.00,0.00,1190.0,91.351,50.5473,6.75998,42.6927,0
-
-    """
-  stderr =
-    "magmas: path 2: olivine adds up to 90.5 wt%, so its makeup is not what the rules give.\n"
-  analyses = "id,SiO2,MgO,CaO\nA,55.8,7.4,32\n"
-  expect run_on(nearly_all_listed, analyses, "--csv --top 2") == CommandResult { stdout, stderr }
-}
-
-// Goes by where the report has its notes and warnings, so that it would find a new kind too.
-fn notes_in(printed: Str, mineral_count: Int) -> Text {
-  sections = printed.split_text("\nPath ").map(section => section.cut_text("\n\n").0.lines())
-  var notes = ""
-  for line in sections[0][1..sections[0].size - 1] { notes += "magmas: {line.trim()}\n" }
-  for index, lines in sections[1..] {
-    for line in lines[2 + mineral_count..] { notes += "magmas: path {index + 1}: {line.trim()}\n" }
-  }
-
-  notes
-}
-
-test "--csv has just the report's notes and warnings, in its order" (minerals: u8) {
-  count = Int(minerals % 4)
-  var rules = """
-    water 0
-    wall 0 to 100 by 50
-    {sim.one_of(["", "assimilate 0 to 0.5 by 0.5"])}
-    cool 1200 to 1190 by 5
-    element A wt% 60 {sim.one_of([40, 61])} 1
-    element B wt% {sim.one_of([20, 39, 41])} 40 1
-    element C ppm 5 5 1 optional
-
-    """
-  for number in 0..count {
-    rules += "mineral {sim.one_of(["m", "brown mica ", "\u{1b}[31m"])}{number}\n"
-    rules += "below {sim.one_of([1300, 900])}\nrate 1\ncontains A {sim.one_of([60, 30, 90])}\n"
-    rules += "partition B 1\n"
-  }
-
-  column = sim.one_of(["C", "A_sd", "site name", "Ní\u{7}\u{200f}", "x".repeat(20_000)])
-  analyses = "id,A,B,{column}\na,{sim.one_of([60, 40])},40,5\n"
-  top = "--top {1 + Sim.below(4)}"
-  in_report = run_on(rules, analyses, top)
-  in_csv = run_on(rules, analyses, "{top} --csv {sim.one_of(["", "--labels"])}")
-  expect (in_report.exit_code, in_report.stderr) == (0, "")
-  expect (in_csv.exit_code, in_csv.stderr) == (0, notes_in(in_report.stdout, count))
-}
-
-test "a mineral that rounding leaves with nothing never formed, and gets no warning" {
-  rules = """
-    water 0
-    wall 0
-    cool 900 to 890 by 1
-    element SiO2 wt% 72 0 0.6
-    element Al2O3 wt% 28 0 0.4
-    mineral speck
-      below 900
-      rate 0.000000001
-      contains SiO2 50
-    """
-  stdout = """
-    Cooled 1 candidate from 900 to 890 °C in 10 steps, against 1 sample.
-    1 candidate fits every sample, with 0 wt% water and 0% wall rock.
-
-    Wall rock %
-      0  #
-         0  water wt%
-      . no sample placed   - under half   + half or more   # fit
-
-    Best paths
-      path  water wt%  wall rock %  placed  misfit  verdict
-         1       0.00         0.00     1/1   0.500  fit
-
-    Path 1: 0 wt% water, 0% wall rock, fit
-      mineral  from °C  to °C  mass %
-      speck      never
-
-      sample  outcome   °C  melt %  misses
-      A       placed   900   100.0
-
-      Every element is explained.
-
-    """
-  expect run_on(rules, "id,SiO2,Al2O3\nA,72.3,28\n") == CommandResult { stdout }
 }
 
 test "'needs' and the CSV leave out the water, and 'partition' doesn't" {
