@@ -1,13 +1,13 @@
 // No element is made or lost, and no crystal takes more than the liquid holds.
 import sim
 import ./cooling { Plan }
-import ./generated { any_assimilating_rules, any_rules }
+import ./generated { any_assimilating_rules, any_extreme_rules }
 import ./rules { Candidate, Rules }
 import ./rules_file
 import ./stock { lanes }
 
 test "in every lane, crystals take only what's there, and the books balance" (minerals: u8) {
-  rules = any_rules(minerals % 5)
+  rules = any_extreme_rules(minerals % 5)
   candidates = List.filled_by(lanes, _ => rules.candidate(Sim.below(35)))
   starts = candidates.map(candidate => rules.mixture(candidate).map(mass => F64(F32(mass))))
   var books = copy starts

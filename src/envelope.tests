@@ -1,8 +1,5 @@
 import sim
-import ./generated {
-  any_assimilating_rules, any_coarse_rules, any_gentle_rules, any_rules, any_starved_rules,
-  any_tile, assimilating,
-}
+import ./generated { any_coarse_rules, any_tile, for_drawn_rules }
 import ./plain
 import ./rules { Rules }
 import ./rules_file
@@ -22,6 +19,11 @@ fn limits(rules: Rules, tiles: [Tile], lane: Size) -> List<Limits>? {
   if lost & (u32(1) << lane) == 0 { by_step } else { none }
 }
 
+// The same for a tile that's followed alone, whose lane mustn't be lost.
+fn tile_limits(rules: Rules, tile: Tile) -> List<Limits> {
+  limits(rules, [tile], 0) else panic("the lane was lost")
+}
+
 fn Limits.holds(self, liquid: [F32]) -> Bool {
   every i in 0..liquid.size { @lows[i] <= liquid[i] <= @highs[i] }
 }
@@ -37,26 +39,20 @@ fn expect_enclosed(rules: Rules, tile: Tile, by_step: [Limits]) {
   }
 }
 
-test "every path in a tile stays inside its envelope" (is_gentle: Bool, minerals: u8) {
-  rules = if is_gentle { any_gentle_rules(minerals % 5) } else { any_rules(minerals % 5) }
-  tiles = List.filled_by(1 + Sim.below(3), _ => any_tile(rules))
-  for lane, tile in tiles {
-    if limits(rules, tiles, lane) is some(by_step) { expect_enclosed(rules, tile, by_step) }
-  }
+fn expect_tile_enclosed(rules: Rules, tile: Tile) {
+  expect_enclosed(rules, tile, tile_limits(rules, tile))
 }
 
-test "paths that melt wall rock stay inside their envelope" (minerals: u8) {
-  rules = any_assimilating_rules(1 + minerals % 4)
-  tiles = List.filled_by(1 + Sim.below(3), _ => any_tile(rules))
-  for lane, tile in tiles {
-    if limits(rules, tiles, lane) is some(by_step) { expect_enclosed(rules, tile, by_step) }
-  }
-}
+test "every path in a tile stays inside its envelope" (_run: u8) {
+  for_drawn_rules(rules => {
+    var tiles = List.filled_by(1 + Sim.below(3), _ => any_tile(rules))
 
-test "paths where a mineral runs short stay inside their envelope" (assimilates: Bool) {
-  rules = if assimilates { assimilating(any_starved_rules()) } else { any_starved_rules() }
-  tile = any_tile(rules)
-  if limits(rules, [tile], 0) is some(by_step) { expect_enclosed(rules, tile, by_step) }
+    // The coarse kind's grid is small enough to try whole.
+    if rules.candidate_count() <= 5 { tiles.push(Tile.whole(rules)) }
+    for lane, tile in tiles {
+      if limits(rules, tiles, lane) is some(by_step) { expect_enclosed(rules, tile, by_step) }
+    }
+  })
 }
 
 const sweep: [u8] = embed "../examples/sweep.rules"
@@ -72,8 +68,7 @@ test "the sweep's paths stay inside their envelopes" {
     walls: Run { first: wall, last: wall + each(0, 2) },
   }
 
-  rules = sweep_rules()
-  expect_enclosed(rules, tile, limits(rules, [tile], 0) else panic("the lane was lost"))
+  expect_tile_enclosed(sweep_rules(), tile)
 }
 
 // Olivine flickers both above and below the solidus of 1080.
@@ -87,14 +82,14 @@ test "the sweep's paths stay inside their envelopes as they melt wall rock" {
     r_values: Run { first: r, last: r + each(0, 1) },
   }
 
-  expect_enclosed(rules, tile, limits(rules, [tile], 0) else panic("the lane was lost"))
+  expect_tile_enclosed(rules, tile)
 }
 
 test "melting wall rock keeps the envelope of one candidate narrow" {
   rules = rules_file.parse(
     "water 2.13\nwall 4\nassimilate 0.3\ncool {sweep.utf8_lossy().cut_text("\ncool").1 else ""}"
   )
-  by_step = limits(rules, [Tile.whole(rules)], 0) else panic("the lane was lost")
+  by_step = tile_limits(rules, Tile.whole(rules))
   for i, low in by_step[300].lows { expect by_step[300].highs[i] < low * 1.002 }
 }
 
@@ -115,13 +110,12 @@ test "what a stock has pending stays inside the envelope" {
       rate 1
       partition A 1e6
     """)
-  tile = Tile.whole(rules)
-  expect_enclosed(rules, tile, limits(rules, [tile], 0) else panic("the lane was lost"))
+  expect_tile_enclosed(rules, Tile.whole(rules))
 }
 
 test "the envelope of one candidate is narrow, until a threshold is in doubt" {
   tile = Tile { waters: Run { first: 213, last: 213 }, walls: Run { first: 837, last: 837 } }
-  by_step = limits(sweep_rules(), [tile], 0) else panic("the lane was lost")
+  by_step = tile_limits(sweep_rules(), tile)
   for i, low in by_step[300].lows { expect by_step[300].highs[i] < low * 1.001 }
 }
 
@@ -136,7 +130,7 @@ test "a step that takes most of the liquid loses the lane" {
 test "a mineral that flickers doesn't widen the envelope at every step" {
   (water, wall) = each((213, 837), (330, 2700))
   tile = Tile { waters: Run { first: water, last: water }, walls: Run { first: wall, last: wall } }
-  by_step = limits(sweep_rules(), [tile], 0) else panic("the lane was lost")
+  by_step = tile_limits(sweep_rules(), tile)
   rubidium = 9
   expect by_step[490].highs[rubidium] < by_step[490].lows[rubidium] * 1.02
 }
@@ -154,14 +148,7 @@ test "rounding that builds up over a long path stays inside the envelope" {
       rate 2e-6
       partition A 2
     """)
-  tile = Tile.whole(rules)
-  expect_enclosed(rules, tile, limits(rules, [tile], 0) else panic("the lane was lost"))
-}
-
-test "paths that flicker in large steps stay inside their envelope" (is_whole: Bool) {
-  rules = any_coarse_rules()
-  tile = if is_whole { Tile.whole(rules) } else { any_tile(rules) }
-  if limits(rules, [tile], 0) is some(by_step) { expect_enclosed(rules, tile, by_step) }
+  expect_tile_enclosed(rules, Tile.whole(rules))
 }
 
 // This path leaves its envelope if the bounds don't follow the change in the mineral's effect.
@@ -180,8 +167,7 @@ test "a lag follows an effect that changes quickly" {
       below 3000
       rate 3
     """)
-  tile = Tile.whole(rules)
-  expect_enclosed(rules, tile, limits(rules, [tile], 0) else panic("the lane was lost"))
+  expect_tile_enclosed(rules, Tile.whole(rules))
 }
 
 // The water that's asked for rounds away, so the crystal takes the scarce unlisted rock in its
@@ -197,8 +183,7 @@ test "the rounding of a very wet magma's water stays inside the envelope" {
       rate 2.5e-6
       contains H2O 100
     """)
-  tile = Tile.whole(rules)
-  expect_enclosed(rules, tile, limits(rules, [tile], 0) else panic("the lane was lost"))
+  expect_tile_enclosed(rules, Tile.whole(rules))
 }
 
 // A whole crystal would leave B about level, and one that's cut to a third lowers it.
@@ -216,8 +201,7 @@ test "a ratio that dips where a crystal is cut short stays inside the envelope" 
       contains S 100 B 2
       partition A 0.02
     """)
-  tile = Tile.whole(rules)
-  expect_enclosed(rules, tile, limits(rules, [tile], 0) else panic("the lane was lost"))
+  expect_tile_enclosed(rules, Tile.whole(rules))
 }
 
 // A whole crystal would need hardly any, and the half that grows takes half of what there is.

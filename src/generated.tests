@@ -7,6 +7,44 @@ import ./rules_file
 import ./samples { Sample }
 import ./tile { Run, Tile }
 
+// Each kind of rules is described at the function that `draw` calls for it.
+pub type Kind =
+  | extreme
+  | gentle
+  | coarse
+  | starved
+  | extreme_with_r
+  | gentle_with_r
+  | coarse_with_r
+  | starved_with_r
+  | grid_with_r
+
+fn Kind.draw(self) -> Rules {
+  match self {
+    :extreme => any_extreme_rules(Sim.below(5))
+    :gentle => any_gentle_rules(Sim.below(5))
+    :coarse => any_coarse_rules()
+    :starved => any_starved_rules()
+    :extreme_with_r => assimilating(Kind.extreme.draw())
+    :gentle_with_r => assimilating(Kind.gentle.draw())
+    :coarse_with_r => assimilating(Kind.coarse.draw())
+    :starved_with_r => assimilating(Kind.starved.draw())
+    :grid_with_r => any_assimilating_grid(1 + Sim.below(3))
+  }
+}
+
+// `stet test --thorough` runs a quick test 4,000 times, but cuts a slow one down to as few as this
+// for each choice that `each` makes.
+const fewest_runs = 256
+
+// Calls `check` with drawn rules of each of the kinds. A thorough test gets at least `draws` of
+// every kind, however slow it is, so a new kind takes no draws from the others. The test needs a
+// parameter, or it can't draw anything.
+pub fn for_drawn_rules(kinds: [Kind] = Kind.all, draws: Int = 4000, check: fn(Rules)) {
+  kind = each(kinds)
+  for _ in 0..draws.ceil_div(fewest_runs) { check(kind.draw()) }
+}
+
 fn any_mineral(name: Str) -> Text {
   var text = "mineral {name}\nbelow {1100 + Sim.below(150)}\nper-water {10 - Sim.below(40)}\n"
   text += "rate {sim.one_of(["0.1", "0.3", "1", "0", "8", "100"])}\n"
@@ -26,7 +64,7 @@ fn any_mineral(name: Str) -> Text {
 }
 
 // Has 35 candidates, which fill one row of lanes and part of another.
-pub fn any_rules(mineral_count: Int) -> Rules {
+pub fn any_extreme_rules(mineral_count: Int) -> Rules {
   var text = """
     water {sim.one_of(["0 to 6 by 1", "0 to 99 by 16.5"])}
     wall 0 to 100 by 25
@@ -141,14 +179,15 @@ pub fn any_starved_rules() -> Rules {
 
 // Each sample is on or near the path of one of three candidates, so that some paths fit them all.
 pub fn any_samples(rules: Rules, count: Int) -> List<Sample> {
-  var text = "name,A,B,C\n"
+  names = rules.elements.first_items(3).map(element => element.name)
+  var text = "name,{names.join(",")}\n"
   first_source = Sim.below(rules.candidate_count() - 2)
   for number in 0..count {
     liquids = History(rules, rules.candidate(first_source + Sim.below(3))).liquids
-    values = liquids[Sim.below(liquids.size)][..3].map(
+    values = liquids[Sim.below(liquids.size)][..names.size].map(
       value => (F64(value) + sim.one_of([0.0, 0.7, -1.0, 3.0])).clamp(0.0, 100.0)
     )
-    text += "lava-{number},{values[0]},{values[1]},{values[2]}\n"
+    text += "lava-{number},{values.map(value => "{value}").join(",")}\n"
   }
 
   samples.parse(text, rules.elements).samples
@@ -183,7 +222,12 @@ pub fn assimilating(rules: Rules) -> Rules {
 // Has at most a few hundred candidates, so that the plain search can cool them all. The map's rows
 // may be wall rock or r, and there may be more values of r than rows.
 pub fn any_assimilating_grid(mineral_count: Int) -> Rules {
-  base = if Sim.below(4) < 3 { any_gentle_rules(mineral_count) } else { any_rules(mineral_count) }
+  base = if Sim.below(4) < 3 {
+    any_gentle_rules(mineral_count)
+  } else {
+    any_extreme_rules(mineral_count)
+  }
+
   (waters, walls, count) = sim.one_of([(4, 4, 8), (4, 1, 30), (70, 1, 3), (2, 30, 3), (6, 6, 1)])
   first = sim.one_of([20, 0, 100 - count])
 
@@ -199,7 +243,7 @@ pub fn any_assimilating_grid(mineral_count: Int) -> Rules {
 pub fn any_assimilating_rules(mineral_count: Int) -> Rules {
   assimilating(match Sim.below(3) {
     0 => any_gentle_rules(mineral_count)
-    1 => any_rules(mineral_count)
+    1 => any_extreme_rules(mineral_count)
     else => any_coarse_rules()
   })
 }

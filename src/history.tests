@@ -1,6 +1,6 @@
 import sim
 import ./cooling { Transfer }
-import ./generated { any_assimilating_rules, any_gentle_rules, any_rules, assimilating }
+import ./generated { any_assimilating_rules, any_gentle_rules, any_extreme_rules, assimilating }
 import ./plain
 import ./precise_model { Model, forms }
 import ./rules_file
@@ -28,7 +28,12 @@ test "a history says when each mineral formed, and how much liquid is left" {
 }
 
 test "a candidate's path doesn't depend on its neighbors" (minerals: u8, assimilates: Bool) {
-  rules = if assimilates { any_assimilating_rules(minerals % 5) } else { any_rules(minerals % 5) }
+  rules = if assimilates {
+    any_assimilating_rules(minerals % 5)
+  } else {
+    any_extreme_rules(minerals % 5)
+  }
+
   candidates =
     List.filled_by(1 + Sim.below(lanes), _ => rules.candidate(Sim.below(rules.candidate_count())))
   lane = Sim.below(candidates.size)
@@ -47,7 +52,12 @@ test "a candidate's path doesn't depend on its neighbors" (minerals: u8, assimil
 }
 
 test "each crystal and each liquid agrees with a plain model" (minerals: u8, assimilates: Bool) {
-  rules = if assimilates { assimilating(any_rules(minerals % 5)) } else { any_rules(minerals % 5) }
+  rules = if assimilates {
+    assimilating(any_extreme_rules(minerals % 5))
+  } else {
+    any_extreme_rules(minerals % 5)
+  }
+
   candidate = rules.candidate(Sim.below(rules.candidate_count()))
   history = History(rules, candidate)
   var transfers = Map<Transfer, F64>(), gains = Map<(Size, Size), F64>()
@@ -103,7 +113,7 @@ test "each crystal and each liquid agrees with a plain model" (minerals: u8, ass
 }
 
 test "with r of 0, a path is exactly what it is without assimilation" (minerals: u8) {
-  rules = sim.one_of([any_rules(minerals % 5), any_gentle_rules(minerals % 5)])
+  rules = sim.one_of([any_extreme_rules(minerals % 5), any_gentle_rules(minerals % 5)])
   candidate = rules.candidate(Sim.below(rules.candidate_count()))
   expect History(assimilating(rules), candidate) == History(rules, candidate)
 }

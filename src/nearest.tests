@@ -1,10 +1,10 @@
 import sim
 import ./cooling { Plan }
-import ./generated { any_gentle_rules, any_rules, any_samples }
+import ./generated { any_gentle_rules, any_extreme_rules, any_samples }
 import ./plain
 
 test "skipping stretches finds what trying every step does" (is_gentle: Bool, minerals: u8) {
-  rules = if is_gentle { any_gentle_rules(minerals % 5) } else { any_rules(minerals % 5) }
+  rules = if is_gentle { any_gentle_rules(minerals % 5) } else { any_extreme_rules(minerals % 5) }
   sample = any_samples(rules, 1)[0]
   targets = Targets([sample], :unlimited)
   candidates = List.filled_by(sim.one_of([1, 2, lanes]), _ => rules.candidate(Sim.below(35)))

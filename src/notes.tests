@@ -1,5 +1,5 @@
 import sim
-import ./generated { any_gentle_rules, any_rules, any_samples }
+import ./generated { any_gentle_rules, any_extreme_rules, any_samples }
 import ./report { report_of }
 import ./search
 
@@ -64,7 +64,7 @@ type Tenths = Decimal(1)
 
 test "on each path, a mineral gets a warning exactly when its total is off" (minerals: u8) {
   count = 1 + minerals % 4
-  rules = sim.one_of([any_rules(count), any_gentle_rules(count)])
+  rules = sim.one_of([any_extreme_rules(count), any_gentle_rules(count)])
   lavas = any_samples(rules, 2)
   results = search.run(rules, lavas, 3)
   printed = report.text(rules, Analyses { samples: lavas, unused_columns: [] }, results)

@@ -1,5 +1,5 @@
 import sim
-import ./generated { any_gentle_rules, any_rules, any_samples, assimilating }
+import ./generated { any_gentle_rules, any_extreme_rules, any_samples, assimilating }
 import ./samples { Analyses }
 import ./search
 import ./report
@@ -38,9 +38,9 @@ test "the labels are just what the report shows, on the same paths as without th
 ) {
   count = minerals % 4
   rules = match Sim.below(3) {
-    0 => any_rules(count)
+    0 => any_extreme_rules(count)
     1 => any_gentle_rules(count)
-    else => assimilating(sim.one_of([any_rules(count), any_gentle_rules(count)]))
+    else => assimilating(sim.one_of([any_extreme_rules(count), any_gentle_rules(count)]))
   }
 
   lavas = any_samples(rules, 1 + extra % 6)

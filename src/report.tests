@@ -1,5 +1,5 @@
 import sim
-import ./generated { any_rules, any_samples }
+import ./generated { any_extreme_rules, any_samples }
 import ./rules_file
 
 fn can_explain(liquid: [F32], sample: Sample) -> Bool {
@@ -13,7 +13,7 @@ test "what's printed lists each sample once, and places it only where it matches
   minerals: u8,
   extra: u8,
 ) {
-  rules = any_rules(minerals % 4)
+  rules = any_extreme_rules(minerals % 4)
   lavas = any_samples(rules, 1 + extra % 4)
   results = search.run(rules, lavas, 2)
   printed = text(rules, Analyses { samples: lavas, unused_columns: [] }, results)

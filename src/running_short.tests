@@ -2,7 +2,7 @@
 import sim
 import ./cooling { Plan }
 import ./generated {
-  any_coarse_rules, any_gentle_rules, any_rules, any_starved_rules, assimilating,
+  any_coarse_rules, any_gentle_rules, any_extreme_rules, any_starved_rules, assimilating,
 }
 import ./history { History }
 import ./rules { Mineral }
@@ -39,7 +39,7 @@ fn is_short(mineral: Mineral, masses: [F64], degrees: F64) -> Bool {
 // No tolerance would do here, since the table of minerals counts any mass at all as growth.
 test "a mineral that runs short leaves none of something, and stops for good" (minerals: u8) {
   count = 1 + minerals % 4
-  rules = sim.one_of([any_rules(count), any_gentle_rules(count), any_coarse_rules()])
+  rules = sim.one_of([any_extreme_rules(count), any_gentle_rules(count), any_coarse_rules()])
   candidate = rules.candidate(Sim.below(rules.candidate_count()))
   crops = History(rules, candidate).crops
   var masses = rules.mixture(candidate).map(mass => F64(F32(mass))), before = copy masses

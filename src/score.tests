@@ -1,5 +1,7 @@
 import sim
-import ./generated { any_assimilating_grid, any_gentle_rules, any_rules, any_samples, any_tile }
+import ./generated {
+  any_assimilating_grid, any_gentle_rules, any_extreme_rules, any_samples, any_tile,
+}
 import ./nearest { Horizon }
 import ./plain
 import ./rules { Rules }
@@ -11,7 +13,7 @@ fn scores(rules: Rules, targets: Targets, numbers: [Size]) -> List<Score> {
 }
 
 test "each lane's score is that of its own trial" (is_gentle: Bool, minerals: u8, extra: u8) {
-  rules = if is_gentle { any_gentle_rules(minerals % 4) } else { any_rules(minerals % 4) }
+  rules = if is_gentle { any_gentle_rules(minerals % 4) } else { any_extreme_rules(minerals % 4) }
   lavas = any_samples(rules, 1 + extra % 4)
   numbers: List<Size> =
     List.filled_by(sim.one_of([2, lanes]), _ => Sim.below(rules.candidate_count()))
@@ -43,7 +45,7 @@ test "no candidate beats its tile's bound, or needs more steps" (
   minerals: u8,
   horizon: Horizon,
 ) {
-  rules = if is_gentle { any_gentle_rules(minerals % 4) } else { any_rules(minerals % 4) }
+  rules = if is_gentle { any_gentle_rules(minerals % 4) } else { any_extreme_rules(minerals % 4) }
   expect_bounded(rules, horizon)
 }
 

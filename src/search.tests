@@ -1,7 +1,5 @@
 import sim
-import ./generated {
-  any_assimilating_grid, any_gentle_rules, any_rules, any_samples, any_starved_rules, assimilating,
-}
+import ./generated { any_extreme_rules, any_samples, for_drawn_rules }
 import ./history { History }
 import ./plain
 import ./rules { Candidate }
@@ -59,7 +57,7 @@ fn plain_misfit(sample: Sample, liquid: [F32]) -> F64 {
 }
 
 test "every trial agrees with trying each step of its path alone" (minerals: u8, extra: u8) {
-  rules = any_rules(minerals % 4)
+  rules = any_extreme_rules(minerals % 4)
   lavas = any_samples(rules, 1 + extra % 3)
   trial = run(rules, lavas, 35).best[sim.one_of([0, Sim.below(35)])]
   liquids = History(rules, rules.candidate(trial.number)).liquids
@@ -79,7 +77,7 @@ test "every trial agrees with trying each step of its path alone" (minerals: u8,
 }
 
 test "the top few are the start of the whole ranking, which is in order" (minerals: u8, top: u8) {
-  rules = any_rules(minerals % 4)
+  rules = any_extreme_rules(minerals % 4)
   lavas = any_samples(rules, 2)
   whole = run(rules, lavas, 1000).best
   expect whole.map(trial => trial.number).sorted() == List.filled_by(35, number => number)
@@ -87,25 +85,11 @@ test "the top few are the start of the whole ranking, which is in order" (minera
   expect run(rules, lavas, 1 + top % 20).best == whole[..1 + top % 20]
 }
 
-test "the results are exactly the plain search's" (is_gentle: Bool, minerals: u8, extra: u8) {
-  rules = if is_gentle { any_gentle_rules(minerals % 4) } else { any_rules(minerals % 4) }
-  lavas = any_samples(rules, 1 + extra % 4)
-  top = sim.one_of([3, 1, 20])
-  results = run(rules, lavas, top)
-  expect (results.best, plain.overview_of(results.survey)) == plain.search(rules, lavas, top)
-}
-
-test "with r too, the results are exactly the plain search's" (minerals: u8, extra: u8) {
-  rules = any_assimilating_grid(1 + minerals % 3)
-  lavas = any_samples(rules, 1 + extra % 4)
-  top = sim.one_of([3, 1, 20])
-  results = run(rules, lavas, top)
-  expect (results.best, plain.overview_of(results.survey)) == plain.search(rules, lavas, top)
-}
-
-test "where a mineral runs short too, the results are the plain search's" (assimilates: Bool) {
-  rules = if assimilates { assimilating(any_starved_rules()) } else { any_starved_rules() }
-  lavas = any_samples(rules, 1 + Sim.below(4))
-  results = run(rules, lavas, 3)
-  expect (results.best, plain.overview_of(results.survey)) == plain.search(rules, lavas, 3)
+test "the results are exactly the plain search's" (_run: u8) {
+  for_drawn_rules(draws: 2000, rules => {
+    lavas = any_samples(rules, 1 + Sim.below(4))
+    top = sim.one_of([3, 1, 20])
+    results = run(rules, lavas, top)
+    expect (results.best, plain.overview_of(results.survey)) == plain.search(rules, lavas, top)
+  })
 }

@@ -1,11 +1,11 @@
-import ./generated { any_rules, any_samples }
+import ./generated { any_extreme_rules, any_samples }
 import ./report { row_label }
 import ./rules_file
 import ./samples
 import ./search
 
 test "the survey agrees with the whole ranking" (minerals: u8) {
-  rules = any_rules(minerals % 4)
+  rules = any_extreme_rules(minerals % 4)
   results = search.run(rules, any_samples(rules, 3), 35)
   for trial in results.best {
     grade = results.survey.cells[trial.number % 5][trial.number / 5]

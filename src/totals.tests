@@ -1,5 +1,5 @@
 import sim
-import ./generated { any_gentle_rules, any_rules, any_starved_rules, assimilating }
+import ./generated { any_gentle_rules, any_extreme_rules, any_starved_rules, assimilating }
 import ./precise_model { Model, forms }
 import ./rules_file
 
@@ -7,7 +7,7 @@ import ./rules_file
 test "each total is a plain model's, with the same minerals on at each step" (minerals: u8) {
   base = match Sim.below(3) {
     0 => any_gentle_rules(1 + minerals % 4)
-    1 => any_rules(1 + minerals % 4)
+    1 => any_extreme_rules(1 + minerals % 4)
     else => any_starved_rules()
   }
 
