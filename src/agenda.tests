@@ -1,5 +1,5 @@
 import sim
-import ./generated { any_assimilating_grid, any_gentle_rules, any_samples }
+import ./generated { any_samples, for_drawn_rules }
 import ./nearest { Horizon }
 import ./plain
 import ./rules_file
@@ -30,17 +30,13 @@ fn work(
   }
 }
 
-test "dropping tiles loses nothing, in any order" (minerals: u8, extra: u8, horizon: Horizon) {
-  expect_nothing_lost(any_gentle_rules(minerals % 4), 1 + extra % 4, horizon)
-}
-
-test "dropping tiles loses nothing with r" (minerals: u8, extra: u8, horizon: Horizon) {
-  expect_nothing_lost(any_assimilating_grid(1 + minerals % 3), 1 + extra % 4, horizon)
+test "dropping tiles loses nothing, in any order" (horizon: Horizon) {
+  for_drawn_rules(draws: 1200, rules => expect_nothing_lost(rules, horizon))
 }
 
 // Small sizes make a small grid go through every stage.
-fn expect_nothing_lost(rules: Rules, sample_count: Int, horizon: Horizon) {
-  lavas = any_samples(rules, sample_count)
+fn expect_nothing_lost(rules: Rules, horizon: Horizon) {
+  lavas = any_samples(rules, 1 + Sim.below(4))
   top = sim.one_of([3, 1, 20])
   sizes = Sizes {
     max_cooled: 1 + Sim.below(2),

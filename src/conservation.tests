@@ -1,7 +1,7 @@
 // No element is made or lost, and no crystal takes more than the liquid holds.
 import sim
 import ./cooling { Plan }
-import ./generated { any_assimilating_rules, any_extreme_rules }
+import ./generated { any_extreme_rules, for_drawn_rules }
 import ./rules { Candidate, Rules }
 import ./rules_file
 import ./stock { lanes }
@@ -55,12 +55,11 @@ fn expect_balanced(rules: Rules, candidates: [Candidate]) {
   }
 }
 
-test "liquid and crystals add up to the mixture and the wall rock melted" (minerals: u8) {
-  rules = any_assimilating_rules(1 + minerals % 4)
-  expect_balanced(
-    rules,
-    List.filled_by(4, _ => rules.candidate(Sim.below(rules.candidate_count()))),
-  )
+test "liquid and crystals add up to the mixture and the wall rock melted" (_run: u8) {
+  for_drawn_rules(rules => {
+    candidates = List.filled_by(4, _ => rules.candidate(Sim.below(rules.candidate_count())))
+    expect_balanced(rules, candidates)
+  })
 }
 
 // Each step's wall rock brings too little A to change its last digit, so a plain sum would lose it

@@ -19,6 +19,8 @@ pub type Kind =
   | starved_with_r
   | grid_with_r
 
+pub const kinds_without_r: List<Kind> = [:extreme, :gentle, :coarse, :starved]
+
 fn Kind.draw(self) -> Rules {
   match self {
     :extreme => any_extreme_rules(Sim.below(5))
@@ -63,7 +65,8 @@ fn any_mineral(name: Str) -> Text {
   text
 }
 
-// Has 35 candidates, which fill one row of lanes and part of another.
+// These lean furthest toward the extremes. They have 35 candidates, which fill one row of lanes and
+// part of another.
 pub fn any_extreme_rules(mineral_count: Int) -> Rules {
   var text = """
     water {sim.one_of(["0 to 6 by 1", "0 to 99 by 16.5"])}
@@ -98,7 +101,7 @@ fn any_gentle_mineral(name: Str) -> Text {
 
 // These are more like a student's: small steps, and a fine grid whose neighbors have similar paths.
 // Thresholds are near the liquid's makeup, so minerals switch on and off along the way.
-pub fn any_gentle_rules(mineral_count: Int) -> Rules {
+fn any_gentle_rules(mineral_count: Int) -> Rules {
   grid = sim.one_of([
     "water 1.5 to 2.5 by 0.1\nwall 5 to 18 by 1",
     "water 2 to 2.02 by 0.01\nwall 0 to 12 by 0.2",
@@ -147,7 +150,7 @@ pub fn any_coarse_rules() -> Rules {
 
 // The second mineral soon runs short of S, and wall rock may bring it a little more at each step.
 // Its coefficients are on both sides of 1, where its uptake bends opposite ways as it's cut.
-pub fn any_starved_rules() -> Rules {
+fn any_starved_rules() -> Rules {
   (a, b) = sim.one_of([(50, 10), (90, 5), (60, 40)])
   var text = """
     water {sim.one_of(["0", "4 to 4.02 by 0.01", "40"])}
@@ -221,7 +224,7 @@ pub fn assimilating(rules: Rules) -> Rules {
 
 // Has at most a few hundred candidates, so that the plain search can cool them all. The map's rows
 // may be wall rock or r, and there may be more values of r than rows.
-pub fn any_assimilating_grid(mineral_count: Int) -> Rules {
+fn any_assimilating_grid(mineral_count: Int) -> Rules {
   base = if Sim.below(4) < 3 {
     any_gentle_rules(mineral_count)
   } else {
@@ -237,13 +240,4 @@ pub fn any_assimilating_grid(mineral_count: Int) -> Rules {
     walls: base.walls.first_items(walls),
     r_values: List.filled_by(count, i => R.units(first + i)),
   }
-}
-
-// Draws any of the three kinds of rules, with wall rock that melts.
-pub fn any_assimilating_rules(mineral_count: Int) -> Rules {
-  assimilating(match Sim.below(3) {
-    0 => any_gentle_rules(mineral_count)
-    1 => any_extreme_rules(mineral_count)
-    else => any_coarse_rules()
-  })
 }

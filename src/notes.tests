@@ -1,5 +1,5 @@
 import sim
-import ./generated { any_gentle_rules, any_extreme_rules, any_samples }
+import ./generated { any_samples, for_drawn_rules }
 import ./report { report_of }
 import ./search
 
@@ -62,27 +62,30 @@ test "a rock is said to be scaled exactly if its total rounds to over 100" (_run
 
 type Tenths = Decimal(1)
 
-test "on each path, a mineral gets a warning exactly when its total is off" (minerals: u8) {
-  count = 1 + minerals % 4
-  rules = sim.one_of([any_extreme_rules(count), any_gentle_rules(count)])
-  lavas = any_samples(rules, 2)
-  results = search.run(rules, lavas, 3)
-  printed = report.text(rules, Analyses { samples: lavas, unused_columns: [] }, results)
-  for rank, section in printed.split_text("\nPath ").list()[1..] {
-    var expected = List<Text>()
-    candidate = rules.candidate(results.best[rank].number)
-    for index, found in mineral_totals(rules, candidate, History(rules, candidate)) {
-      total = found else continue
-      name = rules.minerals[index].name
-      shown = Tenths.from_float(100.0 * total + 1e-10, :half_up) else panic("the total is huge")
-      if shown < 98.0 or shown > 102.0 {
-        expected.push("  {name} adds up to {shown} wt%, so its makeup is not what the rules give.")
+test "on each path, a mineral gets a warning exactly when its total is off" (_run: u8) {
+  for_drawn_rules(draws: 1000, rules => {
+    lavas = any_samples(rules, 2)
+    results = search.run(rules, lavas, 3)
+    printed = report.text(rules, Analyses { samples: lavas, unused_columns: [] }, results)
+    for rank, section in printed.split_text("\nPath ").list()[1..] {
+      var expected = List<Text>()
+      candidate = rules.candidate(results.best[rank].number)
+      for index, found in mineral_totals(rules, candidate, History(rules, candidate)) {
+        total = found else continue
+        name = rules.minerals[index].name
+        shown = Tenths.from_float(100.0 * total + 1e-10, :half_up) else panic("the total is huge")
+        if shown < 98.0 or shown > 102.0 {
+          expected.push(
+            "  {name} adds up to {shown} wt%, so its makeup is not what the rules give."
+          )
+        }
       }
-    }
 
-    // They lie between the table of minerals and the next blank line.
-    expect section.cut_text("\n\n").0.lines()[2 + count..].join("\n") == expected.join("\n")
-  }
+      // They lie between the table of minerals and the next blank line.
+      expect section.cut_text("\n\n").0.lines()[2 + rules.minerals.size..].join("\n")
+        == expected.join("\n")
+    }
+  })
 }
 
 // The mineral is to grow half of the liquid, and takes all of A and nothing else.

@@ -1,5 +1,5 @@
 import sim
-import ./generated { any_gentle_rules, any_extreme_rules, any_samples, assimilating }
+import ./generated { any_samples, for_drawn_rules }
 import ./samples { Analyses }
 import ./search
 import ./report
@@ -32,38 +32,30 @@ fn shown_in_csv(rows: [List<Text>]) -> List<Shown> {
 
 fn in_order(shown: [Shown]) -> List<Shown> { shown.sorted_by(one => (one.path[..], one.name[..])) }
 
-test "the labels are just what the report shows, on the same paths as without them" (
-  minerals: u8,
-  extra: u8,
-) {
-  count = minerals % 4
-  rules = match Sim.below(3) {
-    0 => any_extreme_rules(count)
-    1 => any_gentle_rules(count)
-    else => assimilating(sim.one_of([any_extreme_rules(count), any_gentle_rules(count)]))
-  }
+test "the labels are just what the report shows, on the same paths as without them" (_run: u8) {
+  for_drawn_rules(draws: 1000, rules => {
+    lavas = any_samples(rules, 1 + Sim.below(6))
+    results = search.run(rules, lavas, 1 + Sim.below(3))
+    labeled = csv_text(rules, lavas, results.best, has_labels: true)
+    rows = csv.rows(labeled, ',')
+    shown = shown_in_csv(rows)
+    printed = report.text(rules, Analyses { samples: lavas, unused_columns: [] }, results)
+    expect shown.size == lavas.size * results.best.size
+    expect in_order(shown) == in_order(shown_in_report(printed))
 
-  lavas = any_samples(rules, 1 + extra % 6)
-  results = search.run(rules, lavas, 1 + Sim.below(3))
-  labeled = csv_text(rules, lavas, results.best, has_labels: true)
-  rows = csv.rows(labeled, ',')
-  shown = shown_in_csv(rows)
-  printed = report.text(rules, Analyses { samples: lavas, unused_columns: [] }, results)
-  expect shown.size == lavas.size * results.best.size
-  expect in_order(shown) == in_order(shown_in_report(printed))
+    // A step has one row for each of its samples, or else one blank row, and the rest is unchanged.
+    var numbers = List<Str>(), was_blank = false
+    for line in labeled.lines() {
+      (start, is_blank) = (line.cut_last(',').0.cut_last(',').0, line.ends_with(",,"))
+      if numbers.last() == start {
+        expect not is_blank and not was_blank
+      } else {
+        numbers.push(start)
+      }
 
-  // A step has one row for each of its samples, or else one blank row, and the rest is unchanged.
-  var numbers = List<Str>(), was_blank = false
-  for line in labeled.lines() {
-    (start, is_blank) = (line.cut_last(',').0.cut_last(',').0, line.ends_with(",,"))
-    if numbers.last() == start {
-      expect not is_blank and not was_blank
-    } else {
-      numbers.push(start)
+      was_blank = is_blank
     }
 
-    was_blank = is_blank
-  }
-
-  expect numbers == csv_text(rules, lavas, results.best, has_labels: false).lines()
+    expect numbers == csv_text(rules, lavas, results.best, has_labels: false).lines()
+  })
 }

@@ -1,9 +1,7 @@
 // What a mineral does when there's too little of something for it.
 import sim
 import ./cooling { Plan }
-import ./generated {
-  any_coarse_rules, any_gentle_rules, any_extreme_rules, any_starved_rules, assimilating,
-}
+import ./generated { for_drawn_rules, kinds_without_r }
 import ./history { History }
 import ./rules { Mineral }
 import ./rules_file
@@ -37,43 +35,44 @@ fn is_short(mineral: Mineral, masses: [F64], degrees: F64) -> Bool {
 }
 
 // No tolerance would do here, since the table of minerals counts any mass at all as growth.
-test "a mineral that runs short leaves none of something, and stops for good" (minerals: u8) {
-  count = 1 + minerals % 4
-  rules = sim.one_of([any_extreme_rules(count), any_gentle_rules(count), any_coarse_rules()])
-  candidate = rules.candidate(Sim.below(rules.candidate_count()))
-  crops = History(rules, candidate).crops
-  var masses = rules.mixture(candidate).map(mass => F64(F32(mass))), before = copy masses
-  _ = Plan(rules).cool([candidate], rules.temperatures.size, on_transfer: (transfer, taken) => {
-    masses[transfer.component] -= F64(taken[0])
-    if transfer.component != rules.unlisted() { return }  // That's the last that a crystal takes.
+test "a mineral that runs short leaves none of something, and stops for good" (_run: u8) {
+  for_drawn_rules(kinds_without_r, rules => {
+    candidate = rules.candidate(Sim.below(rules.candidate_count()))
+    crops = History(rules, candidate).crops
+    var masses = rules.mixture(candidate).map(mass => F64(F32(mass))), before = copy masses
+    _ = Plan(rules).cool([candidate], rules.temperatures.size, on_transfer: (transfer, taken) => {
+      masses[transfer.component] -= F64(taken[0])
+      if transfer.component != rules.unlisted() { return }  // That's the last that a crystal takes.
 
-    mineral = rules.minerals[transfer.mineral]
-    if is_short(mineral, before, F64(rules.temperatures[0] - rules.temperatures[1])) {
-      expect mineral.contents.any(content => masses[content.component] == 0.0)
-      expect (crops[transfer.mineral]?.last_step else 0) <= transfer.step
-    }
+      mineral = rules.minerals[transfer.mineral]
+      if is_short(mineral, before, F64(rules.temperatures[0] - rules.temperatures[1])) {
+        expect mineral.contents.any(content => masses[content.component] == 0.0)
+        expect (crops[transfer.mineral]?.last_step else 0) <= transfer.step
+      }
 
-    before = copy masses
+      before = copy masses
+    })
   })
 }
 
 test "a mineral that runs short takes what it would at a rate that's just enough" (_run: u8) {
-  var rules = any_starved_rules()
-  rules.temperatures.truncate(2)
-  if Sim.below(2) == 1 { rules = assimilating(rules) }
-  candidate = rules.candidate(Sim.below(rules.candidate_count()))
-  rules.minerals[1].rate = sim.one_of([0.3, 0.9, 1.0])
-  starved = History(rules, candidate)
+  for_drawn_rules([:starved, :starved_with_r], drawn => {
+    var rules = copy drawn
+    rules.temperatures.truncate(2)
+    candidate = rules.candidate(Sim.below(rules.candidate_count()))
+    rules.minerals[1].rate = sim.one_of([0.3, 0.9, 1.0])
+    starved = History(rules, candidate)
 
-  scarce = rules.minerals[1].contents[0]
-  crystal = rules.mixture(candidate)[scarce.component] / scarce.fraction
-  share = crystal / (1.0 - (starved.crops[0]?.mass else 0.0))
-  degrees = F64(rules.temperatures[0] - rules.temperatures[1])
-  rules.minerals[1].rate = 1.0 - (1.0 - share).pow(1.0 / degrees)
-  for component, fed in History(rules, candidate).liquids[1] {
-    tolerance = 1e-5 * (fed + starved.liquids[0][component])
-    expect starved.liquids[1][component].is_near(fed, tolerance)
-  }
+    scarce = rules.minerals[1].contents[0]
+    crystal = rules.mixture(candidate)[scarce.component] / scarce.fraction
+    share = crystal / (1.0 - (starved.crops[0]?.mass else 0.0))
+    degrees = F64(rules.temperatures[0] - rules.temperatures[1])
+    rules.minerals[1].rate = 1.0 - (1.0 - share).pow(1.0 / degrees)
+    for component, fed in History(rules, candidate).liquids[1] {
+      tolerance = 1e-5 * (fed + starved.liquids[0][component])
+      expect starved.liquids[1][component].is_near(fed, tolerance)
+    }
+  })
 }
 
 // Scaling leaves some of these a little short of 100 wt%.

@@ -1,7 +1,5 @@
 import sim
-import ./generated {
-  any_assimilating_grid, any_gentle_rules, any_extreme_rules, any_samples, any_tile,
-}
+import ./generated { any_samples, any_tile, for_drawn_rules }
 import ./nearest { Horizon }
 import ./plain
 import ./rules { Rules }
@@ -12,18 +10,19 @@ fn scores(rules: Rules, targets: Targets, numbers: [Size]) -> List<Score> {
   score_candidates(Plan(rules), targets, numbers, rules.temperatures.size).map(path => path.score)
 }
 
-test "each lane's score is that of its own trial" (is_gentle: Bool, minerals: u8, extra: u8) {
-  rules = if is_gentle { any_gentle_rules(minerals % 4) } else { any_extreme_rules(minerals % 4) }
-  lavas = any_samples(rules, 1 + extra % 4)
-  numbers: List<Size> =
-    List.filled_by(sim.one_of([2, lanes]), _ => Sim.below(rules.candidate_count()))
-  expected = numbers.map(number => plain.score_of(plain.trial(rules, lavas, number)))
-  expect scores(rules, Targets(lavas, :unlimited), numbers) == expected
+test "each lane's score is that of its own trial" (_run: u8) {
+  for_drawn_rules(rules => {
+    lavas = any_samples(rules, 1 + Sim.below(4))
+    numbers: List<Size> =
+      List.filled_by(sim.one_of([2, lanes]), _ => Sim.below(rules.candidate_count()))
+    expected = numbers.map(number => plain.score_of(plain.trial(rules, lavas, number)))
+    expect scores(rules, Targets(lavas, :unlimited), numbers) == expected
 
-  for lane, score in scores(rules, Targets(lavas, :placement), numbers) {
-    expect score.placed == expected[lane].placed
-    if score.placed > 0 { expect score == expected[lane] }
-  }
+    for lane, score in scores(rules, Targets(lavas, :placement), numbers) {
+      expect score.placed == expected[lane].placed
+      if score.placed > 0 { expect score == expected[lane] }
+    }
+  })
 }
 
 // The liquid has exactly 50 wt%. Single precision can't tell the two values in each pair apart.
@@ -40,17 +39,8 @@ test "a sample at the edge of its uncertainty is judged in double precision" {
   expect scores(rules, Targets(lavas, :placement), [0])[0].placed == placed
 }
 
-test "no candidate beats its tile's bound, or needs more steps" (
-  is_gentle: Bool,
-  minerals: u8,
-  horizon: Horizon,
-) {
-  rules = if is_gentle { any_gentle_rules(minerals % 4) } else { any_extreme_rules(minerals % 4) }
-  expect_bounded(rules, horizon)
-}
-
-test "nor does one that melts wall rock" (minerals: u8, horizon: Horizon) {
-  expect_bounded(any_assimilating_grid(1 + minerals % 3), horizon)
+test "no candidate beats its tile's bound, or needs more steps" (horizon: Horizon) {
+  for_drawn_rules(rules => expect_bounded(rules, horizon))
 }
 
 fn expect_bounded(rules: Rules, horizon: Horizon) {

@@ -1,42 +1,37 @@
 import sim
-import ./generated { any_gentle_rules, any_extreme_rules, any_starved_rules, assimilating }
+import ./generated { for_drawn_rules }
 import ./precise_model { Model, forms }
 import ./rules_file
 
 // The model never catches up with the path, so it has none of the path's rounding.
-test "each total is a plain model's, with the same minerals on at each step" (minerals: u8) {
-  base = match Sim.below(3) {
-    0 => any_gentle_rules(1 + minerals % 4)
-    1 => any_extreme_rules(1 + minerals % 4)
-    else => any_starved_rules()
-  }
+test "each total is a plain model's, with the same minerals on at each step" (_run: u8) {
+  for_drawn_rules(rules => {
+    candidate = rules.candidate(Sim.below(rules.candidate_count()))
+    history = History(rules, candidate)
+    var model = Model(rules, candidate)
+    var to_grow = List.filled(rules.minerals.size, 0.0), took = copy to_grow
+    for step in 1..rules.temperatures.size {
+      if model.is_solid() { break }
+      temperature = rules.temperatures[step]
+      var grown = 0.0
+      for number, mineral in rules.minerals {
+        if not forms(mineral, F32(F64(temperature)), history.liquids[step - 1]) { continue }
+        (crystal, taken) = model.grow(mineral, F64(rules.temperatures[step - 1] - temperature))
+        to_grow[number] += crystal
+        took[number] += taken
+        grown += taken
+      }
 
-  rules = if Sim.below(2) == 1 { assimilating(base) } else { base }
-  candidate = rules.candidate(Sim.below(rules.candidate_count()))
-  history = History(rules, candidate)
-  var model = Model(rules, candidate)
-  var to_grow = List.filled(rules.minerals.size, 0.0), took = copy to_grow
-  for step in 1..rules.temperatures.size {
-    if model.is_solid() { break }
-    temperature = rules.temperatures[step]
-    var grown = 0.0
-    for number, mineral in rules.minerals {
-      if not forms(mineral, F32(F64(temperature)), history.liquids[step - 1]) { continue }
-      (crystal, taken) = model.grow(mineral, F64(rules.temperatures[step - 1] - temperature))
-      to_grow[number] += crystal
-      took[number] += taken
-      grown += taken
+      if temperature >= rules.wall_solidus and not model.is_solid() {
+        model.melt_wall(F64(candidate.r) * grown)
+      }
     }
 
-    if temperature >= rules.wall_solidus and not model.is_solid() {
-      model.melt_wall(F64(candidate.r) * grown)
+    for number, total in mineral_totals(rules, candidate, history) {
+      expect (total is none) == (history.crops[number] is none or to_grow[number] == 0.0)
+      if total is some(found) { expect found.is_near(took[number] / to_grow[number], 1e-4) }
     }
-  }
-
-  for number, total in mineral_totals(rules, candidate, history) {
-    expect (total is none) == (history.crops[number] is none or to_grow[number] == 0.0)
-    if total is some(found) { expect found.is_near(took[number] / to_grow[number], 1e-4) }
-  }
+  })
 }
 
 // The mineral has plenty of what it contains, and the rock has at most a trace to make up the rest.
