@@ -5,16 +5,19 @@ import ./end_to_end/inputs { halving, lavas }
 
 with scenarios
 
-// Runs the command on a new machine, whose files a.rules and a.csv hold these texts.
-pub fn run_with(rules_text: Str, lavas_text: Str, arguments: Str) -> CommandResult {
+// Runs each command line on one new machine, whose files a.rules and a.csv hold these texts.
+pub fn run_all(rules_text: Str, lavas_text: Str, commands: [Str]) -> List<CommandResult> {
   files = [("a.rules", rules_text.bytes), ("a.csv", lavas_text.bytes)]
-  var outcome = CommandResult {}
-  scenarios.run(main, autostart: false, files: files, () => { outcome = run_command(arguments) })
-  outcome
+  var results = List<CommandResult>()
+  scenarios.run(main, autostart: false, files: files, () => {
+    for command in commands { results.push(run_command(command)) }
+  })
+
+  results
 }
 
 pub fn run_on(rules_text: Str, lavas_text: Str, options: Str = "") -> CommandResult {
-  run_with(rules_text, lavas_text, "a.rules a.csv {options}")
+  run_all(rules_text, lavas_text, ["a.rules a.csv {options}"])[0]
 }
 
 test "a whole report" {
@@ -176,10 +179,10 @@ test "each exit code" {
     == CommandResult { exit_code: 1, stderr: "magmas: a.rules:2: no rule begins with 'melt'\n" }
   expect run_on(halving, "\nmelt")
     == CommandResult { exit_code: 1, stderr: "magmas: a.csv:2: there's no column for MgO\n" }
-  expect run_with(halving, lavas, "a.rules x")
+  expect run_all(halving, lavas, ["a.rules x"])[0]
     == CommandResult { exit_code: 2, stderr: "magmas: \"x\": no such file or folder\n" }
   expect run_on(halving, lavas, "--top 0").exit_code == 2
-  expect run_with("", "", "--help").stdout.contains("usage")
+  expect run_all("", "", ["--help"])[0].stdout.contains("usage")
 }
 
 // Changes one byte of the text, or cuts it off there.

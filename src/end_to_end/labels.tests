@@ -1,6 +1,6 @@
 // What `--labels` adds to the CSV.
 import server/scenarios { CommandResult }
-import /src/main { run_on, run_with }
+import /src/main { run_all, run_on }
 import ./inputs { halving, nickel_rules }
 
 with scenarios
@@ -151,5 +151,5 @@ test "an unusual name is quoted with its outcome, and a formula can't run" {
 test "--labels needs --csv, and --help lists it" {
   expect run_on(nickel_rules(), "id,SiO2,MgO,Ni,Ba\nA,50.4,8.9,140,105\n", "--labels")
     == CommandResult { exit_code: 2, stderr: "magmas: --labels needs --csv (see --help)\n" }
-  expect run_with("", "", "--help").stdout.contains("\n  --labels ")
+  expect run_all("", "", ["--help"])[0].stdout.contains("\n  --labels ")
 }

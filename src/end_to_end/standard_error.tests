@@ -1,7 +1,7 @@
 // With `--csv`, the notes and the warnings go to standard error.
 import sim
 import server/scenarios { CommandResult }
-import /src/main { run_on }
+import /src/main { run_all, run_on }
 import ./inputs { nearly_all_listed, short_path }
 
 with scenarios
@@ -71,9 +71,9 @@ test "--csv has just the report's notes and warnings, in its order" (minerals: u
 
   column = sim.one_of(["C", "A_sd", "site name", "Ní\u{7}\u{200f}", "x".repeat(20_000)])
   analyses = "id,A,B,{column}\na,{sim.one_of([60, 40])},40,5\n"
-  top = "--top {1 + Sim.below(4)}"
-  in_report = run_on(rules, analyses, top)
-  in_csv = run_on(rules, analyses, "{top} --csv {sim.one_of(["", "--labels"])}")
+  command = "a.rules a.csv --top {1 + Sim.below(4)}"
+  results = run_all(rules, analyses, [command, "{command} --csv {sim.one_of(["", "--labels"])}"])
+  (in_report, in_csv) = (results[0], results[1])
   expect (in_report.exit_code, in_report.stderr) == (0, "")
   expect (in_csv.exit_code, in_csv.stderr) == (0, notes_in(in_report.stdout, count))
 }
