@@ -68,7 +68,6 @@
 - A placed sample is shown where its worst required element is nearest, and at the hottest such
   step. An unexplained one is shown where the fewest required elements miss, and then where their
   summed distance is least.
-- Optional elements never affect a sample's place or a path's rank, but are named when they miss.
 - If a path places nothing, its misfit is averaged over all the samples.
 - Misfits are compared to the three places that are printed. A tie goes to less water, then to less
   wall rock, and then to less r.

@@ -22,6 +22,11 @@ examples=$(dirname "$0")/../examples
 rules=$examples/arc.rules
 lavas=$examples/lavas.csv
 
+# The README's first run prints just what it shows.
+expect_exit 0 "$PROGRAM" "$examples/small.rules" "$examples/small.csv" --top 1
+sed '1,/^The program prints this report:/d; /^[^ ]/,$d; s/^    //' "$examples/../README.md" > shown
+{ echo; cat out; echo; } | diff shown -
+
 # The lavas came from a separate double-precision model, at 2 wt% water and 8% wall rock. Noise was
 # added to every element, and extra barium to the last two samples.
 expect_exit 0 "$PROGRAM" "$rules" "$lavas"
