@@ -26,29 +26,29 @@ pub fn History.new(rules: Rules, candidate: Candidate) -> History {
   var assimilated = List.filled(step_count, 0.0)
   var crops: List<Crop?> = List.filled(rules.minerals.size, none)
   var turns = List<Turn>()
-  left = Plan(rules)
-    .cool(
-      [candidate],
-      step_count,
-      on_turn: turn => turns.push(turn),
-      on_transfer: (transfer, taken) => {
-        mass = F64(taken[0])
-        if mass == 0.0 { return }
-        step = transfer.step
-        settled[transfer.component] += mass
-        grown_in_step[step] += mass
-        crop = crops[transfer.mineral] else Crop { first_step: step, last_step: step, mass: 0.0 }
-        crops[transfer.mineral] = Crop { ..crop, last_step: step, mass: crop.mass + mass }
-      },
-      on_melt: (step, melted) => { assimilated[step] = F64(melted[0]) },
-      on_gain: gain => {
-        gained_in_step[gain.step] += F64(gain.after[0]) - F64(gain.before[0])
-      },
-      on_liquids: (step, rows) => {
-        repeat_last(edit liquids, step)
-        liquids.push(rows.map(row => row[0]))
-      },
-    )
+  plan = Plan(rules)
+  left = plan.cool(
+    [candidate],
+    step_count,
+    on_turn: turn => turns.push(turn),
+    on_transfer: (transfer, taken) => {
+      mass = F64(taken[0])
+      if mass == 0.0 { return }
+      step = transfer.step
+      settled[transfer.component] += mass
+      grown_in_step[step] += mass
+      crop = crops[transfer.mineral] else Crop { first_step: step, last_step: step, mass: 0.0 }
+      crops[transfer.mineral] = Crop { ..crop, last_step: step, mass: crop.mass + mass }
+    },
+    on_melt: (step, melted) => { assimilated[step] = F64(melted[0]) },
+    on_gain: gain => {
+      gained_in_step[gain.step] += F64(gain.after[0]) - F64(gain.before[0])
+    },
+    on_liquids: (step, rows) => {
+      repeat_last(edit liquids, step)
+      liquids.push(rows.map(row => row[0]))
+    },
+  )
 
   repeat_last(edit liquids, step_count)
   for step in 1..step_count { assimilated[step] += assimilated[step - 1] }

@@ -52,15 +52,15 @@ test "each crystal and each liquid agrees with a plain model" (_run: u8) {
     candidate = rules.candidate(Sim.below(rules.candidate_count()))
     history = History(rules, candidate)
     var transfers = Map<Transfer, F64>(), gains = Map<(Size, Size), F64>()
-    _ = Plan(rules)
-      .cool(
-        [candidate],
-        rules.temperatures.size,
-        on_transfer: (transfer, taken) => { transfers[transfer] = F64(taken[0]) },
-        on_gain: gain => {
-          gains[(gain.step, gain.component)] = F64(gain.after[0]) - F64(gain.before[0])
-        },
-      )
+    plan = Plan(rules)
+    _ = plan.cool(
+      [candidate],
+      rules.temperatures.size,
+      on_transfer: (transfer, taken) => { transfers[transfer] = F64(taken[0]) },
+      on_gain: gain => {
+        gains[(gain.step, gain.component)] = F64(gain.after[0]) - F64(gain.before[0])
+      },
+    )
 
     var model = Model(rules, candidate)
     var masses = rules.mixture(candidate).map(mass => F64(F32(mass)))
